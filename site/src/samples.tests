@@ -1,4 +1,5 @@
 // Short ways to build the values that tests need. Times are small numbers, for easy sums.
+import ./forecast { SessionMinutes, Waiter }
 import ./schedule { Booking, Computer, Equipment, Minute, Visitor }
 
 pub const scanner = Equipment { scanner: true }
@@ -18,4 +19,8 @@ pub fn session(id: Int, computer: Size, end: Minute, needs: Equipment = Equipmen
 
 pub fn reservation(id: Int, computer: Size, start: Minute, end: Minute) -> Booking {
   Booking { visitor: visitor(id), kind: :reservation, computer, start, end }
+}
+
+pub fn waiter(id: Int, minutes: SessionMinutes = 30, needs: Equipment = Equipment {}) -> Waiter {
+  Waiter { visitor: visitor(id, needs: needs), minutes, joined: 0 }
 }

@@ -1,0 +1,123 @@
+// When and where each person in the waiting line will sit down. People are placed in the order of
+// the line, each in the first gap that holds their whole session. So someone can be seated ahead of
+// their place, but only at a computer that nobody before them could have had sooner.
+import json { Json }
+import ./schedule { Booking, Computer, Minute, Schedule, Visitor, are_apart }
+
+// Closing time may cut a session short, but nobody is seated for less than this.
+pub const shortest_session = 10
+pub const longest_session = 240
+
+pub type SessionMinutes = Int
+  where shortest_session <= it <= longest_session, "A session lasts from 10 to 240 minutes."
+
+// `delay` is how many minutes extensions have added to this person's wait so far.
+pub data Waiter is Json {
+  visitor: Visitor,
+  minutes: SessionMinutes,
+  joined: Minute,
+  delay: Int = 0,
+}
+
+// Each waiter's turn, in the order of the line. It's none for someone who won't get one today.
+pub fn forecast(schedule: Schedule, line: [Waiter], now: Minute) -> List<Booking?> {
+  claim result.size == line.size
+
+  // A turn is at a computer that has what its waiter needs, and is clear of every booking.
+  claim every place in 0..line.size {
+    if result[place] is some(turn) {
+      turn.visitor == line[place].visitor and turn.start >= now and schedule.allows(turn)
+    }
+  }
+
+  // No two waiters are promised the same computer at once.
+  claim every later in 0..line.size {
+    every earlier in 0..later {
+      if result[earlier] is some(a) and result[later] is some(b) { are_apart(a, b) }
+    }
+  }
+
+  var planned = copy schedule
+  var turns = List<Booking?>()
+  for waiter in line {
+    invariant every given in turns {
+      if given is some(booking) { planned.bookings.has(booking) }
+    }
+
+    turn = earliest_turn(planned, waiter, now)
+    if turn is some(booking) {
+      planned.add(booking) catch _ { panic("a turn is always free") }
+    }
+
+    turns.push(turn)
+  }
+
+  turns
+}
+
+// If several computers come free together, this picks the plainest, which keeps the scanner and the
+// adjustable desk for those who need them.
+fn earliest_turn(schedule: Schedule, waiter: Waiter, now: Minute) -> Booking? {
+  claim if result is some(turn) {
+    turn.visitor == waiter.visitor and turn.start >= now and schedule.allows(turn)
+  }
+
+  // No computer could have taken them sooner.
+  claim every computer in 0..schedule.computers.size {
+    every start in now..(result?.start else schedule.closing) {
+      not can_start(schedule, waiter, computer, start)
+    }
+  }
+
+  var best: Booking? = none
+  for index, computer in schedule.computers {
+    if not computer.suits(waiter.visitor.needs) { continue }
+    start = first_gap(schedule, index, waiter.minutes, now) else continue
+    if best is some(rival) {
+      rival_rank = (rival.start, extras(schedule.computers[rival.computer]))
+      if rival_rank <= (start, extras(computer)) { continue }
+    }
+
+    end = min(start + waiter.minutes, schedule.closing)
+    best = Booking { visitor: waiter.visitor, kind: :walk_in, computer: index, start, end }
+  }
+
+  best
+}
+
+fn extras(computer: Computer) -> Int {
+  [computer.equipment.scanner, computer.equipment.adjustable_desk].count(is_there => is_there)
+}
+
+// The first time from `now` at which a computer is free for `minutes`, or else until closing.
+fn first_gap(schedule: Schedule, computer: Size, minutes: SessionMinutes, now: Minute) -> Minute? {
+  claim if result is some(start) { start >= now and is_gap(schedule, computer, minutes, start) }
+  claim every start in now..(result else schedule.closing) {
+    not is_gap(schedule, computer, minutes, start)
+  }
+
+  var start = now
+  while start + shortest_session <= schedule.closing {
+    end = start + minutes
+    in_the_way = schedule.bookings.first_where(booking => {
+      booking.computer == computer and booking.start < end and start < booking.end
+    })
+
+    start = in_the_way?.end else return start
+  }
+
+  none
+}
+
+spec fn is_gap(schedule: Schedule, computer: Int, minutes: Int, start: Int) -> Bool {
+  start + shortest_session <= schedule.closing and every booking in schedule.bookings {
+    booking.computer != computer or booking.end <= start or start + minutes <= booking.start
+  }
+}
+
+spec fn can_start(schedule: Schedule, waiter: Waiter, computer: Int, start: Int) -> Bool {
+  require 0 <= computer < schedule.computers.size
+
+  schedule.computers[computer].suits(waiter.visitor.needs)
+    and is_gap(schedule, computer, waiter.minutes, start)
+}

@@ -1,6 +1,7 @@
 // The computer room at one minute of the day: its schedule, its waiting line and its requests.
 import json { Json }
-import ./extension { ExtraMinutes }
+import ./delays { delay_between }
+import ./extension { ExtraMinutes, Extension, extend_all }
 import ./forecast { SessionMinutes, Waiter, forecast }
 import ./schedule { Booking, Computer, Equipment, Kind, Minute, Schedule, Visitor }
 
@@ -78,6 +79,47 @@ pub fn Room.ask(edit self, visitor: Int, minutes: ExtraMinutes, reason: Str) {
   session = @session_of(visitor) else fail Refusal.not_at_a_computer
   if @request_of(visitor) is not none { fail Refusal.already_asked }
   @requests.push(Request { visitor: session.visitor, minutes, reason })
+}
+
+// Answers requests with these extensions. The librarian has the last word, so this doesn't refuse
+// one that goes over the limit.
+pub fn Room.grant(edit self, extensions: [Extension]) {
+  spec before = old self
+  claim if fails { identical(self, before) }
+  claim if succeeds {
+    extend_all(before.schedule, extensions, before.now) returns extended and @schedule == extended
+  }
+
+  // Everyone keeps their place, and each minute that their turn is put off goes on their count.
+  claim @line.size == before.line.size
+  claim if succeeds {
+    every place in 0..@line.size {
+      @line[place].visitor == before.line[place].visitor
+        and @line[place].delay
+          == before.line[place].delay + minutes_lost(
+            before.turns()[place],
+            forecast(@schedule, before.line, before.now)[place],
+            @schedule.closing,
+          )
+    }
+  }
+
+  if extensions.any(it => @request_of(it.visitor) is none) { fail Refusal.not_asked }
+  extended = extend_all(@schedule, extensions, @now)
+  (was, turns) = (@turns(), forecast(extended, @line, @now))
+  for place in 0..@line.size {
+    if delay_between(@line[place], was[place], turns[place]) is some(delay) {
+      @line[place].delay += delay.minutes(extended.closing)
+    }
+  }
+
+  @schedule = extended
+  @requests.retain(request => extensions.all(it => it.visitor != request.visitor.id))
+}
+
+pub spec fn minutes_lost(before: Booking?, after: Booking?, closing: Int) -> Int {
+  was = before else return 0
+  max(0, (after?.start else closing) - was.start)
 }
 
 pub fn Room.withdraw_request(edit self, visitor: Int) {

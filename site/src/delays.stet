@@ -1,0 +1,50 @@
+// Compares two forecasts for the same waiting line, to find who would wait longer.
+import ./forecast { Waiter }
+import ./schedule { Booking, Minute }
+
+// A turn that's put off. `to` is none if the waiter would get no turn today.
+pub data Delay { waiter: Waiter, from: Minute, to: Minute? }
+
+pub fn delay_between(waiter: Waiter, before: Booking?, after: Booking?) -> Delay? {
+  claim (result is none) == is_no_later(before, after)
+
+  from = try before?.start
+  if after is some(turn) and turn.start <= from { return none }
+  Delay { waiter, from, to: after?.start }
+}
+
+pub fn delays_between(line: [Waiter], before: [Booking?], after: [Booking?]) -> List<Delay> {
+  require before.size == line.size and after.size == line.size
+
+  // Everyone whose turn is put off is listed, and nobody else.
+  claim every place in 0..line.size {
+    if delay_between(line[place], before[place], after[place]) is some(delay) { result.has(delay) }
+  }
+
+  claim every delay in result {
+    any place in 0..line.size {
+      delay_between(line[place], before[place], after[place]) == delay
+    }
+  }
+
+  var delays = List<Delay>()
+  for place, waiter in line {
+    if delay_between(waiter, before[place], after[place]) is some(delay) { delays.push(delay) }
+  }
+
+  delays
+}
+
+// Earlier extensions count toward the limit too, and losing a turn is beyond any limit.
+pub fn Delay.is_within(self, limit: Int) -> Bool {
+  @to is some(to) and @waiter.delay + to - @from <= limit
+}
+
+// Someone who loses their turn is counted as waiting until closing.
+pub fn Delay.minutes(self, closing: Minute) -> Int { (@to else closing) - @from }
+
+// Someone who had no turn to begin with can't be made to wait longer.
+pub spec fn is_no_later(before: Booking?, after: Booking?) -> Bool {
+  was = before else return true
+  after is some(turn) and turn.start <= was.start
+}

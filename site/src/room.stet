@@ -1,7 +1,7 @@
 // The computer room at one minute of the day: its schedule, its waiting line and its requests.
 import json { Json }
 import ./delays { delay_between }
-import ./extension { ExtraMinutes, Extension, extend_all }
+import ./extension { ExtraMinutes, Extension, Seating, extend_all }
 import ./forecast { SessionMinutes, Waiter, forecast }
 import ./schedule { Booking, Computer, Equipment, Kind, Minute, Schedule, Visitor }
 
@@ -9,6 +9,10 @@ import ./schedule { Booking, Computer, Equipment, Kind, Minute, Schedule, Visito
 pub type Limit = Int where 0 <= it <= 120, "The limit is from 0 to 120 minutes."
 
 pub data Request is Json { visitor: Visitor, minutes: ExtraMinutes, reason: Text }
+
+pub fn Request.in_full(self, seating: Seating) -> Extension {
+  Extension { visitor: @visitor.id, minutes: @minutes, seating }
+}
 
 pub type Refusal = in_the_past | not_at_a_computer | already_asked | not_asked | closed
 

@@ -1,0 +1,124 @@
+// What the page recommends. Requests are taken in the order that they were made, and each gets as
+// much as it can on top of what's recommended for those before it.
+import ./extension { Extension, ExtraMinutes, Seating, seat_changes }
+import ./room { Request, Room }
+import ./trial { keeps_limit, try_out, verdict_on }
+
+// Moving someone is only worth it for all that was asked for, or for a multiple of this.
+const worthwhile_minutes = 5
+
+// A request that has no extension here should be declined.
+pub fn recommend(room: Room) -> List<Extension> {
+  // Granted all together, the recommendations delay nobody beyond the limit.
+  claim result.is_empty() or keeps_limit(room, result)
+
+  // Nor does any of them if it's granted by itself, ahead of the others.
+  claim every extension in result { keeps_limit(room, [extension]) }
+
+  var chosen = List<Extension>()
+  for request in room.requests {
+    invariant chosen.is_empty() or verdict_on(room, chosen) is some(:harmless | :within_limit)
+    invariant every extension in chosen {
+      verdict_on(room, [extension]) is some(:harmless | :within_limit)
+    }
+
+    if best_for(room, chosen, request) is some(extension) { chosen.push(extension) }
+  }
+
+  chosen
+}
+
+// Granting what's recommended never takes anyone's count of delay past the limit. Advice is worked
+// out afresh after each grant, so this holds for a whole day of following it, in any order.
+pub proof fn following_advice_keeps_the_limit(room: Room, granted: [Extension]) {
+  require granted == recommend(room) or any it in recommend(room) { granted == [it] }
+
+  claim if after_granting(room, granted) is some(after) and try_out(room, granted) returns _ {
+    every place in 0..room.line.size {
+      after.line[place].delay <= max(room.limit, room.line[place].delay)
+    }
+  }
+}
+
+fn after_granting(room: Room, granted: [Extension]) -> Room? {
+  var after = copy room
+  after.grant(granted) catch _ { return none }
+  after
+}
+
+fn best_for(room: Room, earlier: [Extension], request: Request) -> Extension? {
+  claim if result is some(extension) {
+    extension.visitor == request.visitor.id
+      and extension.minutes <= request.minutes
+      and can_add(room, earlier, extension)
+  }
+
+  // A request is only shortened or declined if nothing longer can be given where the person sits.
+  claim every minutes in (result?.minutes else 0) + 1..=request.minutes {
+    not can_add(room, earlier, Extension { visitor: request.visitor.id, minutes })
+  }
+
+  changes = seat_changes(room.schedule, request.visitor.id, room.now)
+    .filter(seating => not moves_anyone_twice(earlier, request.in_full(seating)))
+  for minutes in reverse 1..=request.minutes {
+    staying = Extension { visitor: request.visitor.id, minutes }
+    var choices: List<Extension> = [staying]
+    if minutes == request.minutes or minutes % worthwhile_minutes == 0 {
+      choices += changes.map(seating => Extension { ..staying, seating })
+    }
+
+    if gentlest(room, earlier, choices) is some(extension) { return extension }
+  }
+
+  none
+}
+
+// The first choice that adds to nobody's wait, or else the first that stays within the limit.
+fn gentlest(room: Room, earlier: [Extension], choices: [Extension]) -> Extension? {
+  claim if result is some(chosen) { choices.has(chosen) and can_add(room, earlier, chosen) }
+  claim if result is none {
+    every choice in choices { not can_add(room, earlier, choice) }
+  }
+
+  var fallback: Extension? = none
+  for choice in choices {
+    if not can_add(room, earlier, choice) { continue }
+    if adds_no_delay(room, earlier, choice) { return choice }
+    if fallback is none { fallback = choice }
+  }
+
+  fallback
+}
+
+fn can_add(room: Room, earlier: [Extension], extension: Extension) -> Bool {
+  claim result == (keeps_limit(room, [extension]) and keeps_limit(room, earlier + [extension]))
+
+  verdict_on(room, [extension]) is some(:harmless | :within_limit)
+    and verdict_on(room, earlier + [extension]) is some(:harmless | :within_limit)
+}
+
+fn adds_no_delay(room: Room, earlier: [Extension], extension: Extension) -> Bool {
+  verdict_on(room, [extension]) == :harmless
+    and total_delay(room, earlier + [extension]) <= total_delay(room, earlier)
+}
+
+fn total_delay(room: Room, extensions: [Extension]) -> Int {
+  trial = try_out(room, extensions) catch _ { panic("these have been tried already") }
+  trial.delays.sum(delay => delay.minutes(room.schedule.closing))
+}
+
+// One person's seat is changed by one recommendation at most, or the second's words would be wrong
+// as soon as the first was followed.
+fn moves_anyone_twice(earlier: [Extension], extension: Extension) -> Bool {
+  moved = earlier.flat_map(people_moved)
+  people_moved(extension).any(visitor => moved.has(visitor))
+}
+
+fn people_moved(extension: Extension) -> List<Int> {
+  match extension.seating {
+    :stay => []
+    :move_reservation(other, _) => [other]
+    :continue_on(_) => [extension.visitor]
+    :swap_with(other) => [extension.visitor, other]
+  }
+}

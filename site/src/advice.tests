@@ -1,0 +1,71 @@
+import ./samples { plain_pc, scanner, scanner_pc }
+import ./schedule { Equipment }
+
+const nothing = Equipment {}
+
+fn advised(room: Room) -> List<(Int, Int, Seating)> {
+  recommend(room).map(it => (it.visitor, it.minutes, it.seating))
+}
+
+// Ann (1) and Bo (2) both finish at 20, and Cy is waiting for either computer.
+fn both_finishing() -> Room {
+  var room = Room([plain_pc, plain_pc], 200, 10, 0)
+  room.book("Ann", nothing, 0, 0, 20)
+  room.book("Bo", nothing, 1, 0, 20)
+  room.join_line("Cy", nothing, 30)
+  room
+}
+
+test "two extensions that are each harmless aren't both recommended in full" {
+  var room = both_finishing()
+  room.ask(2, 30, "")
+  room.ask(1, 30, "")
+  expect room.requests.all(it => verdict_on(room, [it.in_full(:stay)]) == :harmless)
+  expect advised(room) == [(2, 30, :stay), (1, 10, :stay)]
+}
+
+test "asking again and again doesn't get around the limit" {
+  var room = both_finishing()
+  room.ask(2, 60, "")
+  room.grant(recommend(room))
+  var granted = List<Int>()
+  for _ in 0..4 {
+    room.ask(1, 4, "")
+    granted.push(recommend(room).sum(it => it.minutes))
+    room.grant(recommend(room))
+    room.withdraw_request(1)
+  }
+
+  expect granted == [4, 4, 2, 0]
+  expect room.line[0].delay == 10
+}
+
+test "a seat change that delays nobody beats a delay that's within the limit" {
+  var room = Room([scanner_pc, plain_pc], 200, 10, 0)
+  room.book("Ann", nothing, 0, 0, 20)
+  room.ask(1, 10, "")
+  expect advised(room) == [(1, 10, :stay)]
+  room.join_line("Bo", scanner, 30)
+  expect advised(room) == [(1, 10, :continue_on(1))]
+}
+
+test "a shorter time elsewhere beats declining" {
+  var room = Room([plain_pc, plain_pc], 200, 10, 0)
+  room.book("Ann", nothing, 0, 0, 20)
+  room.book("Bo", nothing, 0, 20, 60)
+  room.book("Cy", nothing, 1, 32, 60)
+  room.ask(1, 30, "")
+  expect advised(room) == [(1, 10, :continue_on(1))]
+}
+
+test "someone who's already over the limit blocks only what would delay them more" {
+  var room = Room([scanner_pc, plain_pc], 200, 10, 0)
+  room.book("Ann", scanner, 0, 0, 20)
+  room.book("Bo", nothing, 1, 0, 20)
+  room.join_line("Cy", scanner, 30)
+  room.ask(1, 25, "")
+  room.grant([room.requests[0].in_full(:stay)])
+  room.ask(1, 5, "")
+  room.ask(2, 5, "")
+  expect advised(room) == [(2, 5, :stay)]
+}

@@ -1,0 +1,90 @@
+// How the page puts times, computers and refusals into words.
+import ./extension { Extension, Obstacle, last_booking }
+import ./room { Refusal }
+import ./schedule { Booking, Conflict, Equipment, Schedule }
+
+pub fn clock(minute: Int) -> Text { "{(minute / 60 + 11) % 12 + 1}:{(minute % 60).zero_pad(2)}" }
+
+pub fn full_clock(minute: Int) -> Text {
+  "{clock(minute)} {if minute / 60 % 24 < 12 { "am" } else { "pm" }}"
+}
+
+pub fn span(minutes: Int) -> Text {
+  if minutes <= 60 { return "{minutes} min" }
+  if minutes % 60 == 0 { "{minutes / 60} h" } else { "{minutes / 60} h {minutes % 60} min" }
+}
+
+pub fn pc(computer: Int) -> Text { "PC {computer + 1}" }
+
+pub table equipment_name(scanner: Bool, adjustable_desk: Bool) -> Str {
+  true  | true  => "the scanner and the adjustable desk"
+  true  | false => "the scanner"
+  false | true  => "the adjustable desk"
+  false | false => "a computer"
+}
+
+pub fn needed(needs: Equipment) -> Str { equipment_name(needs.scanner, needs.adjustable_desk) }
+
+// What someone has to do about an extension's seating, in the schedule as it is before it.
+pub fn seating(schedule: Schedule, extension: Extension) -> Text {
+  own = booking_of(schedule, extension.visitor) else return ""
+  name = own.visitor.name
+  match extension.seating {
+    :stay => "{name} stays at {pc(own.computer)}"
+    :continue_on(computer) => "{name} moves to {pc(computer)} at {clock(own.end)}"
+    :move_reservation(visitor, computer) => {
+      other = booking_of(schedule, visitor) else return ""
+      "{other.visitor.name}’s reservation moves to {pc(computer)}"
+    }
+    :swap_with(visitor) => {
+      other = booking_of(schedule, visitor) else return ""
+      "{name} swaps seats with {other.visitor.name} at {pc(other.computer)}"
+    }
+  }
+}
+
+fn booking_of(schedule: Schedule, visitor: Int) -> Booking? {
+  schedule.bookings[try last_booking(schedule.bookings, visitor)]
+}
+
+// This finishes a sentence such as "A longer one would…".
+pub fn obstacle(what: Obstacle, closing: Int) -> Text {
+  match what {
+    :closing => "run past closing at {full_clock(closing)}"
+    :booked(booking) => "run into {possessive(booking)} at {clock(booking.start)}"
+    :unsuited => "leave someone without the equipment that they need"
+    :outdated => "involve someone who has since moved or left"
+  }
+}
+
+fn possessive(booking: Booking) -> Text {
+  noun = match booking.kind {
+    :walk_in => "session"
+    :reservation => "reservation"
+    :continuation => "extra time"
+  }
+
+  "{booking.visitor.name}’s {noun}"
+}
+
+pub fn conflict(what: Conflict) -> Text {
+  match what {
+    :past_closing(booking) =>
+      "{possessive(booking)} runs until {full_clock(booking.end)}, which is past closing."
+    :unsuited(booking) => "{booking.visitor.name} needs {needed(booking.visitor.needs)}, and {pc(booking.computer)} can’t offer that."
+    :clash(first, _) => "{first.visitor.name} has {pc(first.computer)} from {full_clock(first.start)} to {full_clock(first.end)}."
+  }
+}
+
+pub table refusal(what: Refusal) -> Str {
+  :in_the_past       => "That time has already passed."
+  :not_at_a_computer => "That person isn’t at a computer now."
+  :already_asked     => "That person already has a request in the queue."
+  :not_asked         => "That request is no longer in the queue."
+  :closed            => "The room has closed for today."
+}
+
+expect [0, 5, 720, 785, 1440].map(full_clock)
+  == ["12:00 am", "12:05 am", "12:00 pm", "1:05 pm", "12:00 am"]
+
+expect [5, 60, 61, 120].map(span) == ["5 min", "60 min", "1 h 1 min", "2 h"]

@@ -1,0 +1,124 @@
+.timeline {
+  --lane-height: 3rem;
+  --axis-height: 1.75rem;
+  display: grid;
+  grid-template-columns: auto minmax(0, 1fr);
+}
+
+ul { list-style: none; margin: 0; padding: 0 }
+
+.computers { padding-top: var(--axis-height); border-right: 1px solid var(--border) }
+
+.computers li {
+  display: flex;
+  align-items: center;
+  gap: 0.4rem;
+  height: var(--lane-height);
+  margin: 0;
+  padding-right: 0.6rem;
+  border-top: 1px solid var(--border);
+  white-space: nowrap;
+}
+
+.computers .out-of-service {
+  flex-direction: column;
+  align-items: start;
+  justify-content: center;
+  gap: 0;
+  line-height: 1.2;
+  color: var(--muted-foreground);
+}
+
+.scroller { overflow: auto hidden; scrollbar-width: thin }
+
+.track {
+  position: relative;
+  min-width: calc(var(--minutes) * 0.45rem);
+  height: calc(var(--axis-height) + var(--lanes) * var(--lane-height));
+  overflow: hidden;
+}
+
+.blocks {
+  position: absolute;
+  inset: var(--axis-height) 0 0;
+  background: linear-gradient(var(--border) 1px, transparent 0) 0 0 / 100% var(--lane-height);
+}
+
+.tick, .closed, .now { position: absolute; top: var(--axis-height); bottom: 0 }
+.tick { border-left: 1px dotted var(--border); color: var(--muted-foreground); font-size: 0.75rem }
+.tick.hour { border-left-style: solid; color: var(--foreground); font-weight: 600 }
+.tick span { position: absolute; top: -1.4rem; translate: -50% }
+
+.closed {
+  right: 0;
+  padding: 0.8rem;
+  border-left: 2px solid var(--muted-foreground);
+  background: var(--hatch);
+  color: var(--muted-foreground);
+  font-weight: 600;
+}
+
+/* The past is veiled, up to a line that marks the present. */
+.now {
+  z-index: 1;
+  width: 100%;
+  translate: -100%;
+  border-right: 2px solid var(--rule);
+  background: color-mix(in srgb, var(--card) 55%, transparent);
+  pointer-events: none;
+}
+
+.slot {
+  position: absolute;
+  top: calc(var(--lane) * var(--lane-height));
+  height: var(--lane-height);
+  margin: 0;
+  padding: 5px 1px 4px;
+}
+
+@media (prefers-reduced-motion: no-preference) {
+  .slot { transition: left 0.25s, width 0.25s, top 0.25s }
+  .tick, .closed { transition: left 0.25s }
+}
+
+.block {
+  display: grid;
+  align-content: center;
+  justify-content: start;
+  gap: 0;
+  width: 100%;
+  height: 100%;
+  min-height: 0;
+  padding: 0;
+  overflow: hidden;
+  border-radius: 5px;
+  font-size: 0.8125rem;
+  line-height: 1.2;
+  text-align: start;
+  text-indent: 0.4rem;
+  white-space: nowrap;
+}
+
+.block small { color: inherit; font-size: 0.6875rem; font-weight: 400 }
+.block :global(.equipment) { margin-left: 0.25rem; text-indent: 0 }
+
+/* A session's words are at its end, since its start has slid into the past. */
+.block[data-role="session"] { justify-content: end; text-align: end }
+.block[data-role="session"] > * { padding-right: 0.4rem }
+
+[data-role] { border: 1px solid transparent }
+[data-role="session"] { background: var(--session); color: var(--on-session) }
+[data-role="reservation"] { background: var(--reserved-soft); border-color: var(--reserved); color: var(--reserved) }
+[data-role="turn"] { background: var(--card); border: 1px dashed var(--muted-foreground); color: var(--foreground) }
+[data-role="continuation"] { background: var(--extra); color: var(--on-session) }
+
+.legend {
+  display: flex;
+  flex-wrap: wrap;
+  gap: 0.25rem 1rem;
+  color: var(--muted-foreground);
+  font-size: 0.75rem;
+}
+
+.legend li { display: flex; align-items: center; gap: 0.35rem; margin: 0 }
+.legend i { width: 1.1rem; height: 0.7rem; border-radius: 3px }

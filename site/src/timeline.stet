@@ -1,0 +1,86 @@
+// The room from now until closing, with a lane for each computer.
+import ./chart { Axis, Block, Role }
+import ./desk
+import ./equipment_icons { EquipmentIcons }
+import ./schedule { Computer }
+import ./words { clock, pc }
+
+pub view Timeline() {
+  live axis = chart.axis(desk.room)
+  live blocks = chart.blocks(desk.room)
+
+  <div class="timeline" style.--lanes={desk.room.schedule.computers.size}>
+    <ul class="computers" aria-label="Computers">
+      for index, computer in desk.room.schedule.computers key index {
+        <LaneLabel index={index} computer={computer}/>
+      }
+    </ul>
+    <div class="scroller" tabindex="0" role="group" aria-label="Timeline">
+      <div class="track" style.--minutes={@axis.minutes()}>
+        <Markings axis={@axis}/>
+        <ul class="blocks">
+          for block in @blocks { <BlockView block={block} axis={@axis}/> }
+        </ul>
+      </div>
+    </div>
+  </div>
+  <ul class="legend" aria-label="Key">
+    <li><i data-role="session"></i>"In use"</li>
+    <li><i data-role="reservation"></i>"Reserved"</li>
+    <li><i data-role="turn"></i>"Expected from the line"</li>
+    <li><i data-role="continuation"></i>"Extra time"</li>
+  </ul>
+}
+
+view LaneLabel(index: Int, computer: Computer) {
+  <li class.out-of-service={not computer.is_in_service}>
+    <b>{pc(index)}</b>
+    if computer.is_in_service {
+      <span><EquipmentIcons equipment={computer.equipment}/></span>
+    } else {
+      <small>"Out of order"</small>
+    }
+  </li>
+}
+
+view Markings(axis: Axis) {
+  for minute in axis.ticks() {
+    <div class="tick" class.hour={minute % 60 == 0} style.left="{axis.percent(minute)}%">
+      <span>{clock(minute)}</span>
+    </div>
+  }
+  <div class="closed" style.left="{axis.percent(desk.room.schedule.closing)}%">"Closed"</div>
+  <div class="now" style.left="{axis.percent(desk.room.now)}%"></div>
+}
+
+view BlockView(block: Block, axis: Axis) {
+  left = axis.percent(block.start)
+
+  <li
+    class="slot"
+    style.left="{left}%"
+    style.width="{axis.percent(block.end) - left}%"
+    style.--lane={block.computer}
+  >
+    <div class="block" role="img" data-role={block.role.name} aria-label={summary(block)}>
+      <b>{block.visitor.name} <EquipmentIcons equipment={block.visitor.needs}/></b>
+      <small>{times(block)}</small>
+    </div>
+  </li>
+}
+
+fn times(block: Block) -> Text {
+  if block.role == :session { return "to {clock(block.end)}" }
+  "{clock(block.start)}–{clock(block.end)}"
+}
+
+fn summary(block: Block) -> Text {
+  "{block.visitor.name} {verb(block.role)} {pc(block.computer)}, {times(block)}"
+}
+
+table verb(role: Role) -> Str {
+  :session      => "is at"
+  :reservation  => "has reserved"
+  :continuation => "moves to"
+  :turn         => "is expected at"
+}

@@ -1,0 +1,45 @@
+import test_tabs { BrowserTab, css, open_tab }
+
+with test_tabs
+
+fn turns(tab: BrowserTab) -> List<Text> { tab.texts(css(".block[data-role=turn] small")) }
+
+// Reads a block's place off the drawing, as (lane, minutes from 3:30, minutes long).
+fn measured(tab: BrowserTab, name: Str) -> (Int, Int, Int) {
+  ticks = tab.bounding_boxes(css(".tick"))
+  minute = (ticks[1].x - ticks[0].x) / 15.0
+  slot = tab.bounding_box(css(".slot", showing: name))
+  lanes = tab.bounding_boxes(css(".computers li"))
+  lane = lanes.find_where(it => (it.y - slot.y).abs() < 2.0) else panic("it's in no lane")
+  whole = (slot.x - ticks[0].x, slot.width)
+  (
+    lane + 1,
+    (whole.0 / minute).round().to_int_clamped(-999, 999),
+    (whole.1 / minute).round().to_int_clamped(0, 999),
+  )
+}
+
+test "each block is drawn in its computer's lane, at its time" {
+  tab = open_tab("/")
+  expect tab.texts(css(".tick"))[..2] == ["3:30", "3:45"]
+  expect measured(tab, "Omar") == (4, 20, 45)
+  expect measured(tab, "Luis") == (2, 2, 45)
+  expect measured(tab, "Jun") == (6, -15, 40)
+}
+
+test "as the clock moves on, turns become sessions" {
+  tab = open_tab("/")
+  expect turns(tab) == ["3:25–3:55", "3:32–4:17", "3:45–4:15", "3:55–4:25"]
+  tab.click("+5 min")
+  expect tab.is_visible(css("[aria-label='Tom is at PC 1, to 3:55']"))
+  expect turns(tab) == ["3:32–4:17", "3:45–4:15", "3:55–4:25"]
+}
+
+test "the afternoon is kept through a reload, until it's started over" {
+  tab = open_tab("/")
+  tab.click("+15 min")
+  tab.reload()
+  expect tab.is_visible("3:35 pm")
+  tab.click("Start over")
+  expect tab.is_visible("3:20 pm")
+}

@@ -12,15 +12,28 @@
   --session: light-dark(#24506e, #8db8d6);
   --extra: light-dark(#0f7480, #6fd0d6);
   --on-session: light-dark(#fff, #10212c);
+  --harmless: light-dark(#2c7a4b, #74cf98);
+  --within-limit: light-dark(#8f5a00, #f0c060);
+  --over-limit: light-dark(#b3261e, #ff9c92);
   --reserved: light-dark(#623f91, #d2bcf2);
   --reserved-soft: light-dark(#ece3f7, #372a4b);
 }
 
-body { background: var(--paper) }
+html, body { background: var(--paper) }
 
-main { display: grid; gap: 1.25rem; padding: 1.25rem var(--page-margin) 3rem }
+main {
+  display: grid;
+  grid-template-columns: minmax(0, 1fr);
+  align-items: start;
+  gap: 1.25rem;
+  padding: 1rem var(--page-margin) 3rem;
+}
 
-h2 { margin: 0; font-size: 1.25rem }
+@media (min-width: 64rem) {
+  main { grid-template-columns: clamp(24rem, 32vw, 30rem) minmax(0, 1fr) }
+}
+
+h2, h3 { margin: 0; font-family: var(--font-heading); font-size: 1.3rem }
 
 .room { display: grid; grid-template-columns: minmax(0, 1fr); gap: 1.25rem }
 

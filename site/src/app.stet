@@ -1,5 +1,7 @@
 // Ten More Minutes: a library desk's queue of requests for extra computer time.
+import widgets/toasts
 import widgets/tooltips
+import ./request_list { RequestList }
 import ./timeline { Timeline }
 import ./top_bar { TopBar }
 
@@ -7,6 +9,7 @@ view Page() {
   <div>
     <TopBar/>
     <main>
+      <RequestList/>
       <div class="room">
         <section class="panel" aria-labelledby="room-title">
           <header><h2 id="room-title">"The room"</h2></header>
@@ -14,6 +17,7 @@ view Page() {
         </section>
       </div>
     </main>
+    <toasts.ToastList/>
     <tooltips.Tooltips/>
   </div>
 }

@@ -3,7 +3,7 @@
 import ./room { Room }
 import ./schedule { Booking, Visitor }
 
-const minutes_of_past = 5
+const minutes_of_past = 10
 const least_minutes = 100
 const minutes_between_ticks = 15
 
@@ -23,8 +23,9 @@ pub fn Axis.percent(self, minute: Int) -> F64 {
 }
 
 pub fn Axis.ticks(self) -> List<Int> {
+  margin = 3  // A label any nearer to an edge would be cut off.
   var ticks = List<Int>()
-  for minute in @from + minutes_of_past..@to - minutes_of_past {
+  for minute in @from + margin..@to - margin {
     if minute % minutes_between_ticks == 0 { ticks.push(minute) }
   }
 

@@ -1,5 +1,7 @@
 // The page's state: the day that's on the desk, which is saved in the browser.
 import storage
+import widgets/toasts
+import ./day { Command }
 import ./practice
 import ./schedule { minutes_in_day }
 
@@ -7,6 +9,16 @@ live practice_day = storage.slot("practice", practice.afternoon())
 
 pub live day = @practice_day.value
 pub live room = @day.room
+
+// Carries out a command and says what came of it.
+pub fn run(command: Command) {
+  news = @practice_day.change(it => it.apply(command)) catch problem {
+    toasts.show(problem.message, kind: :error)
+    return
+  }
+
+  toasts.show(news)
+}
 
 pub fn skip_ahead(minutes: Size) {
   @practice_day.change(it => practice.play(edit it, min(it.room.now + minutes, minutes_in_day)))

@@ -58,14 +58,15 @@ ul { list-style: none; margin: 0; padding: 0 }
   font-weight: 600;
 }
 
-/* The past is veiled, up to a line that marks the present. */
-.now {
-  z-index: 1;
-  width: 100%;
-  translate: -100%;
-  border-right: 2px solid var(--rule);
-  background: color-mix(in srgb, var(--card) 55%, transparent);
-  pointer-events: none;
+.now { top: calc(var(--axis-height) - 4px); border-left: 2px solid var(--rule) }
+
+.now::before {
+  content: "";
+  position: absolute;
+  top: 0;
+  left: -6px;
+  border: 5px solid transparent;
+  border-top: 6px solid var(--rule);
 }
 
 .slot {

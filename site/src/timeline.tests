@@ -11,7 +11,7 @@ fn measured(tab: BrowserTab, name: Str) -> (Int, Int, Int) {
   slot = tab.bounding_box(css(".slot", showing: name))
   lanes = tab.bounding_boxes(css(".computers li"))
   lane = lanes.find_where(it => (it.y - slot.y).abs() < 2.0) else panic("it's in no lane")
-  whole = (slot.x - ticks[0].x, slot.width)
+  whole = (slot.x - ticks[1].x, slot.width)
   (
     lane + 1,
     (whole.0 / minute).round().to_int_clamped(-999, 999),
@@ -21,10 +21,10 @@ fn measured(tab: BrowserTab, name: Str) -> (Int, Int, Int) {
 
 test "each block is drawn in its computer's lane, at its time" {
   tab = open_tab("/")
-  expect tab.texts(css(".tick"))[..2] == ["3:30", "3:45"]
+  expect tab.texts(css(".tick"))[..2] == ["3:15", "3:30"]
   expect measured(tab, "Omar") == (4, 20, 45)
   expect measured(tab, "Luis") == (2, 2, 45)
-  expect measured(tab, "Jun") == (6, -15, 40)
+  expect measured(tab, "Jun") == (6, -20, 45)
 }
 
 test "as the clock moves on, turns become sessions" {

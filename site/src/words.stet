@@ -43,7 +43,7 @@ pub fn seating(schedule: Schedule, extension: Extension) -> Text {
   }
 }
 
-fn booking_of(schedule: Schedule, visitor: Int) -> Booking? {
+pub fn booking_of(schedule: Schedule, visitor: Int) -> Booking? {
   schedule.bookings[try last_booking(schedule.bookings, visitor)]
 }
 

@@ -1,0 +1,90 @@
+// All that the librarian is told about a request, and the words that it's told in.
+import ./advice { recommend }
+import ./extension { Extension, Seating, longest_extension }
+import ./outlook { Outlook, outlook, solutions }
+import ./room { Request, Room }
+import ./words { span }
+
+pub data Briefing {
+  request: Request,
+  // What each length would do if nobody changed seats.
+  staying: Outlook,
+  solutions: List<Seating>,
+  advised: Extension?,
+}
+
+pub fn briefings(room: Room) -> List<Briefing> {
+  advice = recommend(room)
+  room.requests.map(request => Briefing {
+    request,
+    staying: outlook(room, request.visitor.id, :stay),
+    solutions: solutions(room, request),
+    advised: advice.first_where(extension => extension.visitor == request.visitor.id),
+  })
+}
+
+pub fn Briefing.is_harmless(self) -> Bool { @staying.verdicts[@request.minutes - 1] == :harmless }
+
+pub fn Briefing.harmless_words(self) -> Text {
+  match @staying.longest_harmless {
+    0 => "None"
+    else => span(@staying.longest_harmless)
+  }
+}
+
+// What happens beyond the longest harmless extension.
+pub fn Briefing.longer_words(self, room: Room) -> Text {
+  delayed = @staying.at_risk.map(it => "{it.visitor.name} (from {span(it.minutes)})").join(", ")
+  if @staying.obstacle is not some(obstacle) {
+    if delayed.is_empty() { return "{span(longest_extension)} is the most at one time." }
+    return "Would delay {delayed}."
+  }
+
+  stop = words.obstacle(obstacle, room.schedule.closing)
+  if delayed.is_empty() { return "Would {stop}." }
+  "Would delay {delayed}. Over {span(@staying.longest_possible())} would {stop}."
+}
+
+pub fn Briefing.seats_words(self, room: Room) -> Text {
+  if @is_harmless() { return "Not needed." }
+  if @solutions.first() is some(seating) {
+    return "Solves it: {words.seating(room.schedule, @request.in_full(seating))}."
+  }
+
+  if @advised is some(extension) and extension.seating != :stay {
+    return "Helps, but doesn’t solve it."
+  }
+
+  "Wouldn’t solve it."
+}
+
+pub fn Briefing.advice_words(self, room: Room) -> Text {
+  extension = @advised else return "Decline{@reason_for(0)}."
+  amount = if extension.minutes == @request.minutes {
+    "Grant all {span(extension.minutes)}"
+  } else {
+    "Shorten to {span(extension.minutes)}"
+  }
+
+  if extension.seating != :stay {
+    return "{amount}, if {words.seating(room.schedule, extension)}."
+  }
+
+  if extension.minutes == @request.minutes { return "{amount}." }
+  "{amount}{@reason_for(extension.minutes)}."
+}
+
+// Why no more than `minutes` is advised.
+fn Briefing.reason_for(self, minutes: Size) -> Str {
+  one_more = @staying.verdicts[minutes]
+  if not @solutions.is_empty() or one_more is some(:harmless | :within_limit) {
+    return ", to leave room for the requests above"
+  }
+
+  if one_more == :over_limit { return ", to keep everyone within the limit" }
+  if @staying.obstacle == :closing {
+    ", since the room is closing"
+  } else {
+    ", since the computer is booked"
+  }
+}

@@ -1,0 +1,73 @@
+// One request, with what it would do and the buttons that answer it.
+import ./briefing { Briefing }
+import ./desk
+import ./equipment_icons { EquipmentIcons }
+import ./queue
+import ./room { Request }
+import ./words { clock, pc, span }
+
+// A request lapses with its session, so one that's this near the end is flagged.
+const urgent_minutes = 5
+
+pub view RequestCard(briefing: Briefing) {
+  <article class="request" aria-label="{briefing.request.visitor.name}’s request">
+    <Heading request={briefing.request}/>
+    <Facts briefing={briefing}/>
+    <Answers briefing={briefing}/>
+  </article>
+}
+
+view Heading(request: Request) {
+  <header>
+    <h3>{request.visitor.name} <EquipmentIcons equipment={request.visitor.needs}/></h3>
+    <b class="asked">"asks for {span(request.minutes)}"</b>
+    if words.booking_of(desk.room.schedule, request.visitor.id) is some(booking) {
+      left = booking.end - desk.room.now
+      <small class="where" class.urgent={left <= urgent_minutes}>
+        "{pc(booking.computer)} until {clock(booking.end)} · {span(left)} left"
+      </small>
+    }
+    if not request.reason.is_empty() { <q>{request.reason}</q> }
+  </header>
+}
+
+view Facts(briefing: Briefing) {
+  <dl>
+    <dt>"Longest harmless"</dt>
+    <dd class="harmless" class.good={briefing.staying.longest_harmless > 0}>
+      {briefing.harmless_words()}
+    </dd>
+    <dt>"Any longer"</dt>
+    <dd>{briefing.longer_words(desk.room)}</dd>
+    <dt>"Changing seats"</dt>
+    <dd class.good={not briefing.is_harmless() and not briefing.solutions.is_empty()}>
+      {briefing.seats_words(desk.room)}
+    </dd>
+    <dt>"Advice"</dt>
+    <dd class="advice">{briefing.advice_words(desk.room)}</dd>
+  </dl>
+}
+
+// The next card slides under the pointer as this one goes, so a double click's second half is
+// ignored.
+view Answers(briefing: Briefing) {
+  visitor = briefing.request.visitor
+
+  <footer class="row">
+    if briefing.advised is some(extension) {
+      <button
+        class="primary"
+        aria-label="Grant {span(extension.minutes)} to {visitor.name}"
+        on.click={if event.click_count < 2 { queue.grant(extension) }}
+      >
+        "Grant {span(extension.minutes)}"
+      </button>
+    }
+    <button
+      aria-label="Decline {visitor.name}’s request"
+      on.click={if event.click_count < 2 { queue.decline(visitor) }}
+    >
+      "Decline"
+    </button>
+  </footer>
+}

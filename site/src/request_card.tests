@@ -1,0 +1,61 @@
+import test_tabs { css, open_tab }
+import ./reading { askers, facts, has_block }
+
+with test_tabs
+
+test "each request shows what's harmless, who'd be delayed, and whether seats solve it" {
+  tab = open_tab("/")
+  expect askers(tab) == ["Maya", "Walter", "Priya"]
+  expect tab.texts(css(".where"))[0] == "PC 1 until 3:25 · 5 min left"
+
+  expect facts(tab, "Maya") == [
+    "None",
+    "Would delay Tom (from 1 min). Over 45 min would run into Ingrid’s reservation at 4:10.",
+    "Solves it: Maya moves to PC 4 at 3:25.",
+    "Grant all 20 min, if Maya moves to PC 4 at 3:25.",
+  ]
+  expect facts(tab, "Walter") == [
+    "10 min",
+    "Would run into Grace’s reservation at 3:40.",
+    "Solves it: Walter moves to PC 4 at 3:30.",
+    "Shorten to 10 min, to leave room for the requests above.",
+  ]
+
+  // From 14 minutes on, Luis takes the adjustable desk at 3:45, which Edith is waiting for.
+  expect facts(tab, "Priya") == [
+    "None",
+    "Would delay Luis (from 1 min), Edith (from 14 min).",
+    "Wouldn’t solve it.",
+    "Shorten to 6 min, to keep everyone within the limit.",
+  ]
+}
+
+test "granting one request changes the seats, and what's said of the others" {
+  tab = open_tab("/")
+  tab.click("Grant 20 min to Maya")
+  expect tab.is_visible("Maya was given 20 min more. Maya moves to PC 4 at 3:25.")
+  expect has_block(tab, "Maya moves to PC 4, 3:25–3:45")
+  expect facts(tab, "Walter")[2..]
+    == ["Wouldn’t solve it.", "Shorten to 10 min, since the computer is booked."]
+}
+
+test "declining leaves the session as it was" {
+  tab = open_tab("/")
+  tab.click("Decline Walter’s request")
+  expect askers(tab) == ["Maya", "Priya"] and has_block(tab, "Walter is at PC 3, to 3:30")
+}
+
+test "all the advice can be followed at once" {
+  tab = open_tab("/")
+  tab.click("Answer all 3 as advised")
+  expect tab.is_visible("Nobody is asking for more time.")
+  expect has_block(tab, "Walter is at PC 3, to 3:40")
+    and has_block(tab, "Priya is at PC 2, to 3:38")
+  expect has_block(tab, "Luis is expected at PC 2, 3:38–4:23")
+}
+
+test "a request that isn't answered in time lapses" {
+  tab = open_tab("/")
+  tab.click("+5 min")
+  expect askers(tab) == ["Walter", "Priya"]
+}

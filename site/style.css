@@ -15,6 +15,9 @@
   --harmless: light-dark(#2c7a4b, #74cf98);
   --within-limit: light-dark(#8f5a00, #f0c060);
   --over-limit: light-dark(#b3261e, #ff9c92);
+  --harmless-fill: light-dark(#4fa873, #4fa873);
+  --within-limit-fill: light-dark(#eeb442, #d9a23a);
+  --over-limit-fill: light-dark(#d9594c, #d9594c);
   --reserved: light-dark(#623f91, #d2bcf2);
   --reserved-soft: light-dark(#ece3f7, #372a4b);
 }

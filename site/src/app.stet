@@ -4,6 +4,7 @@ import widgets/tooltips
 import ./request_list { RequestList }
 import ./timeline { Timeline }
 import ./top_bar { TopBar }
+import ./waiting_line { WaitingLine }
 
 view Page() {
   <div>
@@ -14,6 +15,10 @@ view Page() {
         <section class="panel" aria-labelledby="room-title">
           <header><h2 id="room-title">"The room"</h2></header>
           <Timeline/>
+        </section>
+        <section class="panel" aria-labelledby="line-title">
+          <header><h2 id="line-title">"Waiting line"</h2></header>
+          <WaitingLine/>
         </section>
       </div>
     </main>

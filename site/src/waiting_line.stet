@@ -1,0 +1,70 @@
+// The people who are waiting, with when and where each will sit down.
+import fields
+import extra/data_table
+import ./desk
+import ./equipment_icons { EquipmentIcons }
+import ./forecast { Waiter }
+import ./schedule { Booking }
+import ./words { clock, pc, span }
+
+data Row { place: Int, waiter: Waiter, turn: Booking? }
+Row is fields.Fields
+
+fn column(field: Str, label: Str) -> data_table.Column {
+  // The order of the line is who goes first, so it can't be sorted.
+  data_table.column(field, label, sortable: false, has_data: false)
+}
+
+pub view WaitingLine() {
+  live turns = desk.room.turns()
+  live rows = List.filled_by(@turns.size, place => Row {
+    place: place + 1,
+    waiter: desk.room.line[place],
+    turn: @turns[place],
+  })
+
+  live columns = [
+    column("who", "Who"),
+    column("wants", "Wants"),
+    column("turn", "Sits down"),
+    column("wait", "Wait"),
+    column("delay", "Delayed by extensions"),
+  ]
+  live table = data_table.table(@rows, row => "{row.waiter.visitor.id}", @columns, is_paged: false)
+
+  <data_table.Table table={@table} label="Waiting line" empty="Nobody is waiting." class="line">
+    view cell(row, field) { <Cell row={row} field={field}/> }
+  </data_table.Table>
+}
+
+view Cell(row: Row, field: Str) {
+  visitor = row.waiter.visitor
+
+  match field {
+    "who" => <span class="who">
+      <small>"{row.place}. "</small><b>{visitor.name}</b><EquipmentIcons equipment={visitor.needs}/>
+    </span>
+    "wants" => <span class="wants">{span(row.waiter.minutes)}</span>
+    "turn" => <span class="turn" class.danger={row.turn is none}>{turn_words(row)}</span>
+    "wait" => <span class="wait">
+      if row.turn is some(turn) { {span(turn.start - desk.room.now)} } else { "–" }
+    </span>
+    else => <Allowance used={row.waiter.delay}/>
+  }
+}
+
+fn turn_words(row: Row) -> Text {
+  turn = row.turn else return "No turn today"
+  is_cut_short = turn.end - turn.start < row.waiter.minutes
+  "{clock(turn.start)} at {pc(turn.computer)}{if is_cut_short { ", until closing" } else { "" }}"
+}
+
+// How much of the library's limit a waiter has used up.
+view Allowance(used: Int) {
+  limit = desk.room.limit
+
+  <span class="allowance" class.over={used > limit}>
+    <span class="gauge"><i style.width="{100 * used / max(used, max(limit, 1))}%"></i></span>
+    "{used} of {limit} min"
+  </span>
+}

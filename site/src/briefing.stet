@@ -5,6 +5,8 @@ import ./outlook { Outlook, outlook, solutions }
 import ./room { Request, Room }
 import ./words { span }
 
+const most_solutions = 3
+
 pub data Briefing {
   request: Request,
   // What each length would do if nobody changed seats.
@@ -24,6 +26,20 @@ pub fn briefings(room: Room) -> List<Briefing> {
 }
 
 pub fn Briefing.is_harmless(self) -> Bool { @staying.verdicts[@request.minutes - 1] == :harmless }
+
+// The seatings to choose among: staying, a few that solve it, and those that are advised or chosen.
+pub fn Briefing.seatings(self, chosen: Seating) -> List<Seating> {
+  var seatings: List<Seating> = [:stay]
+  if not @is_harmless() {
+    seatings.extend(@solutions[..min(@solutions.size, most_solutions)])
+  }
+
+  for seating in [@advised?.seating else :stay, chosen] {
+    if not seatings.has(seating) { seatings.push(seating) }
+  }
+
+  seatings
+}
 
 pub fn Briefing.harmless_words(self) -> Text {
   match @staying.longest_harmless {

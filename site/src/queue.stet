@@ -1,10 +1,42 @@
-// The state of the queue of requests, and the ways to answer them.
-import ./briefing
+// The state of the queue of requests: what's chosen for each, and the ways to answer them.
+import ./briefing { Briefing }
 import ./desk
-import ./extension { Extension }
+import ./extension { Extension, seat_changes }
+import ./room { Request }
 import ./schedule { Visitor }
 
+// What the librarian has chosen for a request, in place of the advice.
+data Draft { request: Request, extension: Extension }
+
+var drafts: List<Draft> = []
+
 pub live briefings = briefing.briefings(desk.room)
+
+pub fn choice_for(briefing: Briefing) -> Extension {
+  draft = @drafts.first_where(it => it.request == briefing.request)
+  draft?.extension else briefing.advised else briefing.request.in_full(:stay)
+}
+
+pub fn choose(request: Request, extension: Extension) {
+  forget_choice(request)
+  @drafts.push(Draft { request, extension })
+}
+
+pub fn forget_choice(request: Request) { @drafts.retain(draft => draft.request != request) }
+
+// A choice outlasts the ticks of the clock, but not its request, nor the people that it would move.
+task forget_outdated_choices {
+  restart on desk.room
+
+  @drafts.retain(
+    draft => desk.room.requests.has(draft.request) and is_still_offered(draft.extension)
+  )
+}
+
+fn is_still_offered(extension: Extension) -> Bool {
+  extension.seating == :stay
+    or seat_changes(desk.room.schedule, extension.visitor, desk.room.now).has(extension.seating)
+}
 
 pub fn grant(extension: Extension) { desk.run(:answer([extension], [])) }
 

@@ -1,6 +1,9 @@
 // One request, with what it would do and the buttons that answer it.
 import ./briefing { Briefing }
+import ./chooser { Chooser }
 import ./desk
+import ./extension { Extension }
+import ./trial { verdict_on }
 import ./equipment_icons { EquipmentIcons }
 import ./queue
 import ./room { Request }
@@ -10,10 +13,13 @@ import ./words { clock, pc, span }
 const urgent_minutes = 5
 
 pub view RequestCard(briefing: Briefing) {
+  live choice = queue.choice_for(briefing)
+
   <article class="request" aria-label="{briefing.request.visitor.name}’s request">
     <Heading request={briefing.request}/>
     <Facts briefing={briefing}/>
-    <Answers briefing={briefing}/>
+    <Chooser briefing={briefing} choice={@choice}/>
+    <Answers briefing={briefing} choice={@choice}/>
   </article>
 }
 
@@ -50,24 +56,34 @@ view Facts(briefing: Briefing) {
 
 // The next card slides under the pointer as this one goes, so a double click's second half is
 // ignored.
-view Answers(briefing: Briefing) {
+view Answers(briefing: Briefing, choice: Extension) {
+  live verdict = verdict_on(desk.room, [choice])
+  live is_over_limit = @verdict == :over_limit
+  live label = "Grant {span(choice.minutes)}{if @is_over_limit { " anyway" } else { "" }}"
+
   visitor = briefing.request.visitor
 
   <footer class="row">
-    if briefing.advised is some(extension) {
-      <button
-        class="primary"
-        aria-label="Grant {span(extension.minutes)} to {visitor.name}"
-        on.click={if event.click_count < 2 { queue.grant(extension) }}
-      >
-        "Grant {span(extension.minutes)}"
-      </button>
-    }
     <button
+      class.primary={choice == briefing.advised}
+      class.danger={@is_over_limit}
+      disabled={@verdict is none}
+      aria-label="{@label} to {visitor.name}"
+      on.click={if event.click_count < 2 { queue.grant(choice) }}
+    >
+      {@label}
+    </button>
+    <button
+      class.primary={briefing.advised is none}
       aria-label="Decline {visitor.name}’s request"
       on.click={if event.click_count < 2 { queue.decline(visitor) }}
     >
       "Decline"
     </button>
+    if briefing.advised is some(advised) and choice != advised {
+      <button class="ghost small end" on.click={queue.forget_choice(briefing.request)}>
+        "Back to the advice"
+      </button>
+    }
   </footer>
 }

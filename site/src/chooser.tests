@@ -1,0 +1,72 @@
+import test_tabs { BrowserTab, css, open_tab }
+import ./reading { has_block }
+
+with test_tabs
+
+fn consequences(tab: BrowserTab, name: Str) -> List<Text> {
+  tab.texts(css("[aria-label='{name}’s request'] .consequences p"))
+}
+
+// How many of the ruler's minutes are harmless, within the limit, over it, and impossible.
+fn notches(tab: BrowserTab, name: Str) -> List<Int> {
+  ["harmless", "within_limit", "over_limit", "impossible"].map(verdict => {
+    tab.count(css("[aria-label='{name}’s request'] .notches [data-verdict={verdict}]"))
+  })
+}
+
+test "the ruler colors each minute, for the seating that's chosen" {
+  tab = open_tab("/")
+  expect notches(tab, "Walter") == [10, 0, 0, 50] and notches(tab, "Priya") == [0, 6, 54, 0]
+  expect notches(tab, "Maya") == [25, 0, 0, 35]
+  tab.click("Maya stays at PC 1")
+  expect notches(tab, "Maya") == [0, 10, 35, 15]
+}
+
+test "sliding shows exactly who would wait, and for how long" {
+  tab = open_tab("/")
+  expect consequences(tab, "Priya")
+    == ["6 min is within the limit.", "Luis waits 6 min longer (10 in all): 3:32 → 3:38."]
+  tab.type("Minutes for Priya", "20")
+  expect consequences(tab, "Priya") == [
+    "20 min goes over the limit.",
+    "Luis waits 13 min longer (17 in all): 3:32 → 3:45.",
+    "Edith waits 45 min longer: 3:45 → 4:30.",
+  ]
+  tab.click("Back to the advice")
+  expect tab.value("Minutes for Priya") == "6"
+}
+
+test "a request can be shortened" {
+  tab = open_tab("/")
+  tab.type("Minutes for Walter", "4")
+  expect consequences(tab, "Walter") == ["4 min delays nobody."]
+  tab.click("Grant 4 min to Walter")
+  expect has_block(tab, "Walter is at PC 3, to 3:34")
+}
+
+test "the librarian can go over the limit, but not into a reservation" {
+  tab = open_tab("/")
+  tab.type("Minutes for Walter", "11")
+  expect consequences(tab, "Walter") == ["11 min would run into Grace’s reservation at 3:40."]
+  expect tab.is_disabled("Grant 11 min to Walter")
+  tab.type("Minutes for Priya", "7")
+  tab.click("Grant 7 min anyway to Priya")
+  expect tab.texts(css(".allowance.over")) == ["11 of 10 min"]
+}
+
+test "a choice lasts as the clock ticks, and is judged again when another request takes its seat" {
+  tab = open_tab("/")
+  tab.click("Walter moves to PC 4 at 3:30")
+  tab.type("Minutes for Walter", "15")
+  tab.click("+1 min")
+  expect consequences(tab, "Walter") == ["15 min delays nobody."]
+  tab.click("Grant 20 min to Maya")
+  expect consequences(tab, "Walter") == ["15 min would run into Maya’s extra time at 3:25."]
+  expect tab.is_disabled("Grant 15 min to Walter")
+}
+
+test "a double click answers one request only" {
+  tab = open_tab("/")
+  tab.double_click("Decline Maya’s request")
+  expect tab.count(css(".request")) == 2
+}

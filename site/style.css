@@ -32,8 +32,13 @@ main {
   padding: 1rem var(--page-margin) 3rem;
 }
 
-@media (min-width: 64rem) {
-  main { grid-template-columns: clamp(24rem, 32vw, 30rem) minmax(0, 1fr) }
+/* On a wide screen each column scrolls by itself, so a preview stays in sight of its request. */
+@media screen and (min-width: 64rem) and (min-height: 36rem) {
+  .page { display: grid; grid-template-rows: auto minmax(0, 1fr); height: 100dvh }
+  main { grid-template: minmax(0, 1fr) / clamp(26rem, 35vw, 32rem) minmax(0, 1fr); gap: 0; padding: 0 }
+  main > * { position: relative; max-height: 100%; padding: 1rem var(--page-margin) 2rem; overflow-y: auto; scrollbar-width: thin }
+  main > :first-child { padding-right: 0.6rem }
+  main > :last-child { padding-left: 0.6rem }
 }
 
 h2, h3 { margin: 0; font-family: var(--font-heading); font-size: 1.3rem }

@@ -2,18 +2,18 @@
 import widgets/toasts
 import widgets/tooltips
 import ./request_list { RequestList }
-import ./timeline { Timeline }
+import ./timeline { PreviewNotice, Timeline }
 import ./top_bar { TopBar }
 import ./waiting_line { WaitingLine }
 
 view Page() {
-  <div>
+  <div class="page">
     <TopBar/>
     <main>
       <RequestList/>
       <div class="room">
         <section class="panel" aria-labelledby="room-title">
-          <header><h2 id="room-title">"The room"</h2></header>
+          <header><h2 id="room-title">"The room"</h2><PreviewNotice/></header>
           <Timeline/>
         </section>
         <section class="panel" aria-labelledby="line-title">

@@ -1,7 +1,10 @@
 // What the timeline shows: the stretch of the day that it covers, and a block for each booking and
 // each turn.
+import ./delays { Delay }
+import ./extension { Extension, last_booking }
 import ./room { Room }
 import ./schedule { Booking, Visitor }
+import ./trial { Trial }
 
 const minutes_of_past = 10
 const least_minutes = 100
@@ -32,16 +35,47 @@ pub fn Axis.ticks(self) -> List<Int> {
   ticks
 }
 
-pub type Role = session | reservation | continuation | turn
+// An `extra` is time that's only being previewed.
+pub type Role = session | reservation | continuation | turn | extra
 
 // A block keeps its `id` as it's moved or seated, so that it can slide from place to place.
-pub data Block { key id: Text, role: Role, visitor: Visitor, computer: Int, start: Int, end: Int }
+pub data Block {
+  key id: Text,
+  role: Role,
+  visitor: Visitor,
+  computer: Int,
+  start: Int,
+  end: Int,
+  delay: Delay? = none,
+}
 
 pub fn blocks(room: Room) -> List<Block> {
-  booked = room.schedule.bookings.map(booking => block(booking, role_of(booking, room.now)))
-  turns = room.turns().filter_map(turn => turn.map(booking => block(booking, :turn)))
-  (booked + turns).sorted_by(it => (it.visitor.id, it.start))
+  in_order(booked_blocks(room.schedule.bookings, room.now) + turn_blocks(room.turns(), []))
 }
+
+// The room as it would be after an extension, whose extra time is a block of its own.
+pub fn previewed_blocks(room: Room, extension: Extension, trial: Trial) -> List<Block> {
+  var booked = booked_blocks(trial.schedule.bookings, room.now)
+  own = last_booking(trial.schedule.bookings, extension.visitor) else panic("it was just extended")
+  start = booked[own].end - extension.minutes
+  extra = Block { ..booked[own], id: "extra", role: :extra, start }
+  if booked[own].start == start { _ = booked.remove(own) } else { booked[own].end = start }
+  in_order(booked + [extra] + turn_blocks(trial.turns, trial.delays))
+}
+
+fn booked_blocks(bookings: [Booking], now: Int) -> List<Block> {
+  bookings.map(booking => block(booking, role_of(booking, now)))
+}
+
+fn turn_blocks(turns: [Booking?], delays: [Delay]) -> List<Block> {
+  turns.filter_map(turn => turn).map(turn => Block {
+    ..block(turn, :turn),
+    delay: delays.first_where(delay => delay.waiter.visitor == turn.visitor),
+  })
+}
+
+// Blocks stay in one order in the page, since a browser won't slide an element that it's reordered.
+fn in_order(blocks: [Block]) -> List<Block> { blocks.sorted_by(it => (it.visitor.id, it.start)) }
 
 fn role_of(booking: Booking, now: Int) -> Role {
   if booking.start <= now { return :session }

@@ -10,6 +10,8 @@
   overflow-wrap: anywhere;
 }
 
+.previewed { border-color: var(--extra); box-shadow: 0 0 0 1px var(--extra) }
+
 header {
   display: flex;
   flex-wrap: wrap;

@@ -5,6 +5,7 @@ import ./desk
 import ./extension { Extension }
 import ./trial { verdict_on }
 import ./equipment_icons { EquipmentIcons }
+import ./preview
 import ./queue
 import ./room { Request }
 import ./words { clock, pc, span }
@@ -15,7 +16,17 @@ const urgent_minutes = 5
 pub view RequestCard(briefing: Briefing) {
   live choice = queue.choice_for(briefing)
 
-  <article class="request" aria-label="{briefing.request.visitor.name}’s request">
+  visitor = briefing.request.visitor
+
+  <article
+    class="request"
+    class.previewed={preview.current?.extension.visitor == visitor.id}
+    aria-label="{visitor.name}’s request"
+    on.pointerenter={preview.point_at(visitor.id)}
+    on.pointerleave={preview.point_at(none)}
+    on.focusin={preview.focus(visitor.id)}
+    on.focusout={preview.focus(none)}
+  >
     <Heading request={briefing.request}/>
     <Facts briefing={briefing}/>
     <Chooser briefing={briefing} choice={@choice}/>
@@ -54,8 +65,6 @@ view Facts(briefing: Briefing) {
   </dl>
 }
 
-// The next card slides under the pointer as this one goes, so a double click's second half is
-// ignored.
 view Answers(briefing: Briefing, choice: Extension) {
   live verdict = verdict_on(desk.room, [choice])
   live is_over_limit = @verdict == :over_limit
@@ -69,14 +78,14 @@ view Answers(briefing: Briefing, choice: Extension) {
       class.danger={@is_over_limit}
       disabled={@verdict is none}
       aria-label="{@label} to {visitor.name}"
-      on.click={if event.click_count < 2 { queue.grant(choice) }}
+      on.click={queue.grant(choice)}
     >
       {@label}
     </button>
     <button
       class.primary={briefing.advised is none}
       aria-label="Decline {visitor.name}’s request"
-      on.click={if event.click_count < 2 { queue.decline(visitor) }}
+      on.click={queue.decline(visitor)}
     >
       "Decline"
     </button>

@@ -111,7 +111,7 @@ ul { list-style: none; margin: 0; padding: 0 }
 [data-role="session"] { background: var(--session); color: var(--on-session) }
 [data-role="reservation"] { background: var(--reserved-soft); border-color: var(--reserved); color: var(--reserved) }
 [data-role="turn"] { background: var(--card); border: 1px dashed var(--muted-foreground); color: var(--foreground) }
-[data-role="continuation"] { background: var(--extra); color: var(--on-session) }
+[data-role="continuation"], [data-role="extra"] { background: var(--extra); color: var(--on-session) }
 
 .legend {
   display: flex;
@@ -123,3 +123,17 @@ ul { list-style: none; margin: 0; padding: 0 }
 
 .legend li { display: flex; align-items: center; gap: 0.35rem; margin: 0 }
 .legend i { width: 1.1rem; height: 0.7rem; border-radius: 3px }
+
+.late { margin-left: 0.4rem; color: var(--within-limit) }
+.late.over { color: var(--over-limit) }
+
+.block:has(.late) {
+  --fill: var(--within-limit-fill);
+  border: 1px solid var(--fill);
+  background: color-mix(in srgb, var(--fill) 20%, var(--card));
+}
+
+.block:has(.late.over) { --fill: var(--over-limit-fill) }
+
+.notice { margin-left: 0.5rem; color: var(--muted-foreground) }
+.previewing { padding: 0.1rem 0.6rem; border-radius: 1rem; background: var(--extra); color: var(--on-session); font-size: 0.8125rem; font-weight: 600 }

@@ -2,12 +2,16 @@
 import ./chart { Axis, Block, Role }
 import ./desk
 import ./equipment_icons { EquipmentIcons }
+import ./preview
 import ./schedule { Computer }
-import ./words { clock, pc }
+import ./words { clock, pc, span }
 
 pub view Timeline() {
   live axis = chart.axis(desk.room)
-  live blocks = chart.blocks(desk.room)
+  live blocks = match preview.current {
+    some(shown) => chart.previewed_blocks(desk.room, shown.extension, shown.trial)
+    none => chart.blocks(desk.room)
+  }
 
   <div class="timeline" style.--lanes={desk.room.schedule.computers.size}>
     <ul class="computers" aria-label="Computers">
@@ -63,14 +67,41 @@ view BlockView(block: Block, axis: Axis) {
     style.--lane={block.computer}
   >
     <div class="block" role="img" data-role={block.role.name} aria-label={summary(block)}>
-      <b>{block.visitor.name} <EquipmentIcons equipment={block.visitor.needs}/></b>
-      <small>{times(block)}</small>
+      <Caption block={block}/>
     </div>
   </li>
 }
 
+view Caption(block: Block) {
+  if block.role == :extra {
+    <b>"+{block.end - block.start}"</b>
+  } else {
+    <b>
+      {block.visitor.name}
+      <EquipmentIcons equipment={block.visitor.needs}/>
+      if block.delay is some(delay) {
+        <span class="late" class.over={not delay.is_within(desk.room.limit)}>
+          "+{span(block.start - delay.from)}"
+        </span>
+      }
+    </b>
+  }
+  <small>{times(block)}</small>
+}
+
+// Says whether the timeline shows the room as it is.
+pub view PreviewNotice() {
+  if preview.current is some(shown) {
+    <span class="notice previewing">
+      "Preview: if {shown.name} gets {span(shown.extension.minutes)}"
+    </span>
+  } else if not desk.room.requests.is_empty() {
+    <small class="notice">"Point at a request to preview it here."</small>
+  }
+}
+
 fn times(block: Block) -> Text {
-  if block.role == :session { return "to {clock(block.end)}" }
+  if block.role is :session | :extra { return "to {clock(block.end)}" }
   "{clock(block.start)}–{clock(block.end)}"
 }
 
@@ -83,4 +114,5 @@ table verb(role: Role) -> Str {
   :reservation  => "has reserved"
   :continuation => "moves to"
   :turn         => "is expected at"
+  :extra        => "would have extra time at"
 }

@@ -6,3 +6,6 @@
 .gauge { display: flex; width: 4rem; height: 0.45rem; overflow: hidden; border-radius: 1rem; background: var(--border) }
 .gauge i { background: var(--within-limit-fill) }
 .over .gauge i { background: var(--over-limit-fill) }
+
+.line :global(tr) { --row-background: var(--card) }
+.would { color: var(--extra) }

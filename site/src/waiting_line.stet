@@ -4,15 +4,16 @@ import extra/data_table
 import ./desk
 import ./equipment_icons { EquipmentIcons }
 import ./forecast { Waiter }
+import ./preview
 import ./schedule { Booking }
 import ./words { clock, pc, span }
 
 data Row { place: Int, waiter: Waiter, turn: Booking? }
 Row is fields.Fields
 
-fn column(field: Str, label: Str) -> data_table.Column {
+fn column(field: Str, label: Str, width: data_table.Width? = none) -> data_table.Column {
   // The order of the line is who goes first, so it can't be sorted.
-  data_table.column(field, label, sortable: false, has_data: false)
+  data_table.column(field, label, sortable: false, width: width, has_data: false)
 }
 
 pub view WaitingLine() {
@@ -24,11 +25,11 @@ pub view WaitingLine() {
   })
 
   live columns = [
-    column("who", "Who"),
-    column("wants", "Wants"),
+    column("who", "Who", width: 140),
+    column("wants", "Wants", width: 90),
     column("turn", "Sits down"),
-    column("wait", "Wait"),
-    column("delay", "Delayed by extensions"),
+    column("wait", "Wait", width: 100),
+    column("delay", "Delayed by extensions", width: 190),
   ]
   live table = data_table.table(@rows, row => "{row.waiter.visitor.id}", @columns, is_paged: false)
 
@@ -45,7 +46,7 @@ view Cell(row: Row, field: Str) {
       <small>"{row.place}. "</small><b>{visitor.name}</b><EquipmentIcons equipment={visitor.needs}/>
     </span>
     "wants" => <span class="wants">{span(row.waiter.minutes)}</span>
-    "turn" => <span class="turn" class.danger={row.turn is none}>{turn_words(row)}</span>
+    "turn" => <TurnCell row={row}/>
     "wait" => <span class="wait">
       if row.turn is some(turn) { {span(turn.start - desk.room.now)} } else { "–" }
     </span>
@@ -53,10 +54,17 @@ view Cell(row: Row, field: Str) {
   }
 }
 
-fn turn_words(row: Row) -> Text {
-  turn = row.turn else return "No turn today"
-  is_cut_short = turn.end - turn.start < row.waiter.minutes
-  "{clock(turn.start)} at {pc(turn.computer)}{if is_cut_short { ", until closing" } else { "" }}"
+view TurnCell(row: Row) {
+  <span class="turn" class.danger={row.turn is none}>{turn_words(row.waiter, row.turn)}</span>
+  if preview.current?.trial.turns.get(row.place - 1) is some(would) and would != row.turn {
+    <b class="would">" → {turn_words(row.waiter, would)}"</b>
+  }
+}
+
+fn turn_words(waiter: Waiter, turn: Booking?) -> Text {
+  booking = turn else return "No turn today"
+  is_cut_short = booking.end - booking.start < waiter.minutes
+  "{clock(booking.start)} at {pc(booking.computer)}{if is_cut_short { ", until closing" } else { "" }}"
 }
 
 // How much of the library's limit a waiter has used up.

@@ -57,5 +57,7 @@ h2, h3 { margin: 0; font-family: var(--font-heading); font-size: 1.3rem }
 
 section > header { display: flex; flex-wrap: wrap; align-items: center; gap: 0.5rem }
 
+section > header > .end { margin-inline-start: auto }
+
 .equipment { display: inline-flex; vertical-align: -0.15em }
 .equipment svg { width: 1.05em; height: 1.05em }

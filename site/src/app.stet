@@ -1,6 +1,9 @@
 // Ten More Minutes: a library desk's queue of requests for extra computer time.
+import icons { Icon }
 import widgets/toasts
 import widgets/tooltips
+import ./desk
+import ./forms
 import ./request_list { RequestList }
 import ./timeline { PreviewNotice, Timeline }
 import ./top_bar { TopBar }
@@ -13,15 +16,27 @@ view Page() {
       <RequestList/>
       <div class="room">
         <section class="panel" aria-labelledby="room-title">
-          <header><h2 id="room-title">"The room"</h2><PreviewNotice/></header>
+          <header>
+            <h2 id="room-title">"The room"</h2>
+            <PreviewNotice/>
+            <button class="end" disabled={desk.room.is_closed()} on.click={forms.open(:reserve)}>
+              <Icon name={icons.calendar_plus}/>"Reserve a computer"
+            </button>
+          </header>
           <Timeline/>
         </section>
         <section class="panel" aria-labelledby="line-title">
-          <header><h2 id="line-title">"Waiting line"</h2></header>
+          <header>
+            <h2 id="line-title">"Waiting line"</h2>
+            <button class="end" disabled={desk.room.is_closed()} on.click={forms.open(:join)}>
+              <Icon name={icons.user_plus}/>"Add to the line"
+            </button>
+          </header>
           <WaitingLine/>
         </section>
       </div>
     </main>
+    <forms.OpenForm/>
     <toasts.ToastList/>
     <tooltips.Tooltips/>
   </div>

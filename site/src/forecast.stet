@@ -85,7 +85,7 @@ fn earliest_turn(schedule: Schedule, waiter: Waiter, now: Minute) -> Booking? {
   best
 }
 
-fn extras(computer: Computer) -> Int {
+pub fn extras(computer: Computer) -> Int {
   [computer.equipment.scanner, computer.equipment.adjustable_desk].count(is_there => is_there)
 }
 

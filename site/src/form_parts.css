@@ -1,0 +1,2 @@
+.minutes { align-items: end }
+.minutes label { width: 6rem }

@@ -1,0 +1,71 @@
+// The pieces that the desk's forms share.
+import widgets/dialog
+import ./day { Command }
+import ./desk
+import ./schedule { Equipment }
+
+// A form in a dialog. It's sent as `command`, which is none while it's incomplete. If the room
+// refuses it, the dialog stays open and says why.
+pub view CommandDialog(
+  title: Str,
+  action_label: Str,
+  command: Command?,
+  children: view(),
+  on.close,
+) {
+  var refused: (Command, Text)? = none
+
+  fn submit() {
+    sent = command else return
+    desk.attempt(sent) catch problem {
+      @refused = (sent, problem.message)
+      return
+    }
+
+    on.close()
+  }
+
+  <dialog.AlertDialog role="dialog" aria-label={title} on.close={on.close()}>
+    <form on.submit={submit()}>
+      <h2>{title}</h2>
+      children()
+      if @refused is some((sent, message)) and sent == command {
+        <p class="alert danger" role="alert">{message}</p>
+      }
+      <footer>
+        <button type="button" on.click={on.close()}>"Cancel"</button>
+        <button class="primary" disabled={command is none}>{action_label}</button>
+      </footer>
+    </form>
+  </dialog.AlertDialog>
+}
+
+pub view NameField(edit name: Text) {
+  <label>"Name" <input autofocus autocomplete="off" maxlength="24" value={edit @name}/></label>
+}
+
+pub view NeedsField(edit needs: Equipment) {
+  <fieldset class="row">
+    <legend>"Needs"</legend>
+    <label><input type="checkbox" checked={edit @needs.scanner}/>"The scanner"</label>
+    <label>
+      <input type="checkbox" checked={edit @needs.adjustable_desk}/>"The adjustable desk"
+    </label>
+  </fieldset>
+}
+
+pub view MinutesField(edit minutes: Int?, usual: [Int], least: Int, most: Int) {
+  <div class="row minutes">
+    <label>"Minutes" <input inputmode="numeric" autocomplete="off" value={edit @minutes}/></label>
+    <div class="segmented" role="group" aria-label="Usual lengths">
+      for length in usual {
+        <button type="button" aria-pressed={@minutes == length} on.click={@minutes = length}>
+          "{length}"
+        </button>
+      }
+    </div>
+  </div>
+  if not (@minutes is some(typed) and least <= typed <= most) {
+    <small class="danger">"Enter from {least} to {most} minutes."</small>
+  }
+}

@@ -1,0 +1,18 @@
+// Which of the desk's forms is open. Any part of the page can open one.
+import ./visitor_forms { JoinForm, ReserveForm }
+
+pub type Form = join | reserve
+
+var current: Form? = none
+
+pub fn open(form: Form) { @current = form }
+
+fn close() { @current = none }
+
+pub view OpenForm() {
+  match @current {
+    some(:join) => <JoinForm on.close={close()}/>
+    some(:reserve) => <ReserveForm on.close={close()}/>
+    none => {}
+  }
+}

@@ -1,7 +1,8 @@
 // Which of the desk's forms is open. Any part of the page can open one.
+import ./request_form { RequestForm }
 import ./visitor_forms { JoinForm, ReserveForm }
 
-pub type Form = join | reserve
+pub type Form = request(visitor: Int?) | join | reserve
 
 var current: Form? = none
 
@@ -11,6 +12,7 @@ fn close() { @current = none }
 
 pub view OpenForm() {
   match @current {
+    some(:request(visitor)) => <RequestForm first_choice={visitor} on.close={close()}/>
     some(:join) => <JoinForm on.close={close()}/>
     some(:reserve) => <ReserveForm on.close={close()}/>
     none => {}

@@ -1,2 +1,10 @@
 section { --gap: 0.75rem; outline: none }
-.all { --gap: 0.35rem; text-align: center }
+
+/* The look's gray buttons would be lost against the paper. */
+button { border: 1px solid var(--border); background: var(--card) }
+button:hover:enabled { border-color: var(--muted-foreground) }
+
+.all { display: flex; align-items: center; justify-content: space-between; gap: 0.75rem; line-height: 1.3 }
+.all button { flex: none }
+
+.empty { border: 1px dashed var(--muted-foreground); border-radius: var(--radius) }

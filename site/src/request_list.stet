@@ -1,5 +1,7 @@
+// The queue of requests, oldest first.
 import icons { Icon }
 import ./desk
+import ./forms
 import ./queue
 import ./request_card { RequestCard }
 import ./words { span }
@@ -8,7 +10,15 @@ pub view RequestList() {
   <section class="stack" aria-labelledby="requests-title" tabindex="-1">
     <header>
       <h2 id="requests-title">"Requests for more time"</h2>
+      <button
+        class="end"
+        disabled={desk.room.sessions_that_may_ask().is_empty()}
+        on.click={forms.open(:request(none))}
+      >
+        <Icon name={icons.hand}/>"New request"
+      </button>
     </header>
+    if queue.briefings.size > 1 { <AnswerAll/> }
     for briefing in queue.briefings key briefing.request.visitor.id {
       <RequestCard briefing={briefing}/>
     }
@@ -16,16 +26,19 @@ pub view RequestList() {
       <div class="empty">
         <Icon name={icons.coffee}/>
         <p>"Nobody is asking for more time."</p>
-      </div>
-    } else if queue.briefings.size > 1 {
-      <div class="stack all">
-        <button on.click={queue.follow_all_advice()}>
-          "Answer all {queue.briefings.size} as advised"
-        </button>
-        <small>
-          "Together, the advised extensions delay nobody beyond the limit of {span(desk.room.limit)}."
-        </small>
+        <small>"When someone does, choose New request, or click their session in the room."</small>
       </div>
     }
   </section>
+}
+
+view AnswerAll() {
+  <div class="all">
+    <small>
+      "Taken together, the advice below delays nobody beyond the limit of {span(desk.room.limit)}."
+    </small>
+    <button class="small" on.click={queue.follow_all_advice()}>
+      "Answer all {queue.briefings.size} as advised"
+    </button>
+  </div>
 }

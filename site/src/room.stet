@@ -49,6 +49,13 @@ pub fn Room.request_of(self, visitor: Int) -> Request? {
   @requests.first_where(request => request.visitor.id == visitor)
 }
 
+// The sessions of those who have no request in the queue, by computer.
+pub fn Room.sessions_that_may_ask(self) -> List<Booking> {
+  @schedule.bookings
+    .filter(booking => booking.is_running(@now) and @request_of(booking.visitor.id) is none)
+    .sorted_by(booking => booking.computer)
+}
+
 pub fn Room.join_line(edit self, name: Str, needs: Equipment, minutes: SessionMinutes) {
   if @is_closed() { fail Refusal.closed }
   @line.push(Waiter { visitor: Visitor { id: @next_id, name, needs }, minutes, joined: @now })

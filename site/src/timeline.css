@@ -100,6 +100,7 @@ ul { list-style: none; margin: 0; padding: 0 }
   white-space: nowrap;
 }
 
+.block:hover { filter: brightness(0.94) }
 .block small { color: inherit; font-size: 0.6875rem; font-weight: 400 }
 .block :global(.equipment) { margin-left: 0.25rem; text-indent: 0 }
 

@@ -1,9 +1,11 @@
 // The room from now until closing, with a lane for each computer.
+import widgets/menus
 import ./chart { Axis, Block, Role }
 import ./desk
 import ./equipment_icons { EquipmentIcons }
+import ./forms
 import ./preview
-import ./schedule { Computer }
+import ./schedule { Computer, Equipment }
 import ./words { clock, pc, span }
 
 pub view Timeline() {
@@ -33,6 +35,8 @@ pub view Timeline() {
     <li><i data-role="reservation"></i>"Reserved"</li>
     <li><i data-role="turn"></i>"Expected from the line"</li>
     <li><i data-role="continuation"></i>"Extra time"</li>
+    <li><EquipmentIcons equipment={Equipment { scanner: true }}/>"Scanner"</li>
+    <li><EquipmentIcons equipment={Equipment { adjustable_desk: true }}/>"Adjustable desk"</li>
   </ul>
 }
 
@@ -66,10 +70,36 @@ view BlockView(block: Block, axis: Axis) {
     style.width="{axis.percent(block.end) - left}%"
     style.--lane={block.computer}
   >
-    <div class="block" role="img" data-role={block.role.name} aria-label={summary(block)}>
-      <Caption block={block}/>
-    </div>
+    <menus.Menu
+      class="block plain"
+      data-role={block.role.name}
+      aria-label={summary(block)}
+      data-tip={summary(block)}
+    >
+      view label() { <Caption block={block}/> }
+      <BlockActions block={block}/>
+    </menus.Menu>
   </li>
+}
+
+view BlockActions(block: Block) {
+  visitor = block.visitor
+
+  if desk.room.session_of(visitor.id) is not none {
+    <menus.MenuItem
+      disabled={desk.room.request_of(visitor.id) is not none}
+      on.click={forms.open(:request(visitor.id))}
+    >
+      "{visitor.name} asks for more time…"
+    </menus.MenuItem>
+  }
+  <menus.MenuItem on.click={desk.run(:remove(visitor))}>
+    match block.role {
+      :reservation => "Cancel {visitor.name}’s reservation"
+      :turn => "{visitor.name} has left the line"
+      else => "{visitor.name} has left"
+    }
+  </menus.MenuItem>
 }
 
 view Caption(block: Block) {

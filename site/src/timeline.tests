@@ -1,4 +1,5 @@
 import test_tabs { BrowserTab, css, open_tab }
+import ./reading { askers, has_block }
 
 with test_tabs
 
@@ -31,7 +32,7 @@ test "as the clock moves on, turns become sessions" {
   tab = open_tab("/")
   expect turns(tab) == ["3:25–3:55", "3:32–4:17", "3:45–4:15", "3:55–4:25"]
   tab.click("+5 min")
-  expect tab.is_visible(css("[aria-label='Tom is at PC 1, to 3:55']"))
+  expect has_block(tab, "Tom is at PC 1, to 3:55")
   expect turns(tab) == ["3:32–4:17", "3:45–4:15", "3:55–4:25"]
 }
 
@@ -42,4 +43,19 @@ test "the afternoon is kept through a reload, until it's started over" {
   expect tab.is_visible("3:35 pm")
   tab.click("Start over")
   expect tab.is_visible("3:20 pm")
+}
+
+test "when someone leaves early, the next person sits down at once" {
+  tab = open_tab("/")
+  tab.click("Maya is at PC 1, to 3:25")
+  tab.click("Maya has left")
+  expect tab.is_visible("Maya left. Tom has PC 1 until 3:50.")
+    and askers(tab) == ["Walter", "Priya"]
+}
+
+test "canceling a reservation gives its computer to the line" {
+  tab = open_tab("/")
+  tab.click("Omar has reserved PC 4, 3:50–4:35")
+  tab.click("Cancel Omar’s reservation")
+  expect has_block(tab, "Luis is expected at PC 4, 3:25–4:10")
 }

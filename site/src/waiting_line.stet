@@ -1,5 +1,6 @@
 // The people who are waiting, with when and where each will sit down.
 import fields
+import icons { Icon }
 import extra/data_table
 import ./desk
 import ./equipment_icons { EquipmentIcons }
@@ -30,6 +31,7 @@ pub view WaitingLine() {
     column("turn", "Sits down"),
     column("wait", "Wait", width: 100),
     column("delay", "Delayed by extensions", width: 190),
+    data_table.actions_column("Actions"),
   ]
   live table = data_table.table(@rows, row => "{row.waiter.visitor.id}", @columns, is_paged: false)
 
@@ -50,7 +52,17 @@ view Cell(row: Row, field: Str) {
     "wait" => <span class="wait">
       if row.turn is some(turn) { {span(turn.start - desk.room.now)} } else { "–" }
     </span>
-    else => <Allowance used={row.waiter.delay}/>
+    "delay" => <Allowance used={row.waiter.delay}/>
+    else => {
+      <button
+        class="ghost icon small"
+        aria-label="Take {visitor.name} out of the line"
+        data-tip="Take out of the line"
+        on.click={desk.run(:remove(visitor))}
+      >
+        <Icon name={icons.x}/>
+      </button>
+    }
   }
 }
 

@@ -24,3 +24,10 @@ test "an empty line says so" {
   for _ in 0..11 { tab.click("+15 min") }
   expect tab.is_visible("Nobody is waiting.")
 }
+
+test "when someone leaves the line, those behind move up" {
+  tab = open_tab("/")
+  tab.click("Take Luis out of the line")
+  expect tab.texts(css(".who b")) == ["Tom", "Edith", "Noor"]
+  expect tab.texts(css(".turn")) == ["3:25 at PC 1", "3:45 at PC 5", "3:32 at PC 2"]
+}

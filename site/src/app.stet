@@ -4,6 +4,7 @@ import widgets/toasts
 import widgets/tooltips
 import ./desk
 import ./forms
+import ./log { DayLog }
 import ./request_list { RequestList }
 import ./timeline { PreviewNotice, Timeline }
 import ./top_bar { TopBar }
@@ -34,6 +35,7 @@ view Page() {
           </header>
           <WaitingLine/>
         </section>
+        <DayLog/>
       </div>
     </main>
     <forms.OpenForm/>

@@ -12,8 +12,20 @@ pub view TopBar() {
         <small>"Closing at {full_clock(desk.room.schedule.closing)}"</small>
       </p>
       <PracticeClock/>
+      <div class="row controls">
+        <Tool label="Undo" disabled={not desk.history.can_undo()} on.click={desk.undo_last()}>
+          <Icon name={icons.undo_2}/>
+        </Tool>
+        <Tool label="Redo" disabled={not desk.history.can_redo()} on.click={desk.redo_last()}>
+          <Icon name={icons.redo_2}/>
+        </Tool>
+      </div>
     </div>
   </header>
+}
+
+view Tool(label: Str, children: view(), ...button) {
+  <button class="ghost icon" aria-label={label} data-tip={label} ...>children()</button>
 }
 
 view PracticeClock() {

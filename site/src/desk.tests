@@ -1,0 +1,65 @@
+import test_tabs { css, open_tab }
+import ./reading { askers, has_block }
+
+with test_tabs
+
+test "undoing a grant brings back the request, the seats and the delay count" {
+  tab = open_tab("/")
+  expect tab.is_disabled("Undo")
+  tab.click("Grant 6 min to Priya")
+  tab.click("Undo")
+  expect askers(tab) == ["Maya", "Walter", "Priya"] and has_block(tab, "Priya is at PC 2, to 3:32")
+  expect tab.texts(css(".allowance"))[1] == "4 of 10 min"
+  tab.click("Redo")
+  tab.reload()
+  expect askers(tab) == ["Maya", "Walter"] and tab.texts(css(".allowance"))[1] == "10 of 10 min"
+}
+
+test "moving the practice clock, and starting over, can be undone" {
+  tab = open_tab("/")
+  tab.click("+15 min")
+  tab.click("Start over")
+  tab.click("Undo")
+  expect tab.is_visible("3:35 pm")
+  tab.click("Undo")
+  expect tab.is_visible("3:20 pm") and tab.is_disabled("Undo")
+}
+
+test "two tabs share the desk, and neither can undo the other's work" {
+  (tab, other) = (open_tab("/"), open_tab("/"))
+  tab.click("Grant 20 min to Maya")
+  other.click("Decline Walter’s request")
+  expect askers(tab) == ["Priya"] and askers(other) == ["Priya"] and tab.is_disabled("Undo")
+}
+
+test "a request that another tab has just granted isn't granted twice" {
+  (tab, other) = (open_tab("/"), open_tab("/", browser: "elsewhere"))
+  other.click("Grant 6 min to Priya")
+  tab.store(:local, "practice", other.stored(:local, "practice"), is_heard: false)
+  tab.click("Grant 6 min to Priya")
+  expect tab.is_visible("That request is no longer in the queue.")
+  tab.reload()
+  expect has_block(tab, "Priya is at PC 2, to 3:38")
+}
+
+test "the log has the latest first" {
+  tab = open_tab("/")
+  tab.click("Decline Maya’s request")
+  tab.click("+5 min")
+  expect tab.texts(css(".log li")) == [
+    "3:25 Tom has PC 1 until 3:55.",
+    "3:25 Dev’s time at PC 4 ended.",
+    "3:25 Maya’s time at PC 1 ended.",
+    "3:20 Maya’s request was declined.",
+    "3:19 Priya asked for 20 min more.",
+  ]
+  tab.click("Show all 22")
+  expect tab.texts(css(".log li")).last() == "2:25 Maya has PC 1 from 2:25 to 3:25."
+}
+
+test "saved data that can't be read doesn't stop the page" {
+  tab = open_tab("/")
+  tab.store(:local, "practice", `{"room":3}`)
+  tab.reload()
+  expect askers(tab) == ["Maya", "Walter", "Priya"]
+}

@@ -1,8 +1,9 @@
 // Which of the desk's forms is open. Any part of the page can open one.
 import ./request_form { RequestForm }
+import ./settings_form { SettingsForm }
 import ./visitor_forms { JoinForm, ReserveForm }
 
-pub type Form = request(visitor: Int?) | join | reserve
+pub type Form = request(visitor: Int?) | join | reserve | settings
 
 var current: Form? = none
 
@@ -15,6 +16,7 @@ pub view OpenForm() {
     some(:request(visitor)) => <RequestForm first_choice={visitor} on.close={close()}/>
     some(:join) => <JoinForm on.close={close()}/>
     some(:reserve) => <ReserveForm on.close={close()}/>
+    some(:settings) => <SettingsForm on.close={close()}/>
     none => {}
   }
 }

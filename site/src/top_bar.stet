@@ -1,6 +1,7 @@
 // The bar along the top, with the room's clock.
 import icons { Icon }
 import ./desk
+import ./forms
 import ./words { full_clock }
 
 pub view TopBar() {
@@ -18,6 +19,9 @@ pub view TopBar() {
         </Tool>
         <Tool label="Redo" disabled={not desk.history.can_redo()} on.click={desk.redo_last()}>
           <Icon name={icons.redo_2}/>
+        </Tool>
+        <Tool label="Room settings" on.click={forms.open(:settings)}>
+          <Icon name={icons.settings}/>
         </Tool>
       </div>
     </div>

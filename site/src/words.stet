@@ -71,6 +71,8 @@ pub fn conflict(what: Conflict) -> Text {
   match what {
     :past_closing(booking) =>
       "{possessive(booking)} runs until {full_clock(booking.end)}, which is past closing."
+    :unsuited(booking) if booking.visitor.needs == Equipment {} =>
+      "{booking.visitor.name} is booked at {pc(booking.computer)}, so it has to stay in use."
     :unsuited(booking) => "{booking.visitor.name} needs {needed(booking.visitor.needs)}, and {pc(booking.computer)} can’t offer that."
     :clash(first, _) => "{first.visitor.name} has {pc(first.computer)} from {full_clock(first.start)} to {full_clock(first.end)}."
   }

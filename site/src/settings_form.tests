@@ -1,0 +1,67 @@
+import test_tabs { css, open_tab }
+import ./reading { facts, has_block }
+
+with test_tabs
+
+test "the advice follows the library's limit" {
+  tab = open_tab("/")
+  tab.click("Room settings")
+  tab.type("Delay limit", "121")
+  expect tab.is_disabled("Save")
+  tab.type("Delay limit", "12")
+  tab.click("Save")
+  expect facts(tab, "Priya").last() == "Shorten to 8 min, to keep everyone within the limit."
+}
+
+test "a new computer goes to the first person in the line whom it suits" {
+  tab = open_tab("/")
+  tab.click("Room settings")
+  tab.click("Add a computer")
+  tab.click("Save")
+  expect has_block(tab, "Luis is at PC 7, to 4:05")
+  expect facts(tab, "Priya") == [
+    "None",
+    "Would delay Noor (from 1 min).",
+    "Wouldn’t solve it.",
+    "Shorten to 10 min, to keep everyone within the limit.",
+  ]
+}
+
+test "settings that would strand someone are refused, and the form stays open to mend them" {
+  tab = open_tab("/")
+  tab.click("Room settings")
+  tab.click("PC 5: Adjustable desk")
+  tab.click("Save")
+  expect tab.is_visible("Harold needs the adjustable desk, and PC 5 can’t offer that.")
+  tab.click("PC 5: Adjustable desk")
+  expect tab.count(css("dialog .alert")) == 0
+  tab.click("PC 6: Working")
+  tab.click("Save")
+  expect tab.is_visible("Jun is booked at PC 6, so it has to stay in use.")
+  tab.click("PC 6: Working")
+  tab.type("Closing time", "16:30")
+  tab.click("Save")
+  expect tab.is_visible("Grace’s reservation runs until 4:40 pm, which is past closing.")
+  tab.click("Cancel")
+  expect tab.is_visible("Closing at 6:00 pm") and tab.is_disabled("Undo")
+}
+
+test "an extension stops at closing" {
+  tab = open_tab("/")
+  tab.click("Take Noor out of the line")
+  tab.click("Room settings")
+  tab.type("Closing time", "16:40")
+  tab.click("Save")
+  tab.click("Jun is at PC 6, to 3:55")
+  tab.click("Jun asks for more time…")
+  tab.type("Minutes", "50")
+  tab.click("Add to the queue")
+  expect facts(tab, "Jun") == [
+    "45 min",
+    "Would run past closing at 4:40 pm.",
+    "Wouldn’t solve it.",
+    "Shorten to 45 min, since the room is closing.",
+  ]
+  tab.type("Minutes for Jun", "46")
+  expect tab.is_disabled("Grant 46 min to Jun")
+}

@@ -24,7 +24,7 @@
 
 html, body { background: var(--paper) }
 
-main {
+.desk {
   display: grid;
   grid-template-columns: minmax(0, 1fr);
   align-items: start;
@@ -35,10 +35,11 @@ main {
 /* On a wide screen each column scrolls by itself, so a preview stays in sight of its request. */
 @media screen and (min-width: 64rem) and (min-height: 36rem) {
   .page { display: grid; grid-template-rows: auto minmax(0, 1fr); height: 100dvh }
-  main { grid-template: minmax(0, 1fr) / clamp(26rem, 35vw, 32rem) minmax(0, 1fr); gap: 0; padding: 0 }
-  main > * { position: relative; max-height: 100%; padding: 1rem var(--page-margin) 2rem; overflow-y: auto; scrollbar-width: thin }
-  main > :first-child { padding-right: 0.6rem }
-  main > :last-child { padding-left: 0.6rem }
+  main { display: grid; grid-template: minmax(0, 1fr) / minmax(0, 1fr) }
+  .desk { grid-template: minmax(0, 1fr) / clamp(26rem, 35vw, 32rem) minmax(0, 1fr); gap: 0; padding: 0 }
+  .desk > * { position: relative; max-height: 100%; padding: 1rem var(--page-margin) 2rem; overflow-y: auto; scrollbar-width: thin }
+  .desk > :first-child { padding-right: 0.6rem }
+  .desk > :last-child { padding-left: 0.6rem }
 }
 
 h2, h3 { margin: 0; font-family: var(--font-heading); font-size: 1.3rem }

@@ -1,9 +1,10 @@
 // Ten More Minutes: a library desk's queue of requests for extra computer time.
 import icons { Icon }
+import widgets/tabs
 import widgets/toasts
 import widgets/tooltips
 import ./desk
-import ./forms
+import ./forms { Form }
 import ./log { DayLog }
 import ./request_list { RequestList }
 import ./timeline { PreviewNotice, Timeline }
@@ -14,32 +15,64 @@ view Page() {
   <div class="page">
     <TopBar/>
     <main>
-      <RequestList/>
-      <div class="room">
-        <section class="panel" aria-labelledby="room-title">
-          <header>
-            <h2 id="room-title">"The room"</h2>
-            <PreviewNotice/>
-            <button class="end" disabled={desk.room.is_closed()} on.click={forms.open(:reserve)}>
-              <Icon name={icons.calendar_plus}/>"Reserve a computer"
-            </button>
-          </header>
-          <Timeline/>
-        </section>
-        <section class="panel" aria-labelledby="line-title">
-          <header>
-            <h2 id="line-title">"Waiting line"</h2>
-            <button class="end" disabled={desk.room.is_closed()} on.click={forms.open(:join)}>
-              <Icon name={icons.user_plus}/>"Add to the line"
-            </button>
-          </header>
-          <WaitingLine/>
-        </section>
-        <DayLog/>
-      </div>
+      <tabs.Panel id="desks" class="desk">
+        <RequestList/>
+        <div class="room" key={desk.mode}>
+          <Notices/>
+          <RoomPanel/>
+          <LinePanel/>
+          <DayLog/>
+        </div>
+      </tabs.Panel>
     </main>
     <forms.OpenForm/>
     <toasts.ToastList/>
     <tooltips.Tooltips/>
   </div>
+}
+
+view Notices() {
+  if desk.is_unreadable {
+    <p class="alert danger">"The saved desk couldn’t be read, so this is an empty one."</p>
+  } else if desk.is_new_desk {
+    <p class="alert">
+      <span>
+        "This is your own room, on the real clock. "
+        <button class="link" on.click={forms.open(:settings)}>
+          "Set up its computers and hours"
+        </button>
+        ", and then add people as they come."
+      </span>
+    </p>
+  }
+  if desk.room.is_closed() {
+    <p class="alert warning">"The room has closed for today."</p>
+  }
+}
+
+view RoomPanel() {
+  <section class="panel" aria-labelledby="room-title">
+    <header>
+      <h2 id="room-title">"The room"</h2>
+      <PreviewNotice/>
+      <Opener form={:reserve}><Icon name={icons.calendar_plus}/>"Reserve a computer"</Opener>
+    </header>
+    <Timeline/>
+  </section>
+}
+
+view LinePanel() {
+  <section class="panel" aria-labelledby="line-title">
+    <header>
+      <h2 id="line-title">"Waiting line"</h2>
+      <Opener form={:join}><Icon name={icons.user_plus}/>"Add to the line"</Opener>
+    </header>
+    <WaitingLine/>
+  </section>
+}
+
+view Opener(form: Form, children: view()) {
+  <button class="end" disabled={desk.room.is_closed()} on.click={forms.open(form)}>
+    children()
+  </button>
 }

@@ -1,25 +1,75 @@
-// The page's state: the day that's on the desk, which is saved in the browser.
+// The page's state: the real day and the practice one, which are both saved in the browser.
+import json { Json }
 import storage
 import extra/undo
 import widgets/toasts
 import ./day { Command, Day, Problem }
 import ./practice
 import ./schedule { minutes_in_day }
+import ./today { SavedDay }
+import ./wall_clock
 
 const undo_steps = 50
+
+pub table Mode | label: Str {
+  practice     | "Practice"
+  today        | "Today"
+}
+
+Mode is Json
 
 // Another tab's change empties this, since Undo would otherwise erase that tab's work.
 pub var history = undo.History<Day>.new(max_steps: undo_steps)
 
+live last_mode = storage.slot("mode", Mode.practice)
+
 live practice_day =
   storage.slot("practice", practice.afternoon(), on.outside_change: @history.clear())
 
-pub live day = @practice_day.value
+live real_day = storage.slot("today", today.unused(), on.outside_change: @history.clear())
+
+// Each tab has its own, so that practicing in one doesn't take the real desk away from another.
+pub var mode = @last_mode.value
+
+pub live day = match @mode {
+  :practice => @practice_day.value
+  :today => @real_day.value.as_of(wall_clock.now)
+}
+
 pub live room = @day.room
+pub live is_new_desk = @mode == :today and @real_day.found is none
+pub live is_unreadable = @mode == :today and @real_day.is_unreadable
+
+pub fn switch_to(chosen: Mode) {
+  if chosen == @mode { return }
+  @mode = chosen
+  @last_mode.set(chosen)
+  @history.clear()
+}
+
+// Yesterday's names are wiped from the browser, and Undo can't bring them back.
+task begin_each_day {
+  restart on wall_clock.now.date
+
+  now = wall_clock.now
+  if @mode == :today { @history.clear() }
+  if @real_day.found is some(saved) and saved.date != now.date {
+    @real_day.change(it => it.catch_up(now))
+  }
+}
 
 // Carries out a command and says what came of it.
 pub fn attempt(command: Command) fails Problem {
-  (before, news) = @practice_day.change(it => (copy it, it.apply(command)))
+  wall_clock.refresh()
+  now = wall_clock.now
+  (before, news) = match @mode {
+    :practice => @practice_day.change(it => (copy it, it.apply(command)))
+    :today => @real_day.change(it => {
+      it.catch_up(now)
+      (copy it.day, it.day.apply(command))
+    })
+  }
+
   @history.record(before)
   toasts.show(news)
 }
@@ -31,12 +81,19 @@ pub fn run(command: Command) {
 
 pub fn undo_last() {
   var restored = copy @day
-  if @history.undo(edit restored) { @practice_day.set(restored) }
+  if @history.undo(edit restored) { restore(restored) }
 }
 
 pub fn redo_last() {
   var restored = copy @day
-  if @history.redo(edit restored) { @practice_day.set(restored) }
+  if @history.redo(edit restored) { restore(restored) }
+}
+
+fn restore(restored: Day) {
+  match @mode {
+    :practice => @practice_day.set(restored)
+    :today => @real_day.set(SavedDay { date: wall_clock.now.date, day: restored })
+  }
 }
 
 pub fn skip_ahead(minutes: Size) {

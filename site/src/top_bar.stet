@@ -1,5 +1,6 @@
 // The bar along the top, with the room's clock.
 import icons { Icon }
+import widgets/tabs
 import ./desk
 import ./forms
 import ./words { full_clock }
@@ -7,12 +8,21 @@ import ./words { full_clock }
 pub view TopBar() {
   <header class="bar">
     <h1><Icon name={icons.hourglass}/>"Ten More Minutes"</h1>
+    <tabs.Tabs
+      id="desks"
+      aria-label="Desks"
+      items={desk.Mode.all}
+      selected={desk.mode}
+      on.select={desk.switch_to(value)}
+    >
+      view label(mode) { {mode.label} }
+    </tabs.Tabs>
     <div class="row end">
       <p class="clock">
         <b>{full_clock(desk.room.now)}</b>
         <small>"Closing at {full_clock(desk.room.schedule.closing)}"</small>
       </p>
-      <PracticeClock/>
+      if desk.mode == :practice { <PracticeClock/> }
       <div class="row controls">
         <Tool label="Undo" disabled={not desk.history.can_undo()} on.click={desk.undo_last()}>
           <Icon name={icons.undo_2}/>

@@ -1,5 +1,5 @@
-// What the page recommends. Requests are taken in the order that they were made, and each gets as
-// much as it can on top of what's recommended for those before it.
+// What the page recommends. Requests are taken one at a time, and each gets as much as it can on
+// top of what's recommended for those before it.
 import ./extension { Extension, ExtraMinutes, Seating, seat_changes }
 import ./room { Request, Room }
 import ./trial { keeps_limit, try_out, verdict_on }
@@ -16,7 +16,7 @@ pub fn recommend(room: Room) -> List<Extension> {
   claim every extension in result { keeps_limit(room, [extension]) }
 
   var chosen = List<Extension>()
-  for request in room.requests {
+  for request in by_priority(room) {
     invariant chosen.is_empty() or verdict_on(room, chosen) is some(:harmless | :within_limit)
     invariant every extension in chosen {
       verdict_on(room, [extension]) is some(:harmless | :within_limit)
@@ -26,6 +26,14 @@ pub fn recommend(room: Room) -> List<Extension> {
   }
 
   chosen
+}
+
+// Requests go in the order that they were made, except that the harmless ones go first. Otherwise
+// someone could be put out of their own seat to make room for a request that's hard to fit.
+fn by_priority(room: Room) -> List<Request> {
+  claim is_permutation(result, room.requests)
+
+  room.requests.sorted_by(request => verdict_on(room, [request.in_full(:stay)]) != :harmless)
 }
 
 // Granting what's recommended never takes anyone's count of delay past the limit. Advice is worked

@@ -69,3 +69,15 @@ test "someone who's already over the limit blocks only what would delay them mor
   room.ask(2, 5, "")
   expect advised(room) == [(2, 5, :stay)]
 }
+
+test "a harmless request doesn't lose its seat to an earlier one that has to move" {
+  var room = Room([plain_pc, plain_pc], 200, 10, 0)
+  room.book("Ann", nothing, 0, 0, 20)
+  room.book("Bo", nothing, 1, 0, 20)
+  room.book("Cy", nothing, 0, 20, 60)
+  room.book("Di", nothing, 1, 35, 60)
+  room.ask(1, 15, "")
+  expect advised(room) == [(1, 15, :continue_on(1))]
+  room.ask(2, 10, "")
+  expect advised(room) == [(2, 10, :stay)]
+}

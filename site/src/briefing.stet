@@ -1,5 +1,4 @@
 // All that the librarian is told about a request, and the words that it's told in.
-import ./advice { recommend }
 import ./extension { Extension, Seating, longest_extension }
 import ./outlook { Outlook, outlook, solutions }
 import ./room { Request, Room }
@@ -15,8 +14,7 @@ pub data Briefing {
   advised: Extension?,
 }
 
-pub fn briefings(room: Room) -> List<Briefing> {
-  advice = recommend(room)
+pub fn briefings(room: Room, advice: [Extension]) -> List<Briefing> {
   room.requests.map(request => Briefing {
     request,
     staying: outlook(room, request.visitor.id, :stay),
@@ -94,7 +92,7 @@ pub fn Briefing.advice_words(self, room: Room) -> Text {
 fn Briefing.reason_for(self, minutes: Size) -> Str {
   one_more = @staying.verdicts[minutes]
   if not @solutions.is_empty() or one_more is some(:harmless | :within_limit) {
-    return ", to leave room for the requests above"
+    return ", to leave room for the other requests"
   }
 
   if one_more == :over_limit { return ", to keep everyone within the limit" }

@@ -1,4 +1,5 @@
 // The state of the queue of requests: what's chosen for each, and the ways to answer them.
+import ./advice { recommend }
 import ./briefing { Briefing }
 import ./desk
 import ./extension { Extension, seat_changes }
@@ -10,7 +11,8 @@ data Draft { request: Request, extension: Extension }
 
 var drafts: List<Draft> = []
 
-pub live briefings = briefing.briefings(desk.room)
+live advice = recommend(desk.room)
+pub live briefings = briefing.briefings(desk.room, @advice)
 
 pub fn choice_for(briefing: Briefing) -> Extension {
   draft = @drafts.first_where(it => it.request == briefing.request)
@@ -42,8 +44,8 @@ pub fn grant(extension: Extension) { desk.run(:answer([extension], [])) }
 
 pub fn decline(visitor: Visitor) { desk.run(:answer([], [visitor])) }
 
+// The advice is granted in its own order, which is the one that's proved, and not in the queue's.
 pub fn follow_all_advice() {
-  granted = @briefings.filter_map(it => it.advised)
   declined = @briefings.filter(it => it.advised is none).map(it => it.request.visitor)
-  desk.run(:answer(granted, declined))
+  desk.run(:answer(@advice, declined))
 }

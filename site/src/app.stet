@@ -1,10 +1,12 @@
 // Ten More Minutes: a library desk's queue of requests for extra computer time.
 import icons { Icon }
+import widgets/shortcuts
 import widgets/tabs
 import widgets/toasts
 import widgets/tooltips
 import ./desk
 import ./forms { Form }
+import ./help
 import ./log { DayLog }
 import ./request_list { RequestList }
 import ./timeline { PreviewNotice, Timeline }
@@ -12,7 +14,12 @@ import ./top_bar { TopBar }
 import ./waiting_line { WaitingLine }
 
 view Page() {
-  <div class="page">
+  var listener = shortcuts.Listener()
+
+  <div
+    class="page"
+    on.keydown={if @listener.press(event, help.keys) is some(shortcut) { run(shortcut) }}
+  >
     <TopBar/>
     <main>
       <tabs.Panel id="desks" class="desk">
@@ -31,8 +38,26 @@ view Page() {
   </div>
 }
 
+fn run(shortcut: help.Shortcut) {
+  match shortcut {
+    :request => forms.open(:request(none))
+    :join => forms.open(:join)
+    :reserve => forms.open(:reserve)
+    :undo => desk.undo_last()
+    :redo => desk.redo_last()
+    :help => forms.open(:help)
+  }
+}
+
 view Notices() {
-  if desk.is_unreadable {
+  if desk.mode == :practice {
+    <p class="alert">
+      <span>
+        "You’re at the library’s desk on a made-up afternoon. Slide a request’s ruler to see who would wait. "
+        <button class="link" on.click={forms.open(:help)}>"More on how it works"</button>
+      </span>
+    </p>
+  } else if desk.is_unreadable {
     <p class="alert danger">"The saved desk couldn’t be read, so this is an empty one."</p>
   } else if desk.is_new_desk {
     <p class="alert">
@@ -72,7 +97,7 @@ view LinePanel() {
 }
 
 view Opener(form: Form, children: view()) {
-  <button class="end" disabled={desk.room.is_closed()} on.click={forms.open(form)}>
+  <button class="end" disabled={not forms.can_open(form)} on.click={forms.open(form)}>
     children()
   </button>
 }

@@ -1,6 +1,44 @@
-import test_tabs { open_tab }
+import test_tabs { css, open_tab }
+import ./reading { askers }
 
-test "the page opens on the practice afternoon" with test_tabs {
+with test_tabs
+
+test "the page opens on the practice afternoon" {
   tab = open_tab("/")
   expect tab.is_visible("3:20 pm") and tab.is_visible("Closing at 6:00 pm")
+}
+
+test "with the queue empty, practice can skip to the next request" {
+  tab = open_tab("/")
+  tab.click("Answer all 3 as advised")
+  tab.click("Skip ahead to 3:35")
+  expect tab.is_visible("3:35 pm") and askers(tab) == ["Harold"]
+}
+
+test "the shortcuts work, but not from inside a form" {
+  tab = open_tab("/")
+  tab.click("Decline Maya’s request")
+  tab.press("a")
+  expect tab.is_focused("Name") and tab.value("Name") == ""
+  tab.press_in("Cancel", "ctrl+z")
+  tab.press("escape")
+  expect askers(tab) == ["Walter", "Priya"]
+  tab.press("ctrl+z")
+  expect askers(tab) == ["Maya", "Walter", "Priya"]
+  tab.press("?")
+  expect tab.texts(css("dialog h2")) == ["How it works"]
+}
+
+test "the page fits a phone" {
+  tab = open_tab("/")
+  tab.resize(360, 740)
+  expect not tab.overflows_horizontally(css("html"))
+  tab.click("Room settings")
+  expect not tab.overflows_horizontally(css("dialog"))
+}
+
+test "no way of clicking around breaks the page" {
+  set_time_limit(120s)
+  tab = open_tab("/")
+  tab.run_random_steps(100)
 }

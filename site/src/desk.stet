@@ -58,6 +58,16 @@ task begin_each_day {
   }
 }
 
+// The librarian has to call people's names, so the real desk speaks up when the clock seats
+// someone.
+task announce_the_minute {
+  run while @mode == :today
+  restart on wall_clock.now
+
+  news = @day.log.filter(entry => entry.at == @room.now).map(entry => entry.text)
+  if not news.is_empty() { toasts.show(news.join(" "), duration: 30s) }
+}
+
 // Carries out a command and says what came of it.
 pub fn attempt(command: Command) fails Problem {
   wall_clock.refresh()

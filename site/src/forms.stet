@@ -1,13 +1,25 @@
 // Which of the desk's forms is open. Any part of the page can open one.
+import ./desk
+import ./help { Help }
 import ./request_form { RequestForm }
 import ./settings_form { SettingsForm }
 import ./visitor_forms { JoinForm, ReserveForm }
 
-pub type Form = request(visitor: Int?) | join | reserve | settings
+pub type Form = request(visitor: Int?) | join | reserve | settings | help
 
 var current: Form? = none
 
-pub fn open(form: Form) { @current = form }
+pub fn can_open(form: Form) -> Bool {
+  match form {
+    :request(_) => not desk.room.sessions_that_may_ask().is_empty()
+    :join | :reserve => not desk.room.is_closed()
+    :settings | :help => true
+  }
+}
+
+pub fn open(form: Form) {
+  if can_open(form) { @current = form }
+}
 
 fn close() { @current = none }
 
@@ -17,6 +29,7 @@ pub view OpenForm() {
     some(:join) => <JoinForm on.close={close()}/>
     some(:reserve) => <ReserveForm on.close={close()}/>
     some(:settings) => <SettingsForm on.close={close()}/>
+    some(:help) => <Help on.close={close()}/>
     none => {}
   }
 }

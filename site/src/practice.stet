@@ -71,6 +71,11 @@ pub fn play(edit day: Day, until: Minute) {
   day.advance(until)
 }
 
+// When someone is next due to ask for more time.
+pub fn next_request(now: Minute) -> Minute? {
+  script.first_where(((at, scene)) => at > now and scene is :asks(_, _, _))?.0
+}
+
 fn command_for(room: Room, scene: Scene) -> Command? {
   match scene {
     :books(name, needs, computer, start, minutes) => :book(name, needs, computer, start, minutes)

@@ -2,9 +2,10 @@
 import icons { Icon }
 import ./desk
 import ./forms
+import ./practice
 import ./queue
 import ./request_card { RequestCard }
-import ./words { span }
+import ./words { clock, span }
 
 pub view RequestList() {
   <section class="stack" aria-labelledby="requests-title" tabindex="-1">
@@ -12,7 +13,7 @@ pub view RequestList() {
       <h2 id="requests-title">"Requests for more time"</h2>
       <button
         class="end"
-        disabled={desk.room.sessions_that_may_ask().is_empty()}
+        disabled={not forms.can_open(:request(none))}
         on.click={forms.open(:request(none))}
       >
         <Icon name={icons.hand}/>"New request"
@@ -27,6 +28,11 @@ pub view RequestList() {
         <Icon name={icons.coffee}/>
         <p>"Nobody is asking for more time."</p>
         <small>"When someone does, choose New request, or click their session in the room."</small>
+        if desk.mode == :practice and practice.next_request(desk.room.now) is some(at) {
+          <button on.click={desk.skip_ahead(at - desk.room.now)}>
+            "Skip ahead to {clock(at)}"
+          </button>
+        }
       </div>
     }
   </section>

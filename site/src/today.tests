@@ -29,6 +29,7 @@ test "the real desk follows the clock, and seats the line by itself" {
   expect tab.is_visible("9:09 am") and tab.texts(css(".wait")) == ["1 min"]
   wait(1m)
   expect has_block(tab, "Bo is at PC 1, to 9:25") and tab.is_visible("Nobody is waiting.")
+  expect tab.is_visible("Ann’s time at PC 1 ended. Bo has PC 1 until 9:25.")
 }
 
 test "it catches up with what happened while the page was closed" {

@@ -17,25 +17,30 @@ pub view TopBar() {
     >
       view label(mode) { {mode.label} }
     </tabs.Tabs>
-    <div class="row end">
-      <p class="clock">
-        <b>{full_clock(desk.room.now)}</b>
-        <small>"Closing at {full_clock(desk.room.schedule.closing)}"</small>
-      </p>
-      if desk.mode == :practice { <PracticeClock/> }
-      <div class="row controls">
-        <Tool label="Undo" disabled={not desk.history.can_undo()} on.click={desk.undo_last()}>
-          <Icon name={icons.undo_2}/>
-        </Tool>
-        <Tool label="Redo" disabled={not desk.history.can_redo()} on.click={desk.redo_last()}>
-          <Icon name={icons.redo_2}/>
-        </Tool>
-        <Tool label="Room settings" on.click={forms.open(:settings)}>
-          <Icon name={icons.settings}/>
-        </Tool>
-      </div>
-    </div>
+    <p class="clock">
+      <b>{full_clock(desk.room.now)}</b>
+      <small>"Closing at {full_clock(desk.room.schedule.closing)}"</small>
+    </p>
+    if desk.mode == :practice { <PracticeClock/> }
+    <Tools/>
   </header>
+}
+
+view Tools() {
+  <div class="row tools">
+    <Tool label="Undo" disabled={not desk.history.can_undo()} on.click={desk.undo_last()}>
+      <Icon name={icons.undo_2}/>
+    </Tool>
+    <Tool label="Redo" disabled={not desk.history.can_redo()} on.click={desk.redo_last()}>
+      <Icon name={icons.redo_2}/>
+    </Tool>
+    <Tool label="Room settings" on.click={forms.open(:settings)}>
+      <Icon name={icons.settings}/>
+    </Tool>
+    <Tool label="How it works" on.click={forms.open(:help)}>
+      <Icon name={icons.circle_question_mark}/>
+    </Tool>
+  </div>
 }
 
 view Tool(label: Str, children: view(), ...button) {
@@ -43,7 +48,7 @@ view Tool(label: Str, children: view(), ...button) {
 }
 
 view PracticeClock() {
-  <div class="row controls" role="group" aria-label="Practice clock">
+  <div class="row practice" role="group" aria-label="Practice clock">
     for minutes in [1, 5, 15] {
       <button disabled={desk.room.is_closed()} on.click={desk.skip_ahead(minutes)}>
         "+{minutes} min"

@@ -9,15 +9,16 @@
   --rule: light-dark(#c2452d, #f08a72);
   --hatch: repeating-linear-gradient(135deg, var(--border) 0 2px, transparent 2px 7px);
 
-  --session: light-dark(#24506e, #8db8d6);
+  --session: light-dark(#24506e, #38627f);
   --extra: light-dark(#0f7480, #6fd0d6);
-  --on-session: light-dark(#fff, #10212c);
+  --on-session: #fff;
+  --on-extra: light-dark(#fff, #10212c);
   --harmless: light-dark(#2c7a4b, #74cf98);
   --within-limit: light-dark(#8f5a00, #f0c060);
   --over-limit: light-dark(#b3261e, #ff9c92);
-  --harmless-fill: light-dark(#4fa873, #4fa873);
+  --harmless-fill: #4fa873;
   --within-limit-fill: light-dark(#eeb442, #d9a23a);
-  --over-limit-fill: light-dark(#d9594c, #d9594c);
+  --over-limit-fill: #d9594c;
   --reserved: light-dark(#623f91, #d2bcf2);
   --reserved-soft: light-dark(#ece3f7, #372a4b);
 }

@@ -39,11 +39,11 @@ pub fn Briefing.seatings(self, chosen: Seating) -> List<Seating> {
   seatings
 }
 
-pub fn Briefing.harmless_words(self) -> Text {
-  match @staying.longest_harmless {
-    0 => "None"
-    else => span(@staying.longest_harmless)
-  }
+// This names the computer, since more may be harmless at another.
+pub fn Briefing.harmless_words(self, room: Room) -> Text {
+  booking = words.booking_of(room.schedule, @request.visitor.id) else return "None"
+  length = if @staying.longest_harmless == 0 { "None" } else { span(@staying.longest_harmless) }
+  "{length} at {words.pc(booking.computer)}"
 }
 
 // What happens beyond the longest harmless extension.

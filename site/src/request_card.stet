@@ -52,7 +52,7 @@ view Facts(briefing: Briefing) {
   <dl>
     <dt>"Longest harmless"</dt>
     <dd class="harmless" class.good={briefing.staying.longest_harmless > 0}>
-      {briefing.harmless_words()}
+      {briefing.harmless_words(desk.room)}
     </dd>
     <dt>"Any longer"</dt>
     <dd>{briefing.longer_words(desk.room)}</dd>

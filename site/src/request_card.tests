@@ -9,13 +9,13 @@ test "each request shows what's harmless, who'd be delayed, and whether seats so
   expect tab.texts(css(".where"))[0] == "PC 1 until 3:25 · 5 min left"
 
   expect facts(tab, "Maya") == [
-    "None",
+    "None at PC 1",
     "Would delay Tom (from 1 min). Over 45 min would run into Ingrid’s reservation at 4:10.",
     "Solves it: Maya moves to PC 4 at 3:25.",
     "Grant all 20 min, if Maya moves to PC 4 at 3:25.",
   ]
   expect facts(tab, "Walter") == [
-    "10 min",
+    "10 min at PC 3",
     "Would run into Grace’s reservation at 3:40.",
     "Solves it: Walter moves to PC 4 at 3:30.",
     "Shorten to 10 min, to leave room for the other requests.",
@@ -23,7 +23,7 @@ test "each request shows what's harmless, who'd be delayed, and whether seats so
 
   // From 14 minutes on, Luis takes the adjustable desk at 3:45, which Edith is waiting for.
   expect facts(tab, "Priya") == [
-    "None",
+    "None at PC 2",
     "Would delay Luis (from 1 min), Edith (from 14 min).",
     "Wouldn’t solve it.",
     "Shorten to 6 min, to keep everyone within the limit.",

@@ -13,8 +13,12 @@ test "a new request joins the back of the queue" {
   tab.type("Reason (optional)", "A long letter")
   tab.click("Add to the queue")
   expect askers(tab) == ["Maya", "Walter", "Priya", "Harold"] and tab.is_visible("A long letter")
-  expect facts(tab, "Harold")
-    == ["None", "Would delay Edith (from 1 min).", "Wouldn’t solve it.", "Grant all 10 min."]
+  expect facts(tab, "Harold") == [
+    "None at PC 5",
+    "Would delay Edith (from 1 min).",
+    "Wouldn’t solve it.",
+    "Grant all 10 min.",
+  ]
 }
 
 test "a request can be made from the timeline, for an hour at most" {

@@ -20,7 +20,7 @@ test "a new computer goes to the first person in the line whom it suits" {
   tab.click("Save")
   expect has_block(tab, "Luis is at PC 7, to 4:05")
   expect facts(tab, "Priya") == [
-    "None",
+    "None at PC 2",
     "Would delay Noor (from 1 min).",
     "Wouldn’t solve it.",
     "Shorten to 10 min, to keep everyone within the limit.",
@@ -57,7 +57,7 @@ test "an extension stops at closing" {
   tab.type("Minutes", "50")
   tab.click("Add to the queue")
   expect facts(tab, "Jun") == [
-    "45 min",
+    "45 min at PC 6",
     "Would run past closing at 4:40 pm.",
     "Wouldn’t solve it.",
     "Shorten to 45 min, since the room is closing.",

@@ -1,6 +1,7 @@
 .timeline {
   --lane-height: 3rem;
   --axis-height: 1.75rem;
+  --minute-width: clamp(0.28rem, 0.5vw, 0.45rem);
   display: grid;
   grid-template-columns: auto minmax(0, 1fr);
 }
@@ -33,7 +34,7 @@ ul { list-style: none; margin: 0; padding: 0 }
 
 .track {
   position: relative;
-  min-width: calc(var(--minutes) * 0.45rem);
+  min-width: calc(var(--minutes) * var(--minute-width));
   height: calc(var(--axis-height) + var(--lanes) * var(--lane-height));
   overflow: hidden;
 }
@@ -104,15 +105,11 @@ ul { list-style: none; margin: 0; padding: 0 }
 .block small { color: inherit; font-size: 0.6875rem; font-weight: 400 }
 .block :global(.equipment) { margin-left: 0.25rem; text-indent: 0 }
 
-/* A session's words are at its end, since its start has slid into the past. */
-.block[data-role="session"] { justify-content: end; text-align: end }
-.block[data-role="session"] > * { padding-right: 0.4rem }
-
 [data-role] { border: 1px solid transparent }
 [data-role="session"] { background: var(--session); color: var(--on-session) }
 [data-role="reservation"] { background: var(--reserved-soft); border-color: var(--reserved); color: var(--reserved) }
 [data-role="turn"] { background: var(--card); border: 1px dashed var(--muted-foreground); color: var(--foreground) }
-[data-role="continuation"], [data-role="extra"] { background: var(--extra); color: var(--on-session) }
+[data-role="continuation"], [data-role="extra"] { background: var(--extra); color: var(--on-extra) }
 
 .legend {
   display: flex;
@@ -137,4 +134,8 @@ ul { list-style: none; margin: 0; padding: 0 }
 .block:has(.late.over) { --fill: var(--over-limit-fill) }
 
 .notice { margin-left: 0.5rem; color: var(--muted-foreground) }
-.previewing { padding: 0.1rem 0.6rem; border-radius: 1rem; background: var(--extra); color: var(--on-session); font-size: 0.8125rem; font-weight: 600 }
+.previewing { padding: 0.1rem 0.6rem; border-radius: 1rem; background: var(--extra); color: var(--on-extra); font-size: 0.8125rem; font-weight: 600 }
+
+@media (max-width: 63.99rem) {
+  small.notice { display: none }
+}

@@ -104,7 +104,7 @@ view BlockActions(block: Block) {
 
 view Caption(block: Block) {
   if block.role == :extra {
-    <b>"+{block.end - block.start}"</b>
+    <b>"+{block.end - block.start} {block.visitor.name}"</b>
   } else {
     <b>
       {block.visitor.name}

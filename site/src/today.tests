@@ -50,7 +50,7 @@ test "in a quiet room the whole hour is harmless, and Undo doesn't turn the cloc
   tab.click("Ann asks for more time…")
   tab.click("Add to the queue")
   expect facts(tab, "Ann")
-    == ["60 min", "60 min is the most at one time.", "Not needed.", "Grant all 10 min."]
+    == ["60 min at PC 3", "60 min is the most at one time.", "Not needed.", "Grant all 10 min."]
   tab.click("Grant 10 min to Ann")
   wait(2m)
   tab.click("Undo")

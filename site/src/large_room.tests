@@ -1,0 +1,38 @@
+// The largest room that the settings allow, with a long line and many requests.
+import json
+import test_tabs { css, open_tab }
+import ./day { Day }
+import ./room { Room }
+import ./schedule { Computer, Equipment }
+
+fn equipment(number: Int) -> Equipment {
+  Equipment { scanner: number % 8 == 0, adjustable_desk: number % 8 == 3 }
+}
+
+fn large_room() -> Room {
+  var room = Room(List.filled_by(24, it => Computer { equipment: equipment(it) }), 1200, 10, 900)
+  for pc in 0..24 {
+    room.book("Seated {pc}", Equipment {}, pc, 900, 905 + pc * 7 % 50)
+  }
+
+  for pc in 0..24 by 2 {
+    room.book("Reserved {pc}", Equipment {}, pc, 960 + pc * 3, 1080)
+  }
+
+  for place in 0..30 {
+    room.join_line("Waiting {place}", equipment(place), 30 + place % 3 * 15)
+  }
+
+  for visitor in 1..=8 { room.ask(visitor, 30, "") }
+  room
+}
+
+test "a large, crowded room is drawn in full, and its advice keeps the limit" with test_tabs {
+  set_time_limit(120s)
+  tab = open_tab("/")
+  tab.store(:local, "practice", json.encode(Day { room: large_room() }))
+  expect tab.count(css(".request")) == 8 and tab.count(css(".block")) == 24 + 12 + 30
+  tab.type("Minutes for Seated 1", "25")
+  tab.click("Answer all 8 as advised")
+  expect tab.count(css(".request")) == 0 and tab.count(css(".allowance.over")) == 0
+}

@@ -70,3 +70,10 @@ test "a double click answers one request only" {
   tab.double_click("Decline Maya’s request")
   expect tab.count(css(".request")) == 2
 }
+
+test "starting over puts the rulers back" {
+  tab = open_tab("/")
+  tab.type("Minutes for Priya", "20")
+  tab.click("Start over")
+  expect tab.value("Minutes for Priya") == "6"
+}

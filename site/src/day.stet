@@ -67,10 +67,9 @@ fn carry_out(edit room: Room, command: Command) -> List<Text> {
     }
     :answer(granted, declined) => answer(edit room, granted, declined)
     :remove(visitor) => {
-      was_here =
-        room.session_of(visitor.id) is not none or room.line.any(it => it.visitor == visitor)
+      sentence = departure(room, visitor)
       room.remove(visitor.id)
-      [if was_here { "{visitor.name} left." } else { "{visitor.name}’s reservation was canceled." }]
+      [sentence]
     }
     :rearrange(computers, closing, limit) => {
       room.rearrange(computers, closing, limit)
@@ -93,6 +92,16 @@ fn answer(edit room: Room, granted: [Extension], declined: [Visitor]) -> List<Te
   }
 
   sentences
+}
+
+fn departure(room: Room, visitor: Visitor) -> Text {
+  is_waiting = room.line.any(waiter => waiter.visitor == visitor)
+  if is_waiting or room.session_of(visitor.id) is not none { return "{visitor.name} left." }
+  if words.booking_of(room.schedule, visitor.id) is none {
+    fail Problem { message: "{visitor.name} has already gone." }
+  }
+
+  "{visitor.name}’s reservation was canceled."
 }
 
 fn asker(room: Room, visitor: Int) -> Text {

@@ -42,6 +42,7 @@ test "a refusal says what's in the way" {
   expect problem(:book("Bo", nothing, 0, 1060, 30))
     == "Bo’s reservation runs until 6:10 pm, which is past closing."
   expect problem(:book("Bo", nothing, 0, 1430, 30)) == "That would run past midnight."
+  expect problem(:remove(Visitor { id: 7, name: "Bo" })) == "Bo has already gone."
   expect problem(:answer([Extension { visitor: 1, minutes: 5 }], []))
     == "That request is no longer in the queue."
 }

@@ -26,6 +26,8 @@ pub fn choose(request: Request, extension: Extension) {
 
 pub fn forget_choice(request: Request) { @drafts.retain(draft => draft.request != request) }
 
+pub fn forget_all_choices() { @drafts.clear() }
+
 // A choice outlasts the ticks of the clock, but not its request, nor the people that it would move.
 task forget_outdated_choices {
   restart on desk.room

@@ -3,6 +3,7 @@ import icons { Icon }
 import widgets/tabs
 import ./desk
 import ./forms
+import ./queue
 import ./words { full_clock }
 
 pub view TopBar() {
@@ -48,12 +49,17 @@ view Tool(label: Str, children: view(), ...button) {
 }
 
 view PracticeClock() {
+  fn start_over() {
+    desk.restart_practice()
+    queue.forget_all_choices()
+  }
+
   <div class="row practice" role="group" aria-label="Practice clock">
     for minutes in [1, 5, 15] {
       <button disabled={desk.room.is_closed()} on.click={desk.skip_ahead(minutes)}>
         "+{minutes} min"
       </button>
     }
-    <button class="ghost" on.click={desk.restart_practice()}>"Start over"</button>
+    <button class="ghost" on.click={start_over()}>"Start over"</button>
   </div>
 }

@@ -48,7 +48,7 @@ h2, h3 { margin: 0; font-family: var(--font-heading); font-size: 1.3rem }
 .room { display: grid; grid-template-columns: minmax(0, 1fr); gap: 1.25rem }
 
 .room > .alert { margin: 0 0 -0.5rem; padding-block: 0.5rem; font-size: 0.875rem }
-.room > .alert:not(.warning, .danger) { background: color-mix(in srgb, var(--session) 10%, var(--paper)) }
+.room > .alert:not(.warning, .danger) { background: color-mix(in srgb, var(--session) 10%, var(--card)) }
 
 .panel {
   display: grid;

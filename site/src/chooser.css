@@ -33,6 +33,9 @@ input {
   cursor: ew-resize;
 }
 
+input:focus-visible { border-radius: 5px; outline: 2px solid var(--ring); outline-offset: 1px }
+input:focus-visible::-webkit-slider-thumb { outline: none; box-shadow: none }
+
 input::-webkit-slider-runnable-track { height: 1.6rem; background: none }
 input::-moz-range-track { background: none }
 

@@ -32,7 +32,7 @@ test "sliding shows exactly who would wait, and for how long" {
     "Luis waits 13 min longer (17 in all): 3:32 → 3:45.",
     "Edith waits 45 min longer: 3:45 → 4:30.",
   ]
-  tab.click("Back to the advice")
+  tab.click("Use the advice")
   expect tab.value("Minutes for Priya") == "6"
 }
 

@@ -91,7 +91,7 @@ view Answers(briefing: Briefing, choice: Extension) {
     </button>
     if briefing.advised is some(advised) and choice != advised {
       <button class="ghost small end" on.click={queue.forget_choice(briefing.request)}>
-        "Back to the advice"
+        "Use the advice"
       </button>
     }
   </footer>

@@ -76,6 +76,7 @@ ul { list-style: none; margin: 0; padding: 0 }
   height: var(--lane-height);
   margin: 0;
   padding: 5px 1px 4px;
+  container-type: inline-size;
 }
 
 @media (prefers-reduced-motion: no-preference) {
@@ -102,8 +103,14 @@ ul { list-style: none; margin: 0; padding: 0 }
 }
 
 .block:hover { filter: brightness(0.94) }
+.block > * { overflow: hidden; text-overflow: ellipsis }
 .block small { color: inherit; font-size: 0.6875rem; font-weight: 400 }
 .block :global(.equipment) { margin-left: 0.25rem; text-indent: 0 }
+
+/* A sliver has no room for words, and its tooltip has them. */
+@container (max-width: 2.4rem) {
+  .block > * { visibility: hidden }
+}
 
 [data-role] { border: 1px solid transparent }
 [data-role="session"] { background: var(--session); color: var(--on-session) }

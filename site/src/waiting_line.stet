@@ -26,11 +26,10 @@ pub view WaitingLine() {
   })
 
   live columns = [
-    column("who", "Who", width: 140),
-    column("wants", "Wants", width: 90),
+    column("who", "Who"),
     column("turn", "Sits down"),
-    column("wait", "Wait", width: 100),
-    column("delay", "Delayed by extensions", width: 190),
+    column("wait", "Wait", width: 76),
+    column("delay", "Delayed by extensions", width: 168),
     data_table.actions_column("Actions"),
   ]
   live table = data_table.table(@rows, row => "{row.waiter.visitor.id}", @columns, is_paged: false)
@@ -44,10 +43,7 @@ view Cell(row: Row, field: Str) {
   visitor = row.waiter.visitor
 
   match field {
-    "who" => <span class="who">
-      <small>"{row.place}. "</small><b>{visitor.name}</b><EquipmentIcons equipment={visitor.needs}/>
-    </span>
-    "wants" => <span class="wants">{span(row.waiter.minutes)}</span>
+    "who" => <WhoCell row={row}/>
     "turn" => <TurnCell row={row}/>
     "wait" => <span class="wait">
       if row.turn is some(turn) { {span(turn.start - desk.room.now)} } else { "–" }
@@ -66,10 +62,22 @@ view Cell(row: Row, field: Str) {
   }
 }
 
+view WhoCell(row: Row) {
+  <span class="who">
+    <small>"{row.place}. "</small>
+    <b>{row.waiter.visitor.name}</b>
+    " "
+    <EquipmentIcons equipment={row.waiter.visitor.needs}/>
+    " "
+    <small class="wants muted">"for {span(row.waiter.minutes)}"</small>
+  </span>
+}
+
 view TurnCell(row: Row) {
   <span class="turn" class.danger={row.turn is none}>{turn_words(row.waiter, row.turn)}</span>
   if preview.current?.trial.turns.get(row.place - 1) is some(would) and would != row.turn {
-    <b class="would">" → {turn_words(row.waiter, would)}"</b>
+    " "
+    <b class="would">"→ {turn_words(row.waiter, would)}"</b>
   }
 }
 

@@ -5,7 +5,7 @@ with test_tabs
 test "the line shows when and where each person sits down" {
   tab = open_tab("/")
   expect tab.texts(css(".who b")) == ["Tom", "Luis", "Edith", "Noor"]
-  expect tab.texts(css(".wants")) == ["30 min", "45 min", "30 min", "30 min"]
+  expect tab.texts(css(".wants")) == ["for 30 min", "for 45 min", "for 30 min", "for 30 min"]
   expect tab.texts(css(".turn")) == ["3:25 at PC 1", "3:32 at PC 2", "3:45 at PC 5", "3:55 at PC 6"]
   expect tab.texts(css(".wait")) == ["5 min", "12 min", "25 min", "35 min"]
   expect tab.texts(css(".allowance"))

@@ -49,13 +49,18 @@ pub type Schedule {
 pub Schedule is Json
 
 pub fn is_equipped(computers: [Computer], booking: Booking) -> Bool {
+  claim result
+    == (booking.computer < computers.size
+      and computers[booking.computer].suits(booking.visitor.needs))
+
   computer = computers.get(booking.computer) else return false
   computer.suits(booking.visitor.needs)
 }
 
 pub fn Computer.suits(self, needs: Equipment) -> Bool {
-  claim if needs.scanner and not @equipment.scanner { not result }
-  claim if needs.adjustable_desk and not @equipment.adjustable_desk { not result }
+  spec lacks_scanner = needs.scanner and not @equipment.scanner
+  spec lacks_desk = needs.adjustable_desk and not @equipment.adjustable_desk
+  claim result != (lacks_scanner or lacks_desk or not @is_in_service)
 
   has_scanner = @equipment.scanner or not needs.scanner
   has_desk = @equipment.adjustable_desk or not needs.adjustable_desk

@@ -14,6 +14,16 @@ pub fn try_out(room: Room, extensions: [Extension]) -> Trial fails Obstacle {
   claim (succeeds and result.verdict == :harmless) == delays_nobody(room, extensions)
   claim (succeeds and result.verdict != :over_limit) == keeps_limit(room, extensions)
 
+  // Everyone who would sit down later is among the trial's delays.
+  claim if succeeds {
+    result.turns == forecast(result.schedule, room.line, room.now)
+      and extend_all(room.schedule, extensions, room.now) == result.schedule
+      and every place in 0..room.line.size {
+        is_no_later(room.turns()[place], result.turns[place])
+          or any delay in result.delays { delay.waiter == room.line[place] }
+      }
+  }
+
   schedule = extend_all(room.schedule, extensions, room.now)
   turns = forecast(schedule, room.line, room.now)
   delays = delays_between(room.line, room.turns(), turns)

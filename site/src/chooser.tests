@@ -77,3 +77,11 @@ test "starting over puts the rulers back" {
   tab.click("Start over")
   expect tab.value("Minutes for Priya") == "6"
 }
+
+test "the ruler marks what was asked for, and not what's advised" {
+  tab = open_tab("/")
+  ruler = "[aria-label='Priya’s request'] .ruler"
+  mark = tab.bounding_box(css("{ruler} .asked"))
+  notch = tab.bounding_boxes(css("{ruler} .notches i"))[19]
+  expect notch.x < mark.x + mark.width / 2.0 < notch.x + notch.width
+}

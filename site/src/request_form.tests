@@ -52,3 +52,14 @@ test "the form notices that another tab has ended the session" {
   other.click("+5 min")
   expect tab.value("Who") == "" and tab.is_disabled("Add to the queue")
 }
+
+test "answering all as advised declines those that there's no room for" {
+  tab = open_tab("/")
+  tab.click("Grant 6 min to Priya")
+  tab.click("New request")
+  tab.type("Who", "Priya, at PC 2 until 3:38")
+  tab.click("Add to the queue")
+  tab.click("Answer all 3 as advised")
+  expect askers(tab).is_empty()
+  expect tab.texts(css(".log li")).first() == "3:20 Priya’s request was declined."
+}

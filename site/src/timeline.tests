@@ -59,3 +59,14 @@ test "canceling a reservation gives its computer to the line" {
   tab.click("Cancel Omar’s reservation")
   expect has_block(tab, "Luis is expected at PC 4, 3:25–4:10")
 }
+
+test "the present and closing time are marked where the axis has them" {
+  tab = open_tab("/")
+  tab.set_reduced_motion(true)
+  tab.click("+5 min")
+  tab.click("+5 min")
+  expect (tab.bounding_box(css(".now")).x - tab.bounding_box(css(".tick", text: "3:30")).x).abs()
+    < 1.0
+  expect (tab.bounding_box(css(".closed")).x - tab.bounding_box(css(".tick", text: "6:00")).x).abs()
+    < 1.0
+}

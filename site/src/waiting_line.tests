@@ -31,3 +31,30 @@ test "when someone leaves the line, those behind move up" {
   expect tab.texts(css(".who b")) == ["Tom", "Edith", "Noor"]
   expect tab.texts(css(".turn")) == ["3:25 at PC 1", "3:45 at PC 5", "3:32 at PC 2"]
 }
+
+test "the gauge is filled by the share of the limit that's used" {
+  tab = open_tab("/")
+  (gauge, fill) = (
+    tab.bounding_boxes(css(".gauge"))[1],
+    tab.bounding_box(css("tr:nth-child(2 of :has(.gauge)) .gauge i")),
+  )
+  expect (fill.width / gauge.width - 0.4).abs() < 0.01
+}
+
+test "near closing, the line says whose session is cut short, and who would lose their turn" {
+  tab = open_tab("/")
+  tab.click("Room settings")
+  tab.type("Closing time", "16:40")
+  tab.click("Save")
+  tab.click("Add to the line")
+  tab.type("Name", "Zoe")
+  tab.click("Add")
+  expect tab.texts(css(".turn")).last() == "4:15 at PC 5, until closing"
+
+  tab.click("Harold is at PC 5, to 3:45")
+  tab.click("Harold asks for more time…")
+  tab.click("Add to the queue")
+  tab.type("Minutes for Harold", "46")
+  expect tab.is_visible("Edith loses the turn at 3:45, and gets none today.")
+  expect tab.texts(css(".would")).first() == "→ No turn today"
+}

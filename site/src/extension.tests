@@ -50,6 +50,14 @@ test "a seat change is refused once its people aren't where it expects" {
   expect after(reserved_soon(), 5, :move_reservation(3, 0)) fails Obstacle.outdated
 }
 
+test "a seat change can't name the asker, or take someone's extra time for a reservation" {
+  expect after(reserved_soon(), 5, :swap_with(1)) fails Obstacle.outdated
+  moved =
+    extend(reserved_soon(), Extension { visitor: 3, minutes: 5, seating: :continue_on(1) }, 10)
+  expect after(moved, 1, :stay).size == 4
+  expect after(moved, 1, :move_reservation(3, 1)) fails Obstacle.outdated
+}
+
 test "a second extension is added to the end of a continuation" {
   moved =
     extend(reserved_soon(), Extension { visitor: 1, minutes: 15, seating: :continue_on(1) }, 10)

@@ -7,6 +7,9 @@ pub data Delay { waiter: Waiter, from: Minute, to: Minute? }
 
 pub fn delay_between(waiter: Waiter, before: Booking?, after: Booking?) -> Delay? {
   claim (result is none) == is_no_later(before, after)
+  claim if result is some(delay) {
+    delay.waiter == waiter and delay.from == before?.start and delay.to == after?.start
+  }
 
   from = try before?.start
   if after is some(turn) and turn.start <= from { return none }

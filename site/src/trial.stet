@@ -1,6 +1,6 @@
 // Tries extensions on a copy of the room, to see what they'd do to the people who are waiting.
 import ./delays { Delay, delays_between, is_no_later }
-import ./extension { Extension, Obstacle, extend_all }
+import ./extension { Extension, Obstacle, can_be_given, extend_all }
 import ./forecast { forecast }
 import ./room { Room }
 import ./schedule { Booking, Schedule }
@@ -11,6 +11,7 @@ pub type Verdict = harmless | within_limit | over_limit
 pub data Trial { schedule: Schedule, turns: List<Booking?>, delays: List<Delay>, verdict: Verdict }
 
 pub fn try_out(room: Room, extensions: [Extension]) -> Trial fails Obstacle {
+  claim if extensions is [only] { succeeds == can_be_given(room.schedule, only, room.now) }
   claim (succeeds and result.verdict == :harmless) == delays_nobody(room, extensions)
   claim (succeeds and result.verdict != :over_limit) == keeps_limit(room, extensions)
 
@@ -22,6 +23,18 @@ pub fn try_out(room: Room, extensions: [Extension]) -> Trial fails Obstacle {
         is_no_later(room.turns()[place], result.turns[place])
           or any delay in result.delays { delay.waiter == room.line[place] }
       }
+  }
+
+  // Nobody else is, and each delay has the times of that person's turn before and after.
+  claim if succeeds {
+    every delay in result.delays {
+      any place in 0..room.line.size {
+        delay.waiter == room.line[place]
+          and not is_no_later(room.turns()[place], result.turns[place])
+          and delay.from == room.turns()[place]?.start
+          and delay.to == result.turns[place]?.start
+      }
+    }
   }
 
   schedule = extend_all(room.schedule, extensions, room.now)
@@ -37,6 +50,10 @@ fn judge(delays: [Delay], limit: Int) -> Verdict {
 
 // This is none if the extensions can't be given at all.
 pub fn verdict_on(room: Room, extensions: [Extension]) -> Verdict? {
+  claim if extensions is [only] {
+    (result is none) != can_be_given(room.schedule, only, room.now)
+  }
+
   claim (result == :harmless) == delays_nobody(room, extensions)
   claim (result is some(:harmless | :within_limit)) == keeps_limit(room, extensions)
 

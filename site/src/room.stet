@@ -3,7 +3,7 @@ import json { Json }
 import ./delays { delay_between }
 import ./extension { ExtraMinutes, Extension, Seating, extend_all }
 import ./forecast { SessionMinutes, Waiter, forecast }
-import ./schedule { Booking, Computer, Equipment, Kind, Minute, Schedule, Visitor }
+import ./schedule { Booking, Computer, Equipment, Kind, Minute, Schedule, Visitor, is_sound }
 
 // The most that extensions should add to one person's wait, in minutes.
 pub type Limit = Int where 0 <= it <= 120, "The limit is from 0 to 120 minutes."
@@ -27,12 +27,58 @@ pub type Room {
   pub readonly requests: List<Request> = [],
   pub readonly next_id: Int = 1,
 }
+  // Nobody is at two computers at once. Someone with several bookings has them one after another,
+  // and needs the same at each.
+  // allow(slow-guard): A room has a few dozen people, and they come from this browser.
+  claim are_in_sequence(@schedule.bookings)
+  // Nobody is in the line twice, or is both booked and in the line.
+  // allow(slow-guard): As above.
+  claim every later in 0..@line.size {
+    every earlier in 0..later { @line[earlier].visitor.id != @line[later].visitor.id }
+  }
+  // allow(slow-guard): As above.
+  claim every waiter in @line {
+    every booking in @schedule.bookings { booking.visitor.id != waiter.visitor.id }
+  }
+  // Only someone at a computer has a request, and only one.
+  // allow(slow-guard): As above.
+  claim every request in @requests { is_seated(@schedule.bookings, request.visitor, @now) }
+  // allow(slow-guard): As above.
+  claim every later in 0..@requests.size {
+    every earlier in 0..later { @requests[earlier].visitor.id != @requests[later].visitor.id }
+  }
+  // A newcomer's id is nobody else's, no booking is over, and no count of delay is in credit.
+  claim every booking in @schedule.bookings { booking.visitor.id < @next_id and @now < booking.end }
+  claim every waiter in @line { waiter.visitor.id < @next_id and waiter.delay >= 0 }
 
 pub Room is Json
+
+spec fn are_in_sequence(bookings: [Booking]) -> Bool {
+  every later in 0..bookings.size {
+    every earlier in 0..later {
+      if bookings[earlier].visitor.id == bookings[later].visitor.id {
+        bookings[earlier].visitor == bookings[later].visitor
+          and bookings[earlier].end <= bookings[later].start
+      }
+    }
+  }
+}
+
+fn is_seated(bookings: [Booking], visitor: Visitor, now: Minute) -> Bool {
+  bookings.any(booking => booking.visitor == visitor and booking.start <= now < booking.end)
+}
 
 pub fn Room.new(computers: [Computer], closing: Minute, limit: Limit, now: Minute) -> Room {
   schedule = Schedule(computers, closing, []) catch _ { panic("there's nothing to conflict") }
   Room { schedule, limit, now }
+}
+
+// The clock, the limit, the computers and the closing time are the same in both.
+pub spec fn Room.has_settings_of(self, other: Room) -> Bool {
+  @now == other.now
+    and @limit == other.limit
+    and @schedule.computers == other.schedule.computers
+    and @schedule.closing == other.schedule.closing
 }
 
 pub fn Room.turns(self) -> List<Booking?> { forecast(@schedule, @line, @now) }
@@ -40,12 +86,26 @@ pub fn Room.turns(self) -> List<Booking?> { forecast(@schedule, @line, @now) }
 pub fn Room.is_closed(self) -> Bool { @now >= @schedule.closing }
 
 pub fn Room.session_of(self, visitor: Int) -> Booking? {
+  claim if result is some(session) {
+    @schedule.bookings.has(session) and session.visitor.id == visitor and session.start <= @now
+  }
+
+  // Nobody has a second session beside it.
+  claim every booking in @schedule.bookings {
+    if booking.visitor.id == visitor and booking.start <= @now { result == booking }
+  }
+
   @schedule.bookings.first_where(
     booking => booking.visitor.id == visitor and booking.is_running(@now)
   )
 }
 
 pub fn Room.request_of(self, visitor: Int) -> Request? {
+  claim if result is some(request) { @requests.has(request) and request.visitor.id == visitor }
+  claim every request in @requests {
+    if request.visitor.id == visitor { result == request }
+  }
+
   @requests.first_where(request => request.visitor.id == visitor)
 }
 
@@ -57,6 +117,16 @@ pub fn Room.sessions_that_may_ask(self) -> List<Booking> {
 }
 
 pub fn Room.join_line(edit self, name: Str, needs: Equipment, minutes: SessionMinutes) {
+  spec before = old self
+  claim fails == (before.now >= before.schedule.closing)
+  claim if fails { identical(self, before) }
+  claim @schedule == before.schedule and @requests == before.requests and @has_settings_of(before)
+  claim if succeeds {
+    @line
+      == before.line
+        + [Waiter { visitor: Visitor { id: before.next_id, name, needs }, minutes, joined: @now }]
+  }
+
   if @is_closed() { fail Refusal.closed }
   @line.push(Waiter { visitor: Visitor { id: @next_id, name, needs }, minutes, joined: @now })
   @next_id += 1
@@ -72,6 +142,23 @@ pub fn Room.book(
   end: Minute,
 ) {
   require start < end
+  spec before = old self
+  spec booking = Booking {
+    visitor: Visitor { id: before.next_id, name, needs },
+    kind: if start == before.now { :walk_in } else { :reservation },
+    computer,
+    start,
+    end,
+  }
+
+  claim succeeds == (start >= before.now and before.schedule.allows(booking))
+  claim if fails {
+    identical(self, before)
+  } else {
+    @schedule.bookings == before.schedule.bookings + [booking]
+  }
+
+  claim @line == before.line and @requests == before.requests and @has_settings_of(before)
 
   if start < @now { fail Refusal.in_the_past }
   kind: Kind = if start == @now { :walk_in } else { :reservation }
@@ -87,6 +174,16 @@ pub fn Room.book(
 }
 
 pub fn Room.ask(edit self, visitor: Int, minutes: ExtraMinutes, reason: Str) {
+  spec before = old self
+  claim succeeds == (before.session_of(visitor) is not none and before.request_of(visitor) is none)
+  claim if fails { identical(self, before) }
+  claim if succeeds {
+    before.session_of(visitor) is some(session)
+      and @requests == before.requests + [Request { visitor: session.visitor, minutes, reason }]
+  }
+
+  claim @schedule == before.schedule and @line == before.line and @has_settings_of(before)
+
   session = @session_of(visitor) else fail Refusal.not_at_a_computer
   if @request_of(visitor) is not none { fail Refusal.already_asked }
   @requests.push(Request { visitor: session.visitor, minutes, reason })
@@ -134,18 +231,40 @@ pub spec fn minutes_lost(before: Booking?, after: Booking?, closing: Int) -> Int
 }
 
 pub fn Room.withdraw_request(edit self, visitor: Int) {
+  spec before = old self
+  claim @requests == before.requests.filter(request => request.visitor.id != visitor)
+  claim @schedule == before.schedule and @line == before.line and @has_settings_of(before)
+
   @requests.retain(request => request.visitor.id != visitor)
 }
 
 // Ends a session, cancels a reservation or takes someone out of the line.
 pub fn Room.remove(edit self, visitor: Int) {
+  // Everyone else keeps their booking, their place and count in the line, and their request.
+  spec before = old self
+  claim @schedule.bookings == before.schedule.bookings.filter(it => it.visitor.id != visitor)
+  claim @line == before.line.filter(it => it.visitor.id != visitor)
+  claim @requests == before.requests.filter(it => it.visitor.id != visitor)
+  claim @has_settings_of(before)
+
+  @withdraw_request(visitor)
   @schedule.remove_visitor(visitor)
   @line.retain(waiter => waiter.visitor.id != visitor)
-  @withdraw_request(visitor)
 }
 
 // Fails if that would leave a booking without its equipment, or past closing.
 pub fn Room.rearrange(edit self, computers: [Computer], closing: Minute, limit: Limit) {
+  spec before = old self
+  claim succeeds == is_sound(computers, closing, before.schedule.bookings)
+  claim if fails {
+    identical(self, before)
+  } else {
+    @schedule.computers == computers and @schedule.closing == closing and @limit == limit
+  }
+
+  claim @schedule.bookings == before.schedule.bookings and @now == before.now
+  claim @line == before.line and @requests == before.requests
+
   @schedule = Schedule(computers, closing, @schedule.bookings)
   @limit = limit
 }
@@ -156,16 +275,38 @@ pub fn Room.advance(edit self, time: Minute) -> List<(Minute, Happening)> {
   // Waiting doesn't wipe out the delay that someone has already had.
   claim every waiter in @line { (old @line).has(waiter) }
 
+  spec before = old self
+  claim @now == max(time, before.now) and @limit == before.limit
+  claim @schedule.computers == before.schedule.computers
+    and @schedule.closing == before.schedule.closing
+
+  // Every booking lasts until it's over, and the only new ones are the turns that have come.
+  spec seated = turns_by(before.turns(), max(time, before.now))
+  claim @schedule.bookings == (before.schedule.bookings + seated).filter(it => it.end > @now)
+
+  // Until closing, everyone else stays in the line, in the same order.
+  claim if @is_closed() {
+    @line.is_empty()
+  } else {
+    @line == before.line.filter(waiter => not seated.any(it => it.visitor == waiter.visitor))
+  }
+
+  // A request lasts for as long as its person is at a computer.
+  claim @requests == before.requests.filter(it => is_seated(@schedule.bookings, it.visitor, @now))
+
   until = max(time, @now)
   starting = @schedule.bookings.filter(booking => @now < booking.start <= until)
   began = starting + @seat_waiters(until)
   ended = @schedule.bookings.filter(booking => booking.end <= until)
-  @schedule.remove_ended(until)
-  @now = until
+  lapsed = @end_sessions(until)
 
   var happenings = List<(Minute, Happening)>()
   for booking in ended { happenings.push((booking.end, :ended(booking))) }
-  happenings.append(@drop_lapsed_requests(ended))
+  for request in lapsed {
+    last = ended.last_where(booking => booking.visitor.id == request.visitor.id)
+    happenings.push((last?.end else @now, :lapsed(request)))
+  }
+
   for booking in began { happenings.push((booking.start, :began(booking))) }
   if @is_closed() {
     for waiter in @line { happenings.push((@schedule.closing, :turned_away(waiter))) }
@@ -175,32 +316,45 @@ pub fn Room.advance(edit self, time: Minute) -> List<(Minute, Happening)> {
   happenings.sorted_by(((at, _)) => at)
 }
 
-// Books the turns that begin by `until`, exactly as they were forecast.
-fn Room.seat_waiters(edit self, until: Minute) -> List<Booking> {
-  turns = @turns()
-  var seated = List<Booking>(), still_waiting = List<Waiter>()
-  for place, waiter in @line {
-    if turns[place] is some(turn) and turn.start <= until {
-      @schedule.add(turn) catch _ { panic("a turn is always free") }
-      seated.push(turn)
-    } else {
-      still_waiting.push(waiter)
-    }
+// The turns that begin by `until`.
+fn turns_by(turns: [Booking?], until: Minute) -> List<Booking> {
+  claim every turn in result { turn.start <= until and turns.has(turn) }
+  claim every it in turns {
+    if it is some(turn) and turn.start <= until { result.has(turn) }
   }
 
-  @line = still_waiting
+  turns.filter_map(turn => turn).filter(turn => turn.start <= until)
+}
+
+// Books the turns that begin by `until`, exactly as they were forecast.
+fn Room.seat_waiters(edit self, until: Minute) -> List<Booking> {
+  spec before = old self
+  claim result == turns_by(before.turns(), until)
+  claim @schedule.bookings == before.schedule.bookings + result
+  claim @line == before.line.filter(waiter => not result.any(it => it.visitor == waiter.visitor))
+  claim @requests == before.requests and @has_settings_of(before)
+
+  seated = turns_by(@turns(), until)
+  for turn in seated {
+    @schedule.add(turn) catch _ { panic("a turn is always free") }
+  }
+
+  @line.retain(waiter => not seated.any(it => it.visitor == waiter.visitor))
   seated
 }
 
-// A request lapses when the person who made it has no time left.
-fn Room.drop_lapsed_requests(edit self, ended: [Booking]) -> List<(Minute, Happening)> {
-  var lapsed = List<(Minute, Happening)>()
-  for request in copy @requests {
-    if @session_of(request.visitor.id) is not none { continue }
-    last = ended.last_where(booking => booking.visitor.id == request.visitor.id)
-    lapsed.push((last?.end else @now, :lapsed(request)))
-    @withdraw_request(request.visitor.id)
-  }
+// Sets the clock, and returns the requests that lapse because their person has no time left.
+fn Room.end_sessions(edit self, until: Minute) -> List<Request> {
+  spec before = old self
+  claim @now == until and @limit == before.limit and @line == before.line
+  claim @schedule.computers == before.schedule.computers
+    and @schedule.closing == before.schedule.closing
+  claim @schedule.bookings == before.schedule.bookings.filter(it => it.end > until)
+  claim @requests == before.requests.filter(it => is_seated(@schedule.bookings, it.visitor, until))
 
+  @schedule.remove_ended(until)
+  @now = until
+  lapsed = @requests.filter(it => not is_seated(@schedule.bookings, it.visitor, until))
+  @requests = @requests.filter(it => is_seated(@schedule.bookings, it.visitor, until))
   lapsed
 }

@@ -69,3 +69,48 @@ test "the room can't be rearranged from under someone" {
   expect room.rearrange([plain_pc, scanner_pc], 39, 5) fails
   expect room == full_room()
 }
+
+// Ann (1) and Bo (2) have both asked, Cy (3) and Di (4) are waiting, and Ed (5) has a reservation.
+fn crowded_room() -> Room {
+  var room = Room([plain_pc, plain_pc], 100, 15, 0)
+  room.book("Ann", nothing, 0, 0, 20)
+  room.book("Bo", nothing, 1, 0, 40)
+  room.join_line("Cy", nothing, 30)
+  room.join_line("Di", nothing, 30)
+  room.book("Ed", nothing, 0, 30, 60)
+  room.ask(1, 10, "")
+  room.ask(2, 10, "")
+  room
+}
+
+fn is_read_with(from: Str, to: Str) -> Bool {
+  saved = json.encode(crowded_room())
+  if not saved.contains(from) { panic("the saved room has no {from}") }
+  json.try_decode<Room>(saved.replace(from, to)) is not none
+}
+
+test "a saved room that muddles its people isn't read" {
+  (ann, bo, ed) = (`"id":1,"name":"Ann"`, `"id":2,"name":"Bo"`, `"id":5,"name":"Ed"`)
+
+  // The booking at 30 could be Ann's, but Bo is still at the other computer then.
+  expect is_read_with(ed, ann) and not is_read_with(ed, bo)
+
+  // Di has Cy's id, and then Ann's, and then the next newcomer's.
+  for id in [3, 1, 6] { expect not is_read_with(`"id":4,`, "\"id\":{id},") }
+
+  // Someone who isn't at a computer has asked, and then Bo has asked twice.
+  asker = `"requests":[{"visitor":{`
+  expect not is_read_with(asker + ann, asker + ed) and not is_read_with(asker + ann, asker + bo)
+
+  // A count in credit would let the advice go over the limit.
+  expect not is_read_with(`"delay":0`, `"delay":-1`)
+}
+
+test "when someone leaves, everyone else keeps their booking, place and request" {
+  var room = crowded_room()
+  room.remove(1)
+  room.remove(3)
+  expect room.schedule.bookings.map(it => it.visitor.name) == ["Bo", "Ed"]
+  expect room.line.map(it => it.visitor.name) == ["Di"]
+  expect room.requests.map(it => it.visitor.name) == ["Bo"]
+}

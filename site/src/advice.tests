@@ -1,4 +1,5 @@
-import ./samples { plain_pc, scanner, scanner_pc }
+import ./room { OverLimit }
+import ./samples { plain_pc, scanner, scanner_pc, tangled_room }
 import ./schedule { Equipment }
 
 const nothing = Equipment {}
@@ -64,7 +65,8 @@ test "someone who's already over the limit blocks only what would delay them mor
   room.book("Bo", nothing, 1, 0, 20)
   room.join_line("Cy", scanner, 30)
   room.ask(1, 25, "")
-  room.grant([room.requests[0].in_full(:stay)])
+  in_full = [room.requests[0].in_full(:stay)]
+  room.grant(in_full, accepted: try_out(room, in_full).delays)
   room.ask(1, 5, "")
   room.ask(2, 5, "")
   expect advised(room) == [(2, 5, :stay)]
@@ -80,4 +82,17 @@ test "a harmless request doesn't lose its seat to an earlier one that has to mov
   expect advised(room) == [(1, 15, :continue_on(1))]
   room.ask(2, 10, "")
   expect advised(room) == [(2, 10, :stay)]
+}
+
+test "two parts of the advice can be over the limit without the rest, and are then refused" {
+  var room = tangled_room()
+  expect advised(room).sorted_by(it => it.0)
+    == [(2, 10, :stay), (3, 10, :stay), (5, 30, :stay), (7, 30, :stay)]
+
+  (third, second) = (Extension { visitor: 3, minutes: 10 }, Extension { visitor: 2, minutes: 10 })
+  expect try_out(room, [third, second]).delays.last().map(it => it.minutes(570)) == 45
+  expect room.grant([third, second]) fails OverLimit { .. }
+  room.grant([third])
+  expect room.grant([second]) fails OverLimit { .. }
+  expect advised(room).has((2, 4, :stay))
 }

@@ -5,6 +5,7 @@ import ./extension { Extension }
 import ./outlook { outlook }
 import ./room { Room }
 import ./schedule { Booking, Computer, Equipment, Schedule }
+import ./trial { try_out }
 
 fn some_equipment(edit rng: random.Rng, one_in: Int) -> Equipment {
   Equipment { scanner: rng.below(one_in) == 0, adjustable_desk: rng.below(one_in) == 0 }
@@ -108,7 +109,8 @@ test "the people at risk are those whom the model delays" (seed: u32) {
   found = outlook(room, 1, :stay)
   for at_risk in found.at_risk {
     var after = copy room
-    after.grant([Extension { visitor: 1, minutes: at_risk.minutes }])
+    longer = [Extension { visitor: 1, minutes: at_risk.minutes }]
+    after.grant(longer, accepted: try_out(room, longer).delays)
     place = room.line.find_where(it => it.visitor == at_risk.visitor) else panic("not in the line")
     expect at_risk.minutes > found.longest_harmless and model_delays(room, after)[place] > 0
   }

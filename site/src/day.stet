@@ -1,8 +1,9 @@
 // A day at the desk: the room, the things that a librarian does to it, and a log of what happened.
 import json { Json }
+import ./delays { Delay }
 import ./extension { Extension, ExtraMinutes, Obstacle }
 import ./forecast { SessionMinutes }
-import ./room { Happening, Limit, Refusal, Room }
+import ./room { Happening, Limit, OverLimit, Refusal, Room }
 import ./schedule { Computer, Conflict, Equipment, Minute, Visitor }
 import ./words { clock, pc, span }
 
@@ -15,6 +16,7 @@ pub type Command =
   | book(name: Text, needs: Equipment, computer: Size, start: Minute, minutes: SessionMinutes)
   | ask(visitor: Int, minutes: ExtraMinutes, reason: Text)
   | answer(granted: List<Extension>, declined: List<Visitor>)
+  | grant_anyway(Extension, accepted: List<Delay>)
   | remove(Visitor)
   | rearrange(computers: List<Computer>, closing: Minute, limit: Limit)
 
@@ -31,6 +33,7 @@ pub fn Day.apply(edit self, command: Command) -> Text fails Problem {
       Refusal(refusal) => words.refusal(refusal)
       Conflict(conflict) => words.conflict(conflict)
       Obstacle(obstacle) => "That would {words.obstacle(obstacle, room.schedule.closing)}."
+      OverLimit(over) => words.over_limit(over.delay.waiter.visitor.name)
       Problem(problem) => problem.message
     }
 
@@ -65,7 +68,8 @@ fn carry_out(edit room: Room, command: Command) -> List<Text> {
       room.ask(visitor, minutes, reason)
       ["{asker(room, visitor)} asked for {span(minutes)} more."]
     }
-    :answer(granted, declined) => answer(edit room, granted, declined)
+    :answer(granted, declined) => answer(edit room, granted, declined, [])
+    :grant_anyway(extension, accepted) => answer(edit room, [extension], [], accepted)
     :remove(visitor) => {
       sentence = departure(room, visitor)
       room.remove(visitor.id)
@@ -78,14 +82,19 @@ fn carry_out(edit room: Room, command: Command) -> List<Text> {
   }
 }
 
-fn answer(edit room: Room, granted: [Extension], declined: [Visitor]) -> List<Text> {
+fn answer(
+  edit room: Room,
+  granted: [Extension],
+  declined: [Visitor],
+  accepted: [Delay],
+) -> List<Text> {
   var sentences = List<Text>()
   for extension in granted {
     sentences.push("{asker(room, extension.visitor)} was given {span(extension.minutes)} more.")
     if extension.seating != :stay { sentences.push("{words.seating(room.schedule, extension)}.") }
   }
 
-  room.grant(granted)
+  room.grant(granted, accepted: accepted)
   for visitor in declined {
     sentences.push("{asker(room, visitor.id)}’s request was declined.")
     room.withdraw_request(visitor.id)

@@ -1,6 +1,7 @@
 // The state of the queue of requests: what's chosen for each, and the ways to answer them.
 import ./advice { recommend }
 import ./briefing { Briefing }
+import ./delays { Delay }
 import ./desk
 import ./extension { Extension, seat_changes }
 import ./room { Request }
@@ -43,6 +44,10 @@ fn is_still_offered(extension: Extension) -> Bool {
 }
 
 pub fn grant(extension: Extension) { desk.run(:answer([extension], [])) }
+
+pub fn grant_anyway(extension: Extension, accepted: [Delay]) {
+  desk.run(:grant_anyway(extension, accepted))
+}
 
 pub fn decline(visitor: Visitor) { desk.run(:answer([], [visitor])) }
 

@@ -3,7 +3,7 @@ import ./briefing { Briefing }
 import ./chooser { Chooser }
 import ./desk
 import ./extension { Extension }
-import ./trial { verdict_on }
+import ./trial { Trial, try_out }
 import ./equipment_icons { EquipmentIcons }
 import ./preview
 import ./queue
@@ -66,22 +66,12 @@ view Facts(briefing: Briefing) {
 }
 
 view Answers(briefing: Briefing, choice: Extension) {
-  live verdict = verdict_on(desk.room, [choice])
-  live is_over_limit = @verdict == :over_limit
-  live label = "Grant {span(choice.minutes)}{if @is_over_limit { " anyway" } else { "" }}"
+  live trial: Trial? = try_out(desk.room, [choice]) catch _ { none }
 
   visitor = briefing.request.visitor
 
   <footer class="row">
-    <button
-      class.primary={choice == briefing.advised}
-      class.danger={@is_over_limit}
-      disabled={@verdict is none}
-      aria-label="{@label} to {visitor.name}"
-      on.click={queue.grant(choice)}
-    >
-      {@label}
-    </button>
+    <GrantButton briefing={briefing} choice={choice} trial={@trial}/>
     <button
       class.primary={briefing.advised is none}
       aria-label="Decline {visitor.name}’s request"
@@ -95,4 +85,28 @@ view Answers(briefing: Briefing, choice: Extension) {
       </button>
     }
   </footer>
+}
+
+// `trial` is what was drawn, so a click accepts only the delays that the librarian could see.
+view GrantButton(briefing: Briefing, choice: Extension, trial: Trial?) {
+  fn grant() {
+    if trial is some(shown) and shown.verdict == :over_limit {
+      queue.grant_anyway(choice, shown.delays)
+    } else {
+      queue.grant(choice)
+    }
+  }
+
+  is_over_limit = trial?.verdict == :over_limit
+  label = "Grant {span(choice.minutes)}{if is_over_limit { " anyway" } else { "" }}"
+
+  <button
+    class.primary={choice == briefing.advised}
+    class.danger={is_over_limit}
+    disabled={trial is none}
+    aria-label="{label} to {briefing.request.visitor.name}"
+    on.click={grant()}
+  >
+    {label}
+  </button>
 }

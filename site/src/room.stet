@@ -1,6 +1,6 @@
 // The computer room at one minute of the day: its schedule, its waiting line and its requests.
 import json { Json }
-import ./delays { delay_between }
+import ./delays { Delay, delay_between }
 import ./extension { ExtraMinutes, Extension, Seating, extend_all }
 import ./forecast { SessionMinutes, Waiter, forecast }
 import ./schedule { Booking, Computer, Equipment, Kind, Minute, Schedule, Visitor, is_sound }
@@ -15,6 +15,9 @@ pub fn Request.in_full(self, seating: Seating) -> Extension {
 }
 
 pub type Refusal = in_the_past | not_at_a_computer | already_asked | not_asked | closed
+
+// A grant would cause this delay, which is beyond the limit and hasn't been accepted.
+pub data OverLimit { delay: Delay }
 
 // What the passing of time brought about.
 pub type Happening = began(Booking) | ended(Booking) | lapsed(Request) | turned_away(Waiter)
@@ -189,10 +192,12 @@ pub fn Room.ask(edit self, visitor: Int, minutes: ExtraMinutes, reason: Str) {
   @requests.push(Request { visitor: session.visitor, minutes, reason })
 }
 
-// Answers requests with these extensions. The librarian has the last word, so this doesn't refuse
-// one that goes over the limit.
-pub fn Room.grant(edit self, extensions: [Extension]) {
+// Answers requests with these extensions. Advice holds only for the room that it was worked out
+// for, so the limit is checked here, on the room as it is. The librarian has the last word, and
+// `accepted` has the delays that they've seen and chosen to allow anyway.
+pub fn Room.grant(edit self, extensions: [Extension], accepted: [Delay] = []) {
   spec before = old self
+  claim succeeds == before.may_grant(extensions, accepted)
   claim if fails { identical(self, before) }
   claim if succeeds {
     extend_all(before.schedule, extensions, before.now) returns extended and @schedule == extended
@@ -203,6 +208,7 @@ pub fn Room.grant(edit self, extensions: [Extension]) {
   claim if succeeds {
     every place in 0..@line.size {
       @line[place].visitor == before.line[place].visitor
+        and @line[place].minutes == before.line[place].minutes
         and @line[place].delay
           == before.line[place].delay + minutes_lost(
             before.turns()[place],
@@ -212,17 +218,53 @@ pub fn Room.grant(edit self, extensions: [Extension]) {
     }
   }
 
+  // No count rises to beyond the limit, unless the librarian accepted a delay to that person.
+  claim every place in 0..@line.size {
+    @line[place].delay <= max(@limit, before.line[place].delay)
+      or any delay in accepted { delay.waiter == before.line[place] }
+  }
+
+  // The other requests stay in the queue.
+  claim if succeeds {
+    @requests
+      == before.requests.filter(request => extensions.all(it => it.visitor != request.visitor.id))
+  }
+
+  claim @has_settings_of(before)
+
   if extensions.any(it => @request_of(it.visitor) is none) { fail Refusal.not_asked }
   extended = extend_all(@schedule, extensions, @now)
   (was, turns) = (@turns(), forecast(extended, @line, @now))
-  for place in 0..@line.size {
-    if delay_between(@line[place], was[place], turns[place]) is some(delay) {
-      @line[place].delay += delay.minutes(extended.closing)
-    }
+  var line = copy @line
+  for place, waiter in @line {
+    delay = delay_between(waiter, was[place], turns[place]) else continue
+    if not delay.is_within(@limit) and not accepted.has(delay) { fail OverLimit { delay } }
+    line[place].delay += delay.minutes(extended.closing)
   }
 
+  @line = line
   @schedule = extended
   @requests.retain(request => extensions.all(it => it.visitor != request.visitor.id))
+}
+
+// Each of these people has asked, the extensions can all be given, and any delay that's beyond the
+// limit is exactly one that was accepted.
+pub spec fn Room.may_grant(self, extensions: [Extension], accepted: [Delay]) -> Bool {
+  if extend_all(@schedule, extensions, @now) returns extended {
+    (before, after) = (@turns(), forecast(extended, @line, @now))
+    (every it in extensions {
+      any request in @requests { request.visitor.id == it.visitor }
+    })
+      and every place, waiter in @line {
+        if before[place] is some(was) {
+          (after[place] is some(turn)
+              and (turn.start <= was.start or waiter.delay + (turn.start - was.start) <= @limit))
+            or accepted.has(Delay { waiter, from: was.start, to: after[place]?.start })
+        }
+      }
+  } else {
+    false
+  }
 }
 
 pub spec fn minutes_lost(before: Booking?, after: Booking?, closing: Int) -> Int {

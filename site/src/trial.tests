@@ -1,5 +1,5 @@
 import ./extension { ExtraMinutes }
-import ./room { Refusal }
+import ./room { OverLimit, Refusal }
 import ./samples { plain_pc }
 import ./schedule { Equipment, Minute }
 
@@ -40,8 +40,20 @@ test "losing a turn is over the limit, however short the extension" {
   var room = one_computer(closing: 60)
   expect delayed(room, 1) == [("Bo", 20, 21), ("Cy", 50, none)]
   expect verdict_on(room, for_ann(1)) == :over_limit
-  room.grant(for_ann(1))
+  expect room.grant(for_ann(1)) fails OverLimit { .. }
+  room.grant(for_ann(1), accepted: try_out(room, for_ann(1)).delays)
   expect room.line.map(waiter => waiter.delay) == [1, 10]
+}
+
+test "going over the limit takes the librarian's word for that very delay" {
+  var room = one_computer()
+  shown = try_out(room, for_ann(11)).delays
+  expect room.grant(for_ann(11)) fails OverLimit { .. }
+  expect room.grant(for_ann(11), accepted: shown[..1]) fails OverLimit { .. }
+  expect room.grant(for_ann(12), accepted: shown) fails OverLimit { .. }
+  expect room == one_computer()
+  room.grant(for_ann(11), accepted: shown)
+  expect room.line.map(waiter => waiter.delay) == [11, 11]
 }
 
 test "a request is granted only once" {

@@ -78,6 +78,11 @@ pub fn conflict(what: Conflict) -> Text {
   }
 }
 
+// The page offers nothing that it expects to be refused like this, so its card was out of date.
+pub fn over_limit(name: Str) -> Text {
+  "The room has just changed, and that would now delay {name} beyond the limit. Nothing was granted."
+}
+
 pub table refusal(what: Refusal) -> Str {
   :in_the_past       => "That time has already passed."
   :not_at_a_computer => "That person isn’t at a computer now."

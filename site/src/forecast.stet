@@ -37,11 +37,29 @@ pub fn forecast(schedule: Schedule, line: [Waiter], now: Minute) -> List<Booking
     }
   }
 
+  // Each has the first turn that those ahead of them leave open.
+  claim every place in 0..line.size { is_first_turn(schedule, line[place], now, result, place) }
+
   var planned = copy schedule
   var turns = List<Booking?>()
-  for waiter in line {
+  for place, waiter in line {
+    invariant turns.size == place
+    invariant planned.computers == schedule.computers and planned.closing == schedule.closing
+    invariant every booking in schedule.bookings { planned.bookings.has(booking) }
+    invariant every booking in planned.bookings {
+      schedule.bookings.has(booking) or turns.has(booking)
+    }
+
+    invariant every ahead in 0..place { is_first_turn(schedule, line[ahead], now, turns, ahead) }
     invariant every given in turns {
       if given is some(booking) { planned.bookings.has(booking) }
+    }
+
+    prove every computer in 0..schedule.computers.size {
+      every start in now..schedule.closing {
+        can_start(planned, waiter, computer, start)
+          == is_open(schedule, waiter, turns, place, computer, start)
+      }
     }
 
     turn = earliest_turn(planned, waiter, now)
@@ -69,6 +87,17 @@ fn earliest_turn(schedule: Schedule, waiter: Waiter, now: Minute) -> Booking? {
     }
   }
 
+  // It's for their whole session, or until closing, and no computer that's free as soon is plainer.
+  claim if result is some(turn) {
+    is_turn_for(turn, waiter, schedule.closing)
+      and can_start(schedule, waiter, turn.computer, turn.start)
+      and every computer in 0..schedule.computers.size {
+        if can_start(schedule, waiter, computer, turn.start) {
+          is_as_plain(schedule, turn.computer, computer)
+        }
+      }
+  }
+
   var best: Booking? = none
   for index, computer in schedule.computers {
     if not computer.suits(waiter.visitor.needs) { continue }
@@ -86,6 +115,10 @@ fn earliest_turn(schedule: Schedule, waiter: Waiter, now: Minute) -> Booking? {
 }
 
 pub fn extras(computer: Computer) -> Int {
+  claim result
+    == (if computer.equipment.scanner { 1 } else { 0 })
+      + (if computer.equipment.adjustable_desk { 1 } else { 0 })
+
   [computer.equipment.scanner, computer.equipment.adjustable_desk].count(is_there => is_there)
 }
 
@@ -120,4 +153,67 @@ spec fn can_start(schedule: Schedule, waiter: Waiter, computer: Int, start: Int)
 
   schedule.computers[computer].suits(waiter.visitor.needs)
     and is_gap(schedule, computer, waiter.minutes, start)
+}
+
+// The waiter can start there and then, given the bookings and the turns of those ahead of `place`.
+pub spec fn is_open(
+  schedule: Schedule,
+  waiter: Waiter,
+  turns: [Booking?],
+  place: Int,
+  computer: Int,
+  start: Int,
+) -> Bool {
+  require 0 <= place <= turns.size
+
+  0 <= computer < schedule.computers.size
+    and can_start(schedule, waiter, computer, start)
+    and every ahead in 0..place {
+      if turns[ahead] is some(turn) {
+        turn.computer != computer or turn.end <= start or start + waiter.minutes <= turn.start
+      }
+    }
+}
+
+// The turn at `place` is the soonest that's open, at the plainest computer. It's none only if
+// nothing is open.
+pub spec fn is_first_turn(
+  schedule: Schedule,
+  waiter: Waiter,
+  now: Minute,
+  turns: [Booking?],
+  place: Int,
+) -> Bool {
+  require 0 <= place < turns.size
+
+  (if turns[place] is some(turn) {
+    is_turn_for(turn, waiter, schedule.closing)
+      and turn.start >= now
+      and is_open(schedule, waiter, turns, place, turn.computer, turn.start)
+  } else {
+    true
+  })
+    and every computer in 0..schedule.computers.size {
+      every start in now..schedule.closing {
+        if is_open(schedule, waiter, turns, place, computer, start) {
+          turns[place] is some(first)
+            and (first.start < start
+              or (first.start == start and is_as_plain(schedule, first.computer, computer)))
+        }
+      }
+    }
+}
+
+spec fn is_turn_for(turn: Booking, waiter: Waiter, closing: Int) -> Bool {
+  turn.visitor == waiter.visitor
+    and turn.kind == :walk_in
+    and turn.end == min(turn.start + waiter.minutes, closing)
+}
+
+// Of two that are equally plain, the one with the lower number goes first.
+spec fn is_as_plain(schedule: Schedule, chosen: Int, other: Int) -> Bool {
+  require 0 <= chosen < schedule.computers.size and 0 <= other < schedule.computers.size
+
+  (mine, theirs) = (extras(schedule.computers[chosen]), extras(schedule.computers[other]))
+  mine < theirs or (mine == theirs and chosen <= other)
 }

@@ -2,6 +2,7 @@
 // top of what's recommended for those before it.
 import ./extension { Extension, ExtraMinutes, Seating, seat_changes }
 import ./room { Request, Room }
+import ./schedule { Visitor }
 import ./trial { keeps_limit, try_out, verdict_on }
 
 // Moving someone is only worth it for all that was asked for, or for a multiple of this.
@@ -15,17 +16,68 @@ pub fn recommend(room: Room) -> List<Extension> {
   // Nor does any of them if it's granted by itself, ahead of the others.
   claim every extension in result { keeps_limit(room, [extension]) }
 
+  // Each answers a request, with no more than was asked for, and no request is answered twice.
+  claim every extension in result {
+    any request in room.requests { answers(extension, request) }
+  }
+
+  claim every later in 0..result.size {
+    every earlier in 0..later { result[earlier].visitor != result[later].visitor }
+  }
+
+  // Each request gets at least as long as its own seat allows, on top of the advice ahead of it.
+  claim every request in room.requests {
+    any ahead in 0..=result.size {
+      every minutes in 1..=request.minutes {
+        if can_add(room, result[..ahead], Extension { visitor: request.visitor.id, minutes }) {
+          ahead < result.size
+            and answers(result[ahead], request)
+            and result[ahead].minutes >= minutes
+        }
+      }
+    }
+  }
+
   var chosen = List<Extension>()
-  for request in by_priority(room) {
+  requests = by_priority(room)
+  spec var aheads: [Int] = []
+  for done, request in requests {
+    invariant every extension in chosen {
+      any it in requests[..done] { answers(extension, it) }
+    }
+
+    invariant aheads.size == done and every index in 0..done {
+      0 <= aheads[index] <= chosen.size and every minutes in 1..=requests[index].minutes {
+        if can_add(room, chosen[..aheads[index]], Extension {
+          visitor: requests[index].visitor.id,
+          minutes,
+        }) {
+          aheads[index] < chosen.size
+            and answers(chosen[aheads[index]], requests[index])
+            and chosen[aheads[index]].minutes >= minutes
+        }
+      }
+    }
+
     invariant chosen.is_empty() or verdict_on(room, chosen) is some(:harmless | :within_limit)
     invariant every extension in chosen {
       verdict_on(room, [extension]) is some(:harmless | :within_limit)
     }
 
+    spec aheads += [chosen.size]
     if best_for(room, chosen, request) is some(extension) { chosen.push(extension) }
   }
 
   chosen
+}
+
+spec fn answers(extension: Extension, request: Request) -> Bool {
+  extension.visitor == request.visitor.id and extension.minutes <= request.minutes
+}
+
+// The people whose requests the advice has nothing for.
+pub fn to_decline(room: Room, advice: [Extension]) -> List<Visitor> {
+  room.requests.map(it => it.visitor).filter(visitor => advice.all(it => it.visitor != visitor.id))
 }
 
 // Requests go in the order that they were made, except that the harmless ones go first. Otherwise
@@ -36,21 +88,20 @@ fn by_priority(room: Room) -> List<Request> {
   room.requests.sorted_by(request => verdict_on(room, [request.in_full(:stay)]) != :harmless)
 }
 
-// Granting what's recommended never takes anyone's count of delay past the limit. Advice is worked
-// out afresh after each grant, so this holds for a whole day of following it, in any order.
+// What's recommended can be granted, whole or any one part of it, and takes nobody's count of delay
+// past the limit. Two parts together may be too much without the rest, and `Room.grant` refuses
+// that.
 pub proof fn following_advice_keeps_the_limit(room: Room, granted: [Extension]) {
   require granted == recommend(room) or any it in recommend(room) { granted == [it] }
 
-  claim if after_granting(room, granted) is some(after) and try_out(room, granted) returns _ {
-    every place in 0..room.line.size {
-      after.line[place].delay <= max(room.limit, room.line[place].delay)
-    }
+  claim room.may_grant(granted, []) and every place in 0..room.line.size {
+    after_granting(room, granted).line[place].delay <= max(room.limit, room.line[place].delay)
   }
 }
 
-fn after_granting(room: Room, granted: [Extension]) -> Room? {
+fn after_granting(room: Room, granted: [Extension]) -> Room {
   var after = copy room
-  after.grant(granted) catch _ { return none }
+  after.grant(granted)
   after
 }
 

@@ -15,6 +15,20 @@ pub data Briefing {
 }
 
 pub fn briefings(room: Room, advice: [Extension]) -> List<Briefing> {
+  // Every request has its card, in order, with its own outlook and its own part of the advice.
+  claim result.size == room.requests.size
+  claim every index, request in room.requests {
+    card = result[index]
+    card.request == request
+      and card.staying == outlook(room, request.visitor.id, :stay)
+      and card.solutions == solutions(room, request)
+      and if card.advised is some(advised) {
+        advice.has(advised) and advised.visitor == request.visitor.id
+      } else {
+        every extension in advice { extension.visitor != request.visitor.id }
+      }
+  }
+
   room.requests.map(request => Briefing {
     request,
     staying: outlook(room, request.visitor.id, :stay),

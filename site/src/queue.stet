@@ -1,5 +1,5 @@
 // The state of the queue of requests: what's chosen for each, and the ways to answer them.
-import ./advice { recommend }
+import ./advice { recommend, to_decline }
 import ./briefing { Briefing }
 import ./delays { Delay }
 import ./desk
@@ -52,7 +52,4 @@ pub fn grant_anyway(extension: Extension, accepted: [Delay]) {
 pub fn decline(visitor: Visitor) { desk.run(:answer([], [visitor])) }
 
 // The advice is granted in its own order, which is the one that's proved, and not in the queue's.
-pub fn follow_all_advice() {
-  declined = @briefings.filter(it => it.advised is none).map(it => it.request.visitor)
-  desk.run(:answer(@advice, declined))
-}
+pub fn follow_all_advice() { desk.run(:answer(@advice, to_decline(desk.room, @advice))) }

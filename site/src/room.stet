@@ -11,6 +11,8 @@ pub type Limit = Int where 0 <= it <= 120, "The limit is from 0 to 120 minutes."
 pub data Request is Json { visitor: Visitor, minutes: ExtraMinutes, reason: Text }
 
 pub fn Request.in_full(self, seating: Seating) -> Extension {
+  claim result.visitor == @visitor.id and result.minutes == @minutes and result.seating == seating
+
   Extension { visitor: @visitor.id, minutes: @minutes, seating }
 }
 

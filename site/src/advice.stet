@@ -77,6 +77,10 @@ spec fn answers(extension: Extension, request: Request) -> Bool {
 
 // The people whose requests the advice has nothing for.
 pub fn to_decline(room: Room, advice: [Extension]) -> List<Visitor> {
+  claim every request in room.requests {
+    result.has(request.visitor) == every it in advice { it.visitor != request.visitor.id }
+  }
+
   room.requests.map(it => it.visitor).filter(visitor => advice.all(it => it.visitor != visitor.id))
 }
 

@@ -10,8 +10,13 @@ import ./help
 import ./log { DayLog }
 import ./request_list { RequestList }
 import ./timeline { PreviewNotice, Timeline }
+import ./today { SavedDay }
 import ./top_bar { TopBar }
 import ./waiting_line { WaitingLine }
+import ./wall_clock
+
+// The device may have been asleep, so every command on the real desk reads the clock again first.
+claim before SavedDay.apply(_, _, _) { wall_clock.refresh called }
 
 view Page() {
   var listener = shortcuts.Listener()

@@ -1,8 +1,10 @@
 // A day at the desk: the room, the things that a librarian does to it, and a log of what happened.
 import json { Json }
+import ./advice { recommend, to_decline }
 import ./delays { Delay }
-import ./extension { Extension, ExtraMinutes, Obstacle }
-import ./forecast { SessionMinutes }
+import ./extension { Extension, ExtraMinutes, Obstacle, extend_all }
+import ./forecast { SessionMinutes, forecast }
+import ./promises { advanced, counts_change_no_turn, keeps_promises, seating_keeps_promises }
 import ./room { Happening, Limit, OverLimit, Refusal, Room }
 import ./schedule { Computer, Conflict, Equipment, Minute, Visitor }
 import ./words { clock, pc, span }
@@ -25,7 +27,31 @@ pub data Problem { message: Text }
 
 // Returns what the log says of the command and of anyone whom it let sit down.
 pub fn Day.apply(edit self, command: Command) -> Text fails Problem {
+  spec before = old @room
   claim if fails { identical(self, old self) }
+
+  // An answer is carried out just if the room allows it, and then it's carried out in full.
+  claim if command is :answer(granted, declined) {
+    succeeds == may_answer(before, granted, declined, [])
+      and if succeeds { is_answered(before, granted, declined, @room) }
+  }
+
+  claim if command is :grant_anyway(extension, accepted) {
+    succeeds == may_answer(before, [extension], [], accepted)
+      and if succeeds { is_answered(before, [extension], [], @room) }
+  }
+
+  // Rule 3 holds for any answer at all, so it doesn't matter when its advice was worked out.
+  claim if succeeds and command is :answer(_, _) {
+    if @room.turns() returns retold { keeps_promises(before, before.turns(), @room, retold) }
+  }
+
+  // Only granting anyway can take a count of delay past the limit, and nothing takes one down.
+  claim keeps_counts(before, @room, command is :grant_anyway(_, _))
+
+  // No command takes anyone's booking or place in the line, but for the one that removes them.
+  claim keeps_bookings(before, @room, leaver(command))
+  claim @room.now >= @room.schedule.closing or keeps_waiters(before, @room, leaver(command))
 
   var room = copy @room
   sentences = carry_out(edit room, command) catch failure {
@@ -43,15 +69,102 @@ pub fn Day.apply(edit self, command: Command) -> Text fails Problem {
   logged = @log.size
   @room = room
   for text in sentences { @log.push(Entry { at: @room.now, text }) }
+  spec changed = @room
   @advance(@room.now)
+  prove every booking in changed.schedule.bookings { @room.schedule.bookings.has(booking) }
+  prove @room.now >= @room.schedule.closing or keeps_waiters(changed, @room, none)
+  prove if command is :answer(_, _) and @room.turns() returns _ {
+    keeps_promises(before, before.turns(), @room, @room.turns())
+  } by {
+    seating_keeps_promises(before, before.turns(), changed, changed.turns(), @room, @room.turns())
+  }
+
   @log[logged..].map(entry => entry.text).join(" ")
 }
 
+// The grants are allowed, and each person who's declined has a request that nothing else answers.
+pub spec fn may_answer(
+  room: Room,
+  granted: [Extension],
+  declined: [Visitor],
+  accepted: [Delay],
+) -> Bool {
+  room.may_grant(granted, accepted) and every index, visitor in declined {
+    (any request in room.requests { request.visitor.id == visitor.id })
+      and (every it in granted { it.visitor != visitor.id })
+      and every earlier in 0..index { declined[earlier].id != visitor.id }
+  }
+}
+
+// The extensions are in the schedule, and just the requests that were answered have left the queue.
+pub spec fn is_answered(
+  before: Room,
+  granted: [Extension],
+  declined: [Visitor],
+  after: Room,
+) -> Bool {
+  extend_all(before.schedule, granted, before.now) returns extended
+    and (every booking in extended.bookings { after.schedule.bookings.has(booking) })
+    and (every request in after.requests { before.requests.has(request) })
+    and every request in before.requests {
+      after.requests.has(request)
+        == ((every it in granted { it.visitor != request.visitor.id })
+          and every it in declined { it.id != request.visitor.id })
+    }
+}
+
+pub spec fn keeps_counts(before: Room, after: Room, may_pass_limit: Bool) -> Bool {
+  every waiter in after.line {
+    (waiter.visitor.id == before.next_id and waiter.delay == 0) or any was in before.line {
+      was.visitor == waiter.visitor
+        and was.delay <= waiter.delay
+        and (may_pass_limit or waiter.delay <= max(before.limit, was.delay))
+    }
+  }
+}
+
+spec fn leaver(command: Command) -> Int? {
+  if command is :remove(visitor) { visitor.id } else { none }
+}
+
+spec fn keeps_bookings(before: Room, after: Room, leaver: Int?) -> Bool {
+  every booking in before.schedule.bookings {
+    booking.visitor.id == leaver or any kept in after.schedule.bookings {
+      kept.visitor == booking.visitor and kept.start == booking.start and kept.end >= booking.end
+    }
+  }
+}
+
+// Each is still in the line, or has sat down.
+spec fn keeps_waiters(before: Room, after: Room, leaver: Int?) -> Bool {
+  every waiter in before.line {
+    waiter.visitor.id == leaver
+      or (any it in after.line { it.visitor == waiter.visitor })
+      or any booking in after.schedule.bookings { booking.visitor == waiter.visitor }
+  }
+}
+
+// On the room that it was worked out for, neither "Answer all as advised" nor any one card's advice
+// is refused.
+pub proof fn advice_is_accepted(room: Room, advice: [Extension]) {
+  require advice == recommend(room)
+
+  claim may_answer(room, advice, to_decline(room, advice), [])
+  claim every extension in advice { may_answer(room, [extension], [], []) }
+}
+
 pub fn Day.advance(edit self, time: Minute) {
+  claim (old @room).turns() returns _
+  claim advanced(old @room, time) returns _ and @room == advanced(old @room, time)
+
   for (at, happening) in @room.advance(time) { @log.push(Entry { at, text: describe(happening) }) }
 }
 
 fn carry_out(edit room: Room, command: Command) -> List<Text> {
+  claim keeps_bookings(old room, room, leaver(command))
+    and keeps_waiters(old room, room, leaver(command))
+  claim room.now == old room.now
+
   match command {
     :join(name, needs, minutes) => {
       room.join_line(name, needs, minutes)
@@ -88,6 +201,22 @@ fn answer(
   declined: [Visitor],
   accepted: [Delay],
 ) -> List<Text> {
+  spec before = old room
+  claim succeeds == may_answer(before, granted, declined, accepted)
+  claim if succeeds {
+    is_answered(before, granted, declined, room)
+      and keeps_counts(before, room, not accepted.is_empty())
+  }
+
+  claim if succeeds and accepted.is_empty() {
+    before.turns() returns _
+      and if room.turns() returns retold { keeps_promises(before, before.turns(), room, retold) }
+  }
+
+  claim keeps_bookings(before, room, none)
+    and keeps_waiters(before, room, none)
+    and room.now == before.now
+
   var sentences = List<Text>()
   for extension in granted {
     sentences.push("{asker(room, extension.visitor)} was given {span(extension.minutes)} more.")
@@ -95,11 +224,29 @@ fn answer(
   }
 
   room.grant(granted, accepted: accepted)
-  for visitor in declined {
+  spec after = room
+  for done, visitor in declined {
+    invariant room.schedule == after.schedule
+      and room.line == after.line
+      and room.has_settings_of(after)
+    invariant every request in room.requests { after.requests.has(request) }
+    invariant every request in after.requests {
+      room.requests.has(request)
+        == every index in 0..done { declined[index].id != request.visitor.id }
+    }
+
     sentences.push("{asker(room, visitor.id)}’s request was declined.")
     room.withdraw_request(visitor.id)
   }
 
+  proof counts_change_no_turn(
+    room.schedule,
+    before.line,
+    room.line,
+    room.now,
+    forecast(room.schedule, before.line, room.now),
+    room.turns(),
+  )
   sentences
 }
 

@@ -74,10 +74,7 @@ pub fn attempt(command: Command) fails Problem {
   now = wall_clock.now
   (before, news) = match @mode {
     :practice => @practice_day.change(it => (copy it, it.apply(command)))
-    :today => @real_day.change(it => {
-      it.catch_up(now)
-      (copy it.day, it.day.apply(command))
-    })
+    :today => @real_day.change(it => it.apply(now, command))
   }
 
   @history.record(before)

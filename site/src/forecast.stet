@@ -21,6 +21,8 @@ pub data Waiter is Json {
 
 // Each waiter's turn, in the order of the line. It's none for someone who won't get one today.
 pub fn forecast(schedule: Schedule, line: [Waiter], now: Minute) -> List<Booking?> {
+  claim never panics
+  claim terminates
   claim result.size == line.size
 
   // A turn is at a computer that has what its waiter needs, and is clear of every booking.

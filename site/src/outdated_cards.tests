@@ -2,11 +2,12 @@
 // room.
 import json
 import test_tabs { BrowserTab, css, open_tab }
-import ./day { Day }
+import time
+import ./day { Day, Problem }
+import ./extension { Extension }
 import ./reading { askers, facts }
 import ./samples { tangled_room }
-
-with test_tabs
+import ./today { SavedDay, WallTime }
 
 fn open_tangled(browser: Str) -> BrowserTab {
   tab = open_tab("/", browser: browser)
@@ -18,7 +19,7 @@ fn refusal(name: Str) -> Text {
   "The room has just changed, and that would now delay {name} beyond the limit. Nothing was granted."
 }
 
-test "the advice is worked out again after each grant" {
+test "the advice is worked out again after each grant" with test_tabs {
   tab = open_tangled("desk")
   expect tab.texts(css(".advice"))
     == ["Grant all 30 min.", "Grant all 30 min.", "Grant all 10 min.", "Grant all 10 min."]
@@ -26,7 +27,7 @@ test "the advice is worked out again after each grant" {
   expect facts(tab, "Visitor 2")[3] == "Shorten to 4 min, to keep everyone within the limit."
 }
 
-test "advice that another tab's grant has overtaken can't go over the limit" {
+test "advice that another tab's grant has overtaken can't go over the limit" with test_tabs {
   (tab, other) = (open_tangled("desk"), open_tangled("elsewhere"))
   other.click("Grant 10 min to Visitor 3")
   tab.store(:local, "practice", other.stored(:local, "practice"), is_heard: false)
@@ -35,7 +36,7 @@ test "advice that another tab's grant has overtaken can't go over the limit" {
   expect facts(tab, "Visitor 2")[3] == "Shorten to 4 min, to keep everyone within the limit."
 }
 
-test "nor can all of the advice, once another tab has lowered the limit" {
+test "nor can all of the advice, once another tab has lowered the limit" with test_tabs {
   (tab, other) = (open_tab("/"), open_tab("/", browser: "elsewhere"))
   other.click("Room settings")
   other.type("Delay limit", "9")
@@ -45,7 +46,7 @@ test "nor can all of the advice, once another tab has lowered the limit" {
   expect tab.is_visible(refusal("Luis")) and askers(tab) == ["Maya", "Walter", "Priya"]
 }
 
-test "granting anyway allows only the delays that the card showed" {
+test "granting anyway allows only the delays that the card showed" with test_tabs {
   (tab, other) = (open_tab("/"), open_tab("/", browser: "elsewhere"))
   tab.type("Minutes for Priya", "20")
   other.click("Take Luis out of the line")
@@ -54,4 +55,22 @@ test "granting anyway allows only the delays that the card showed" {
   expect tab.is_visible(refusal("Noor")) and askers(tab) == ["Maya", "Walter", "Priya"]
   tab.click("Grant 20 min anyway to Priya")
   expect tab.texts(css(".allowance.over")) == ["20 of 10 min"]
+}
+
+test "on the real desk, a grant is judged at the time of the click" {
+  date = time.Date.parse("2027-03-01") else panic("it's a date")
+  var saved = SavedDay { date, day: Day { room: tangled_room() } }
+  (third, second) = (Extension { visitor: 3, minutes: 10 }, Extension { visitor: 2, minutes: 10 })
+
+  // Visitor 3's session ends at 8:04.
+  var late = copy saved
+  expect late.apply(WallTime { date, minute: 484 }, :answer([third], [])) fails Problem {
+    message: "That request is no longer in the queue.",
+  }
+
+  (before, news) = saved.apply(WallTime { date, minute: 483 }, :answer([third], []))
+  expect before.room.now == 483 and news == "Visitor 3 was given 10 min more."
+  expect saved.apply(WallTime { date, minute: 485 }, :answer([second], [])) fails Problem {
+    message: refusal("Visitor 13"),
+  }
 }

@@ -155,7 +155,11 @@ fn with_delayed(known: [AtRisk], delays: [Delay], minutes: ExtraMinutes) -> List
   at_risk
 }
 
-fn is_named(at_risk: [AtRisk], visitor: Int) -> Bool { at_risk.any(it => it.visitor.id == visitor) }
+fn is_named(at_risk: [AtRisk], visitor: Int) -> Bool {
+  claim result == any it in at_risk { it.visitor.id == visitor }
+
+  at_risk.any(it => it.visitor.id == visitor)
+}
 
 // The longest extension that neither a booking nor closing is in the way of.
 pub fn Outlook.longest_possible(self) -> Int {

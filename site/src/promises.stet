@@ -2,7 +2,54 @@
 // them minutes that someone really waits.
 import ./forecast { Waiter, forecast, is_first_turn, is_open }
 import ./room { Room }
-import ./schedule { Booking, Minute, Schedule, are_apart }
+import ./schedule { Booking, Minute, Schedule, Visitor, are_apart }
+
+// The visitor is at a computer by that time, or has a turn that begins by then.
+spec fn is_seated_by(room: Room, turns: [Booking?], visitor: Visitor, time: Int) -> Bool {
+  (any booking in room.schedule.bookings { booking.visitor == visitor and booking.start <= time })
+    or any it in turns {
+      it is some(turn) and turn.visitor == visitor and turn.start <= time
+    }
+}
+
+// Rule 3, as someone in the line sees it. If they were `told` of a turn they still get one, and
+// it's later by no more than what's left of the limit.
+pub spec fn keeps_promises(
+  before: Room,
+  told: [Booking?],
+  after: Room,
+  retold: [Booking?],
+) -> Bool {
+  told.size == before.line.size and every place, waiter in before.line {
+    if told[place] is some(turn) {
+      is_seated_by(after, retold, waiter.visitor, turn.start + max(0, before.limit - waiter.delay))
+    }
+  }
+}
+
+// Seating those whose turn is now breaks no promise.
+pub proof fn seating_keeps_promises(
+  before: Room,
+  told: [Booking?],
+  after: Room,
+  turns: [Booking?],
+  seated: Room,
+  retold: [Booking?],
+) {
+  require advanced(after, after.now) == seated
+    and after.turns() == turns
+    and seated.turns() == retold
+  require keeps_promises(before, told, after, turns)
+
+  claim keeps_promises(before, told, seated, retold)
+
+  the_clock_keeps_every_turn(after, after.now, seated, turns, retold)
+  prove every place in 0..after.line.size {
+    if turns[place] is some(turn) { is_seated_by(seated, retold, turn.visitor, turn.start) }
+  } by {
+    everyone_sits_down_as_told(after, after.now, place)
+  }
+}
 
 pub fn advanced(room: Room, time: Minute) -> Room {
   var later = copy room

@@ -1,9 +1,11 @@
 // The computer room at one minute of the day: its schedule, its waiting line and its requests.
 import json { Json }
 import ./delays { Delay, delay_between }
-import ./extension { ExtraMinutes, Extension, Seating, extend_all }
-import ./forecast { SessionMinutes, Waiter, forecast }
-import ./schedule { Booking, Computer, Equipment, Kind, Minute, Schedule, Visitor, is_sound }
+import ./extension { ExtraMinutes, Extension, Seating, extend_all, keeps_everyones_time }
+import ./forecast { SessionMinutes, Waiter, forecast, is_first_turn }
+import ./schedule {
+  Booking, Computer, Equipment, Kind, Minute, Schedule, Visitor, are_apart, is_sound,
+}
 
 // The most that extensions should add to one person's wait, in minutes.
 pub type Limit = Int where 0 <= it <= 120, "The limit is from 0 to 120 minutes."
@@ -70,6 +72,8 @@ spec fn are_in_sequence(bookings: [Booking]) -> Bool {
 }
 
 fn is_seated(bookings: [Booking], visitor: Visitor, now: Minute) -> Bool {
+  claim result == any it in bookings { it.visitor == visitor and it.start <= now and now < it.end }
+
   bookings.any(booking => booking.visitor == visitor and booking.start <= now < booking.end)
 }
 
@@ -86,7 +90,12 @@ pub spec fn Room.has_settings_of(self, other: Room) -> Bool {
     and @schedule.closing == other.schedule.closing
 }
 
-pub fn Room.turns(self) -> List<Booking?> { forecast(@schedule, @line, @now) }
+pub fn Room.turns(self) -> List<Booking?> {
+  claim result.size == @line.size
+    and every place, waiter in @line { is_first_turn(@schedule, waiter, @now, result, place) }
+
+  forecast(@schedule, @line, @now)
+}
 
 pub fn Room.is_closed(self) -> Bool { @now >= @schedule.closing }
 
@@ -205,6 +214,8 @@ pub fn Room.grant(edit self, extensions: [Extension], accepted: [Delay] = []) {
     extend_all(before.schedule, extensions, before.now) returns extended and @schedule == extended
   }
 
+  claim keeps_everyones_time(before.schedule, @schedule)
+
   // Everyone keeps their place, and each minute that their turn is put off goes on their count.
   claim @line.size == before.line.size
   claim if succeeds {
@@ -233,6 +244,9 @@ pub fn Room.grant(edit self, extensions: [Extension], accepted: [Delay] = []) {
   }
 
   claim @has_settings_of(before)
+  claim if succeeds {
+    before.turns() returns _ and forecast(@schedule, before.line, @now) returns _
+  }
 
   if extensions.any(it => @request_of(it.visitor) is none) { fail Refusal.not_asked }
   extended = extend_all(@schedule, extensions, @now)
@@ -316,10 +330,14 @@ pub fn Room.rearrange(edit self, computers: [Computer], closing: Minute, limit: 
 // Moves the clock on, and returns what happened, in order. Time never goes back, so an earlier
 // `time` just seats anyone whose turn is now.
 pub fn Room.advance(edit self, time: Minute) -> List<(Minute, Happening)> {
+  claim never panics
+  claim terminates
+
   // Waiting doesn't wipe out the delay that someone has already had.
   claim every waiter in @line { (old @line).has(waiter) }
 
   spec before = old self
+  claim before.turns() returns _
   claim @now == max(time, before.now) and @limit == before.limit
   claim @schedule.computers == before.schedule.computers
     and @schedule.closing == before.schedule.closing
@@ -329,7 +347,7 @@ pub fn Room.advance(edit self, time: Minute) -> List<(Minute, Happening)> {
   claim @schedule.bookings == (before.schedule.bookings + seated).filter(it => it.end > @now)
 
   // Until closing, everyone else stays in the line, in the same order.
-  claim if @is_closed() {
+  claim if @now >= @schedule.closing {
     @line.is_empty()
   } else {
     @line == before.line.filter(waiter => not seated.any(it => it.visitor == waiter.visitor))
@@ -373,13 +391,20 @@ fn turns_by(turns: [Booking?], until: Minute) -> List<Booking> {
 // Books the turns that begin by `until`, exactly as they were forecast.
 fn Room.seat_waiters(edit self, until: Minute) -> List<Booking> {
   spec before = old self
-  claim result == turns_by(before.turns(), until)
+  claim never panics
+  claim before.turns() returns _ and result == turns_by(before.turns(), until)
   claim @schedule.bookings == before.schedule.bookings + result
   claim @line == before.line.filter(waiter => not result.any(it => it.visitor == waiter.visitor))
   claim @requests == before.requests and @has_settings_of(before)
 
   seated = turns_by(@turns(), until)
-  for turn in seated {
+  prove every later in 0..seated.size {
+    every earlier in 0..later { are_apart(seated[earlier], seated[later]) }
+  }
+
+  for done, turn in seated {
+    invariant @schedule.bookings == before.schedule.bookings + seated[..done]
+
     @schedule.add(turn) catch _ { panic("a turn is always free") }
   }
 

@@ -2,7 +2,8 @@
 // clock has done since the last one is worked out again whenever it's needed.
 import json { Json }
 import time
-import ./day { Day }
+import ./day { Command, Day, Problem, is_answered, keeps_counts, may_answer }
+import ./promises { advanced, keeps_promises }
 import ./room { Room }
 import ./schedule { Computer, Equipment, Minute }
 
@@ -19,6 +20,21 @@ pub fn unused() -> SavedDay {
 
 // A new day keeps the room's settings, and nobody's name.
 pub fn SavedDay.catch_up(edit self, now: WallTime) {
+  spec before = old @day.room
+  claim @date == now.date
+  claim if old @date == now.date {
+    @day.room == advanced(before, now.minute)
+  } else {
+    @day.room.schedule.bookings.is_empty()
+      and @day.room.line.is_empty()
+      and @day.room.requests.is_empty()
+      and @day.log.is_empty()
+  }
+
+  claim @day.room.limit == before.limit
+    and @day.room.schedule.computers == before.schedule.computers
+    and @day.room.schedule.closing == before.schedule.closing
+
   if @date != now.date {
     room = @day.room
     @day = Day { room: Room(room.schedule.computers, room.schedule.closing, room.limit, 0) }
@@ -32,4 +48,26 @@ pub fn SavedDay.as_of(self, now: WallTime) -> Day {
   var current = copy self
   current.catch_up(now)
   current.day
+}
+
+// A command is judged on the room as it is at `now`, and not as it was drawn or last saved. This
+// returns that day, for Undo, and what the log says.
+pub fn SavedDay.apply(edit self, now: WallTime, command: Command) -> (Day, Text) fails Problem {
+  spec before = (old self).as_of(now).room
+  claim if succeeds { result.0.room == before }
+  claim if command is :answer(granted, declined) {
+    succeeds == may_answer(before, granted, declined, [])
+      and if succeeds { is_answered(before, granted, declined, @day.room) }
+  }
+
+  claim if succeeds and command is :answer(_, _) {
+    if @day.room.turns() returns retold {
+      keeps_promises(before, before.turns(), @day.room, retold)
+    }
+  }
+
+  claim keeps_counts(before, @day.room, command is :grant_anyway(_, _))
+
+  @catch_up(now)
+  (copy @day, @day.apply(command))
 }

@@ -1,11 +1,13 @@
 // Tests on crowded rooms that are built from a seed, against a slow model of the waiting line.
+import json
 import random
-import ./advice { recommend }
+import ./advice { recommend, to_decline }
+import ./day { Day }
 import ./extension { Extension }
 import ./outlook { outlook }
 import ./room { Room }
 import ./schedule { Booking, Computer, Equipment, Schedule }
-import ./trial { try_out }
+import ./trial { Verdict, try_out }
 
 fn some_equipment(edit rng: random.Rng, one_in: Int) -> Equipment {
   Equipment { scanner: rng.below(one_in) == 0, adjustable_desk: rng.below(one_in) == 0 }
@@ -130,5 +132,75 @@ test "nor does following it one request at a time, from the back" (seed: u32) {
   for turn in told {
     now_told = room.turns().filter_map(it => it).first_where(it => it.visitor == turn.visitor)
     expect now_told is some(later) and later.start - turn.start <= room.limit
+  }
+}
+
+// The verdict on visitor 1 staying longer at the first computer, where they have the first booking.
+fn model_verdict(room: Room, minutes: Size) -> Verdict? {
+  var bookings = copy room.schedule.bookings
+  end = bookings[0].end + minutes
+  if end > room.schedule.closing { return none }
+  if bookings[1..].any(it => it.computer == 0 and it.start < end) { return none }
+
+  bookings[0].end = end
+  extended = Schedule(room.schedule.computers, room.schedule.closing, bookings)
+  (was, starts) = (model_starts(room, room.schedule), model_starts(room, extended))
+  worst = List
+      .filled_by(was.size, place => (starts[place] else 1440) - (was[place] else 1440))
+      .max()
+    else 0
+  if worst <= 0 { :harmless } else if worst <= room.limit { :within_limit } else { :over_limit }
+}
+
+test "the ruler has the model's verdict on every length" (seed: u32) {
+  room = busy_room(seed)
+  expect outlook(room, 1, :stay).verdicts == List.filled_by(60, it => model_verdict(room, it + 1))
+}
+
+// Two librarians each look at the advice now and then, and click cards that may be minutes old.
+test "whichever old cards are clicked, everyone sits down within the limit of what they were first told" (
+  seed: u32,
+) {
+  var rng = random.new(seed), day = Day { room: busy_room(seed) }
+  var cards = List.filled(2, recommend(day.room))
+  var told = day.room.turns().filter_map(turn => turn)
+  for minute in 0..=day.room.schedule.closing {
+    day.advance(minute)
+    act_at_random(edit day, edit cards[rng.below(2)], edit rng)
+    for turn in day.room.turns().filter_map(it => it) {
+      if not told.any(it => it.visitor == turn.visitor) { told.push(turn) }
+    }
+
+    for turn in copy told {
+      is_seated = day.room.session_of(turn.visitor.id) is not none
+      expect is_seated or minute < turn.start + day.room.limit
+      if is_seated { told.retain(it => it != turn) }
+    }
+  }
+
+  expect told.is_empty() and json.try_decode<Day>(json.encode(day)) == day
+}
+
+// Only an old card may be refused.
+fn act_at_random(edit day: Day, edit cards: List<Extension>, edit rng: random.Rng) {
+  if day.room.is_closed() { return }
+  sessions = day.room.sessions_that_may_ask()
+  match rng.below(12) {
+    0 if day.room.line.size < 5 =>
+      _ = day.apply(:join("Late", some_equipment(edit rng, 4), 10 + rng.below(30)))
+    1..=4 if not sessions.is_empty() =>
+      _ = day.apply(:ask(sessions[rng.below(sessions.size)].visitor.id, 1 + rng.below(25), ""))
+    5..=6 => cards = recommend(day.room)
+    7..=10 if not cards.is_empty() => _ = day.apply(
+      :answer([cards[rng.below(cards.size)]], [])
+    ) catch _ {
+      ""
+    }
+    11 => {
+      advice = recommend(day.room)
+      _ = day.apply(:answer(advice, to_decline(day.room, advice)))
+      expect day.room.requests.is_empty()
+    }
+    else => {}
   }
 }

@@ -85,3 +85,24 @@ test "the ruler marks what was asked for, and not what's advised" {
   notch = tab.bounding_boxes(css("{ruler} .notches i"))[19]
   expect notch.x < mark.x + mark.width / 2.0 < notch.x + notch.width
 }
+
+test "at every length, the notch, the words and the button agree" {
+  tab = open_tab("/")
+  ruler = "[aria-label='Maya’s request'] .notches"
+  tab.click("Maya stays at PC 1")
+
+  // Tom is waiting for her scanner, and Ingrid has it reserved 45 minutes after Maya's time is up.
+  for minutes in 1..=60 {
+    (verdict, headline) = match minutes {
+      1..=10 => ("within_limit", "is within the limit")
+      11..=45 => ("over_limit", "goes over the limit")
+      else => ("impossible", "would run into Ingrid’s reservation at 4:10")
+    }
+
+    tab.type("Minutes for Maya", "{minutes}")
+    expect tab.attribute(css("{ruler} i:nth-child({minutes})"), "data-verdict") == verdict
+    expect consequences(tab, "Maya")[0] == "{minutes} min {headline}."
+    anyway = if verdict == "over_limit" { " anyway" } else { "" }
+    expect tab.is_disabled("Grant {minutes} min{anyway} to Maya") == (verdict == "impossible")
+  }
+}

@@ -1,0 +1,51 @@
+import ./advice { recommend }
+import ./samples { plain_pc }
+import ./schedule { Equipment, Minute }
+
+const nothing = Equipment {}
+
+// What Ann's card says is harmless, what a longer extension does, and the advice.
+fn card(room: Room) -> List<Text> {
+  briefing = briefings(room, recommend(room))[0]
+  [briefing.harmless_words(room), briefing.longer_words(room), briefing.advice_words(room)]
+}
+
+fn ann_asks_for_an_hour(computers: Size, closing: Minute) -> Room {
+  var room = Room(List.filled(computers, plain_pc), closing, 0, 0)
+  room.book("Ann", nothing, 0, 0, 20)
+  room.ask(1, 60, "")
+  room
+}
+
+test "a card says from which minute someone is delayed" {
+  for spare in 1..60 {
+    // Past the spare minutes, Bo takes Al's computer, and it's Cy who waits for Ann's.
+    var room = ann_asks_for_an_hour(2, 300)
+    room.book("Al", nothing, 1, 0, 20 + spare)
+    room.join_line("Bo", nothing, 240)
+    room.join_line("Cy", nothing, 30)
+    expect card(room)[1] == "Would delay Bo (from 1 min), Cy (from {spare + 1} min)."
+  }
+}
+
+test "a card gives every minute up to a reservation, and no more" {
+  for spare in 1..60 {
+    var room = ann_asks_for_an_hour(1, 300)
+    room.book("Bo", nothing, 0, 20 + spare, 200)
+    expect card(room) == [
+      "{spare} min at PC 1",
+      "Would run into Bo’s reservation at {words.clock(20 + spare)}.",
+      "Shorten to {spare} min, since the computer is booked.",
+    ]
+  }
+}
+
+test "a card gives every minute up to closing, and no more" {
+  for spare in 1..60 {
+    expect card(ann_asks_for_an_hour(1, 20 + spare)) == [
+      "{spare} min at PC 1",
+      "Would run past closing at {words.full_clock(20 + spare)}.",
+      "Shorten to {spare} min, since the room is closing.",
+    ]
+  }
+}

@@ -27,15 +27,7 @@ pub fn recommend(room: Room) -> List<Extension> {
 
   // Each request gets at least as long as its own seat allows, on top of the advice ahead of it.
   claim every request in room.requests {
-    any ahead in 0..=result.size {
-      every minutes in 1..=request.minutes {
-        if can_add(room, result[..ahead], Extension { visitor: request.visitor.id, minutes }) {
-          ahead < result.size
-            and answers(result[ahead], request)
-            and result[ahead].minutes >= minutes
-        }
-      }
-    }
+    any ahead in 0..=result.size { is_served(room, result, ahead, request) }
   }
 
   var chosen = List<Extension>()
@@ -46,18 +38,8 @@ pub fn recommend(room: Room) -> List<Extension> {
       any it in requests[..done] { answers(extension, it) }
     }
 
-    invariant aheads.size == done and every index in 0..done {
-      0 <= aheads[index] <= chosen.size and every minutes in 1..=requests[index].minutes {
-        if can_add(room, chosen[..aheads[index]], Extension {
-          visitor: requests[index].visitor.id,
-          minutes,
-        }) {
-          aheads[index] < chosen.size
-            and answers(chosen[aheads[index]], requests[index])
-            and chosen[aheads[index]].minutes >= minutes
-        }
-      }
-    }
+    invariant aheads.size == done
+      and every index in 0..done { is_served(room, chosen, aheads[index], requests[index]) }
 
     invariant chosen.is_empty() or verdict_on(room, chosen) is some(:harmless | :within_limit)
     invariant every extension in chosen {
@@ -68,7 +50,21 @@ pub fn recommend(room: Room) -> List<Extension> {
     if best_for(room, chosen, request) is some(extension) { chosen.push(extension) }
   }
 
+  prove every request in room.requests {
+    requests.find(request) is some(index) and is_served(room, chosen, aheads[index], request)
+  }
+
   chosen
+}
+
+// If some length can be added at the request's own seat to the first `ahead` pieces of advice, then
+// the next piece gives it that much at least.
+spec fn is_served(room: Room, advice: [Extension], ahead: Int, request: Request) -> Bool {
+  0 <= ahead <= advice.size and every minutes in 1..=request.minutes {
+    if can_add(room, advice[..ahead], Extension { visitor: request.visitor.id, minutes }) {
+      ahead < advice.size and answers(advice[ahead], request) and advice[ahead].minutes >= minutes
+    }
+  }
 }
 
 spec fn answers(extension: Extension, request: Request) -> Bool {

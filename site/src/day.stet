@@ -154,6 +154,7 @@ pub proof fn advice_is_accepted(room: Room, advice: [Extension]) {
 }
 
 pub fn Day.advance(edit self, time: Minute) {
+  claim if (old @room).is_deserted() { @room.is_deserted() and @log == old @log }
   claim (old @room).turns() returns _
   claim advanced(old @room, time) returns _ and @room == advanced(old @room, time)
 

@@ -273,18 +273,42 @@ pub fn seat_changes(schedule: Schedule, visitor: Int, now: Minute) -> List<Seati
 
   others = schedule.bookings.filter(booking => booking.visitor.id != visitor)
 
+  // Two bookings at one computer can't start together, so only one is next.
+  prove every other in schedule.bookings {
+    if is_next(schedule, own, other) { next_at(others, own) == other }
+  }
+
   var changes = List<Seating>()
-  following = others.filter(it => it.computer == own.computer and it.start >= own.end)
-  if following.min_by(it => it.start) is some(next) and next.kind == :reservation {
+  if next_at(others, own) is some(next) and next.kind == :reservation {
     for computer in elsewhere { changes.push(:move_reservation(next.visitor.id, computer)) }
   }
 
-  for computer in elsewhere { changes.push(:continue_on(computer)) }
-  for other in others.sorted_by(it => it.computer) {
-    if other.is_running(now) { changes.push(:swap_with(other.visitor.id)) }
+  continuations = elsewhere.map(computer => Seating.continue_on(computer))
+  changes + continuations + swaps(others, now)
+}
+
+// The first of the others to have this booking's computer after it.
+fn next_at(others: [Booking], own: Booking) -> Booking? {
+  claim if result is some(next) {
+    others.has(next) and next.computer == own.computer and next.start >= own.end
   }
 
-  changes
+  claim every other in others {
+    if other.computer == own.computer and other.start >= own.end {
+      result is some(next) and next.start <= other.start
+    }
+  }
+
+  others.filter(it => it.computer == own.computer and it.start >= own.end).min_by(it => it.start)
+}
+
+fn swaps(others: [Booking], now: Minute) -> List<Seating> {
+  claim every other in others {
+    if other.start <= now < other.end { result.has(:swap_with(other.visitor.id)) }
+  }
+
+  seated = others.filter(it => it.is_running(now)).sorted_by(it => it.computer)
+  seated.map(it => Seating.swap_with(it.visitor.id))
 }
 
 spec fn is_next(schedule: Schedule, mine: Booking, other: Booking) -> Bool {

@@ -33,11 +33,7 @@ pub fn forecast(schedule: Schedule, line: [Waiter], now: Minute) -> List<Booking
   }
 
   // No two waiters are promised the same computer at once.
-  claim every later in 0..line.size {
-    every earlier in 0..later {
-      if result[earlier] is some(a) and result[later] is some(b) { are_apart(a, b) }
-    }
-  }
+  claim are_all_apart(result)
 
   // Each has the first turn that those ahead of them leave open.
   claim every place in 0..line.size { is_first_turn(schedule, line[place], now, result, place) }
@@ -142,6 +138,14 @@ fn first_gap(schedule: Schedule, computer: Size, minutes: SessionMinutes, now: M
   }
 
   none
+}
+
+pub spec fn are_all_apart(turns: [Booking?]) -> Bool {
+  every later in 0..turns.size {
+    every earlier in 0..later {
+      if turns[earlier] is some(a) and turns[later] is some(b) { are_apart(a, b) }
+    }
+  }
 }
 
 spec fn is_gap(schedule: Schedule, computer: Int, minutes: Int, start: Int) -> Bool {

@@ -1,8 +1,8 @@
 // Proofs that a forecast comes true. Delays are measured by the forecast, so these are what make
 // them minutes that someone really waits.
-import ./forecast { Waiter, forecast, is_first_turn, is_open }
+import ./forecast { Waiter, are_all_apart, forecast, is_first_turn, is_open }
 import ./room { Room }
-import ./schedule { Booking, Minute, Schedule, Visitor, are_apart }
+import ./schedule { Booking, Minute, Schedule, Visitor }
 
 // The visitor is at a computer by that time, or has a turn that begins by then.
 spec fn is_seated_by(room: Room, turns: [Booking?], visitor: Visitor, time: Int) -> Bool {
@@ -162,11 +162,7 @@ proof fn keeps_first_turns(
     is_first_turn(later.schedule, later.line[place], later.now, retold, place)
   }
 
-  require every second in 0..told.size {
-    every first in 0..second {
-      if told[first] is some(a) and told[second] is some(b) { are_apart(a, b) }
-    }
-  }
+  require are_all_apart(told)
 
   claim agree_up_to(room, told, later, retold, end)
 
@@ -245,11 +241,7 @@ proof fn keeps_next_turn(
   require agree_up_to(room, told, later, retold, new_place)
   require is_first_turn(room.schedule, room.line[place], room.now, told, place)
   require is_first_turn(later.schedule, room.line[place], later.now, retold, new_place)
-  require every second in 0..told.size {
-    every first in 0..second {
-      if told[first] is some(a) and told[second] is some(b) { are_apart(a, b) }
-    }
-  }
+  require are_all_apart(told)
 
   claim retold[new_place] == told[place]
 

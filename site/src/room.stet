@@ -2,7 +2,7 @@
 import json { Json }
 import ./delays { Delay, delay_between }
 import ./extension { ExtraMinutes, Extension, Seating, extend_all, keeps_everyones_time }
-import ./forecast { SessionMinutes, Waiter, forecast, is_first_turn }
+import ./forecast { SessionMinutes, Waiter, are_all_apart, forecast, is_first_turn }
 import ./schedule {
   Booking, Computer, Equipment, Kind, Minute, Schedule, Visitor, are_apart, is_sound,
 }
@@ -88,6 +88,10 @@ pub spec fn Room.has_settings_of(self, other: Room) -> Bool {
     and @limit == other.limit
     and @schedule.computers == other.schedule.computers
     and @schedule.closing == other.schedule.closing
+}
+
+pub spec fn Room.is_deserted(self) -> Bool {
+  @schedule.bookings.is_empty() and @line.is_empty() and @requests.is_empty()
 }
 
 pub fn Room.turns(self) -> List<Booking?> {
@@ -356,6 +360,8 @@ pub fn Room.advance(edit self, time: Minute) -> List<(Minute, Happening)> {
   // A request lasts for as long as its person is at a computer.
   claim @requests == before.requests.filter(it => is_seated(@schedule.bookings, it.visitor, @now))
 
+  claim if before.is_deserted() { @is_deserted() and result.is_empty() }
+
   until = max(time, @now)
   starting = @schedule.bookings.filter(booking => @now < booking.start <= until)
   began = starting + @seat_waiters(until)
@@ -385,7 +391,20 @@ fn turns_by(turns: [Booking?], until: Minute) -> List<Booking> {
     if it is some(turn) and turn.start <= until { result.has(turn) }
   }
 
-  turns.filter_map(turn => turn).filter(turn => turn.start <= until)
+  claim if are_all_apart(turns) {
+    every later in 0..result.size {
+      every earlier in 0..later { are_apart(result[earlier], result[later]) }
+    }
+  }
+
+  var begun = List<Booking>()
+  for done, it in turns {
+    invariant every turn in begun { turn.start <= until and turns[..done].has(turn) }
+
+    if it is some(turn) and turn.start <= until { begun.push(turn) }
+  }
+
+  begun
 }
 
 // Books the turns that begin by `until`, exactly as they were forecast.
@@ -398,10 +417,6 @@ fn Room.seat_waiters(edit self, until: Minute) -> List<Booking> {
   claim @requests == before.requests and @has_settings_of(before)
 
   seated = turns_by(@turns(), until)
-  prove every later in 0..seated.size {
-    every earlier in 0..later { are_apart(seated[earlier], seated[later]) }
-  }
-
   for done, turn in seated {
     invariant @schedule.bookings == before.schedule.bookings + seated[..done]
 

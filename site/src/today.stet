@@ -25,10 +25,7 @@ pub fn SavedDay.catch_up(edit self, now: WallTime) {
   claim if old @date == now.date {
     @day.room == advanced(before, now.minute)
   } else {
-    @day.room.schedule.bookings.is_empty()
-      and @day.room.line.is_empty()
-      and @day.room.requests.is_empty()
-      and @day.log.is_empty()
+    @day.room.is_deserted() and @day.log.is_empty()
   }
 
   claim @day.room.limit == before.limit

@@ -227,9 +227,6 @@ fn answer(
   room.grant(granted, accepted: accepted)
   spec after = room
   for done, visitor in declined {
-    invariant room.schedule == after.schedule
-      and room.line == after.line
-      and room.has_settings_of(after)
     invariant every request in room.requests { after.requests.has(request) }
     invariant every request in after.requests {
       room.requests.has(request)

@@ -42,13 +42,10 @@ pub fn forecast(schedule: Schedule, line: [Waiter], now: Minute) -> List<Booking
   var turns = List<Booking?>()
   for place, waiter in line {
     invariant turns.size == place
-    invariant planned.computers == schedule.computers and planned.closing == schedule.closing
-    invariant every booking in schedule.bookings { planned.bookings.has(booking) }
     invariant every booking in planned.bookings {
       schedule.bookings.has(booking) or turns.has(booking)
     }
 
-    invariant every ahead in 0..place { is_first_turn(schedule, line[ahead], now, turns, ahead) }
     invariant every given in turns {
       if given is some(booking) { planned.bookings.has(booking) }
     }

@@ -171,6 +171,7 @@ pub proof fn longest_possible_is_exact(room: Room, extension: Extension) {
   claim can_be_given(room.schedule, extension, room.now)
     == (extension.minutes <= outlook(room, extension.visitor, extension.seating).longest_possible())
 
+  // If a length can be given, so can every shorter one.
   prove every minutes in 1..extension.minutes {
     if can_be_given(room.schedule, extension, room.now) {
       can_be_given(room.schedule, Extension { ..extension, minutes }, room.now)

@@ -44,11 +44,6 @@ pub proof fn seating_keeps_promises(
   claim keeps_promises(before, told, seated, retold)
 
   the_clock_keeps_every_turn(after, after.now, seated, turns, retold)
-  prove every place in 0..after.line.size {
-    if turns[place] is some(turn) { is_seated_by(seated, retold, turn.visitor, turn.start) }
-  } by {
-    everyone_sits_down_as_told(after, after.now, place)
-  }
 }
 
 pub fn advanced(room: Room, time: Minute) -> Room {
@@ -110,8 +105,6 @@ pub proof fn counts_change_no_turn(
 
   claim retold == told
 
-  prove every place in 0..line.size { is_first_turn(schedule, line[place], now, retold, place) }
-
   has_one_forecast(schedule, line, now, told, retold, line.size)
 }
 
@@ -134,15 +127,6 @@ proof fn has_one_forecast(
   if end > 0 {
     last = end - 1
     has_one_forecast(schedule, line, now, told, retold, last)
-    prove if told[last] is some(turn) {
-      is_open(schedule, line[last], retold, last, turn.computer, turn.start)
-    }
-
-    prove if retold[last] is some(turn) {
-      is_open(schedule, line[last], told, last, turn.computer, turn.start)
-    }
-
-    prove retold[last] == told[last]
   }
 }
 
@@ -245,7 +229,7 @@ proof fn keeps_next_turn(
 
   claim retold[new_place] == told[place]
 
-  waiter = room.line[place]
+  // Each turn that was ahead of theirs is over, is booked, or is still ahead.
   prove every ahead in 0..place {
     if told[ahead] is some(turn) {
       turn.end <= later.now
@@ -254,10 +238,7 @@ proof fn keeps_next_turn(
     }
   }
 
-  prove every new_ahead in 0..new_place {
-    any ahead in 0..place { told[ahead] == retold[new_ahead] }
-  }
-
+  waiter = room.line[place]
   if retold[new_place] is some(turn) {
     prove is_open(room.schedule, waiter, told, place, turn.computer, turn.start)
   }

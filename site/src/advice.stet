@@ -89,8 +89,7 @@ fn by_priority(room: Room) -> List<Request> {
 }
 
 // What's recommended can be granted, whole or any one part of it, and takes nobody's count of delay
-// past the limit. Two parts together may be too much without the rest, and `Room.grant` refuses
-// that.
+// past the limit. Two parts may be too much without the rest, which `Room.grant` refuses.
 pub proof fn following_advice_keeps_the_limit(room: Room, granted: [Extension]) {
   require granted == recommend(room) or any it in recommend(room) { granted == [it] }
 

@@ -158,9 +158,7 @@ test "the ruler has the model's verdict on every length" (seed: u32) {
 }
 
 // Two librarians each look at the advice now and then, and click cards that may be minutes old.
-test "whichever old cards are clicked, everyone sits down within the limit of what they were first told" (
-  seed: u32,
-) {
+test "whichever old cards are clicked, nobody sits down more than the limit late" (seed: u32) {
   var rng = random.new(seed), day = Day { room: busy_room(seed) }
   var cards = List.filled(2, recommend(day.room))
   var told = day.room.turns().filter_map(turn => turn)

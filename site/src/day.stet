@@ -144,8 +144,7 @@ spec fn keeps_waiters(before: Room, after: Room, leaver: Int?) -> Bool {
   }
 }
 
-// On the room that it was worked out for, neither "Answer all as advised" nor any one card's advice
-// is refused.
+// While the room stays as it is, the advice is never refused, all at once or from any one card.
 pub proof fn advice_is_accepted(room: Room, advice: [Extension]) {
   require advice == recommend(room)
 

@@ -1,5 +1,4 @@
-// A card can be out of date when it's clicked, if another tab or the clock has just changed the
-// room.
+// A card can be out of date when it's clicked, if another tab or the clock has changed the room.
 import json
 import test_tabs { BrowserTab, css, open_tab }
 import time

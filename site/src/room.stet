@@ -248,6 +248,8 @@ pub fn Room.grant(edit self, extensions: [Extension], accepted: [Delay] = []) {
   }
 
   claim @has_settings_of(before)
+
+  // Both forecasts were worked out, so a caller's proof may use them.
   claim if succeeds {
     before.turns() returns _ and forecast(@schedule, before.line, @now) returns _
   }
@@ -360,6 +362,7 @@ pub fn Room.advance(edit self, time: Minute) -> List<(Minute, Happening)> {
   // A request lasts for as long as its person is at a computer.
   claim @requests == before.requests.filter(it => is_seated(@schedule.bookings, it.visitor, @now))
 
+  // Nothing happens in an empty room, so a new day begins with an empty log.
   claim if before.is_deserted() { @is_deserted() and result.is_empty() }
 
   until = max(time, @now)

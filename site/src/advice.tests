@@ -1,5 +1,5 @@
 import ./room { OverLimit }
-import ./samples { plain_pc, scanner, scanner_pc, tangled_room }
+import ./samples { desk, desk_pc, plain_pc, scanner, scanner_pc, tangled_room }
 import ./schedule { Equipment }
 
 const nothing = Equipment {}
@@ -95,4 +95,18 @@ test "two parts of the advice can be over the limit without the rest, and are th
   room.grant([third])
   expect room.grant([second]) fails OverLimit { .. }
   expect advised(room).has((2, 4, :stay))
+}
+
+test "two recommendations keep the limit when the one between them is declined" {
+  var room = Room([plain_pc, desk_pc, desk_pc], 200, 10, 0)
+  room.book("Ann", nothing, 0, 0, 20)
+  room.book("Bo", nothing, 1, 0, 20)
+  room.book("Cy", nothing, 2, 0, 25)
+  room.join_line("Di", nothing, 30)
+  room.join_line("Ed", desk, 30)
+  for visitor in [3, 2, 1] { room.ask(visitor, 10, "") }
+
+  // If Ann stays on and Bo doesn't, Di takes Bo's desk, and Ed has to wait for Cy's.
+  without_bo = recommend(room).filter(it => it.visitor != 2)
+  expect try_out(room, without_bo).delays.all(it => it.minutes(200) <= 10)
 }

@@ -10,10 +10,11 @@ const worthwhile_minutes = 5
 
 // A request that has no extension here should be declined.
 pub fn recommend(room: Room) -> List<Extension> {
-  // Granted all together, the recommendations delay nobody beyond the limit.
-  claim result.is_empty() or keeps_limit(room, result)
+  // Whichever of the recommendations are granted, together they delay nobody beyond the limit.
+  claim is_safe_in_any_part(room, result)
 
-  // Nor does any of them if it's granted by itself, ahead of the others.
+  // In particular, they can be granted all together, and so can any one by itself.
+  claim result.is_empty() or keeps_limit(room, result)
   claim every extension in result { keeps_limit(room, [extension]) }
 
   // Each answers a request, with no more than was asked for, and no request is answered twice.
@@ -55,6 +56,13 @@ pub fn recommend(room: Room) -> List<Extension> {
   }
 
   chosen
+}
+
+spec fn is_safe_in_any_part(room: Room, advice: [Extension]) -> Bool {
+  every chosen: List<Extension> {
+    part = advice.filter(it => chosen.has(it))
+    part.is_empty() or keeps_limit(room, part)
+  }
 }
 
 // If some length can be added at the request's own seat to the first `ahead` pieces of advice, then

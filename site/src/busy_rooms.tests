@@ -125,6 +125,21 @@ test "by the model, all the advice together delays nobody beyond the limit" (see
   expect model_delays(room, after).all(delay => delay <= room.limit)
 }
 
+// Such rooms are rare among the small ones, so each run tries several.
+test "nor does any part of it, in any order" (seed: u32) {
+  var rng = random.new(seed)
+  for _ in 0..8 {
+    room = busy_room(u32(rng.below(1 << 32)))
+    var advice = recommend(room)
+    rng.shuffle(edit advice)
+    for left_out in advice {
+      var after = copy room
+      after.grant(advice.filter(it => it != left_out and rng.below(4) > 0))
+      expect model_delays(room, after).all(delay => delay <= room.limit)
+    }
+  }
+}
+
 test "nor does following it one request at a time, from the back" (seed: u32) {
   var room = busy_room(seed)
   told = room.turns().filter_map(turn => turn)

@@ -1,5 +1,5 @@
 // What the page recommends. Requests are taken one at a time, and each gets as much as it can on
-// top of what's recommended for those before it.
+// top of what's recommended for those before it, whichever of those the librarian grants.
 import ./extension { Extension, ExtraMinutes, Seating, seat_changes }
 import ./room { Request, Room }
 import ./schedule { Visitor }
@@ -8,7 +8,18 @@ import ./trial { keeps_limit, try_out, verdict_on }
 // Moving someone is only worth it for all that was asked for, or for a multiple of this.
 const worthwhile_minutes = 5
 
-// A request that has no extension here should be declined.
+// Leaving one extension out can make the others worse, by sending a waiter to a computer that
+// someone behind them needs. So every combination is tried, and each request doubles that work.
+const most_advised = 8
+
+// The requests that get advice. Any later ones get theirs as these are answered.
+pub fn up_for_advice(room: Room) -> List<Request> {
+  claim result == room.requests[..min(room.requests.size, 8)]
+
+  room.requests[..min(room.requests.size, most_advised)]
+}
+
+// A request that's up for advice, and has no extension here, should be declined.
 pub fn recommend(room: Room) -> List<Extension> {
   // Whichever of the recommendations are granted, together they delay nobody beyond the limit.
   claim is_safe_in_any_part(room, result)
@@ -27,7 +38,7 @@ pub fn recommend(room: Room) -> List<Extension> {
   }
 
   // Each request gets at least as long as its own seat allows, on top of the advice ahead of it.
-  claim every request in room.requests {
+  claim every request in up_for_advice(room) {
     any ahead in 0..=result.size { is_served(room, result, ahead, request) }
   }
 
@@ -42,6 +53,11 @@ pub fn recommend(room: Room) -> List<Extension> {
     invariant aheads.size == done
       and every index in 0..done { is_served(room, chosen, aheads[index], requests[index]) }
 
+    invariant every some_of: List<Extension> {
+      part = chosen.filter(it => some_of.has(it))
+      part.is_empty() or is_allowed(room, part)
+    }
+
     invariant chosen.is_empty() or verdict_on(room, chosen) is some(:harmless | :within_limit)
     invariant every extension in chosen {
       verdict_on(room, [extension]) is some(:harmless | :within_limit)
@@ -51,7 +67,7 @@ pub fn recommend(room: Room) -> List<Extension> {
     if best_for(room, chosen, request) is some(extension) { chosen.push(extension) }
   }
 
-  prove every request in room.requests {
+  prove every request in up_for_advice(room) {
     requests.find(request) is some(index) and is_served(room, chosen, aheads[index], request)
   }
 
@@ -79,27 +95,34 @@ spec fn answers(extension: Extension, request: Request) -> Bool {
   extension.visitor == request.visitor.id and extension.minutes <= request.minutes
 }
 
-// The people whose requests the advice has nothing for.
+// The people whose requests are up for advice, and get nothing from it.
 pub fn to_decline(room: Room, advice: [Extension]) -> List<Visitor> {
   claim every request in room.requests {
-    result.has(request.visitor) == every it in advice { it.visitor != request.visitor.id }
+    result.has(request.visitor)
+      == (up_for_advice(room).has(request)
+        and every it in advice { it.visitor != request.visitor.id })
   }
 
-  room.requests.map(it => it.visitor).filter(visitor => advice.all(it => it.visitor != visitor.id))
+  up_for_advice(room)
+    .map(it => it.visitor)
+    .filter(visitor => advice.all(it => it.visitor != visitor.id))
 }
 
 // Requests go in the order that they were made, except that the harmless ones go first. Otherwise
 // someone could be put out of their own seat to make room for a request that's hard to fit.
 fn by_priority(room: Room) -> List<Request> {
-  claim is_permutation(result, room.requests)
+  claim is_permutation(result, up_for_advice(room))
 
-  room.requests.sorted_by(request => verdict_on(room, [request.in_full(:stay)]) != :harmless)
+  up_for_advice(room).sorted_by(request => verdict_on(room, [request.in_full(:stay)]) != :harmless)
 }
 
-// What's recommended can be granted, whole or any one part of it, and takes nobody's count of delay
-// past the limit. Two parts may be too much without the rest, which `Room.grant` refuses.
-pub proof fn following_advice_keeps_the_limit(room: Room, granted: [Extension]) {
-  require granted == recommend(room) or any it in recommend(room) { granted == [it] }
+// Any part of what's recommended can be granted, and takes nobody's count of delay past the limit.
+pub proof fn following_advice_keeps_the_limit(
+  room: Room,
+  chosen: List<Extension>,
+  granted: [Extension],
+) {
+  require granted == recommend(room).filter(it => chosen.has(it))
 
   claim room.may_grant(granted, []) and every place in 0..room.line.size {
     after_granting(room, granted).line[place].delay <= max(room.limit, room.line[place].delay)
@@ -148,23 +171,63 @@ fn gentlest(room: Room, earlier: [Extension], choices: [Extension]) -> Extension
 
   var fallback: Extension? = none
   for choice in choices {
+    // can_add is the costly test, so a choice that can't beat the fallback is spared it.
+    if fallback is not none and not adds_no_delay(room, earlier, choice) { continue }
     if not can_add(room, earlier, choice) { continue }
     if adds_no_delay(room, earlier, choice) { return choice }
-    if fallback is none { fallback = choice }
+    fallback = choice
   }
 
   fallback
 }
 
+// The extension keeps the limit by itself, after all the earlier ones, and after any of them.
 fn can_add(room: Room, earlier: [Extension], extension: Extension) -> Bool {
-  claim result == (keeps_limit(room, [extension]) and keeps_limit(room, earlier + [extension]))
+  claim result
+    == (keeps_limit(room, [extension])
+      and keeps_limit(room, earlier + [extension])
+      and every part in parts_of(earlier) { keeps_limit(room, part + [extension]) })
 
-  verdict_on(room, [extension]) is some(:harmless | :within_limit)
-    and verdict_on(room, earlier + [extension]) is some(:harmless | :within_limit)
+  claim if result {
+    every chosen: List<Extension> {
+      is_allowed(room, earlier.filter(it => chosen.has(it)) + [extension])
+    }
+  }
+
+  // Most choices fail one of the first two, which saves trying the rest.
+  is_allowed(room, [extension])
+    and is_allowed(room, earlier + [extension])
+    and parts_of(earlier).all(part => is_allowed(room, part + [extension]))
+}
+
+fn is_allowed(room: Room, extensions: [Extension]) -> Bool {
+  claim result == keeps_limit(room, extensions)
+
+  verdict_on(room, extensions) is some(:harmless | :within_limit)
+}
+
+// Every way to choose some of the extensions, in their order.
+fn parts_of(extensions: [Extension]) -> List<List<Extension>> {
+  claim every chosen: List<Extension> { result.has(extensions.filter(it => chosen.has(it))) }
+  claim every part in result {
+    part.size <= extensions.size and every it in part { extensions.has(it) }
+  }
+
+  var parts: List<List<Extension>> = [[]]
+  for done, extension in extensions {
+    invariant every chosen: List<Extension> {
+      parts.has(extensions[..done].filter(it => chosen.has(it)))
+    }
+
+    parts += parts.map(part => part + [extension])
+  }
+
+  parts
 }
 
 fn adds_no_delay(room: Room, earlier: [Extension], extension: Extension) -> Bool {
   verdict_on(room, [extension]) == :harmless
+    and is_allowed(room, earlier + [extension])
     and total_delay(room, earlier + [extension]) <= total_delay(room, earlier)
 }
 

@@ -84,10 +84,10 @@ test "a harmless request doesn't lose its seat to an earlier one that has to mov
   expect advised(room) == [(2, 10, :stay)]
 }
 
-test "two parts of the advice can be over the limit without the rest, and are then refused" {
+test "extensions that keep the limit only if all are granted aren't recommended" {
   var room = tangled_room()
-  expect advised(room).sorted_by(it => it.0)
-    == [(2, 10, :stay), (3, 10, :stay), (5, 30, :stay), (7, 30, :stay)]
+  expect verdict_on(room, room.requests.map(it => it.in_full(:stay))) == :within_limit
+  expect advised(room) == [(5, 30, :stay), (7, 30, :stay), (3, 10, :stay), (2, 4, :stay)]
 
   (third, second) = (Extension { visitor: 3, minutes: 10 }, Extension { visitor: 2, minutes: 10 })
   expect try_out(room, [third, second]).delays.last().map(it => it.minutes(570)) == 45

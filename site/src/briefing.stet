@@ -1,4 +1,5 @@
 // All that the librarian is told about a request, and the words that it's told in.
+import ./advice { up_for_advice }
 import ./extension { Extension, Seating, longest_extension }
 import ./outlook { Outlook, outlook, solutions }
 import ./room { Request, Room }
@@ -12,6 +13,8 @@ pub data Briefing {
   staying: Outlook,
   solutions: List<Seating>,
   advised: Extension?,
+  // It's too far down the queue to have advice yet.
+  awaits_advice: Bool,
 }
 
 pub fn briefings(room: Room, advice: [Extension]) -> List<Briefing> {
@@ -22,6 +25,7 @@ pub fn briefings(room: Room, advice: [Extension]) -> List<Briefing> {
     card.request == request
       and card.staying == outlook(room, request.visitor.id, :stay)
       and card.solutions == solutions(room, request)
+      and card.awaits_advice != up_for_advice(room).has(request)
       and if card.advised is some(advised) {
         advice.has(advised) and advised.visitor == request.visitor.id
       } else {
@@ -34,6 +38,7 @@ pub fn briefings(room: Room, advice: [Extension]) -> List<Briefing> {
     staying: outlook(room, request.visitor.id, :stay),
     solutions: solutions(room, request),
     advised: advice.first_where(extension => extension.visitor == request.visitor.id),
+    awaits_advice: not up_for_advice(room).has(request),
   })
 }
 
@@ -87,6 +92,10 @@ pub fn Briefing.seats_words(self, room: Room) -> Text {
 }
 
 pub fn Briefing.advice_words(self, room: Room) -> Text {
+  if @awaits_advice {
+    return "None yet. It comes as the requests above are answered."
+  }
+
   extension = @advised else return "Decline{@reason_for(0)}."
   amount = if extension.minutes == @request.minutes {
     "Grant all {span(extension.minutes)}"

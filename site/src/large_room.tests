@@ -2,6 +2,7 @@
 import json
 import test_tabs { css, open_tab }
 import ./day { Day }
+import ./reading { askers, facts }
 import ./room { Room }
 import ./schedule { Computer, Equipment }
 
@@ -35,4 +36,21 @@ test "a large, crowded room is drawn in full, and its advice keeps the limit" wi
   tab.type("Minutes for Seated 1", "25")
   tab.click("Answer all 8 as advised")
   expect tab.count(css(".request")) == 0 and tab.count(css(".allowance.over")) == 0
+}
+
+test "a ninth request waits for its advice, and isn't declined with the first eight"
+    with test_tabs {
+  var room = Room(List.filled(9, Computer {}), 1200, 10, 900)
+  for pc in 0..9 {
+    room.book("Seated {pc}", Equipment {}, pc, 900, 930)
+    room.ask(pc + 1, 5, "")
+  }
+
+  tab = open_tab("/")
+  tab.store(:local, "practice", json.encode(Day { room }))
+  expect facts(tab, "Seated 7")[3] == "Grant all 5 min."
+  expect facts(tab, "Seated 8")[3] == "None yet. It comes as the requests above are answered."
+  expect tab.count(css("[aria-label='Seated 8’s request'] .primary")) == 0
+  tab.click("Answer the first 8 as advised")
+  expect askers(tab) == ["Seated 8"] and facts(tab, "Seated 8")[3] == "Grant all 5 min."
 }

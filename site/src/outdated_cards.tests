@@ -18,16 +18,22 @@ fn refusal(name: Str) -> Text {
   "The room has just changed, and that would now delay {name} beyond the limit. Nothing was granted."
 }
 
-test "the advice is worked out again after each grant" with test_tabs {
+test "the advice is worked out again after each answer" with test_tabs {
   tab = open_tangled("desk")
-  expect tab.texts(css(".advice"))
-    == ["Grant all 30 min.", "Grant all 30 min.", "Grant all 10 min.", "Grant all 10 min."]
+  expect tab.texts(css(".advice"))[..3]
+    == ["Grant all 30 min.", "Grant all 30 min.", "Grant all 10 min."]
+  expect tab.value("Minutes for Visitor 2") == "4"
+  tab.click("Decline Visitor 7’s request")
+  tab.click("Decline Visitor 3’s request")
+  expect facts(tab, "Visitor 2")[3] == "Grant all 10 min."
+  tab.click("Undo")
   tab.click("Grant 10 min to Visitor 3")
   expect facts(tab, "Visitor 2")[3] == "Shorten to 4 min, to keep everyone within the limit."
 }
 
-test "advice that another tab's grant has overtaken can't go over the limit" with test_tabs {
+test "a card that another tab's grant has overtaken can't go over the limit" with test_tabs {
   (tab, other) = (open_tangled("desk"), open_tangled("elsewhere"))
+  tab.type("Minutes for Visitor 2", "10")
   other.click("Grant 10 min to Visitor 3")
   tab.store(:local, "practice", other.stored(:local, "practice"), is_heard: false)
   tab.click("Grant 10 min to Visitor 2")

@@ -73,7 +73,7 @@ view Answers(briefing: Briefing, choice: Extension) {
   <footer class="row">
     <GrantButton briefing={briefing} choice={choice} trial={@trial}/>
     <button
-      class.primary={briefing.advised is none}
+      class.primary={briefing.advised is none and not briefing.awaits_advice}
       aria-label="Decline {visitor.name}’s request"
       on.click={queue.decline(visitor)}
     >

@@ -39,12 +39,15 @@ pub view RequestList() {
 }
 
 view AnswerAll() {
+  advised = queue.briefings.count(it => not it.awaits_advice)
+  which = if advised == queue.briefings.size { "all" } else { "the first" }
+
   <div class="all">
     <small>
       "Taken together, the advice below delays nobody beyond the limit of {span(desk.room.limit)}."
     </small>
     <button class="small" on.click={queue.follow_all_advice()}>
-      "Answer all {queue.briefings.size} as advised"
+      "Answer {which} {advised} as advised"
     </button>
   </div>
 }

@@ -37,8 +37,8 @@ data SavedRoom is Json {
   next_id: Int,
 }
 
-// It's 8:00, the limit is 30, and visitors 1 to 7 are at PCs 1 to 7. All four requests are advised
-// in full, but those of 3 and 2 alone would put the last in line off by 45 minutes.
+// It's 8:00, the limit is 30, and visitors 1 to 7 are at PCs 1 to 7. All four requests together
+// keep the limit, but those of 3 and 2 alone would put the last in line off by 45 minutes.
 pub fn tangled_room() -> Room {
   nothing = Equipment {}
   equipment = [nothing, scanner, nothing, nothing, desk, nothing, nothing]

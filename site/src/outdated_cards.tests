@@ -5,7 +5,7 @@ import time
 import ./day { Day, Problem }
 import ./extension { Extension }
 import ./reading { askers, facts }
-import ./samples { tangled_room }
+import ./samples { both_asking, tangled_room }
 import ./today { SavedDay, WallTime }
 
 fn open_tangled(browser: Str) -> BrowserTab {
@@ -60,6 +60,22 @@ test "granting anyway allows only the delays that the card showed" with test_tab
   expect tab.is_visible(refusal("Noor")) and askers(tab) == ["Maya", "Walter", "Priya"]
   tab.click("Grant 20 min anyway to Priya")
   expect tab.texts(css(".allowance.over")) == ["20 of 10 min"]
+}
+
+test "an old card that says it delays nobody can't delay anyone" with test_tabs {
+  (tab, other) = (open_tab("/"), open_tab("/", browser: "elsewhere"))
+  for each_tab in [tab, other] {
+    each_tab.store(:local, "practice", json.encode(Day { room: both_asking() }))
+  }
+
+  other.click("Grant 10 min to Ann")
+  tab.store(:local, "practice", other.stored(:local, "practice"), is_heard: false)
+  expect tab.texts(css(".request .consequences")) == List.filled(2, "10 min delays nobody.")
+  tab.click("Grant 10 min to Bo")
+  expect askers(tab) == ["Bo"] and tab.texts(css(".allowance")) == ["0 of 10 min"]
+  expect tab.is_visible("Cy waits 10 min longer: 8:20 → 8:30.")
+  tab.click("Grant 10 min to Bo")
+  expect tab.texts(css(".allowance")) == ["10 of 10 min"]
 }
 
 test "on the real desk, a grant is judged at the time of the click" {

@@ -1,5 +1,8 @@
+import json
 import test_tabs { css, open_tab }
+import ./day { Day }
 import ./reading { askers, facts, has_block }
+import ./samples { both_asking }
 
 with test_tabs
 
@@ -58,4 +61,13 @@ test "a request that isn't answered in time lapses" {
   tab = open_tab("/")
   tab.click("+5 min")
   expect askers(tab) == ["Walter", "Priya"]
+}
+
+test "the button for all of the advice names someone whom no one card would delay" {
+  tab = open_tab("/")
+  tab.store(:local, "practice", json.encode(Day { room: both_asking() }))
+  expect tab.texts(css(".request .consequences")) == List.filled(2, "10 min delays nobody.")
+  expect tab.has_text(css(".all"), "Cy waits 10 min longer: 8:20 → 8:30.")
+  tab.click("Answer all 2 as advised")
+  expect tab.texts(css(".allowance")) == ["10 of 10 min"]
 }

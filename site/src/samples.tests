@@ -66,3 +66,15 @@ pub fn tangled_room() -> Room {
     next_id: 14,
   }))
 }
+
+// It's 8:00. Ann (1) and Bo (2) both finish at 8:20 and want 10 minutes more, and Cy is waiting for
+// either computer. So each request is harmless until the other is granted.
+pub fn both_asking() -> Room {
+  var room = Room([plain_pc, plain_pc], 600, 10, 480)
+  room.book("Ann", Equipment {}, 0, 480, 500)
+  room.book("Bo", Equipment {}, 1, 480, 500)
+  room.join_line("Cy", Equipment {}, 30)
+  room.ask(1, 10, "")
+  room.ask(2, 10, "")
+  room
+}

@@ -7,7 +7,7 @@ import ./extension { Extension }
 import ./outlook { outlook }
 import ./room { Room }
 import ./schedule { Booking, Computer, Equipment, Schedule }
-import ./trial { Verdict, try_out }
+import ./trial { Verdict, delays_from, try_out }
 
 fn some_equipment(edit rng: random.Rng, one_in: Int) -> Equipment {
   Equipment { scanner: rng.below(one_in) == 0, adjustable_desk: rng.below(one_in) == 0 }
@@ -204,14 +204,14 @@ fn act_at_random(edit day: Day, edit cards: List<Extension>, edit rng: random.Rn
     1..=4 if not sessions.is_empty() =>
       _ = day.apply(:ask(sessions[rng.below(sessions.size)].visitor.id, 1 + rng.below(25), ""))
     5..=6 => cards = recommend(day.room)
-    7..=10 if not cards.is_empty() => _ = day.apply(
-      :answer([cards[rng.below(cards.size)]], [])
-    ) catch _ {
-      ""
+    7..=10 if not cards.is_empty() => {
+      // This says that its delays were shown, so that only the limit can stop it.
+      granted = [cards[rng.below(cards.size)]]
+      _ = day.apply(:answer(granted, [], delays_from(day.room, granted))) catch _ { "" }
     }
     11 => {
       advice = recommend(day.room)
-      _ = day.apply(:answer(advice, to_decline(day.room, advice)))
+      _ = day.apply(:answer(advice, to_decline(day.room, advice), delays_from(day.room, advice)))
       expect day.room.requests.is_empty()
     }
     else => {}

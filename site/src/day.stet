@@ -7,18 +7,20 @@ import ./forecast { SessionMinutes, forecast }
 import ./promises { advanced, counts_change_no_turn, keeps_promises, seating_keeps_promises }
 import ./room { Happening, Limit, OverLimit, Refusal, Room }
 import ./schedule { Computer, Conflict, Equipment, Minute, Visitor }
+import ./trial { delays_only }
 import ./words { clock, pc, span }
 
 pub data Entry is Json { at: Minute, text: Text }
 
 pub data Day is Json { room: Room, log: List<Entry> = [] }
 
+// `shown` has the delays that the page said a grant would cause.
 pub type Command =
   | join(name: Text, needs: Equipment, minutes: SessionMinutes)
   | book(name: Text, needs: Equipment, computer: Size, start: Minute, minutes: SessionMinutes)
   | ask(visitor: Int, minutes: ExtraMinutes, reason: Text)
-  | answer(granted: List<Extension>, declined: List<Visitor>)
-  | grant_anyway(Extension, accepted: List<Delay>)
+  | answer(granted: List<Extension>, declined: List<Visitor>, shown: List<Delay>)
+  | grant_anyway(Extension, shown: List<Delay>)
   | remove(Visitor)
   | rearrange(computers: List<Computer>, closing: Minute, limit: Limit)
 
@@ -31,7 +33,7 @@ pub fn Day.apply(edit self, command: Command) -> Text fails Problem {
   claim if fails { identical(self, old self) }
 
   // An answer is carried out just if the room allows it, and then it's carried out in full.
-  claim if command is :answer(granted, declined) {
+  claim if command is :answer(granted, declined, _) {
     succeeds == may_answer(before, granted, declined, [])
       and if succeeds { is_answered(before, granted, declined, @room) }
   }
@@ -41,8 +43,11 @@ pub fn Day.apply(edit self, command: Command) -> Text fails Problem {
       and if succeeds { is_answered(before, [extension], [], @room) }
   }
 
+  // No grant makes anyone wait longer, except as the librarian was shown.
+  claim if succeeds { was_shown(before, command) }
+
   // Rule 3 holds for any answer at all, so it doesn't matter when its advice was worked out.
-  claim if succeeds and command is :answer(_, _) {
+  claim if succeeds and command is :answer(_, _, _) {
     if @room.turns() returns retold { keeps_promises(before, before.turns(), @room, retold) }
   }
 
@@ -73,7 +78,7 @@ pub fn Day.apply(edit self, command: Command) -> Text fails Problem {
   @advance(@room.now)
   prove every booking in changed.schedule.bookings { @room.schedule.bookings.has(booking) }
   prove @room.now >= @room.schedule.closing or keeps_waiters(changed, @room, none)
-  prove if command is :answer(_, _) and @room.turns() returns _ {
+  prove if command is :answer(_, _, _) and @room.turns() returns _ {
     keeps_promises(before, before.turns(), @room, @room.turns())
   } by {
     seating_keeps_promises(before, before.turns(), changed, changed.turns(), @room, @room.turns())
@@ -93,6 +98,14 @@ pub spec fn may_answer(
     (any request in room.requests { request.visitor.id == visitor.id })
       and (every it in granted { it.visitor != visitor.id })
       and every earlier in 0..index { declined[earlier].id != visitor.id }
+  }
+}
+
+pub spec fn was_shown(room: Room, command: Command) -> Bool {
+  match command {
+    :answer(granted, _, shown) => delays_only(room, granted, shown)
+    :grant_anyway(extension, shown) => delays_only(room, [extension], shown)
+    else => true
   }
 }
 
@@ -181,7 +194,7 @@ fn carry_out(edit room: Room, command: Command) -> List<Text> {
       room.ask(visitor, minutes, reason)
       ["{asker(room, visitor)} asked for {span(minutes)} more."]
     }
-    :answer(granted, declined) => answer(edit room, granted, declined, [])
+    :answer(granted, declined, _) => answer(edit room, granted, declined, [])
     :grant_anyway(extension, accepted) => answer(edit room, [extension], [], accepted)
     :remove(visitor) => {
       sentence = departure(room, visitor)

@@ -24,7 +24,7 @@ test "a command says what it did, and who could sit down because of it" {
 test "the log has each thing at the time that it happened" {
   var day = afternoon()
   _ = day.apply(:ask(1, 15, ""))
-  _ = day.apply(:answer([Extension { visitor: 1, minutes: 5 }], []))
+  _ = day.apply(:answer([Extension { visitor: 1, minutes: 5 }], [], []))
   day.advance(900)
   expect day.log.map(entry => "{clock(entry.at)} {entry.text}") == [
     "2:00 Ann joined the line for a computer.",
@@ -43,7 +43,7 @@ test "a refusal says what's in the way" {
     == "Bo’s reservation runs until 6:10 pm, which is past closing."
   expect problem(:book("Bo", nothing, 0, 1430, 30)) == "That would run past midnight."
   expect problem(:remove(Visitor { id: 7, name: "Bo" })) == "Bo has already gone."
-  expect problem(:answer([Extension { visitor: 1, minutes: 5 }], []))
+  expect problem(:answer([Extension { visitor: 1, minutes: 5 }], [], []))
     == "That request is no longer in the queue."
 }
 

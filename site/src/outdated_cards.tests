@@ -7,6 +7,7 @@ import ./extension { Extension }
 import ./reading { askers, facts }
 import ./samples { both_asking, tangled_room }
 import ./today { SavedDay, WallTime }
+import ./trial { delays_from }
 
 fn open_tangled(browser: Str) -> BrowserTab {
   tab = open_tab("/", browser: browser)
@@ -83,15 +84,17 @@ test "on the real desk, a grant is judged at the time of the click" {
   var saved = SavedDay { date, day: Day { room: tangled_room() } }
   (third, second) = (Extension { visitor: 3, minutes: 10 }, Extension { visitor: 2, minutes: 10 })
 
+  shown = delays_from(tangled_room(), [third])
+
   // Visitor 3's session ends at 8:04.
   var late = copy saved
-  expect late.apply(WallTime { date, minute: 484 }, :answer([third], [])) fails Problem {
+  expect late.apply(WallTime { date, minute: 484 }, :answer([third], [], shown)) fails Problem {
     message: "That request is no longer in the queue.",
   }
 
-  (before, news) = saved.apply(WallTime { date, minute: 483 }, :answer([third], []))
+  (before, news) = saved.apply(WallTime { date, minute: 483 }, :answer([third], [], shown))
   expect before.room.now == 483 and news == "Visitor 3 was given 10 min more."
-  expect saved.apply(WallTime { date, minute: 485 }, :answer([second], [])) fails Problem {
+  expect saved.apply(WallTime { date, minute: 485 }, :answer([second], [], [])) fails Problem {
     message: refusal("Visitor 13"),
   }
 }

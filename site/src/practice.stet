@@ -5,6 +5,7 @@ import ./extension { Extension, ExtraMinutes }
 import ./forecast { SessionMinutes }
 import ./room { Room }
 import ./schedule { Computer, Equipment, Minute }
+import ./trial { delays_from }
 
 const any_computer = Equipment {}
 const scanner = Equipment { scanner: true }
@@ -81,7 +82,10 @@ fn command_for(room: Room, scene: Scene) -> Command? {
     :books(name, needs, computer, start, minutes) => :book(name, needs, computer, start, minutes)
     :arrives(name, needs, minutes) => :join(name, needs, minutes)
     :asks(name, minutes, reason) => :ask(try id_of(room, name), minutes, reason)
-    :is_given(name, minutes) => :answer([Extension { visitor: try id_of(room, name), minutes }], [])
+    :is_given(name, minutes) => {
+      granted = [Extension { visitor: try id_of(room, name), minutes }]
+      :answer(granted, [], delays_from(room, granted))
+    }
   }
 }
 

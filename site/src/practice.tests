@@ -14,7 +14,8 @@ test "following the advice until closing keeps everyone within the limit" {
   var day = afternoon()
   for minute in day.room.now..=pm(6, 0) {
     play(edit day, minute)
-    _ = day.apply(:answer(recommend(day.room), []))
+    advice = recommend(day.room)
+    _ = day.apply(:answer(advice, [], delays_from(day.room, advice)))
     expect day.room.line.all(waiter => waiter.delay <= 10)
   }
 

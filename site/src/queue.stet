@@ -43,13 +43,15 @@ fn is_still_offered(extension: Extension) -> Bool {
     or seat_changes(desk.room.schedule, extension.visitor, desk.room.now).has(extension.seating)
 }
 
-pub fn grant(extension: Extension) { desk.run(:answer([extension], [])) }
+pub fn grant(extension: Extension, shown: [Delay]) { desk.run(:answer([extension], [], shown)) }
 
-pub fn grant_anyway(extension: Extension, accepted: [Delay]) {
-  desk.run(:grant_anyway(extension, accepted))
+pub fn grant_anyway(extension: Extension, shown: [Delay]) {
+  desk.run(:grant_anyway(extension, shown))
 }
 
-pub fn decline(visitor: Visitor) { desk.run(:answer([], [visitor])) }
+pub fn decline(visitor: Visitor) { desk.run(:answer([], [visitor], [])) }
 
 // The advice is granted in its own order, which is the one that's proved, and not in the queue's.
-pub fn follow_all_advice() { desk.run(:answer(@advice, to_decline(desk.room, @advice))) }
+pub fn follow_all_advice() {
+  desk.run(:answer(@advice, to_decline(desk.room, @advice), []))
+}

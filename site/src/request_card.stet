@@ -90,10 +90,11 @@ view Answers(briefing: Briefing, choice: Extension) {
 // `trial` is what was drawn, so a click accepts only the delays that the librarian could see.
 view GrantButton(briefing: Briefing, choice: Extension, trial: Trial?) {
   fn grant() {
-    if trial is some(shown) and shown.verdict == :over_limit {
+    shown = trial else return
+    if shown.verdict == :over_limit {
       queue.grant_anyway(choice, shown.delays)
     } else {
-      queue.grant(choice)
+      queue.grant(choice, shown.delays)
     }
   }
 

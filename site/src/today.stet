@@ -2,7 +2,7 @@
 // clock has done since the last one is worked out again whenever it's needed.
 import json { Json }
 import time
-import ./day { Command, Day, Problem, is_answered, keeps_counts, may_answer }
+import ./day { Command, Day, Problem, is_answered, keeps_counts, may_answer, was_shown }
 import ./promises { advanced, keeps_promises }
 import ./room { Room }
 import ./schedule { Computer, Equipment, Minute }
@@ -52,17 +52,18 @@ pub fn SavedDay.as_of(self, now: WallTime) -> Day {
 pub fn SavedDay.apply(edit self, now: WallTime, command: Command) -> (Day, Text) fails Problem {
   spec before = (old self).as_of(now).room
   claim if succeeds { result.0.room == before }
-  claim if command is :answer(granted, declined) {
+  claim if command is :answer(granted, declined, _) {
     succeeds == may_answer(before, granted, declined, [])
       and if succeeds { is_answered(before, granted, declined, @day.room) }
   }
 
-  claim if succeeds and command is :answer(_, _) {
+  claim if succeeds and command is :answer(_, _, _) {
     if @day.room.turns() returns retold {
       keeps_promises(before, before.turns(), @day.room, retold)
     }
   }
 
+  claim if succeeds { was_shown(before, command) }
   claim keeps_counts(before, @day.room, command is :grant_anyway(_, _))
 
   @catch_up(now)

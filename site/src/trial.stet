@@ -43,6 +43,12 @@ pub fn try_out(room: Room, extensions: [Extension]) -> Trial fails Obstacle {
   Trial { schedule, turns, delays, verdict: judge(delays, room.limit) }
 }
 
+// There are none if the extensions can't be given.
+pub fn delays_from(room: Room, extensions: [Extension]) -> List<Delay> {
+  trial = try_out(room, extensions) catch _ { return [] }
+  trial.delays
+}
+
 fn judge(delays: [Delay], limit: Int) -> Verdict {
   if delays.is_empty() { return :harmless }
   if delays.all(delay => delay.is_within(limit)) { :within_limit } else { :over_limit }
@@ -81,6 +87,22 @@ pub spec fn keeps_limit(room: Room, extensions: [Extension]) -> Bool {
         after[place] is some(turn)
           and (turn.start <= was.start
             or room.line[place].delay + (turn.start - was.start) <= room.limit)
+      }
+    }
+  } else {
+    false
+  }
+}
+
+// The extensions can all be given, and anyone who then sits down later is among `shown`, with those
+// very times.
+pub spec fn delays_only(room: Room, extensions: [Extension], shown: [Delay]) -> Bool {
+  if extend_all(room.schedule, extensions, room.now) returns extended {
+    (before, after) = (room.turns(), forecast(extended, room.line, room.now))
+    every place, waiter in room.line {
+      if before[place] is some(was) {
+        (after[place] is some(turn) and turn.start <= was.start)
+          or shown.has(Delay { waiter, from: was.start, to: after[place]?.start })
       }
     }
   } else {

@@ -91,15 +91,7 @@ view Consequences(choice: Extension) {
   <div class="consequences" data-verdict={@outcome.verdict?.name else "impossible"}>
     <p><b>{@outcome.headline}</b></p>
     for delay in @outcome.delays key delay.waiter.visitor.id {
-      <p class.over={not delay.is_within(desk.room.limit)}>{delay_words(delay)}</p>
+      <p class.over={not delay.is_within(desk.room.limit)}>{words.delay(delay)}</p>
     }
   </div>
-}
-
-fn delay_words(delay: Delay) -> Text {
-  name = delay.waiter.visitor.name
-  to = delay.to else return "{name} loses the turn at {clock(delay.from)}, and gets none today."
-  added = to - delay.from
-  in_all = if delay.waiter.delay > 0 { " ({added + delay.waiter.delay} in all)" } else { "" }
-  "{name} waits {span(added)} longer{in_all}: {clock(delay.from)} → {clock(to)}."
 }

@@ -7,7 +7,7 @@ import ./forecast { SessionMinutes, forecast }
 import ./promises { advanced, counts_change_no_turn, keeps_promises, seating_keeps_promises }
 import ./room { Happening, Limit, OverLimit, Refusal, Room }
 import ./schedule { Computer, Conflict, Equipment, Minute, Visitor }
-import ./trial { delays_only }
+import ./trial { delays_from, delays_only, first_unshown }
 import ./words { clock, pc, span }
 
 pub data Entry is Json { at: Minute, text: Text }
@@ -33,13 +33,13 @@ pub fn Day.apply(edit self, command: Command) -> Text fails Problem {
   claim if fails { identical(self, old self) }
 
   // An answer is carried out just if the room allows it, and then it's carried out in full.
-  claim if command is :answer(granted, declined, _) {
-    succeeds == may_answer(before, granted, declined, [])
+  claim if command is :answer(granted, declined, shown) {
+    succeeds == may_answer(before, granted, declined, shown, [])
       and if succeeds { is_answered(before, granted, declined, @room) }
   }
 
-  claim if command is :grant_anyway(extension, accepted) {
-    succeeds == may_answer(before, [extension], [], accepted)
+  claim if command is :grant_anyway(extension, shown) {
+    succeeds == may_answer(before, [extension], [], shown, shown)
       and if succeeds { is_answered(before, [extension], [], @room) }
   }
 
@@ -87,18 +87,22 @@ pub fn Day.apply(edit self, command: Command) -> Text fails Problem {
   @log[logged..].map(entry => entry.text).join(" ")
 }
 
-// The grants are allowed, and each person who's declined has a request that nothing else answers.
+// The grants are allowed and do what was shown, and each person who's declined has a request that
+// nothing else answers.
 pub spec fn may_answer(
   room: Room,
   granted: [Extension],
   declined: [Visitor],
+  shown: [Delay],
   accepted: [Delay],
 ) -> Bool {
-  room.may_grant(granted, accepted) and every index, visitor in declined {
-    (any request in room.requests { request.visitor.id == visitor.id })
-      and (every it in granted { it.visitor != visitor.id })
-      and every earlier in 0..index { declined[earlier].id != visitor.id }
-  }
+  room.may_grant(granted, accepted)
+    and delays_only(room, granted, shown)
+    and every index, visitor in declined {
+      (any request in room.requests { request.visitor.id == visitor.id })
+        and (every it in granted { it.visitor != visitor.id })
+        and every earlier in 0..index { declined[earlier].id != visitor.id }
+    }
 }
 
 pub spec fn was_shown(room: Room, command: Command) -> Bool {
@@ -161,8 +165,10 @@ spec fn keeps_waiters(before: Room, after: Room, leaver: Int?) -> Bool {
 pub proof fn advice_is_accepted(room: Room, advice: [Extension]) {
   require advice == recommend(room)
 
-  claim may_answer(room, advice, to_decline(room, advice), [])
-  claim every extension in advice { may_answer(room, [extension], [], []) }
+  claim may_answer(room, advice, to_decline(room, advice), delays_from(room, advice), [])
+  claim every extension in advice {
+    may_answer(room, [extension], [], delays_from(room, [extension]), [])
+  }
 }
 
 pub fn Day.advance(edit self, time: Minute) {
@@ -194,8 +200,8 @@ fn carry_out(edit room: Room, command: Command) -> List<Text> {
       room.ask(visitor, minutes, reason)
       ["{asker(room, visitor)} asked for {span(minutes)} more."]
     }
-    :answer(granted, declined, _) => answer(edit room, granted, declined, [])
-    :grant_anyway(extension, accepted) => answer(edit room, [extension], [], accepted)
+    :answer(granted, declined, shown) => answer(edit room, granted, declined, shown, [])
+    :grant_anyway(extension, shown) => answer(edit room, [extension], [], shown, shown)
     :remove(visitor) => {
       sentence = departure(room, visitor)
       room.remove(visitor.id)
@@ -212,10 +218,11 @@ fn answer(
   edit room: Room,
   granted: [Extension],
   declined: [Visitor],
+  shown: [Delay],
   accepted: [Delay],
 ) -> List<Text> {
   spec before = old room
-  claim succeeds == may_answer(before, granted, declined, accepted)
+  claim succeeds == may_answer(before, granted, declined, shown, accepted)
   claim if succeeds {
     is_answered(before, granted, declined, room)
       and keeps_counts(before, room, not accepted.is_empty())
@@ -236,7 +243,13 @@ fn answer(
     if extension.seating != :stay { sentences.push("{words.seating(room.schedule, extension)}.") }
   }
 
+  // If it's over the limit as well, that's the reason to give, and the grant gives it.
+  unshown = first_unshown(room, granted, shown)
   room.grant(granted, accepted: accepted)
+  if unshown is some(delay) {
+    fail Problem { message: words.unshown(delay.waiter.visitor.name) }
+  }
+
   spec after = room
   for done, visitor in declined {
     invariant every request in room.requests { after.requests.has(request) }

@@ -73,6 +73,9 @@ test "an old card that says it delays nobody can't delay anyone" with test_tabs 
   tab.store(:local, "practice", other.stored(:local, "practice"), is_heard: false)
   expect tab.texts(css(".request .consequences")) == List.filled(2, "10 min delays nobody.")
   tab.click("Grant 10 min to Bo")
+  expect tab.is_visible(
+    "The room has just changed, and that would now delay Cy in a way that wasn’t shown. Nothing was granted."
+  )
   expect askers(tab) == ["Bo"] and tab.texts(css(".allowance")) == ["0 of 10 min"]
   expect tab.is_visible("Cy waits 10 min longer: 8:20 → 8:30.")
   tab.click("Grant 10 min to Bo")

@@ -6,6 +6,7 @@ import ./desk
 import ./extension { Extension, seat_changes }
 import ./room { Request }
 import ./schedule { Visitor }
+import ./trial { delays_from }
 
 // What the librarian has chosen for a request, in place of the advice.
 data Draft { request: Request, extension: Extension }
@@ -14,6 +15,9 @@ var drafts: List<Draft> = []
 
 live advice = recommend(desk.room)
 pub live briefings = briefing.briefings(desk.room, @advice)
+
+// Extensions that each delay nobody can still delay someone together.
+pub live delays_if_all_advised = delays_from(desk.room, @advice)
 
 pub fn choice_for(briefing: Briefing) -> Extension {
   draft = @drafts.first_where(it => it.request == briefing.request)
@@ -52,6 +56,6 @@ pub fn grant_anyway(extension: Extension, shown: [Delay]) {
 pub fn decline(visitor: Visitor) { desk.run(:answer([], [visitor], [])) }
 
 // The advice is granted in its own order, which is the one that's proved, and not in the queue's.
-pub fn follow_all_advice() {
-  desk.run(:answer(@advice, to_decline(desk.room, @advice), []))
+pub fn follow_all_advice(shown: [Delay]) {
+  desk.run(:answer(@advice, to_decline(desk.room, @advice), shown))
 }

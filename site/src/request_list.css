@@ -4,7 +4,7 @@ section { --gap: 0.75rem; outline: none }
 button { border: 1px solid var(--border); background: var(--card) }
 button:hover:enabled { border-color: var(--muted-foreground) }
 
-.all { display: flex; align-items: center; justify-content: space-between; gap: 0.75rem; line-height: 1.3 }
-.all button { flex: none }
+.all { display: grid; grid-template-columns: 1fr auto; align-items: center; gap: 0.25rem 0.75rem; line-height: 1.3 }
+.all .delay { grid-column: 1 / -1; font-weight: 600 }
 
 .empty { border: 1px dashed var(--muted-foreground); border-radius: var(--radius) }

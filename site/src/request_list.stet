@@ -1,5 +1,6 @@
 // The queue of requests, oldest first.
 import icons { Icon }
+import ./delays { Delay }
 import ./desk
 import ./forms
 import ./practice
@@ -19,7 +20,7 @@ pub view RequestList() {
         <Icon name={icons.hand}/>"New request"
       </button>
     </header>
-    if queue.briefings.size > 1 { <AnswerAll/> }
+    if queue.briefings.size > 1 { <AnswerAll delays={queue.delays_if_all_advised}/> }
     for briefing in queue.briefings key briefing.request.visitor.id {
       <RequestCard briefing={briefing}/>
     }
@@ -38,7 +39,7 @@ pub view RequestList() {
   </section>
 }
 
-view AnswerAll() {
+view AnswerAll(delays: [Delay]) {
   advised = queue.briefings.count(it => not it.awaits_advice)
   which = if advised == queue.briefings.size { "all" } else { "the first" }
 
@@ -46,8 +47,11 @@ view AnswerAll() {
     <small>
       "Taken together, the advice below delays nobody beyond the limit of {span(desk.room.limit)}."
     </small>
-    <button class="small" on.click={queue.follow_all_advice()}>
+    <button class="small" on.click={queue.follow_all_advice(delays)}>
       "Answer {which} {advised} as advised"
     </button>
+    for delay in delays key delay.waiter.visitor.id {
+      <small class="delay">{words.delay(delay)}</small>
+    }
   </div>
 }

@@ -52,8 +52,8 @@ pub fn SavedDay.as_of(self, now: WallTime) -> Day {
 pub fn SavedDay.apply(edit self, now: WallTime, command: Command) -> (Day, Text) fails Problem {
   spec before = (old self).as_of(now).room
   claim if succeeds { result.0.room == before }
-  claim if command is :answer(granted, declined, _) {
-    succeeds == may_answer(before, granted, declined, [])
+  claim if command is :answer(granted, declined, shown) {
+    succeeds == may_answer(before, granted, declined, shown, [])
       and if succeeds { is_answered(before, granted, declined, @day.room) }
   }
 

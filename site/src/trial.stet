@@ -45,8 +45,19 @@ pub fn try_out(room: Room, extensions: [Extension]) -> Trial fails Obstacle {
 
 // There are none if the extensions can't be given.
 pub fn delays_from(room: Room, extensions: [Extension]) -> List<Delay> {
+  claim if extend_all(room.schedule, extensions, room.now) returns _ {
+    delays_only(room, extensions, result)
+  }
+
   trial = try_out(room, extensions) catch _ { return [] }
   trial.delays
+}
+
+// The first delay that the extensions would cause, and that isn't among `shown`.
+pub fn first_unshown(room: Room, extensions: [Extension], shown: [Delay]) -> Delay? fails Obstacle {
+  claim (succeeds and result is none) == delays_only(room, extensions, shown)
+
+  try_out(room, extensions).delays.first_where(delay => not shown.has(delay))
 }
 
 fn judge(delays: [Delay], limit: Int) -> Verdict {

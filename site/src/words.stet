@@ -1,4 +1,5 @@
 // How the page puts times, computers and refusals into words.
+import ./delays { Delay }
 import ./extension { Extension, Obstacle, last_booking }
 import ./room { Refusal }
 import ./schedule { Booking, Conflict, Equipment, Schedule }
@@ -47,6 +48,14 @@ pub fn booking_of(schedule: Schedule, visitor: Int) -> Booking? {
   schedule.bookings[try last_booking(schedule.bookings, visitor)]
 }
 
+pub fn delay(what: Delay) -> Text {
+  name = what.waiter.visitor.name
+  to = what.to else return "{name} loses the turn at {clock(what.from)}, and gets none today."
+  added = to - what.from
+  in_all = if what.waiter.delay > 0 { " ({added + what.waiter.delay} in all)" } else { "" }
+  "{name} waits {span(added)} longer{in_all}: {clock(what.from)} → {clock(to)}."
+}
+
 // This finishes a sentence such as "A longer one would…".
 pub fn obstacle(what: Obstacle, closing: Int) -> Text {
   match what {
@@ -81,6 +90,10 @@ pub fn conflict(what: Conflict) -> Text {
 // The page offers nothing that it expects to be refused like this, so its card was out of date.
 pub fn over_limit(name: Str) -> Text {
   "The room has just changed, and that would now delay {name} beyond the limit. Nothing was granted."
+}
+
+pub fn unshown(name: Str) -> Text {
+  "The room has just changed, and that would now delay {name} in a way that wasn’t shown. Nothing was granted."
 }
 
 pub table refusal(what: Refusal) -> Str {

@@ -42,6 +42,26 @@ test "a request that another tab has just granted isn't granted twice" {
   expect has_block(tab, "Priya is at PC 2, to 3:38")
 }
 
+test "Undo doesn't erase another tab's work that this one missed" {
+  (tab, other) = (open_tab("/"), open_tab("/", browser: "elsewhere"))
+  tab.click("Decline Maya’s request")
+  other.store(:local, "practice", tab.stored(:local, "practice"))
+  other.click("Grant 6 min to Priya")
+  tab.store(:local, "practice", other.stored(:local, "practice"), is_heard: false)
+  tab.click("Undo")
+  expect askers(tab) == ["Walter"] and has_block(tab, "Priya is at PC 2, to 3:38")
+}
+
+test "practicing in another tab doesn't take Undo away from the real desk" {
+  (tab, other) = (open_tab("/"), open_tab("/"))
+  tab.click("Today")
+  tab.click("Room settings")
+  tab.click("Add a computer")
+  tab.click("Save")
+  other.click("+1 min")
+  expect tab.is_enabled("Undo")
+}
+
 test "the log has the latest first" {
   tab = open_tab("/")
   tab.click("Decline Maya’s request")

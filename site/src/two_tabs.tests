@@ -1,0 +1,36 @@
+// Undo and Redo put back a whole day, which mustn't cost another tab its work.
+import test_tabs { BrowserTab, open_tab }
+
+with test_tabs
+
+fn add(tab: BrowserTab, name: Str) {
+  tab.click("Add to the line")
+  tab.type("Name", name)
+  tab.click("Add")
+}
+
+fn has_saved(tab: BrowserTab, desk: Str, name: Str) -> Bool {
+  tab.stored(:local, desk.lower_ascii())?.contains(name) == true
+}
+
+test "Undo and Redo work just if no other tab has changed this desk" {
+  set_time_limit(120s)
+  (mine, theirs) = (each("Practice", "Today"), each("Practice", "Today"))
+  (keys, is_heard) = (each("ctrl+z", "ctrl+shift+z"), each(true, false))
+  (tab, other) = (open_tab("/"), open_tab("/", browser: "elsewhere"))
+  tab.click(mine)
+  add(tab, "Undoable")
+  add(tab, "Redoable")
+  tab.click("Undo")
+
+  slot = theirs.lower_ascii()
+  other.store(:local, slot, tab.stored(:local, slot))
+  other.click(theirs)
+  add(other, "Theirs")
+  tab.store(:local, slot, other.stored(:local, slot), is_heard: is_heard)
+  tab.press(keys)
+
+  expect has_saved(tab, theirs, "Theirs")
+  expect has_saved(tab, mine, "Undoable") == (mine == theirs or keys != "ctrl+z")
+  expect has_saved(tab, mine, "Redoable") == (mine != theirs and keys != "ctrl+z")
+}

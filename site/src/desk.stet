@@ -18,15 +18,15 @@ pub table Mode | label: Str {
 
 Mode is Json
 
-// Another tab's change empties this, since Undo would otherwise erase that tab's work.
+// These are the steps of the desk that's showing.
 pub var history = undo.History<Day>.new(max_steps: undo_steps)
 
 live last_mode = storage.slot("mode", Mode.practice)
 
 live practice_day =
-  storage.slot("practice", practice.afternoon(), on.outside_change: @history.clear())
+  storage.slot("practice", practice.afternoon(), on.outside_change: forget_steps(:practice))
 
-live real_day = storage.slot("today", today.unused(), on.outside_change: @history.clear())
+live real_day = storage.slot("today", today.unused(), on.outside_change: forget_steps(:today))
 
 // Each tab has its own, so that practicing in one doesn't take the real desk away from another.
 pub var mode = @last_mode.value
@@ -45,6 +45,17 @@ pub fn switch_to(chosen: Mode) {
   @mode = chosen
   @last_mode.set(chosen)
   @history.clear()
+}
+
+// Once another tab has changed a desk, Undo would erase that tab's work.
+fn forget_steps(changed: Mode) {
+  if changed == @mode { @history.clear() }
+}
+
+// A tab that was frozen may have missed such a change, so this comes before a day is replaced.
+fn read_again() {
+  @practice_day.read_again()
+  @real_day.read_again()
 }
 
 // Yesterday's names are wiped from the browser, and Undo can't bring them back.
@@ -87,11 +98,13 @@ pub fn run(command: Command) {
 }
 
 pub fn undo_last() {
+  read_again()
   var restored = copy @day
   if @history.undo(edit restored) { restore(restored) }
 }
 
 pub fn redo_last() {
+  read_again()
   var restored = copy @day
   if @history.redo(edit restored) { restore(restored) }
 }
@@ -109,6 +122,7 @@ pub fn skip_ahead(minutes: Size) {
 }
 
 pub fn restart_practice() {
+  read_again()
   @history.record(@day)
   @practice_day.set(practice.afternoon())
 }

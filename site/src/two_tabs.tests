@@ -34,3 +34,13 @@ test "Undo and Redo work just if no other tab has changed this desk" {
   expect has_saved(tab, mine, "Undoable") == (mine == theirs or keys != "ctrl+z")
   expect has_saved(tab, mine, "Redoable") == (mine != theirs and keys != "ctrl+z")
 }
+
+test "undoing Start over brings back the work of another tab that this one had missed" {
+  (tab, other) = (open_tab("/"), open_tab("/", browser: "elsewhere"))
+  add(other, "Theirs")
+  tab.store(:local, "practice", other.stored(:local, "practice"), is_heard: false)
+  tab.click("Start over")
+  expect not has_saved(tab, "Practice", "Theirs")
+  tab.click("Undo")
+  expect has_saved(tab, "Practice", "Theirs")
+}

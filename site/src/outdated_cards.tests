@@ -6,6 +6,7 @@ import ./day { Day, Problem }
 import ./extension { Extension }
 import ./reading { askers, facts }
 import ./samples { both_asking, tangled_room }
+import ./schedule { Equipment }
 import ./today { SavedDay, WallTime }
 import ./trial { delays_from }
 
@@ -99,5 +100,16 @@ test "on the real desk, a grant is judged at the time of the click" {
   expect before.room.now == 483 and news == "Visitor 3 was given 10 min more."
   expect saved.apply(WallTime { date, minute: 485 }, :answer([second], [], [])) fails Problem {
     message: refusal("Visitor 13"),
+  }
+}
+
+test "yesterday's card doesn't answer for someone who has come today" {
+  (yesterday, date) = (time.Date.parse("2027-03-01"), time.Date.parse("2027-03-02"))
+  var saved = SavedDay { date: yesterday, day: Day { room: both_asking() } }
+  now = WallTime { date: date else panic("it's a date"), minute: 480 }
+  _ = saved.apply(now, :join("Di", Equipment {}, 20))
+  _ = saved.apply(now, :ask(saved.day.room.schedule.bookings[0].visitor.id, 5, ""))
+  expect saved.apply(now, :answer([Extension { visitor: 1, minutes: 10 }], [], [])) fails Problem {
+    message: "That request is no longer in the queue.",
   }
 }

@@ -1,5 +1,6 @@
 // Undo and Redo put back a whole day, which mustn't cost another tab its work.
 import test_tabs { BrowserTab, open_tab }
+import ./reading { has_block }
 
 with test_tabs
 
@@ -43,4 +44,17 @@ test "undoing Start over brings back the work of another tab that this one had m
   expect not has_saved(tab, "Practice", "Theirs")
   tab.click("Undo")
   expect has_saved(tab, "Practice", "Theirs")
+}
+
+test "removing someone whom another tab has undone doesn't remove the next to come" {
+  (tab, other) = (open_tab("/"), open_tab("/", browser: "elsewhere"))
+  for each_tab in [tab, other] { each_tab.click("Today") }
+  add(other, "Ann")
+  tab.store(:local, "today", other.stored(:local, "today"))
+  other.click("Undo")
+  add(other, "Bo")
+  tab.store(:local, "today", other.stored(:local, "today"), is_heard: false)
+  tab.click("Ann is at PC 3, to 9:30")
+  tab.click("Ann has left")
+  expect has_block(tab, "Bo is at PC 3, to 9:30") and tab.is_visible("Ann has already gone.")
 }

@@ -58,6 +58,8 @@ pub fn Day.apply(edit self, command: Command) -> Text fails Problem {
   claim keeps_bookings(before, @room, leaver(command))
   claim @room.now >= @room.schedule.closing or keeps_waiters(before, @room, leaver(command))
 
+  claim reuses_no_id(before, @room)
+
   var room = copy @room
   sentences = carry_out(edit room, command) catch failure {
     message = match failure {
@@ -171,7 +173,20 @@ pub proof fn advice_is_accepted(room: Room, advice: [Extension]) {
   }
 }
 
+// Commands name people by id, and may come from an old card. So an id that has been given out is
+// never given to a newcomer, even once its person has gone.
+pub spec fn reuses_no_id(before: Room, after: Room) -> Bool { after.next_id >= before.next_id }
+
+// Puts another day in place of this one, for Undo, Redo and starting over.
+pub fn Day.replace_with(edit self, other: Day) {
+  claim reuses_no_id(old @room, @room) and reuses_no_id(other.room, @room)
+  claim @room.is_same_but_for_next_id(other.room) and @log == other.log
+
+  self = other
+}
+
 pub fn Day.advance(edit self, time: Minute) {
+  claim reuses_no_id(old @room, @room)
   claim if (old @room).is_deserted() { @room.is_deserted() and @log == old @log }
   claim (old @room).turns() returns _
   claim advanced(old @room, time) returns _ and @room == advanced(old @room, time)

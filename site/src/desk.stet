@@ -6,7 +6,7 @@ import widgets/toasts
 import ./day { Command, Day, Problem }
 import ./practice
 import ./schedule { minutes_in_day }
-import ./today { SavedDay }
+import ./today
 import ./wall_clock
 
 const undo_steps = 50
@@ -111,8 +111,8 @@ pub fn redo_last() {
 
 fn restore(restored: Day) {
   match @mode {
-    :practice => @practice_day.set(restored)
-    :today => @real_day.set(SavedDay { date: wall_clock.now.date, day: restored })
+    :practice => @practice_day.change(it => it.replace_with(restored))
+    :today => @real_day.change(it => it.day.replace_with(restored))
   }
 }
 
@@ -124,5 +124,5 @@ pub fn skip_ahead(minutes: Size) {
 pub fn restart_practice() {
   read_again()
   @history.record(@day)
-  @practice_day.set(practice.afternoon())
+  @practice_day.change(it => it.replace_with(practice.afternoon()))
 }

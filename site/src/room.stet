@@ -90,6 +90,13 @@ pub spec fn Room.has_settings_of(self, other: Room) -> Bool {
     and @schedule.closing == other.schedule.closing
 }
 
+pub spec fn Room.is_same_but_for_next_id(self, other: Room) -> Bool {
+  @has_settings_of(other)
+    and @schedule == other.schedule
+    and @line == other.line
+    and @requests == other.requests
+}
+
 pub spec fn Room.is_deserted(self) -> Bool {
   @schedule.bookings.is_empty() and @line.is_empty() and @requests.is_empty()
 }

@@ -2,7 +2,9 @@
 // clock has done since the last one is worked out again whenever it's needed.
 import json { Json }
 import time
-import ./day { Command, Day, Problem, is_answered, keeps_counts, may_answer, was_shown }
+import ./day {
+  Command, Day, Problem, is_answered, keeps_counts, may_answer, reuses_no_id, was_shown,
+}
 import ./promises { advanced, keeps_promises }
 import ./room { Room }
 import ./schedule { Computer, Equipment, Minute }
@@ -22,6 +24,7 @@ pub fn unused() -> SavedDay {
 pub fn SavedDay.catch_up(edit self, now: WallTime) {
   spec before = old @day.room
   claim @date == now.date
+  claim reuses_no_id(before, @day.room)
   claim if old @date == now.date {
     @day.room == advanced(before, now.minute)
   } else {

@@ -177,12 +177,14 @@ pub proof fn advice_is_accepted(room: Room, advice: [Extension]) {
 // never given to a newcomer, even once its person has gone.
 pub spec fn reuses_no_id(before: Room, after: Room) -> Bool { after.next_id >= before.next_id }
 
-// Puts another day in place of this one, for Undo, Redo and starting over.
+// Puts another day in place of this one, for Undo, Redo, starting over and a new day.
 pub fn Day.replace_with(edit self, other: Day) {
   claim reuses_no_id(old @room, @room) and reuses_no_id(other.room, @room)
   claim @room.is_same_but_for_next_id(other.room) and @log == other.log
 
+  next_id = @room.next_id
   self = other
+  @room.skip_ids_below(next_id)
 }
 
 pub fn Day.advance(edit self, time: Minute) {

@@ -141,6 +141,8 @@ pub fn Room.sessions_that_may_ask(self) -> List<Booking> {
     .sorted_by(booking => booking.computer)
 }
 
+pub fn Room.skip_ids_below(edit self, id: Int) { @next_id = max(@next_id, id) }
+
 pub fn Room.join_line(edit self, name: Str, needs: Equipment, minutes: SessionMinutes) {
   spec before = old self
   claim fails == (before.now >= before.schedule.closing)

@@ -37,7 +37,8 @@ pub fn SavedDay.catch_up(edit self, now: WallTime) {
 
   if @date != now.date {
     room = @day.room
-    @day = Day { room: Room(room.schedule.computers, room.schedule.closing, room.limit, 0) }
+    empty = Room(room.schedule.computers, room.schedule.closing, room.limit, 0)
+    @day.replace_with(Day { room: empty })
     @date = now.date
   }
 

@@ -1,5 +1,6 @@
 import ./advice { recommend }
-import ./samples { plain_pc }
+import ./extension { ExtraMinutes }
+import ./samples { plain_pc, scanner, scanner_pc }
 import ./schedule { Equipment, Minute }
 
 const nothing = Equipment {}
@@ -48,4 +49,33 @@ test "a card gives every minute up to closing, and no more" {
       "Shorten to {spare} min, since the room is closing.",
     ]
   }
+}
+
+// Ann and Bo have the two scanners until 20, and Cy is waiting for either. Ann is advised to stay
+// on, so Bo is advised to move. This gives what Bo's card says of seats, and its advice.
+fn bo_asks_second(minutes: ExtraMinutes) -> List<Text> {
+  var room = Room([scanner_pc, scanner_pc, plain_pc], 300, 0, 0)
+  room.book("Ann", nothing, 0, 0, 20)
+  room.book("Bo", nothing, 1, 0, 20)
+  for pc in 0..2 { room.book("Di", scanner, pc, 45, 100) }
+  room.book("Ed", nothing, 2, 30, 100)
+  room.join_line("Cy", scanner, 15)
+  room.ask(1, 25, "")
+  room.ask(2, minutes, "")
+  briefing = briefings(room, recommend(room))[1]
+  [briefing.seats_words(room), briefing.advice_words(room)]
+}
+
+test "a move that's advised isn't said to be needless" {
+  expect bo_asks_second(10) == [
+    "Only to leave room for the other requests.",
+    "Grant all 10 min, if Bo moves to PC 3 at 12:20.",
+  ]
+}
+
+test "a move isn't said to help someone who could have longer where they are" {
+  expect bo_asks_second(30) == [
+    "Wouldn’t solve it, but leaves room for the other requests.",
+    "Shorten to 10 min, if Bo moves to PC 3 at 12:20.",
+  ]
 }

@@ -2,6 +2,7 @@
 import json
 import random
 import ./advice { recommend, to_decline }
+import ./briefing { briefings }
 import ./day { Day }
 import ./extension { Extension }
 import ./outlook { outlook }
@@ -170,6 +171,37 @@ fn model_verdict(room: Room, minutes: Size) -> Verdict? {
 test "the ruler has the model's verdict on every length" (seed: u32) {
   room = busy_room(seed)
   expect outlook(room, 1, :stay).verdicts == List.filled_by(60, it => model_verdict(room, it + 1))
+}
+
+// How many minutes of waiting an extension adds by itself, or none if it can't be given.
+fn model_cost(room: Room, extension: Extension) -> Int? {
+  var after = copy room
+  after.grant([extension], accepted: delays_from(room, [extension])) catch _ { return none }
+  model_delays(room, after).sum()
+}
+
+test "what a card says of changing seats is so, and agrees with its advice" (seed: u32) {
+  // With nobody to be delayed at all and a computer to spare, more of the advice is to move.
+  var room = busy_room(seed)
+  room.rearrange(room.schedule.computers + [Computer {}], room.schedule.closing, 0)
+  for card in briefings(room, recommend(room)) {
+    said = card.seats_words(room)
+    is_harmless = model_cost(room, card.request.in_full(:stay)) == 0
+    is_solved = card.solutions.any(it => model_cost(room, card.request.in_full(it)) == 0)
+    expect said.starts_with("Solves it") == (is_solved and not is_harmless)
+
+    if card.advised is some(advised) and advised.seating != :stay {
+      expect said != "Not needed." and said != "Wouldn’t solve it."
+      if said.starts_with("Helps") {
+        staying = model_cost(room, Extension { ..advised, seating: :stay })
+        expect staying != 0 and not is_solved
+      }
+
+      if said.ends_with("for the other requests.") { expect room.requests.size > 1 }
+    } else if not is_solved or is_harmless {
+      expect said == if is_harmless { "Not needed." } else { "Wouldn’t solve it." }
+    }
+  }
 }
 
 // Two librarians each look at the advice now and then, and click cards that may be minutes old.

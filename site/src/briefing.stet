@@ -3,6 +3,7 @@ import ./advice { up_for_advice }
 import ./extension { Extension, Seating, longest_extension }
 import ./outlook { Outlook, outlook, solutions }
 import ./room { Request, Room }
+import ./trial { verdict_on }
 import ./words { span }
 
 const most_solutions = 3
@@ -79,16 +80,26 @@ pub fn Briefing.longer_words(self, room: Room) -> Text {
 }
 
 pub fn Briefing.seats_words(self, room: Room) -> Text {
-  if @is_harmless() { return "Not needed." }
+  advised_move = if @advised?.seating == :stay { none } else { @advised }
+  if @is_harmless() {
+    return if advised_move is none {
+      "Not needed."
+    } else {
+      "Only to leave room for the other requests."
+    }
+  }
+
   if @solutions.first() is some(seating) {
     return "Solves it: {words.seating(room.schedule, @request.in_full(seating))}."
   }
 
-  if @advised is some(extension) and extension.seating != :stay {
-    return "Helps, but doesn’t solve it."
+  moving = advised_move else return "Wouldn’t solve it."
+  if @staying.verdicts[moving.minutes - 1] is some(own_seat)
+      and (own_seat == :harmless or own_seat == verdict_on(room, [moving])) {
+    return "Wouldn’t solve it, but leaves room for the other requests."
   }
 
-  "Wouldn’t solve it."
+  "Helps, but doesn’t solve it."
 }
 
 pub fn Briefing.advice_words(self, room: Room) -> Text {

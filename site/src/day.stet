@@ -58,6 +58,7 @@ pub fn Day.apply(edit self, command: Command) -> Text fails Problem {
   claim keeps_bookings(before, @room, leaver(command))
   claim @room.now >= @room.schedule.closing or keeps_waiters(before, @room, leaver(command))
 
+  // An old card can't come to name someone else.
   claim reuses_no_id(before, @room)
 
   var room = copy @room

@@ -62,6 +62,17 @@ test "practicing in another tab doesn't take Undo away from the real desk" {
   expect tab.is_enabled("Undo")
 }
 
+test "while nothing can be saved, Undo still takes back one step only" {
+  tab = open_tab("/")
+  tab.click("+1 min")
+  tab.set_storage_full(true)
+  tab.click("Decline Maya’s request")
+  tab.click("Grant 6 min to Priya")
+  expect tab.is_visible("Your changes couldn't be saved on this device.")
+  tab.click("Undo")
+  expect askers(tab) == ["Walter", "Priya"]
+}
+
 test "the log has the latest first" {
   tab = open_tab("/")
   tab.click("Decline Maya’s request")

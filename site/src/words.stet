@@ -87,7 +87,7 @@ pub fn conflict(what: Conflict) -> Text {
   }
 }
 
-// The page offers nothing that it expects to be refused like this, so its card was out of date.
+// The page offers nothing that it expects these two to refuse, so its card was out of date.
 pub fn over_limit(name: Str) -> Text {
   "The room has just changed, and that would now delay {name} beyond the limit. Nothing was granted."
 }

@@ -214,13 +214,7 @@ fn parts_of(extensions: [Extension]) -> List<List<Extension>> {
   }
 
   var parts: List<List<Extension>> = [[]]
-  for done, extension in extensions {
-    invariant every chosen: List<Extension> {
-      parts.has(extensions[..done].filter(it => chosen.has(it)))
-    }
-
-    parts += parts.map(part => part + [extension])
-  }
+  for extension in extensions { parts += parts.map(part => part + [extension]) }
 
   parts
 }

@@ -13,7 +13,9 @@ import ./timeline { PreviewNotice, Timeline }
 import ./today { SavedDay }
 import ./top_bar { TopBar }
 import ./waiting_line { WaitingLine }
-import ./wall_clock
+import ./wall_clock { BrowserClock, DeviceClock }
+
+with DeviceClock = BrowserClock {}
 
 // The device may have been asleep, so every command on the real desk reads the clock again first.
 claim before SavedDay.apply(_, _, _) { wall_clock.refresh called }

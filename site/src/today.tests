@@ -1,15 +1,8 @@
 import test_tabs { BrowserTab, css, open_blank_tab, open_tab, wait }
 import ./reading { askers, facts, has_block }
+import ./real_desk { add }
 
 with test_tabs
-
-fn add(tab: BrowserTab, name: Str, minutes: Str, needs: Str? = none) {
-  tab.click("Add to the line")
-  tab.type("Name", name)
-  tab.type("Minutes", minutes)
-  if needs is some(label) { tab.click(label) }
-  tab.click("Add")
-}
 
 // A test's clock starts at 9:00 am in UTC.
 fn open_today(zone: Str = "UTC") -> BrowserTab {

@@ -5,7 +5,12 @@ import ./today { WallTime }
 // Checking this often, and not once a minute, catches up soon after the device has been asleep.
 const checks_every = 5s
 
-pub var now = read_clock()
+// This is a port so that a test can set the device's clock back, or have it sleep.
+pub port DeviceClock {
+  read() -> WallTime
+}
+
+pub var now = DeviceClock.read()
 
 task tick {
   loop {
@@ -14,10 +19,14 @@ task tick {
   }
 }
 
-pub fn refresh() { @now = read_clock() }
+pub fn refresh() { @now = DeviceClock.read() }
 
-fn read_clock() -> WallTime {
-  local = Clock.now() + 1m * Window.utc_offset_minutes()
-  of_day = time.time_of_day(local)
-  WallTime { date: time.date(local), minute: of_day.hour * 60 + of_day.minute }
+pub data BrowserClock {}
+
+pub BrowserClock is DeviceClock {
+  fn read(self) -> WallTime {
+    local = Clock.now() + 1m * Window.utc_offset_minutes()
+    of_day = time.time_of_day(local)
+    WallTime { date: time.date(local), minute: of_day.hour * 60 + of_day.minute }
+  }
 }

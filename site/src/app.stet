@@ -17,8 +17,9 @@ import ./wall_clock { BrowserClock, DeviceClock }
 
 with DeviceClock = BrowserClock {}
 
-// The device may have been asleep, so every command on the real desk reads the clock again first.
-claim before SavedDay.apply(_, _, _) { wall_clock.refresh called }
+// The device may have been asleep, so every command on the real desk is given a new reading of the
+// clock.
+claim before SavedDay.apply(_, now, _) { wall_clock.refresh returned now }
 
 view Page() {
   var listener = shortcuts.Listener()

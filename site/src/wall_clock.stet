@@ -19,7 +19,10 @@ task tick {
   }
 }
 
-pub fn refresh() { @now = DeviceClock.read() }
+pub fn refresh() -> ignorable WallTime {
+  @now = DeviceClock.read()
+  @now
+}
 
 pub data BrowserClock {}
 

@@ -1,0 +1,96 @@
+// On the real desk, Undo and Redo leave alone what the clock has done.
+import test_tabs { BrowserTab, css, wait }
+import ./reading { askers, has_block }
+import ./real_desk { FakeDevice, add, ann_asks_for_ten, at, one_tick, open_with_ann_and_bo, turns }
+import ./wall_clock { DeviceClock }
+
+with test_tabs, DeviceClock = FakeDevice()
+
+fn set_clock(hour: Int, minute: Int) {
+  DeviceClock.set(at(hour, minute))
+  wait(one_tick)
+}
+
+fn grant_ann_ten(tab: BrowserTab) {
+  ann_asks_for_ten(tab)
+  tab.click("Grant 10 min to Ann")
+}
+
+test "an Undo that would have seated someone by now is refused" {
+  tab = open_with_ann_and_bo()
+  grant_ann_ten(tab)
+  saved = tab.stored(:local, "today")
+  set_clock(9, each(30, 39))
+  tab.click("Undo")
+  expect has_block(tab, "Ann is at PC 1, to 9:40") and turns(tab) == ["9:40 at PC 1"]
+  expect tab.texts(css(".allowance")) == ["10 of 10 min"]
+  expect tab.is_visible(
+    "It’s too late to undo that, since Bo would have been seated at PC 1 at 9:30. Nothing was changed."
+  )
+  expect tab.stored(:local, "today") == saved and tab.is_enabled("Undo") and tab.is_disabled("Redo")
+}
+
+test "so is one on a device that has just woken" {
+  tab = open_with_ann_and_bo()
+  grant_ann_ten(tab)
+  set_clock(9, 29)
+  DeviceClock.set(at(9, 31))
+  tab.click("Undo")
+  wait(one_tick)
+  expect has_block(tab, "Ann is at PC 1, to 9:40") and turns(tab) == ["9:40 at PC 1"]
+}
+
+// Cy's time ends at 9:10, with or without Ann's grant.
+fn undo_after_cy_has_gone() -> BrowserTab {
+  tab = open_with_ann_and_bo()
+  add(tab, "Cy", "10")
+  grant_ann_ten(tab)
+  set_clock(9, 20)
+  tab.click("Undo")
+  tab
+}
+
+test "Undo and Redo work if the clock would have done the same either way" {
+  tab = undo_after_cy_has_gone()
+  expect askers(tab) == ["Ann"] and turns(tab) == ["9:30 at PC 1"]
+  expect tab.texts(css(".allowance")) == ["0 of 10 min"]
+  expect tab.texts(css(".log li"))[0] == "9:10 Cy’s time at PC 3 ended."
+  set_clock(9, 21)
+  tab.click("Redo")
+  expect askers(tab).is_empty() and turns(tab) == ["9:40 at PC 1"]
+}
+
+test "a Redo that would unseat someone is refused" {
+  tab = undo_after_cy_has_gone()
+  set_clock(9, 31)
+  tab.click("Redo")
+  expect has_block(tab, "Bo is at PC 1, to 10:00") and tab.is_enabled("Redo")
+  expect tab.is_visible(
+    "It’s too late to redo that, since Bo was seated at PC 1 at 9:30. Nothing was changed."
+  )
+}
+
+test "a seating that was the step's own doing can be undone" {
+  tab = open_with_ann_and_bo()
+  tab.click("Ann is at PC 1, to 9:30")
+  tab.click("Ann has left")
+  expect has_block(tab, "Bo is at PC 1, to 9:30")
+  set_clock(9, 2)
+  tab.click("Undo")
+  expect has_block(tab, "Ann is at PC 1, to 9:30") and turns(tab) == ["9:30 at PC 1"]
+}
+
+test "each earlier step is judged from its own time" {
+  tab = open_with_ann_and_bo()
+  add(tab, "Cy", "10")
+  set_clock(9, 15)
+  ann_asks_for_ten(tab)
+  set_clock(9, 20)
+  tab.click("Undo")
+  expect askers(tab).is_empty()
+  tab.click("Undo")
+  expect tab.texts(css(".log li"))[0] == "9:10 Cy’s time at PC 3 ended."
+  expect tab.is_visible(
+    "It’s too late to undo that, since Cy’s time at PC 3 ended at 9:10. Nothing was changed."
+  )
+}

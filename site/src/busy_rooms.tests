@@ -3,11 +3,14 @@ import json
 import random
 import ./advice { recommend, to_decline }
 import ./briefing { briefings }
-import ./day { Day }
+import ./day { Command, Day }
 import ./extension { Extension }
 import ./outlook { outlook }
+import ./real_desk { at }
 import ./room { Room }
 import ./schedule { Booking, Computer, Equipment, Schedule }
+import ./steps { Step }
+import ./today { SavedDay }
 import ./trial { Verdict, delays_from, try_out }
 
 fn some_equipment(edit rng: random.Rng, one_in: Int) -> Equipment {
@@ -247,5 +250,67 @@ fn act_at_random(edit day: Day, edit cards: List<Extension>, edit rng: random.Rn
       expect day.room.requests.is_empty()
     }
     else => {}
+  }
+}
+
+// Any command that a librarian might give in this room. It may be refused.
+fn some_command(room: Room, edit rng: random.Rng) -> Command {
+  visitors = room.schedule.bookings.map(it => it.visitor) + room.line.map(it => it.visitor)
+  advice = recommend(room)
+  computer = rng.below(room.schedule.computers.size)
+  match rng.below(6) {
+    0 => :book("Late", Equipment {}, computer, room.now + rng.below(40), 10 + rng.below(10))
+    1 if not visitors.is_empty() => :remove(visitors[rng.below(visitors.size)])
+    2 => :rearrange(room.schedule.computers + [Computer {}], 60 + rng.below(140), room.limit)
+    3..=4 if not advice.is_empty() => {
+      granted = [advice[rng.below(advice.size)]]
+      :answer(granted, [], delays_from(room, granted))
+    }
+    else => :join("Late", some_equipment(edit rng, 4), 10 + rng.below(30))
+  }
+}
+
+// Watches the room a minute at a time, and notes each person who sits down at a computer or gets
+// up.
+fn model_moves(start: Room, until: Int) -> List<Text> {
+  var room = copy start, moves = List<Text>()
+  for minute in start.now + 1..=until {
+    before = room.schedule.bookings.filter(it => it.start < minute)
+    _ = room.advance(minute)
+    after = room.schedule.bookings.filter(it => it.start <= minute)
+    for it in before.filter(it => not after.has(it)) {
+      moves.push("{minute}: {it.visitor.id} gets up from {it.computer}")
+    }
+
+    for it in after.filter(it => not before.has(it)) {
+      moves.push("{minute}: {it.visitor.id} sits down at {it.computer}")
+    }
+  }
+
+  moves.sorted()
+}
+
+test "a step can be undone or redone just if the same people sat down and got up" (seed: u32) {
+  var rng = random.new(seed)
+  var saved = SavedDay { date: at(0, 0).date, day: Day { room: busy_room(seed) } }
+  taken = at(0, rng.below(10))
+  (before, _) = saved.apply(taken, some_command(saved.as_of(taken).room, edit rng)) catch _ {
+    return
+  }
+
+  var step = Step { from: saved.day, to: before }
+  var minute = taken.minute
+  for _ in 0..4 {
+    minute += rng.below(15)
+    was = copy saved
+    is_done = {
+      saved.retrace(at(0, minute), step)
+      true
+    } catch _ {
+      false
+    }
+
+    expect is_done == (model_moves(step.from.room, minute) == model_moves(step.to.room, minute))
+    if is_done { step = step.reversed() } else { expect saved == was }
   }
 }

@@ -6,6 +6,7 @@ import widgets/toasts
 import ./day { Command, Day, Problem }
 import ./practice
 import ./schedule { minutes_in_day }
+import ./steps { Step }
 import ./today
 import ./wall_clock
 
@@ -18,8 +19,10 @@ pub table Mode | label: Str {
 
 Mode is Json
 
-// These are the steps of the desk that's showing.
-pub var history = undo.History<Day>.new(max_steps: undo_steps)
+// These are the steps of the desk that's showing. The one that led to the desk as it is, which Undo
+// would take back, is `last_step`.
+pub var history = undo.History<Step?>.new(max_steps: undo_steps)
+var last_step: Step? = none
 
 live last_mode = storage.slot("mode", Mode.practice)
 
@@ -44,12 +47,23 @@ pub fn switch_to(chosen: Mode) {
   if chosen == @mode { return }
   @mode = chosen
   @last_mode.set(chosen)
+  clear_history()
+}
+
+// Adds a step for a change that has just been made.
+fn record(before: Day) {
+  @history.record(@last_step)
+  @last_step = Step { from: before, to: @day }
+}
+
+fn clear_history() {
   @history.clear()
+  @last_step = none
 }
 
 // Once another tab has changed a desk, Undo would erase that tab's work.
 fn forget_steps(changed: Mode) {
-  if changed == @mode { @history.clear() }
+  if changed == @mode { clear_history() }
 }
 
 // A tab that was frozen may have missed such a change, so this comes before a day is replaced.
@@ -63,7 +77,7 @@ task begin_each_day {
   restart on wall_clock.now.date
 
   now = wall_clock.now
-  if @mode == :today { @history.clear() }
+  if @mode == :today { clear_history() }
   if @real_day.found is some(saved) and saved.date != now.date {
     @real_day.change(it => it.catch_up(now))
   }
@@ -88,7 +102,7 @@ pub fn attempt(command: Command) fails Problem {
     :today => @real_day.change(it => it.apply(now, command))
   }
 
-  @history.record(before)
+  record(before)
   toasts.show(news)
 }
 
@@ -99,30 +113,35 @@ pub fn run(command: Command) {
 
 pub fn undo_last() {
   read_again()
-  var restored = copy @day
-  if @history.undo(edit restored) { restore(restored) }
+  if @history.can_undo() and @last_step is some(step) {
+    retrace(step.reversed())
+    @history.undo(edit @last_step)
+  }
 }
 
 pub fn redo_last() {
   read_again()
-  var restored = copy @day
-  if @history.redo(edit restored) { restore(restored) }
+  if @history.redo(edit @last_step) and @last_step is some(step) { retrace(step) }
 }
 
-fn restore(restored: Day) {
+fn retrace(step: Step) {
+  now = wall_clock.now
   match @mode {
-    :practice => @practice_day.change(it => it.replace_with(restored))
-    :today => @real_day.change(it => it.day.replace_with(restored))
+    :practice => @practice_day.change(it => it.replace_with(step.to))
+    :today => @real_day.change(it => it.retrace(now, step))
   }
 }
 
 pub fn skip_ahead(minutes: Size) {
-  @history.record(@day)
+  read_again()
+  before = copy @day
   @practice_day.change(it => practice.play(edit it, min(it.room.now + minutes, minutes_in_day)))
+  record(before)
 }
 
 pub fn restart_practice() {
   read_again()
-  @history.record(@day)
+  before = copy @day
   @practice_day.change(it => it.replace_with(practice.afternoon()))
+  record(before)
 }

@@ -8,6 +8,7 @@ import ./day {
 import ./promises { advanced, keeps_promises }
 import ./room { Room }
 import ./schedule { Computer, Equipment, Minute }
+import ./steps { Deed, Step, TooLate, clock_does }
 
 pub data WallTime { date: time.Date, minute: Minute }
 
@@ -72,4 +73,16 @@ pub fn SavedDay.apply(edit self, now: WallTime, command: Command) -> (Day, Text)
 
   @catch_up(now)
   (copy @day, @day.apply(command))
+}
+
+// Takes a step again for Redo, or a reversed one for Undo. Only the clock has changed the day since
+// it was `step.from`.
+pub fn SavedDay.retrace(edit self, now: WallTime, step: Step) fails TooLate {
+  spec minute = (old self).as_of(now).room.now
+  claim succeeds == every deed: Deed {
+    clock_does(step.from.room, minute, deed) == clock_does(step.to.room, minute, deed)
+  }
+
+  _ = now
+  @day.replace_with(step.to)
 }

@@ -17,9 +17,10 @@ import ./wall_clock { BrowserClock, DeviceClock }
 
 with DeviceClock = BrowserClock {}
 
-// The device may have been asleep, so every command on the real desk is given a new reading of the
-// clock.
+// The device may have been asleep, so every command, Undo and Redo on the real desk is given a new
+// reading of the clock.
 claim before SavedDay.apply(_, now, _) { wall_clock.refresh returned now }
+claim before SavedDay.retrace(_, now, _) { wall_clock.refresh returned now }
 
 view Page() {
   var listener = shortcuts.Listener()

@@ -311,6 +311,15 @@ test "a step can be undone or redone just if the same people sat down and got up
     }
 
     expect is_done == (model_moves(step.from.room, minute) == model_moves(step.to.room, minute))
-    if is_done { step = step.reversed() } else { expect saved == was }
+    if not is_done {
+      expect saved == was
+      continue
+    }
+
+    var restored = copy step.to
+    restored.advance(minute)
+    expect saved.day.log == restored.log and saved.day.room.schedule == restored.room.schedule
+    expect saved.day.room.line == restored.room.line
+    step = step.reversed()
   }
 }

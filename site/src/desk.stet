@@ -7,8 +7,9 @@ import ./day { Command, Day, Problem }
 import ./practice
 import ./schedule { minutes_in_day }
 import ./steps { Step }
-import ./today
+import ./today { WallTime }
 import ./wall_clock
+import ./words
 
 const undo_steps = 50
 
@@ -112,24 +113,34 @@ pub fn run(command: Command) {
 }
 
 pub fn undo_last() {
+  now = wall_clock.refresh()
   read_again()
-  if @history.can_undo() and @last_step is some(step) {
-    retrace(step.reversed())
+  if @history.can_undo() and @last_step is some(step) and retrace(now, step.reversed(), "undo") {
     @history.undo(edit @last_step)
   }
 }
 
 pub fn redo_last() {
+  now = wall_clock.refresh()
   read_again()
-  if @history.redo(edit @last_step) and @last_step is some(step) { retrace(step) }
+  if @history.redo(edit @last_step)
+      and @last_step is some(step)
+      and not retrace(now, step, "redo") {
+    @history.undo(edit @last_step)
+  }
 }
 
-fn retrace(step: Step) {
-  now = wall_clock.now
+// If it's too late, this says why and returns false.
+fn retrace(now: WallTime, step: Step, verb: Str) -> Bool {
   match @mode {
     :practice => @practice_day.change(it => it.replace_with(step.to))
-    :today => @real_day.change(it => it.retrace(now, step))
+    :today => @real_day.change(it => it.retrace(now, step)) catch too_late {
+      toasts.show(words.too_late(verb, too_late), kind: :error)
+      return false
+    }
   }
+
+  true
 }
 
 pub fn skip_ahead(minutes: Size) {

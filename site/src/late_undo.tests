@@ -94,3 +94,14 @@ test "each earlier step is judged from its own time" {
     "It’s too late to undo that, since Cy’s time at PC 3 ended at 9:10. Nothing was changed."
   )
 }
+
+test "a session that has ended can't be made to have ended sooner" {
+  tab = open_with_ann_and_bo()
+  tab.click("Take Bo out of the line")
+  grant_ann_ten(tab)
+  set_clock(9, 45)
+  tab.click("Undo")
+  expect tab.is_visible(
+    "It’s too late to undo that, since Ann’s time at PC 1 would have ended at 9:30. Nothing was changed."
+  )
+}

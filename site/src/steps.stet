@@ -13,9 +13,41 @@ pub type Act = seating | ending
 // The clock seated someone at a computer, or ended their time there.
 pub data Deed { act: Act, visitor: Visitor, computer: Size, at: Minute }
 
+pub fn seating_of(booking: Booking) -> Deed {
+  Deed { act: :seating, visitor: booking.visitor, computer: booking.computer, at: booking.start }
+}
+
+pub fn ending_of(booking: Booking) -> Deed {
+  Deed { act: :ending, visitor: booking.visitor, computer: booking.computer, at: booking.end }
+}
+
 // A step can't be retraced, since that would take back a deed that `is_done`, or add one that
 // isn't.
 pub data TooLate { deed: Deed, is_done: Bool }
+
+// Fails if the clock, by `until`, would do anything after the step that it wouldn't have without
+// it, or the other way around. It names a seating before an ending, since someone had to be called.
+pub fn Step.check_in_time(self, until: Minute) fails TooLate {
+  claim succeeds == every deed: Deed {
+    clock_does(@from.room, until, deed) == clock_does(@to.room, until, deed)
+  }
+
+  (done, instead) = (deeds(@from.room, until), deeds(@to.room, until))
+  lost = done.filter(deed => not instead.has(deed))
+  added = instead.filter(deed => not done.has(deed))
+  if (lost + added).min_by(deed => (deed.act == :ending, deed.at)) is some(deed) {
+    fail TooLate { deed, is_done: done.has(deed) }
+  }
+}
+
+fn deeds(room: Room, until: Minute) -> List<Deed> {
+  claim every deed: Deed { result.has(deed) == clock_does(room, until, deed) }
+
+  to_begin = room.schedule.bookings.filter(it => it.start > room.now)
+  turns = room.turns().filter_map(turn => turn)
+  planned = (to_begin + turns).map(seating_of) + (room.schedule.bookings + turns).map(ending_of)
+  planned.filter(deed => deed.at <= max(until, room.now))
+}
 
 // If the room is left alone until then, the clock does this. It seats each booking that's still to
 // begin and each turn in the line, and it ends them all.

@@ -8,7 +8,7 @@ import ./day {
 import ./promises { advanced, keeps_promises }
 import ./room { Room }
 import ./schedule { Computer, Equipment, Minute }
-import ./steps { Deed, Step, TooLate, clock_does }
+import ./steps { Deed, Step, TooLate, clock_does, ending_of, seating_of }
 
 pub data WallTime { date: time.Date, minute: Minute }
 
@@ -83,6 +83,30 @@ pub fn SavedDay.retrace(edit self, now: WallTime, step: Step) fails TooLate {
     clock_does(step.from.room, minute, deed) == clock_does(step.to.room, minute, deed)
   }
 
-  _ = now
+  claim if fails { identical(self, old self) }
+  claim @date == old @date and reuses_no_id(old @day.room, @day.room)
+
+  // Nobody turns out to have sat down without being called, or to have had their time end unseen.
+  claim if succeeds {
+    every booking in @day.room.schedule.bookings {
+      if step.to.room.now < booking.start <= minute {
+        clock_does(step.from.room, minute, seating_of(booking))
+      }
+    }
+  }
+
+  claim if succeeds {
+    every booking in step.to.room.schedule.bookings {
+      @day.room.schedule.bookings.has(booking)
+        or clock_does(step.from.room, minute, ending_of(booking))
+    }
+  }
+
+  // The room's clock isn't turned back.
+  claim if succeeds { @day.room.now == max(minute, step.to.room.now) }
+
+  until = @as_of(now).room.now
+  step.check_in_time(until)
   @day.replace_with(step.to)
+  @day.advance(until)
 }

@@ -3,6 +3,7 @@ import ./delays { Delay }
 import ./extension { Extension, Obstacle, last_booking }
 import ./room { Refusal }
 import ./schedule { Booking, Conflict, Equipment, Schedule }
+import ./steps { TooLate }
 
 pub fn clock(minute: Int) -> Text { "{(minute / 60 + 11) % 12 + 1}:{(minute % 60).zero_pad(2)}" }
 
@@ -94,6 +95,18 @@ pub fn over_limit(name: Str) -> Text {
 
 pub fn unshown(name: Str) -> Text {
   "The room has just changed, and that would now delay {name} in a way that wasn’t shown. Nothing was granted."
+}
+
+pub fn too_late(verb: Str, why: TooLate) -> Text {
+  (name, place, time) = (why.deed.visitor.name, pc(why.deed.computer), clock(why.deed.at))
+  reason = match (why.deed.act, why.is_done) {
+    (:seating, true) => "{name} was seated at {place} at {time}"
+    (:seating, false) => "{name} would have been seated at {place} at {time}"
+    (:ending, true) => "{name}’s time at {place} ended at {time}"
+    (:ending, false) => "{name}’s time at {place} would have ended at {time}"
+  }
+
+  "It’s too late to {verb} that, since {reason}. Nothing was changed."
 }
 
 pub table refusal(what: Refusal) -> Str {

@@ -1,5 +1,5 @@
 // Helpers for tests of the real desk, on a device whose clock they set.
-import test_tabs { BrowserTab, css, open_tab }
+import test_tabs { BrowserTab, TabStorageArea, css, open_tab }
 import time
 import ./today { WallTime }
 import ./wall_clock { DeviceClock }
@@ -48,3 +48,12 @@ pub fn ann_asks_for_ten(tab: BrowserTab) {
 
 // When and where each person in the line will sit down.
 pub fn turns(tab: BrowserTab) -> List<Text> { tab.texts(css(".turn")) }
+
+// Whether the text is anywhere in the browser's storage.
+pub fn is_stored(tab: BrowserTab, text: Str) -> Bool {
+  TabStorageArea.all.any(area => {
+    tab.stored_keys(area).any(key => tab.stored(area, key)?.contains(text) == true)
+  })
+}
+
+pub fn notices(tab: BrowserTab) -> List<Text> { tab.texts(css(".room > .alert")) }

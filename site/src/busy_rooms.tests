@@ -323,3 +323,25 @@ test "a step can be undone or redone just if the same people sat down and got up
     step = step.reversed()
   }
 }
+
+test "however far the device's clock is set back, the day carries on as if it hadn't been" (
+  seed: u32,
+) {
+  var rng = random.new(seed)
+  var saved = SavedDay { date: at(0, 0).date, day: Day { room: busy_room(seed) } }
+  minute = 1 + rng.below(40)
+  saved.catch_up(at(0, minute))
+  var steady = copy saved
+  for _ in 0..4 {
+    wrong = if rng.below(2) == 0 {
+      at(0, rng.below(minute))
+    } else {
+      at(0, rng.below(1440), days: -1 - rng.below(800))
+    }
+
+    command = some_command(steady.day.room, edit rng)
+    expect (saved.apply(wrong, command).1 catch refused { refused.message })
+      == (steady.apply(at(0, minute), command).1 catch refused { refused.message })
+    expect saved == steady
+  }
+}

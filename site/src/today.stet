@@ -21,15 +21,19 @@ pub fn unused() -> SavedDay {
   SavedDay { day: Day { room: Room(computers, 20 * 60, 10, 0) } }
 }
 
-// A new day keeps the room's settings, and nobody's name.
+// Only a later date begins a new day, which keeps the room's settings, and nobody's name.
 pub fn SavedDay.catch_up(edit self, now: WallTime) {
   spec before = old @day.room
-  claim @date == now.date
   claim reuses_no_id(before, @day.room)
-  claim if old @date == now.date {
-    @day.room == advanced(before, now.minute)
+  claim if old @date is some(date) and now.date <= date {
+    @date == date
+      and @day.room == advanced(before, if now.date == date { now.minute } else { before.now })
+      and every index, entry in old @day.log { @day.log.get(index) == entry }
   } else {
-    @day.room.is_deserted() and @day.log.is_empty()
+    @date == now.date
+      and @day.room.now == now.minute
+      and @day.room.is_deserted()
+      and @day.log.is_empty()
   }
 
   claim @day.room.limit == before.limit

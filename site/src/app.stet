@@ -1,5 +1,6 @@
 // Ten More Minutes: a library desk's queue of requests for extra computer time.
 import icons { Icon }
+import widgets/dialog
 import widgets/shortcuts
 import widgets/tabs
 import widgets/toasts
@@ -10,10 +11,11 @@ import ./help
 import ./log { DayLog }
 import ./request_list { RequestList }
 import ./timeline { PreviewNotice, Timeline }
-import ./today { SavedDay }
+import ./today { SavedDay, WallTime }
 import ./top_bar { TopBar }
 import ./waiting_line { WaitingLine }
 import ./wall_clock { BrowserClock, DeviceClock }
+import ./words { full_clock, full_date }
 
 with DeviceClock = BrowserClock {}
 
@@ -21,6 +23,11 @@ with DeviceClock = BrowserClock {}
 // reading of the clock.
 claim before SavedDay.apply(_, now, _) { wall_clock.refresh returned now }
 claim before SavedDay.retrace(_, now, _) { wall_clock.refresh returned now }
+
+// A day is given up only at a later date, or if the librarian has said so.
+claim before SavedDay.begin_day(_, now) {
+  dialog.confirm returned true or SavedDay.is_over_by(_, now.date) returned true
+}
 
 view Page() {
   var listener = shortcuts.Listener()
@@ -42,6 +49,7 @@ view Page() {
       </tabs.Panel>
     </main>
     <forms.OpenForm/>
+    <dialog.ConfirmDialog/>
     <toasts.ToastList/>
     <tooltips.Tooltips/>
   </div>
@@ -79,9 +87,38 @@ view Notices() {
       </span>
     </p>
   }
+  if desk.standing_at is some(saved) { <ClockNotice device={wall_clock.now} saved={saved}/> }
   if desk.room.is_closed() {
     <p class="alert warning">"The room has closed for today."</p>
   }
+}
+
+view ClockNotice(device: WallTime, saved: WallTime) {
+  fn in_words(time: WallTime) -> Text {
+    if device.date == saved.date { return full_clock(time.minute) }
+    "{full_clock(time.minute)} on {full_date(time.date)}"
+  }
+
+  <p class="alert warning" role="status">
+    <span>
+      "This device’s clock says {in_words(device)}, but the desk was last saved at {in_words(saved)}. "
+      "The room’s clock stands there until the device catches up. Is the saved time the wrong one? "
+      <button class="link" on.click={ask_to_start_new_day()}>"Start a new day"</button>
+    </span>
+  </p>
+}
+
+action ask_to_start_new_day() {
+  skip if running
+
+  is_sure = await dialog.confirm(
+    "Start a new day?",
+    detail: "That wipes the bookings, the line and the log, and can’t be undone. The room’s settings stay.",
+    accept: "Wipe and start",
+    is_destructive: true,
+  )
+
+  if is_sure { desk.start_new_day() }
 }
 
 view RoomPanel() {

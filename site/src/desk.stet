@@ -44,6 +44,13 @@ pub live room = @day.room
 pub live is_new_desk = @mode == :today and @real_day.found is none
 pub live is_unreadable = @mode == :today and @real_day.is_unreadable
 
+// The time at which the real desk stands, while the device's clock is behind it.
+pub live standing_at = if @mode == :today {
+  @real_day.value.time_if_ahead_of(wall_clock.now)
+} else {
+  none
+}
+
 pub fn switch_to(chosen: Mode) {
   if chosen == @mode { return }
   @mode = chosen
@@ -73,22 +80,35 @@ fn read_again() {
   @real_day.read_again()
 }
 
-// Yesterday's names are wiped from the browser, and Undo can't bring them back.
 task begin_each_day {
   restart on wall_clock.now.date
 
-  now = wall_clock.now
-  if @mode == :today { clear_history() }
-  if @real_day.found is some(saved) and saved.date != now.date {
+  catch_up(wall_clock.now)
+}
+
+// A click may come before that task has noticed the date, so each change begins with this too.
+fn catch_up(now: WallTime) {
+  read_again()
+
+  // Yesterday's names are wiped from the browser, and Undo can't bring them back.
+  if @real_day.found is some(saved) and saved.is_over_by(now.date) {
     @real_day.change(it => it.catch_up(now))
+    forget_steps(:today)
   }
+}
+
+// The saved time may be the wrong one, and then the librarian can give up that day.
+pub fn start_new_day() {
+  now = wall_clock.refresh()
+  @real_day.change(it => it.begin_day(now))
+  forget_steps(:today)
 }
 
 // The librarian has to call people's names, so the real desk speaks up when the clock seats
 // someone.
 task announce_the_minute {
   run while @mode == :today
-  restart on wall_clock.now
+  restart on @room.now
 
   news = @day.log.filter(entry => entry.at == @room.now).map(entry => entry.text)
   if not news.is_empty() { toasts.show(news.join(" "), duration: 30s) }
@@ -98,6 +118,7 @@ task announce_the_minute {
 pub fn attempt(command: Command) fails Problem {
   wall_clock.refresh()
   now = wall_clock.now
+  catch_up(now)
   (before, news) = match @mode {
     :practice => @practice_day.change(it => (copy it, it.apply(command)))
     :today => @real_day.change(it => it.apply(now, command))
@@ -114,7 +135,7 @@ pub fn run(command: Command) {
 
 pub fn undo_last() {
   now = wall_clock.refresh()
-  read_again()
+  catch_up(now)
   if @history.can_undo() and @last_step is some(step) and retrace(now, step.reversed(), "undo") {
     @history.undo(edit @last_step)
   }
@@ -122,7 +143,7 @@ pub fn undo_last() {
 
 pub fn redo_last() {
   now = wall_clock.refresh()
-  read_again()
+  catch_up(now)
   if @history.redo(edit @last_step)
       and @last_step is some(step)
       and not retrace(now, step, "redo") {

@@ -24,7 +24,7 @@ pub fn unused() -> SavedDay {
 // Only a later date begins a new day, which keeps the room's settings, and nobody's name.
 pub fn SavedDay.catch_up(edit self, now: WallTime) {
   spec before = old @day.room
-  claim reuses_no_id(before, @day.room)
+  claim reuses_no_id(before, @day.room) and keeps_settings(before, @day.room)
   claim if old @date is some(date) and now.date <= date {
     @date == date
       and @day.room == advanced(before, if now.date == date { now.minute } else { before.now })
@@ -36,18 +36,44 @@ pub fn SavedDay.catch_up(edit self, now: WallTime) {
       and @day.log.is_empty()
   }
 
-  claim @day.room.limit == before.limit
-    and @day.room.schedule.computers == before.schedule.computers
-    and @day.room.schedule.closing == before.schedule.closing
+  if @is_over_by(now.date) { @begin_day(now) }
 
-  if @date != now.date {
-    room = @day.room
-    empty = Room(room.schedule.computers, room.schedule.closing, room.limit, 0)
-    @day.replace_with(Day { room: empty })
-    @date = now.date
+  // An earlier minute leaves the room's clock where it is, and so does any minute of an earlier
+  // date.
+  @day.advance(if @date == now.date { now.minute } else { @day.room.now })
+}
+
+pub fn SavedDay.is_over_by(self, today: time.Date) -> Bool {
+  date = @date else return true
+  date < today
+}
+
+pub fn SavedDay.begin_day(edit self, now: WallTime) {
+  spec before = old @day.room
+  claim @date == now.date and @day.room.now == now.minute
+  claim @day.room.is_deserted() and @day.log.is_empty()
+  claim reuses_no_id(before, @day.room) and keeps_settings(before, @day.room)
+
+  room = @day.room
+  empty = Room(room.schedule.computers, room.schedule.closing, room.limit, now.minute)
+  @day.replace_with(Day { room: empty })
+  @date = now.date
+}
+
+spec fn keeps_settings(before: Room, after: Room) -> Bool {
+  after.limit == before.limit
+    and after.schedule.computers == before.schedule.computers
+    and after.schedule.closing == before.schedule.closing
+}
+
+// When the desk was last saved, if the device's clock is behind that.
+pub fn SavedDay.time_if_ahead_of(self, now: WallTime) -> WallTime? {
+  saved = WallTime { date: try @date, minute: @day.room.now }
+  if now.date < saved.date or (now.date == saved.date and now.minute < saved.minute) {
+    saved
+  } else {
+    none
   }
-
-  @day.advance(now.minute)
 }
 
 pub fn SavedDay.as_of(self, now: WallTime) -> Day {

@@ -1,4 +1,5 @@
 // How the page puts times, computers and refusals into words.
+import time
 import ./delays { Delay }
 import ./extension { Extension, Obstacle, last_booking }
 import ./room { Refusal }
@@ -9,6 +10,10 @@ pub fn clock(minute: Int) -> Text { "{(minute / 60 + 11) % 12 + 1}:{(minute % 60
 
 pub fn full_clock(minute: Int) -> Text {
   "{clock(minute)} {if minute / 60 % 24 < 12 { "am" } else { "pm" }}"
+}
+
+pub fn full_date(date: time.Date) -> Text {
+  "{time.month_names[date.month - 1]} {date.day}, {date.year}"
 }
 
 pub fn span(minutes: Int) -> Text {
@@ -98,12 +103,12 @@ pub fn unshown(name: Str) -> Text {
 }
 
 pub fn too_late(verb: Str, why: TooLate) -> Text {
-  (name, place, time) = (why.deed.visitor.name, pc(why.deed.computer), clock(why.deed.at))
+  (name, place, at) = (why.deed.visitor.name, pc(why.deed.computer), clock(why.deed.at))
   reason = match (why.deed.act, why.is_done) {
-    (:seating, true) => "{name} was seated at {place} at {time}"
-    (:seating, false) => "{name} would have been seated at {place} at {time}"
-    (:ending, true) => "{name}’s time at {place} ended at {time}"
-    (:ending, false) => "{name}’s time at {place} would have ended at {time}"
+    (:seating, true) => "{name} was seated at {place} at {at}"
+    (:seating, false) => "{name} would have been seated at {place} at {at}"
+    (:ending, true) => "{name}’s time at {place} ended at {at}"
+    (:ending, false) => "{name}’s time at {place} would have ended at {at}"
   }
 
   "It’s too late to {verb} that, since {reason}. Nothing was changed."

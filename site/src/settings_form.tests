@@ -1,5 +1,6 @@
-import test_tabs { css, open_tab }
+import test_tabs { BrowserTab, css, open_tab }
 import ./reading { facts, has_block }
+import ./real_desk { add, open_with_ann_and_bo, turns }
 
 with test_tabs
 
@@ -64,4 +65,50 @@ test "an extension stops at closing" {
   ]
   tab.type("Minutes for Jun", "46")
   expect tab.is_disabled("Grant 46 min to Jun")
+}
+
+fn warnings(tab: BrowserTab) -> List<Text> { tab.texts(css("dialog .alert li")) }
+
+test "the form and the log name someone who loses their turn to an earlier closing" {
+  tab = open_with_ann_and_bo()
+  tab.click("Room settings")
+  tab.type("Closing time", "09:45")
+  expect tab.count(css("dialog .alert")) == 0
+  tab.type("Closing time", "09:35")
+  expect warnings(tab) == ["Bo would lose the turn at 9:30, and get none today."]
+  tab.click("Cancel")
+  expect turns(tab) == ["9:30 at PC 1"] and tab.count(css(".log li")) == 3
+
+  tab.click("Room settings")
+  tab.type("Closing time", "09:35")
+  tab.click("Save")
+  expect turns(tab) == ["No turn today"] and tab.texts(css(".allowance")) == ["0 of 10 min"]
+  expect tab.texts(css(".log li"))[..2] == [
+    "9:00 Bo lost the turn at 9:30, and gets none today.",
+    "9:00 The room’s settings were changed.",
+  ]
+}
+
+test "they name everyone whose turn is put off by a change of equipment, with both times" {
+  tab = open_with_ann_and_bo()
+  add(tab, "Cy", "15")
+  tab.click("Room settings")
+  tab.click("PC 3: Scanner")
+  tab.click("Save")
+  add(tab, "Di", "30", needs: "The scanner")
+  expect turns(tab) == ["9:15 at PC 3", "9:30 at PC 1"]
+
+  tab.click("Room settings")
+  tab.click("PC 3: Scanner")
+  expect warnings(tab) == [
+    "Bo’s turn would be put off from 9:15 to 9:30.",
+    "Di’s turn would be put off from 9:30 to 10:00.",
+  ]
+  tab.click("Save")
+  expect turns(tab) == ["9:30 at PC 1", "10:00 at PC 1"]
+  expect tab.texts(css(".allowance")) == ["0 of 10 min", "0 of 10 min"]
+  expect tab.texts(css(".log li"))[..2] == [
+    "9:00 Di’s turn was put off from 9:30 to 10:00.",
+    "9:00 Bo’s turn was put off from 9:15 to 9:30.",
+  ]
 }

@@ -12,6 +12,7 @@ import ./schedule { Booking, Computer, Equipment, Schedule }
 import ./steps { Step }
 import ./today { SavedDay }
 import ./trial { Verdict, delays_from, try_out }
+import ./words { clock }
 
 fn some_equipment(edit rng: random.Rng, one_in: Int) -> Equipment {
   Equipment { scanner: rng.below(one_in) == 0, adjustable_desk: rng.below(one_in) == 0 }
@@ -344,4 +345,30 @@ test "however far the device's clock is set back, the day carries on as if it ha
       == (steady.apply(at(0, minute), command).1 catch refused { refused.message })
     expect saved == steady
   }
+}
+
+test "new settings name just those whom the model puts off, and count no delay" (seed: u32) {
+  var rng = random.new(seed), day = Day { room: busy_room(seed) }
+  before = copy day.room
+  var computers = copy before.schedule.computers
+  if rng.below(3) == 0 { computers.push(Computer {}) }
+  computers[rng.below(computers.size)].equipment = some_equipment(edit rng, 2)
+  closing = 40 + rng.below(100)
+  _ = day.apply(:rearrange(computers, closing, before.limit)) catch _ { return }
+
+  was = model_starts(before, before.schedule)
+  starts = model_starts(before, Schedule(computers, closing, before.schedule.bookings))
+  var expected = List<Text>()
+  for place, start in starts {
+    from = was[place] else continue
+    match start {
+      none => expected.push("Waiting lost the turn at {clock(from)}, and gets none today.")
+      some(to) if to > from =>
+        expected.push("Waiting’s turn was put off from {clock(from)} to {clock(to)}.")
+      some(_) => {}
+    }
+  }
+
+  expect day.log.map(it => it.text).filter(it => it.contains(" turn ")) == expected
+  expect day.room.line.all(it => it.delay == 0)
 }

@@ -5,6 +5,7 @@ import ./delays { Delay }
 import ./extension { Extension, ExtraMinutes, Obstacle, extend_all }
 import ./forecast { SessionMinutes, forecast }
 import ./promises { advanced, counts_change_no_turn, keeps_promises, seating_keeps_promises }
+import ./quotes { delays_from_settings }
 import ./room { Happening, Limit, OverLimit, Refusal, Room }
 import ./schedule { Computer, Conflict, Equipment, Minute, Visitor }
 import ./trial { delays_from, delays_only, first_unshown }
@@ -53,6 +54,11 @@ pub fn Day.apply(edit self, command: Command) -> Text fails Problem {
 
   // Only granting anyway can take a count of delay past the limit, and nothing takes one down.
   claim keeps_counts(before, @room, command is :grant_anyway(_, _))
+
+  // What new settings do to the line isn't counted as delay by extensions.
+  claim if command is :rearrange(_, _, _) {
+    every waiter in @room.line { before.line.has(waiter) }
+  }
 
   // No command takes anyone's booking or place in the line, but for the one that removes them.
   claim keeps_bookings(before, @room, leaver(command))
@@ -226,8 +232,9 @@ fn carry_out(edit room: Room, command: Command) -> List<Text> {
       [sentence]
     }
     :rearrange(computers, closing, limit) => {
+      delays = delays_from_settings(room, computers, closing)
       room.rearrange(computers, closing, limit)
-      ["The room’s settings were changed."]
+      ["The room’s settings were changed."] + delays.map(words.was_put_off)
     }
   }
 }

@@ -1,8 +1,9 @@
-// What the room can offer someone who has just come to the desk.
-import ./delays { Delay, delays_between }
-import ./forecast { SessionMinutes, extras }
+// What a form says will happen before it's sent: what the room can offer someone who has just come
+// to the desk, and whom a change would put off.
+import ./delays { Delay, delays_between, is_no_later }
+import ./forecast { SessionMinutes, Waiter, extras, forecast }
 import ./room { Room }
-import ./schedule { Booking, Equipment, Minute }
+import ./schedule { Booking, Computer, Equipment, Minute, Schedule }
 
 // The turn that they'd get by joining the back of the line.
 pub fn turn_on_joining(room: Room, needs: Equipment, minutes: SessionMinutes) -> Booking? {
@@ -34,4 +35,33 @@ pub fn openings(room: Room, needs: Equipment, start: Minute, end: Minute) -> Lis
       extras(room.schedule.computers[opening.computer]),
     )
   )
+}
+
+// The waiters whom these settings would put off. Settings that would be refused put off nobody.
+pub fn delays_from_settings(room: Room, computers: [Computer], closing: Minute) -> List<Delay> {
+  claim if Schedule(computers, closing, room.schedule.bookings) returns rearranged {
+    names_the_delayed(result, room.line, room.turns(), forecast(rearranged, room.line, room.now))
+  } else {
+    result.is_empty()
+  }
+
+  schedule = Schedule(computers, closing, room.schedule.bookings) catch _ { return [] }
+  delays_between(room.line, room.turns(), forecast(schedule, room.line, room.now))
+}
+
+// Everyone whose turn is later or lost is there with their old and new times, and nobody else is.
+spec fn names_the_delayed(
+  delays: [Delay],
+  line: [Waiter],
+  told: [Booking?],
+  retold: [Booking?],
+) -> Bool {
+  told.size == line.size and retold.size == line.size and every delay: Delay {
+    delays.has(delay) == any place in 0..line.size {
+      not is_no_later(told[place], retold[place])
+        and delay.waiter == line[place]
+        and delay.from == told[place]?.start
+        and delay.to == retold[place]?.start
+    }
+  }
 }

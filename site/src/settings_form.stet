@@ -4,9 +4,10 @@ import time
 import ./day { Command }
 import ./desk
 import ./form_parts { CommandDialog }
+import ./quotes { delays_from_settings }
 import ./room { Limit }
 import ./schedule { Computer, Minute, minutes_in_day }
-import ./words { pc }
+import ./words { pc, would_be_put_off }
 
 // Every request is tried at every other seat, which gets slow in a much larger room.
 const most_computers = 24
@@ -17,6 +18,11 @@ pub view SettingsForm(on.close) {
   var limit: Int? = desk.room.limit
 
   live valid_limit = if @limit is some(typed) { Limit.of(typed) } else { none }
+  live delays = if @closes is some(closes) {
+    delays_from_settings(desk.room, @computers, closing_minute(closes))
+  } else {
+    []
+  }
 
   fn command() -> Command? {
     :rearrange(@computers, closing_minute(try @closes), try @valid_limit)
@@ -37,6 +43,13 @@ pub view SettingsForm(on.close) {
     </label>
     <label>"Closing time" <input type="time" value={edit @closes}/></label>
     <ComputerList computers={edit @computers}/>
+    if not @delays.is_empty() {
+      <div class="alert warning put-off" role="status">
+        <ul>
+          for delay in @delays key delay.waiter.visitor.id { <li>{would_be_put_off(delay)}</li> }
+        </ul>
+      </div>
+    }
   </CommandDialog>
 }
 

@@ -62,6 +62,19 @@ pub fn delay(what: Delay) -> Text {
   "{name} waits {span(added)} longer{in_all}: {clock(what.from)} → {clock(to)}."
 }
 
+// These two are for a change of settings, which isn't added to anyone's count of delay.
+pub fn would_be_put_off(what: Delay) -> Text {
+  (name, from) = (what.waiter.visitor.name, clock(what.from))
+  to = what.to else return "{name} would lose the turn at {from}, and get none today."
+  "{name}’s turn would be put off from {from} to {clock(to)}."
+}
+
+pub fn was_put_off(what: Delay) -> Text {
+  (name, from) = (what.waiter.visitor.name, clock(what.from))
+  to = what.to else return "{name} lost the turn at {from}, and gets none today."
+  "{name}’s turn was put off from {from} to {clock(to)}."
+}
+
 // This finishes a sentence such as "A longer one would…".
 pub fn obstacle(what: Obstacle, closing: Int) -> Text {
   match what {

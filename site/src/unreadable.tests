@@ -1,6 +1,6 @@
 // A desk that can't be read has names in it, so it's kept only through the date that it's found.
-import test_tabs { BrowserTab, open_tab }
-import ./real_desk { FakeDevice, add, at, is_stored, notices }
+import test_tabs { BrowserTab, open_tab, wait }
+import ./real_desk { FakeDevice, add, at, is_stored, notices, one_tick }
 import ./wall_clock { DeviceClock }
 
 with test_tabs, DeviceClock = FakeDevice()
@@ -23,4 +23,62 @@ test "it can be recovered that day, and is gone the next, whether or not the des
   tab.reload()
   expect not is_stored(tab, "Ann") and not is_stored(tab, "Bo")
   expect not notices(tab).any(it => it.contains("couldn’t be read"))
+}
+
+// The ways that a name can come to be in the browser, outside the desk that's showing.
+type Leftover =
+  | in_place
+  | one_for_another
+  | copied
+  | copied_twice
+  | copied_by_old_page
+  | with_unknown_field
+
+fn leave_ann(tab: BrowserTab, leftover: Leftover) {
+  match leftover {
+    :in_place => tab.store(:local, "today", `["Ann"]`)
+    :one_for_another => for text in [`["Cy"]`, `["Ann"]`] { tab.store(:local, "today", text) }
+    :copied | :copied_twice => {
+      tab.store(:local, "today", `["Ann"]`, is_heard: false)
+      add(tab, "Bo", "30")
+      if leftover == :copied_twice {
+        tab.store(:local, "today", `["Ann", "Cy"]`)
+        add(tab, "Bo", "30")
+      }
+    }
+    :copied_by_old_page => {
+      add(tab, "Bo", "30")
+      tab.store(:local, "today.unread", `["Ann"]`, is_heard: false)
+    }
+    :with_unknown_field => {
+      add(tab, "Ann", "30")
+      saved = tab.stored(:local, "today") else panic("it was saved")
+      tab.store(:local, "today", saved.replace(`{"date"`, `{"newer":1,"date"`))
+    }
+  }
+}
+
+test "however a name was left behind, it's gone as soon as the page meets a later date" {
+  set_time_limit(120s)
+  tab = open_today()
+  leave_ann(tab, each(Leftover.all))
+  expect is_stored(tab, "Ann")
+  match each("reopened in Practice", "left open", "clicked on waking") {
+    "reopened in Practice" => {
+      tab.click("Practice")
+      DeviceClock.set(at(8, 0, days: 3))
+      tab.reload()
+    }
+    "left open" => {
+      DeviceClock.set(at(0, 0, days: 1))
+      wait(one_tick)
+    }
+    else => {
+      tab.click("Room settings")
+      DeviceClock.set(at(8, 0, days: 1))
+      tab.click("Save")
+    }
+  }
+
+  expect not is_stored(tab, "Ann")
 }

@@ -8,6 +8,7 @@ import ./practice
 import ./schedule { minutes_in_day }
 import ./steps { Step }
 import ./today { WallTime }
+import ./unreadable { desk_key }
 import ./wall_clock
 import ./words
 
@@ -30,7 +31,10 @@ live last_mode = storage.slot("mode", Mode.practice)
 live practice_day =
   storage.slot("practice", practice.afternoon(), on.outside_change: forget_steps(:practice))
 
-live real_day = storage.slot("today", today.unused(), on.outside_change: forget_steps(:today))
+live real_day = storage.slot(desk_key, today.unused(), on.outside_change: forget_steps(:today))
+
+// What another tab saves may be unreadable here, and is then found at once.
+live other_tabs = storage.watch(desk_key, on.outside_change: catch_up(wall_clock.refresh()))
 
 // Each tab has its own, so that practicing in one doesn't take the real desk away from another.
 pub var mode = @last_mode.value
@@ -88,12 +92,11 @@ task begin_each_day {
 
 // A click may come before that task has noticed the date, so each change begins with this too.
 fn catch_up(now: WallTime) {
+  unreadable.wipe_expired(now.date)
   read_again()
-
-  // Yesterday's names are wiped from the browser, and Undo can't bring them back.
   if @real_day.found is some(saved) and saved.is_over_by(now.date) {
     @real_day.change(it => it.catch_up(now))
-    forget_steps(:today)
+    forget_the_old_day()
   }
 }
 
@@ -101,6 +104,12 @@ fn catch_up(now: WallTime) {
 pub fn start_new_day() {
   now = wall_clock.refresh()
   @real_day.change(it => it.begin_day(now))
+  forget_the_old_day()
+}
+
+// Its names are wiped from the browser, and Undo can't bring them back.
+fn forget_the_old_day() {
+  unreadable.wipe_copies()
   forget_steps(:today)
 }
 

@@ -82,3 +82,40 @@ test "however a name was left behind, it's gone as soon as the page meets a late
 
   expect not is_stored(tab, "Ann")
 }
+
+test "each text has its own date, and an earlier date wipes none" {
+  tab = open_today()
+  leave_ann(tab, each(:in_place, :copied))
+  DeviceClock.set(at(9, 0, days: -1))
+  tab.reload()
+  DeviceClock.set(at(10, 0))
+  tab.reload()
+  expect is_stored(tab, "Ann")
+
+  tab.store(:local, "today", `["Di"]`, is_heard: false)
+  DeviceClock.set(at(9, 0, days: 1))
+  tab.reload()
+  expect is_stored(tab, "Di") and not is_stored(tab, "Ann")
+  DeviceClock.set(at(9, 0, days: 2))
+  tab.reload()
+  expect tab.stored_keys(:local) == ["mode"]
+}
+
+test "Start a new day wipes a copy, as any new day does" {
+  tab = open_today()
+  leave_ann(tab, :copied)
+  DeviceClock.set(at(23, 0, days: -1))
+  tab.reload()
+  tab.click("Start a new day")
+  tab.click("Wipe and start")
+  expect not is_stored(tab, "Ann")
+}
+
+test "if there's no room to note its date, it's wiped at once" {
+  tab = open_today()
+  tab.store(:local, "today", `["Ann"]`, is_heard: false)
+  tab.set_storage_full(true)
+  tab.reload()
+  expect not is_stored(tab, "Ann")
+  expect tab.is_visible("The saved desk couldn’t be read, and was wiped because storage is full.")
+}

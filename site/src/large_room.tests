@@ -3,8 +3,11 @@ import json
 import test_tabs { css, open_tab }
 import ./day { Day }
 import ./reading { askers, facts }
+import ./real_desk { FakeDevice, at }
 import ./room { Room }
 import ./schedule { Computer, Equipment }
+import ./today { SavedDay }
+import ./wall_clock { DeviceClock }
 
 fn equipment(number: Int) -> Equipment {
   Equipment { scanner: number % 8 == 0, adjustable_desk: number % 8 == 3 }
@@ -36,6 +39,29 @@ test "a large, crowded room is drawn in full, and its advice keeps the limit" wi
   tab.type("Minutes for Seated 1", "25")
   tab.click("Answer all 8 as advised")
   expect tab.count(css(".request")) == 0 and tab.count(css(".allowance.over")) == 0
+}
+
+test "on the real desk, its settings name the whole line, and can be undone until it's too late"
+    with test_tabs, DeviceClock = FakeDevice() {
+  set_time_limit(120s)
+  DeviceClock.set(at(15, 0))
+  var room = Room(List.filled(24, Computer {}), 1200, 10, 900)
+  for pc in 0..24 { room.book("Seated {pc}", Equipment {}, pc, 900, 930) }
+  for place in 0..30 { room.join_line("Waiting {place}", Equipment {}, 30) }
+  tab = open_tab("/")
+  tab.store(:local, "today", json.encode(SavedDay { date: at(15, 0).date, day: Day { room } }))
+  tab.click("Today")
+  tab.click("Room settings")
+  tab.type("Closing time", "15:35")
+  expect tab.count(css("dialog .alert li")) == 30
+  tab.click("Save")
+  expect tab.count(css(".turn.danger")) == 30
+  DeviceClock.set(at(15, 29))
+  tab.click("Undo")
+  expect tab.count(css(".turn.danger")) == 0
+  DeviceClock.set(at(15, 30))
+  tab.click("Redo")
+  expect tab.count(css(".turn")) == 6 and tab.count(css(".turn.danger")) == 0
 }
 
 test "a ninth request waits for its advice, and isn't declined with the first eight"

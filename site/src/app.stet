@@ -76,8 +76,9 @@ view Notices() {
     </p>
   } else if desk.is_unreadable {
     <p class="alert danger">
-      "The saved desk couldn’t be read, so this is an empty one. It stays in this browser for the "
-      "rest of today, in case it can be recovered, and is wiped when the page is open on a later date."
+      "The saved desk couldn’t be read, so this is an empty one. The old one stays in this browser "
+      "for the rest of today, in case it can be recovered, and is wiped when the page is open on a "
+      "later date."
     </p>
   } else if desk.is_new_desk {
     <p class="alert">

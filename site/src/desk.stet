@@ -84,6 +84,7 @@ fn read_again() {
   @real_day.read_again()
 }
 
+// Yesterday's names are wiped from the browser, and Undo can't bring them back.
 task begin_each_day {
   restart on wall_clock.now.date
 
@@ -95,8 +96,11 @@ fn catch_up(now: WallTime) {
   unreadable.wipe_expired(now.date)
   read_again()
   if @real_day.found is some(saved) and saved.is_over_by(now.date) {
+    // Saving may copy the old day's text. One that's unreadable was found today, and so it stays.
+    was_readable = not @real_day.is_unreadable
     @real_day.change(it => it.catch_up(now))
-    forget_the_old_day()
+    if was_readable { unreadable.wipe_copies() }
+    forget_steps(:today)
   }
 }
 
@@ -104,11 +108,6 @@ fn catch_up(now: WallTime) {
 pub fn start_new_day() {
   now = wall_clock.refresh()
   @real_day.change(it => it.begin_day(now))
-  forget_the_old_day()
-}
-
-// Its names are wiped from the browser, and Undo can't bring them back.
-fn forget_the_old_day() {
   unreadable.wipe_copies()
   forget_steps(:today)
 }

@@ -80,6 +80,6 @@ test "a saved desk that can't be read is owned up to" {
   tab = open_today()
   tab.store(:local, "today", "[]")
   expect tab.is_visible(
-    "The saved desk couldn’t be read, so this is an empty one. It stays in this browser for the rest of today, in case it can be recovered, and is wiped when the page is open on a later date."
+    "The saved desk couldn’t be read, so this is an empty one. The old one stays in this browser for the rest of today, in case it can be recovered, and is wiped when the page is open on a later date."
   )
 }

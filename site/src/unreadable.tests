@@ -119,3 +119,24 @@ test "if there's no room to note its date, it's wiped at once" {
   expect not is_stored(tab, "Ann")
   expect tab.is_visible("The saved desk couldn’t be read, and was wiped because storage is full.")
 }
+
+test "one that's first found as a new day begins is kept through that day" {
+  tab = open_today()
+  add(tab, "Bo", "30")
+  tab.store(:local, "today", `["Ann"]`, is_heard: false)
+  DeviceClock.set(at(8, 0, days: 1))
+  wait(one_tick)
+  expect is_stored(tab, "Ann") and not is_stored(tab, "Bo") and tab.is_disabled("Undo")
+  DeviceClock.set(at(8, 0, days: 2))
+  wait(one_tick)
+  expect not is_stored(tab, "Ann")
+}
+
+test "once it's wiped, Undo can't bring back the desk that it had replaced" {
+  tab = open_today()
+  for name in ["Bo", "Cy"] { add(tab, name, "30") }
+  tab.store(:local, "today", `["Ann"]`)
+  DeviceClock.set(at(8, 0, days: 1))
+  tab.press("ctrl+z")
+  expect tab.is_disabled("Undo") and not is_stored(tab, "Ann") and not is_stored(tab, "Bo")
+}

@@ -4,6 +4,8 @@ import ./advice { recommend, to_decline }
 import ./delays { Delay }
 import ./extension { Extension, ExtraMinutes, Obstacle, extend_all }
 import ./forecast { SessionMinutes, forecast }
+import ./moves { Move }
+import ./offers { try_move }
 import ./promises { advanced, counts_change_no_turn, keeps_promises, seating_keeps_promises }
 import ./quotes { delays_from_settings }
 import ./room { Happening, Limit, OverLimit, Refusal, Room }
@@ -15,13 +17,15 @@ pub data Entry is Json { at: Minute, text: Text }
 
 pub data Day is Json { room: Room, log: List<Entry> = [] }
 
-// `shown` has the delays that the page said a grant would cause.
+// `shown` has the delays that the page said a command would cause.
 pub type Command =
   | join(name: Text, needs: Equipment, minutes: SessionMinutes)
   | book(name: Text, needs: Equipment, computer: Size, start: Minute, minutes: SessionMinutes)
   | ask(visitor: Int, minutes: ExtraMinutes, reason: Text)
   | answer(granted: List<Extension>, declined: List<Visitor>, shown: List<Delay>)
   | grant_anyway(Extension, shown: List<Delay>)
+  | move(Move, shown: List<Delay>)
+  | move_anyway(Move, shown: List<Delay>)
   | remove(Visitor)
   | rearrange(computers: List<Computer>, closing: Minute, limit: Limit)
 
@@ -52,8 +56,9 @@ pub fn Day.apply(edit self, command: Command) -> Text fails Problem {
     if @room.turns() returns retold { keeps_promises(before, before.turns(), @room, retold) }
   }
 
-  // Only granting anyway can take a count of delay past the limit, and nothing takes one down.
-  claim keeps_counts(before, @room, command is :grant_anyway(_, _))
+  // Only granting or moving anyway can take a count of delay past the limit, and nothing takes one
+  // down.
+  claim keeps_counts(before, @room, command is :grant_anyway(_, _) | :move_anyway(_, _))
 
   // What new settings do to the line isn't counted as delay by extensions.
   claim if command is :rearrange(_, _, _) {
@@ -73,7 +78,7 @@ pub fn Day.apply(edit self, command: Command) -> Text fails Problem {
       Refusal(refusal) => words.refusal(refusal)
       Conflict(conflict) => words.conflict(conflict)
       Obstacle(obstacle) => "That would {words.obstacle(obstacle, room.schedule.closing)}."
-      OverLimit(over) => words.over_limit(over.delay.waiter.visitor.name)
+      OverLimit(over) => words.not_granted(words.beyond_limit(over.delay))
       Problem(problem) => problem.message
     }
 
@@ -226,6 +231,8 @@ fn carry_out(edit room: Room, command: Command) -> List<Text> {
     }
     :answer(granted, declined, shown) => answer(edit room, granted, declined, shown, [])
     :grant_anyway(extension, shown) => answer(edit room, [extension], [], shown, shown)
+    :move(move, shown) => make_move(edit room, move, shown, [])
+    :move_anyway(move, shown) => make_move(edit room, move, shown, shown)
     :remove(visitor) => {
       sentence = departure(room, visitor)
       room.remove(visitor.id)
@@ -272,7 +279,7 @@ fn answer(
   unshown = first_unshown(room, granted, shown)
   room.grant(granted, accepted: accepted)
   if unshown is some(delay) {
-    fail Problem { message: words.unshown(delay.waiter.visitor.name) }
+    fail Problem { message: words.not_granted(words.unshown(delay)) }
   }
 
   spec after = room
@@ -296,6 +303,24 @@ fn answer(
     room.turns(),
   )
   sentences
+}
+
+fn make_move(edit room: Room, move: Move, shown: [Delay], accepted: [Delay]) -> List<Text>
+    fails Problem {
+  offer = try_move(room, move) catch obstacle {
+    fail Problem { message: words.not_moved(words.obstacle(obstacle, room.schedule.closing)) }
+  }
+
+  room.make_move(move, accepted: accepted) catch failure {
+    OverLimit(over) = failure else panic("it has just been tried")
+    fail Problem { message: words.not_moved(words.beyond_limit(over.delay)) }
+  }
+
+  if offer.delays.first_where(delay => not shown.has(delay)) is some(delay) {
+    fail Problem { message: words.not_moved(words.unshown(delay)) }
+  }
+
+  [words.was_moved(move)] + words.turns_that_changed(offer.gains, offer.delays)
 }
 
 fn departure(room: Room, visitor: Visitor) -> Text {

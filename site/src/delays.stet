@@ -1,4 +1,4 @@
-// Compares two forecasts for the same waiting line, to find who would wait longer.
+// Compares two forecasts for the same waiting line, to find whose wait would change.
 import ./forecast { Waiter }
 import ./schedule { Booking, Minute }
 
@@ -38,7 +38,27 @@ pub fn delays_between(line: [Waiter], before: [Booking?], after: [Booking?]) -> 
   delays
 }
 
-// Earlier extensions count toward the limit too, and losing a turn is beyond any limit.
+// A turn that's brought forward. `from` is none if the waiter had no turn today.
+pub data Gain { waiter: Waiter, from: Minute?, to: Minute }
+
+pub fn gains_between(line: [Waiter], before: [Booking?], after: [Booking?]) -> List<Gain> {
+  require before.size == line.size and after.size == line.size
+
+  // Everyone whose turn is earlier or new is listed with both times, and nobody else is.
+  claim every gain: Gain {
+    result.has(gain) == any place in 0..line.size {
+      not is_no_later(after[place], before[place])
+        and gain.waiter == line[place]
+        and gain.from == before[place]?.start
+        and gain.to == after[place]?.start
+    }
+  }
+
+  // A gain is a delay, seen from the other side.
+  delays_between(line, after, before).map(it => Gain { waiter: it.waiter, from: it.to, to: it.from })
+}
+
+// Earlier extensions and moves count toward the limit too, and losing a turn is beyond any limit.
 pub fn Delay.is_within(self, limit: Int) -> Bool {
   @to is some(to) and @waiter.delay + to - @from <= limit
 }

@@ -11,7 +11,7 @@ pub const longest_session = 240
 pub type SessionMinutes = Int
   where shortest_session <= it <= longest_session, "A session lasts from 10 to 240 minutes."
 
-// `delay` is how many minutes extensions have added to this person's wait so far.
+// `delay` is how many minutes extensions and moves have added to this person's wait so far.
 pub data Waiter is Json {
   visitor: Visitor,
   minutes: SessionMinutes,

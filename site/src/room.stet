@@ -3,11 +3,12 @@ import json { Json }
 import ./delays { Delay, delay_between }
 import ./extension { ExtraMinutes, Extension, Seating, extend_all, keeps_everyones_time }
 import ./forecast { SessionMinutes, Waiter, are_all_apart, forecast, is_first_turn }
+import ./moves { Move, changes_just_its_computers, moved }
 import ./schedule {
   Booking, Computer, Equipment, Kind, Minute, Schedule, Visitor, are_apart, is_sound,
 }
 
-// The most that extensions should add to one person's wait, in minutes.
+// The most that extensions and moves should add to one person's wait, in minutes.
 pub type Limit = Int where 0 <= it <= 120, "The limit is from 0 to 120 minutes."
 
 pub data Request is Json { visitor: Visitor, minutes: ExtraMinutes, reason: Text }
@@ -20,7 +21,7 @@ pub fn Request.in_full(self, seating: Seating) -> Extension {
 
 pub type Refusal = in_the_past | not_at_a_computer | already_asked | not_asked | closed
 
-// A grant would cause this delay, which is beyond the limit and hasn't been accepted.
+// A grant or a move would cause this delay, which is beyond the limit and hasn't been accepted.
 pub data OverLimit { delay: Delay }
 
 // What the passing of time brought about.
@@ -265,17 +266,34 @@ pub fn Room.grant(edit self, extensions: [Extension], accepted: [Delay] = []) {
 
   if extensions.any(it => @request_of(it.visitor) is none) { fail Refusal.not_asked }
   extended = extend_all(@schedule, extensions, @now)
-  (was, turns) = (@turns(), forecast(extended, @line, @now))
+  @line = @recounted(extended, accepted)
+  @schedule = extended
+  @requests.retain(request => extensions.all(it => it.visitor != request.visitor.id))
+}
+
+// A move is held to the limit just as a grant is. Whoever is moved keeps their request.
+pub fn Room.make_move(edit self, move: Move, accepted: [Delay] = []) {
+  spec before = old self
+  claim if fails { identical(self, before) }
+  claim if succeeds { changes_just_its_computers(before.schedule, move, @schedule) }
+  claim @requests == before.requests and @has_settings_of(before)
+
+  rearranged = moved(@schedule, move, @now)
+  @line = @recounted(rearranged, accepted)
+  @schedule = rearranged
+}
+
+// The line, with what a new schedule would cost each person added to their count.
+fn Room.recounted(self, schedule: Schedule, accepted: [Delay]) -> List<Waiter> fails OverLimit {
+  (was, turns) = (@turns(), forecast(schedule, @line, @now))
   var line = copy @line
   for place, waiter in @line {
     delay = delay_between(waiter, was[place], turns[place]) else continue
     if not delay.is_within(@limit) and not accepted.has(delay) { fail OverLimit { delay } }
-    line[place].delay += delay.minutes(extended.closing)
+    line[place].delay += delay.minutes(schedule.closing)
   }
 
-  @line = line
-  @schedule = extended
-  @requests.retain(request => extensions.all(it => it.visitor != request.visitor.id))
+  line
 }
 
 // Each of these people has asked, the extensions can all be given, and any delay that's beyond the

@@ -99,7 +99,7 @@ pub fn SavedDay.apply(edit self, now: WallTime, command: Command) -> (Day, Text)
   }
 
   claim if succeeds { was_shown(before, command) }
-  claim keeps_counts(before, @day.room, command is :grant_anyway(_, _))
+  claim keeps_counts(before, @day.room, command is :grant_anyway(_, _) | :move_anyway(_, _))
 
   @catch_up(now)
   (copy @day, @day.apply(command))

@@ -1,7 +1,8 @@
 // How the page puts times, computers and refusals into words.
 import time
-import ./delays { Delay }
+import ./delays { Delay, Gain }
 import ./extension { Extension, Obstacle, last_booking }
+import ./moves { Move }
 import ./room { Refusal }
 import ./schedule { Booking, Conflict, Equipment, Schedule }
 import ./steps { TooLate }
@@ -62,7 +63,7 @@ pub fn delay(what: Delay) -> Text {
   "{name} waits {span(added)} longer{in_all}: {clock(what.from)} → {clock(to)}."
 }
 
-// These two are for a change of settings, which isn't added to anyone's count of delay.
+// These say nothing of anyone's count of delay.
 pub fn would_be_put_off(what: Delay) -> Text {
   (name, from) = (what.waiter.visitor.name, clock(what.from))
   to = what.to else return "{name} would lose the turn at {from}, and get none today."
@@ -73,6 +74,29 @@ pub fn was_put_off(what: Delay) -> Text {
   (name, from) = (what.waiter.visitor.name, clock(what.from))
   to = what.to else return "{name} lost the turn at {from}, and gets none today."
   "{name}’s turn was put off from {from} to {clock(to)}."
+}
+
+fn was_brought_forward(what: Gain) -> Text {
+  (name, to) = (what.waiter.visitor.name, clock(what.to))
+  from = what.from else return "{name} had no turn today, and now has one at {to}."
+  "{name}’s turn was brought forward from {clock(from)} to {to}."
+}
+
+pub fn turns_that_changed(gains: [Gain], delays: [Delay]) -> List<Text> {
+  gains.map(was_brought_forward) + delays.map(was_put_off)
+}
+
+pub fn was_moved(move: Move) -> Text {
+  (booking, from, to) = (move.booking(), pc(move.booking().computer), pc(move.destination()))
+  name = booking.visitor.name
+  match move {
+    :session(_, _) => "{name} moved from {from} to {to}."
+    :pending(_, _) => "{possessive(booking)} at {clock(booking.start)} moved from {from} to {to}."
+    :swap(_, partner) => {
+      other = partner.visitor.name
+      "{name} and {other} swapped seats, so {name} has {to} and {other} has {from}."
+    }
+  }
 }
 
 // This finishes a sentence such as "A longer one would…".
@@ -106,14 +130,16 @@ pub fn conflict(what: Conflict) -> Text {
   }
 }
 
-// The page offers nothing that it expects these two to refuse, so its card was out of date.
-pub fn over_limit(name: Str) -> Text {
-  "The room has just changed, and that would now delay {name} beyond the limit. Nothing was granted."
-}
+// The page offers nothing that it expects to be refused, so what it showed was out of date.
+fn overtaken(harm: Str) -> Text { "The room has just changed, and that would now {harm}." }
 
-pub fn unshown(name: Str) -> Text {
-  "The room has just changed, and that would now delay {name} in a way that wasn’t shown. Nothing was granted."
-}
+pub fn not_granted(harm: Str) -> Text { "{overtaken(harm)} Nothing was granted." }
+
+pub fn not_moved(harm: Str) -> Text { "{overtaken(harm)} Nobody was moved." }
+
+pub fn beyond_limit(what: Delay) -> Text { "delay {what.waiter.visitor.name} beyond the limit" }
+
+pub fn unshown(what: Delay) -> Text { "delay {what.waiter.visitor.name} in a way that wasn’t shown" }
 
 pub fn too_late(verb: Str, why: TooLate) -> Text {
   (name, place, at) = (why.deed.visitor.name, pc(why.deed.computer), clock(why.deed.at))

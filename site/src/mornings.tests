@@ -1,0 +1,79 @@
+// Builds a morning on a new Today desk at 9:00, where PC 1 has the scanner, PC 2 has the adjustable
+// desk, and the limit is 10. Computers go by the numbers that the page shows.
+import json
+import test_tabs { BrowserTab, open_tab }
+import ./day { Day }
+import ./extension { Extension, ExtraMinutes, Seating }
+import ./forecast { SessionMinutes }
+import ./real_desk { at }
+import ./samples { scanner }
+import ./schedule { Booking, Equipment, Minute }
+import ./today { SavedDay }
+import ./trial { delays_from }
+import ./words { clock, pc }
+
+pub fn am(hour: Int, minute: Int) -> Minute { hour * 60 + minute }
+
+pub fn morning() -> Day { today.unused().as_of(at(9, 0)) }
+
+pub fn seat(edit day: Day, name: Str, number: Int, until: Minute, needs: Equipment = Equipment {}) {
+  reserve(edit day, name, number, day.room.now, until, needs: needs)
+}
+
+pub fn reserve(
+  edit day: Day,
+  name: Str,
+  number: Int,
+  from: Minute,
+  to: Minute,
+  needs: Equipment = Equipment {},
+) {
+  day.room.book(name, needs, number - 1, from, to)
+}
+
+pub fn take_the_rest(edit day: Day) {
+  for number in [2, 4, 5, 6] { seat(edit day, "User {number}", number, am(10, 30)) }
+}
+
+pub fn join(edit day: Day, name: Str, minutes: SessionMinutes, needs: Equipment = Equipment {}) {
+  _ = day.apply(:join(name, needs, minutes))
+}
+
+pub fn ask(edit day: Day, name: Str, minutes: ExtraMinutes) {
+  _ = day.apply(:ask(bookings_of(day, name)[0].visitor.id, minutes, ""))
+}
+
+pub fn give_time_at(edit day: Day, name: Str, minutes: ExtraMinutes, number: Int) {
+  ask(edit day, name, minutes)
+  visitor = bookings_of(day, name)[0].visitor.id
+  extension = Extension { visitor, minutes, seating: Seating.continue_on(number - 1) }
+  _ = day.apply(:grant_anyway(extension, delays_from(day.room, [extension])))
+}
+
+// Ann has PC 1, Cy has PC 3, the rest are taken, and Bo waits for 30 minutes with the scanner.
+pub fn bo_waits_for_ann(ann_until: Minute, cy_until: Minute) -> Day {
+  var day = morning()
+  seat(edit day, "Ann", 1, ann_until)
+  seat(edit day, "Cy", 3, cy_until)
+  take_the_rest(edit day)
+  join(edit day, "Bo", 30, needs: scanner)
+  day
+}
+
+pub fn bookings_of(day: Day, name: Str) -> List<Booking> {
+  day.room.schedule.bookings.filter(it => it.visitor.name == name)
+}
+
+// Where and when this person is booked.
+pub fn places(day: Day, name: Str) -> List<Text> {
+  bookings_of(day, name).map(it => "{pc(it.computer)} {clock(it.start)}–{clock(it.end)}")
+}
+
+pub fn saved(day: Day) -> Text { json.encode(SavedDay { date: at(9, 0).date, day }) }
+
+pub fn open_on_today(day: Day) -> BrowserTab {
+  tab = open_tab("/")
+  tab.store(:local, "today", saved(day))
+  tab.click("Today")
+  tab
+}

@@ -1,0 +1,86 @@
+// Moving a booking to another computer, at the same times. This code only proposes new bookings.
+// The schedule decides whether they can stand.
+import ./extension { Obstacle }
+import ./schedule { Booking, Conflict, Minute, Schedule }
+
+// A move names its bookings as they were shown, so an old one can't move someone from elsewhere, or
+// out of a seat that they've taken since. A `pending` booking is one that's yet to begin.
+pub type Move =
+  | session(Booking, to: Size)
+  | pending(Booking, to: Size)
+  | swap(Booking, partner: Booking)
+
+pub fn Move.booking(self) -> Booking {
+  match self {
+    :session(booking, _) | :pending(booking, _) | :swap(booking, _) => booking
+  }
+}
+
+pub fn Move.destination(self) -> Size {
+  match self {
+    :session(_, to) | :pending(_, to) => to
+    :swap(_, partner) => partner.computer
+  }
+}
+
+// It's still that booking, at that computer, though it may have been extended.
+pub fn is_as_shown(booking: Booking, shown: Booking) -> Bool {
+  booking.visitor == shown.visitor
+    and booking.start == shown.start
+    and booking.computer == shown.computer
+}
+
+pub fn moved(schedule: Schedule, move: Move, now: Minute) -> Schedule fails Obstacle {
+  claim if succeeds { changes_just_its_computers(schedule, move, result) }
+
+  own = position(schedule.bookings, move.booking(), not (move is :pending(_, _)), now)
+  if move.destination() == move.booking().computer { fail Obstacle.outdated }
+
+  var bookings = copy schedule.bookings
+  bookings[own].computer = move.destination()
+  if move is :swap(booking, partner) {
+    bookings[position(schedule.bookings, partner, true, now)].computer = booking.computer
+  }
+
+  Schedule(schedule.computers, schedule.closing, bookings) catch conflict {
+    fail obstacle_in(schedule, conflict)
+  }
+}
+
+fn position(bookings: [Booking], shown: Booking, has_begun: Bool, now: Minute) -> Size {
+  if has_begun != (shown.start <= now) { fail Obstacle.outdated }
+  bookings.find_where(it => is_as_shown(it, shown)) else fail Obstacle.outdated
+}
+
+// Of two bookings that clash, the one in the way is the one that wasn't moved.
+fn obstacle_in(schedule: Schedule, conflict: Conflict) -> Obstacle {
+  (:clash(first, second)) = conflict else return :unsuited
+  :booked(if schedule.bookings.has(first) { first } else { second })
+}
+
+// Every booking keeps its person and its times, and only those that the move names change computer.
+pub spec fn changes_just_its_computers(before: Schedule, move: Move, after: Schedule) -> Bool {
+  after.computers == before.computers
+    and after.closing == before.closing
+    and after.bookings.size == before.bookings.size
+    and every index, booking in before.bookings {
+      after.bookings[index] == Booking { ..booking, computer: computer_after(move, booking) }
+    }
+}
+
+spec fn computer_after(move: Move, booking: Booking) -> Size {
+  if is_as_shown(booking, move.booking()) { return move.destination() }
+  if move is :swap(first, partner) and is_as_shown(booking, partner) { return first.computer }
+  booking.computer
+}
+
+// The moves to try for a booking: to each computer, and then a swap with each person who's seated.
+pub fn moves_of(schedule: Schedule, booking: Booking, now: Minute) -> List<Move> {
+  count = schedule.computers.size
+  if now < booking.start {
+    return List.filled_by(count, to => Move.pending(booking, to))
+  }
+
+  seated = schedule.bookings.filter(it => it.start <= now).sorted_by(it => it.computer)
+  List.filled_by(count, to => Move.session(booking, to)) + seated.map(it => Move.swap(booking, it))
+}

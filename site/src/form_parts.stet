@@ -5,11 +5,14 @@ import ./desk
 import ./schedule { Equipment }
 
 // A form in a dialog. It's sent as `command`, which is none while it's incomplete. If the room
-// refuses it, the dialog stays open and says why.
+// refuses it, the dialog stays open and says why, until the command changes. A command that holds
+// what the form showed changes with the very room that refused it, so its form `keeps_refusal`.
 pub view CommandDialog(
   title: Str,
   action_label: Str,
   command: Command?,
+  is_risky: Bool = false,
+  keeps_refusal: Bool = false,
   children: view(),
   on.close,
 ) {
@@ -29,12 +32,14 @@ pub view CommandDialog(
     <form on.submit={submit()}>
       <h2>{title}</h2>
       children()
-      if @refused is some((sent, message)) and sent == command {
+      if @refused is some((sent, message)) and (keeps_refusal or sent == command) {
         <p class="alert danger" role="alert">{message}</p>
       }
       <footer>
         <button type="button" on.click={on.close()}>"Cancel"</button>
-        <button class="primary" disabled={command is none}>{action_label}</button>
+        <button class={if is_risky { "danger" } else { "primary" }} disabled={command is none}>
+          {action_label}
+        </button>
       </footer>
     </form>
   </dialog.AlertDialog>

@@ -1,11 +1,12 @@
 // Which of the desk's forms is open. Any part of the page can open one.
 import ./desk
 import ./help { Help }
+import ./move_form { MoveForm }
 import ./request_form { RequestForm }
 import ./settings_form { SettingsForm }
 import ./visitor_forms { JoinForm, ReserveForm }
 
-pub type Form = request(visitor: Int?) | join | reserve | settings | help
+pub type Form = request(visitor: Int?) | join | reserve | move(visitor: Int, start: Int) | settings | help
 
 var current: Form? = none
 
@@ -13,7 +14,7 @@ pub fn can_open(form: Form) -> Bool {
   match form {
     :request(_) => not desk.room.sessions_that_may_ask().is_empty()
     :join | :reserve => not desk.room.is_closed()
-    :settings | :help => true
+    :move(_, _) | :settings | :help => true
   }
 }
 
@@ -28,6 +29,7 @@ pub view OpenForm() {
     some(:request(visitor)) => <RequestForm first_choice={visitor} on.close={close()}/>
     some(:join) => <JoinForm on.close={close()}/>
     some(:reserve) => <ReserveForm on.close={close()}/>
+    some(:move(visitor, start)) => <MoveForm visitor={visitor} start={start} on.close={close()}/>
     some(:settings) => <SettingsForm on.close={close()}/>
     some(:help) => <Help on.close={close()}/>
     none => {}

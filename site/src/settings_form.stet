@@ -38,7 +38,7 @@ pub view SettingsForm(on.close) {
       "Delay limit, in minutes"
       <input inputmode="numeric" aria-label="Delay limit" autocomplete="off" value={edit @limit}/>
       <small class.danger={@valid_limit is none}>
-        "The most that extensions may add to one person’s wait, from 0 to 120."
+        "The most that extensions and moves may add to one person’s wait, from 0 to 120."
       </small>
     </label>
     <label>"Closing time" <input type="time" value={edit @closes}/></label>

@@ -93,6 +93,9 @@ view BlockActions(block: Block) {
       "{visitor.name} asks for more time…"
     </menus.MenuItem>
   }
+  if block.role is :session | :reservation | :continuation {
+    <menus.MenuItem on.click={forms.open(:move(visitor.id, block.start))}>"Move…"</menus.MenuItem>
+  }
   <menus.MenuItem on.click={desk.run(:remove(visitor))}>
     match block.role {
       :reservation => "Cancel {visitor.name}’s reservation"

@@ -29,7 +29,7 @@ pub view WaitingLine() {
     column("who", "Who"),
     column("turn", "Sits down"),
     column("wait", "Wait", width: 76),
-    column("delay", "Delayed by extensions", width: 168),
+    column("delay", "Counted delay", width: 168),
     data_table.actions_column("Actions"),
   ]
   live table = data_table.table(@rows, row => "{row.waiter.visitor.id}", @columns, is_paged: false)

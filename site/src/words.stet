@@ -55,6 +55,18 @@ pub fn booking_of(schedule: Schedule, visitor: Int) -> Booking? {
   schedule.bookings[try last_booking(schedule.bookings, visitor)]
 }
 
+pub fn booking(what: Booking, now: Int) -> Text {
+  (place, end) = (pc(what.computer), clock(what.end))
+  if what.start <= now { return "{what.visitor.name} has {place} until {end}." }
+  "{possessive(what)} is at {place}, from {clock(what.start)} to {end}."
+}
+
+pub fn gain(what: Gain) -> Text {
+  name = what.waiter.visitor.name
+  from = what.from else return "{name} has no turn today, and gets one at {clock(what.to)}."
+  "{name} sits down {span(from - what.to)} sooner: {clock(from)} → {clock(what.to)}."
+}
+
 pub fn delay(what: Delay) -> Text {
   name = what.waiter.visitor.name
   to = what.to else return "{name} loses the turn at {clock(what.from)}, and gets none today."

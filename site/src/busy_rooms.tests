@@ -14,7 +14,7 @@ import ./today { SavedDay }
 import ./trial { Verdict, delays_from, try_out }
 import ./words { clock }
 
-fn some_equipment(edit rng: random.Rng, one_in: Int) -> Equipment {
+pub fn some_equipment(edit rng: random.Rng, one_in: Int) -> Equipment {
   Equipment { scanner: rng.below(one_in) == 0, adjustable_desk: rng.below(one_in) == 0 }
 }
 
@@ -49,7 +49,7 @@ fn busy_room(seed: u32) -> Room {
 }
 
 // Marks every minute of every computer that's taken, and tries each minute in turn for each waiter.
-fn model_starts(room: Room, schedule: Schedule) -> List<Int?> {
+pub fn model_starts(room: Room, schedule: Schedule) -> List<Int?> {
   var is_taken = List.filled(schedule.computers.size, List.filled(schedule.closing, false))
   for booking in schedule.bookings {
     for minute in booking.start..booking.end { is_taken[booking.computer][minute] = true }
@@ -61,6 +61,7 @@ fn model_starts(room: Room, schedule: Schedule) -> List<Int?> {
     var gaps = List<(Int, Int, Int, Int)>()
     for index, computer in schedule.computers {
       has = computer.equipment
+      if not computer.is_in_service { continue }
       if needs.scanner > has.scanner or needs.adjustable_desk > has.adjustable_desk { continue }
       for start in room.now..=schedule.closing - 10 {
         end = min(start + waiter.minutes, schedule.closing)

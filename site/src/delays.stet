@@ -55,7 +55,8 @@ pub fn gains_between(line: [Waiter], before: [Booking?], after: [Booking?]) -> L
   }
 
   // A gain is a delay, seen from the other side.
-  delays_between(line, after, before).map(it => Gain { waiter: it.waiter, from: it.to, to: it.from })
+  delays_between(line, after, before)
+    .map(it => Gain { waiter: it.waiter, from: it.to, to: it.from })
 }
 
 // Earlier extensions and moves count toward the limit too, and losing a turn is beyond any limit.

@@ -6,7 +6,13 @@ import ./request_form { RequestForm }
 import ./settings_form { SettingsForm }
 import ./visitor_forms { JoinForm, ReserveForm }
 
-pub type Form = request(visitor: Int?) | join | reserve | move(visitor: Int, start: Int) | settings | help
+pub type Form =
+  | request(visitor: Int?)
+  | join
+  | reserve
+  | move(visitor: Int, start: Int)
+  | settings
+  | help
 
 var current: Form? = none
 

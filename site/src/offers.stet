@@ -16,8 +16,13 @@ pub data Offer {
 }
 
 pub fn try_move(room: Room, move: Move) -> Offer fails Obstacle {
+  try_against(room, room.turns(), move)
+}
+
+// `told` is the room's own turns, which a search works out just once.
+pub fn try_against(room: Room, told: [Booking?], move: Move) -> Offer fails Obstacle {
   schedule = moved(room.schedule, move, room.now)
-  (told, turns) = (room.turns(), forecast(schedule, room.line, room.now))
+  turns = forecast(schedule, room.line, room.now)
   Offer {
     move,
     schedule,
@@ -31,8 +36,15 @@ pub fn offers_for(room: Room, booking: Booking) -> List<Offer> {
   moves_of(room.schedule, booking, room.now).filter_map(move => offer_of(room, move))
 }
 
-pub fn offer_of(room: Room, move: Move) -> Offer? { try_move(room, move) catch _ { none } }
+pub fn offer_of(room: Room, move: Move) -> Offer? {
+  try_move(room, move) catch _ { none }
+}
 
 pub fn Offer.needs_anyway(self, limit: Int) -> Bool {
   @delays.any(delay => not delay.is_within(limit))
+}
+
+// Having no turn counts as waiting until closing.
+pub fn Offer.minutes_saved(self) -> Int {
+  @gains.sum(gain => (gain.from else @schedule.closing) - gain.to)
 }

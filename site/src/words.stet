@@ -151,7 +151,9 @@ pub fn not_moved(harm: Str) -> Text { "{overtaken(harm)} Nobody was moved." }
 
 pub fn beyond_limit(what: Delay) -> Text { "delay {what.waiter.visitor.name} beyond the limit" }
 
-pub fn unshown(what: Delay) -> Text { "delay {what.waiter.visitor.name} in a way that wasn’t shown" }
+pub fn unshown(what: Delay) -> Text {
+  "delay {what.waiter.visitor.name} in a way that wasn’t shown"
+}
 
 pub fn too_late(verb: Str, why: TooLate) -> Text {
   (name, place, at) = (why.deed.visitor.name, pc(why.deed.computer), clock(why.deed.at))

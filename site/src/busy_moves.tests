@@ -1,0 +1,177 @@
+// Moves in crowded rooms that are built from a seed, against slow models of the ticket's words.
+import random
+import ./busy_rooms { model_starts, some_equipment }
+import ./day { Day }
+import ./delays { Delay, Gain }
+import ./extension { Extension, Seating }
+import ./offers { offers_for }
+import ./room { Room }
+import ./schedule { Booking, Computer, Schedule }
+import ./suggestion { suggest }
+import ./trial { delays_from }
+
+// Times are multiples of 5, so that there are ties. Some people have extra time to come at other
+// computers, and some have counts of delay.
+pub fn lived_in_room(seed: u32) -> Room {
+  var rng = random.new(seed)
+  var computers = List<Computer>()
+  for _ in 0..2 + rng.below(4) {
+    is_in_service = rng.below(10) > 0
+    computers.push(Computer { equipment: some_equipment(edit rng, 3), is_in_service })
+  }
+
+  var room = Room(computers, 70 + 5 * rng.below(16), rng.below(20), 0)
+  for index in 0..3 * computers.size {
+    start = if index < computers.size { 0 } else { 5 * rng.below(20) }
+    (needs, end) = (some_equipment(edit rng, 8), start + 10 + 5 * rng.below(8))
+    room.book("Booked {index}", needs, index % computers.size, start, end) catch _ {}
+  }
+
+  for place in 0..rng.below(5) {
+    room.join_line("Waiting {place}", some_equipment(edit rng, 4), 10 + 5 * rng.below(6))
+  }
+
+  for _ in 0..12 {
+    visitor = 1 + rng.below(computers.size)
+    room.ask(visitor, 10, "") catch _ {}
+    seating = Seating.continue_on(rng.below(computers.size))
+    granted = [Extension { visitor, minutes: 5 + 5 * rng.below(3), seating }]
+    room.grant(granted, accepted: delays_from(room, granted)) catch _ {}
+  }
+
+  _ = room.advance(5 * rng.below(3))
+  room
+}
+
+// Checks a minute at a time that it works, suits the person, and has nobody else from now on.
+pub fn model_fits(room: Room, others: [Booking], booking: Booking) -> Bool {
+  (computer, needs) = (room.schedule.computers[booking.computer], booking.visitor.needs)
+  has = computer.equipment
+  if needs.scanner > has.scanner or needs.adjustable_desk > has.adjustable_desk { return false }
+  for minute in max(room.now, booking.start)..booking.end {
+    if others.any(it => it.computer == booking.computer and it.start <= minute < it.end) {
+      return false
+    }
+  }
+
+  computer.is_in_service
+}
+
+pub fn model_extras(room: Room, computer: Size) -> Int {
+  has = room.schedule.computers[computer].equipment
+  [has.scanner, has.adjustable_desk].count(it => it)
+}
+
+data ModelMove { to: Size, unseated: Int, schedule: Schedule }
+
+fn model_moves(room: Room, own: Size) -> List<ModelMove> {
+  (bookings, mine) = (room.schedule.bookings, room.schedule.bookings[own])
+  var moves = List<ModelMove>()
+  for is_swap in [false, true] {
+    for to in 0..room.schedule.computers.size {
+      var after = copy bookings, changed: List<Size> = [own]
+      after[own].computer = to
+      if is_swap {
+        other = bookings.find_where(it => it.computer == to and it.start <= room.now) else continue
+        after[other].computer = mine.computer
+        changed.push(other)
+      }
+
+      others = bookings.filter(it => changed.all(index => bookings[index] != it))
+      if to == mine.computer or (is_swap and mine.start > room.now) { continue }
+      if not changed.all(index => model_fits(room, others, after[index])) { continue }
+      schedule = Schedule(room.schedule.computers, room.schedule.closing, after)
+      unseated = changed.count(index => bookings[index].start <= room.now)
+      moves.push(ModelMove { to, unseated, schedule })
+    }
+  }
+
+  moves
+}
+
+// The name and both times of everyone whose turn differs.
+pub fn model_changes(room: Room, was: [Int?], starts: [Int?]) -> List<(Text, Int?, Int?)> {
+  List
+    .filled_by(was.size, place => (room.line[place].visitor.name, was[place], starts[place]))
+    .filter(((_, from, to)) => from != to)
+}
+
+pub fn named(gains: [Gain], put_off: [Delay]) -> List<(Text, Int?, Int?)> {
+  var all = List<(Text, Int?, Int?)>()
+  for it in gains {
+    all.push((it.waiter.visitor.name, it.from.map(n => Int(n)), it.to))
+  }
+
+  for it in put_off {
+    all.push((it.waiter.visitor.name, it.from, it.to.map(n => Int(n))))
+  }
+
+  all.sorted_by(it => it.0)
+}
+
+test "each booking is offered the model's moves, and each does what it says" (seed: u32) {
+  room = lived_in_room(seed)
+  was = model_starts(room, room.schedule)
+  for own, booking in room.schedule.bookings {
+    offers = offers_for(room, booking)
+    expect offers.map(it => it.schedule) == model_moves(room, own).map(it => it.schedule)
+    for offer in offers {
+      starts = model_starts(room, offer.schedule)
+      expect named(offer.gains, offer.delays) == model_changes(room, was, starts)
+
+      var expected = copy room.line, is_over = false
+      for place, start in starts {
+        lost = (start else room.schedule.closing) - (was[place] else room.schedule.closing)
+        expected[place].delay += max(0, lost)
+        if lost > 0 and (start is none or expected[place].delay > room.limit) { is_over = true }
+      }
+
+      var day = Day { room }
+      expect offer.needs_anyway(room.limit) == is_over
+      if is_over {
+        expect day.apply(:move(offer.move, offer.delays)) fails _
+        _ = day.apply(:move_anyway(offer.move, offer.delays))
+      } else {
+        _ = day.apply(:move(offer.move, offer.delays))
+      }
+
+      still_waiting = expected.filter(it => day.room.session_of(it.visitor.id) is none)
+      expect day.room.line == still_waiting and day.room.requests == room.requests
+      expect day.room.schedule.bookings[..room.schedule.bookings.size] == offer.schedule.bookings
+    }
+  }
+}
+
+fn model_suggestion(room: Room) -> Schedule? {
+  closing = Int(room.schedule.closing)
+  was = model_starts(room, room.schedule).map(it => it else closing)
+  var ranked = List<(List<Int>, Schedule)>()
+  for own, booking in room.schedule.bookings {
+    for move in model_moves(room, own) {
+      starts = model_starts(room, move.schedule).map(it => it else closing)
+      saved = List.filled_by(was.size, place => was[place] - starts[place])
+      if saved.any(it => it < 0) or saved.sum() < 10 { continue }
+      plainness = model_extras(room, move.to)
+      rank: List<Int> = [
+        -saved.sum(),
+        move.unseated,
+        plainness,
+        move.to,
+        booking.computer,
+        booking.start,
+      ]
+      ranked.push((rank, move.schedule))
+    }
+  }
+
+  ranked.min_by(it => it.0)?.1
+}
+
+// Most rooms have nothing to suggest, so each run tries several.
+test "the suggestion is the model's" (seed: u32) {
+  var rng = random.new(seed)
+  for _ in 0..5 {
+    room = lived_in_room(u32(rng.below(1 << 32)))
+    expect suggest(room)?.schedule == model_suggestion(room)
+  }
+}

@@ -60,6 +60,7 @@ h2, h3 { margin: 0; font-family: var(--font-heading); font-size: 1.3rem }
   border: 1px solid var(--border);
   border-radius: var(--radius);
   background: var(--card);
+  outline: none;
 }
 
 section > header { display: flex; flex-wrap: wrap; align-items: center; gap: 0.5rem }

@@ -9,7 +9,9 @@ import ./desk
 import ./forms { Form }
 import ./help
 import ./log { DayLog }
+import ./queue
 import ./request_list { RequestList }
+import ./suggested_move { SuggestedMove }
 import ./timeline { PreviewNotice, Timeline }
 import ./today { SavedDay, WallTime }
 import ./top_bar { TopBar }
@@ -137,11 +139,13 @@ view RoomPanel() {
 }
 
 view LinePanel() {
-  <section class="panel" aria-labelledby="line-title">
+  <section class="panel" aria-labelledby="line-title" tabindex="-1">
     <header>
       <h2 id="line-title">"Waiting line"</h2>
       <Opener form={:join}><Icon name={icons.user_plus}/>"Add to the line"</Opener>
     </header>
+    // With a key, the second half of a double click can't make the next suggestion.
+    if queue.suggested is some(offer) { <SuggestedMove key={offer.move} offer={offer}/> }
     <WaitingLine/>
   </section>
 }

@@ -2,6 +2,7 @@
 // each turn.
 import ./delays { Delay }
 import ./extension { Extension, last_booking }
+import ./offers { Offer }
 import ./room { Room }
 import ./schedule { Booking, Visitor }
 import ./trial { Trial }
@@ -61,6 +62,12 @@ pub fn previewed_blocks(room: Room, extension: Extension, trial: Trial) -> List<
   extra = Block { ..booked[own], id: "extra", role: :extra, start }
   if booked[own].start == start { _ = booked.remove(own) } else { booked[own].end = start }
   in_order(booked + [extra] + turn_blocks(trial.turns, trial.delays))
+}
+
+pub fn moved_blocks(room: Room, offer: Offer) -> List<Block> {
+  in_order(
+    booked_blocks(offer.schedule.bookings, room.now) + turn_blocks(offer.turns, offer.delays)
+  )
 }
 
 fn booked_blocks(bookings: [Booking], now: Int) -> List<Block> {

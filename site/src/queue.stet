@@ -1,4 +1,5 @@
-// The state of the queue of requests: what's chosen for each, and the ways to answer them.
+// The state of the queue of requests: what's chosen for each, and the ways to answer them. The
+// suggested move is worked out here too, beside the advice.
 import ./advice { recommend, to_decline }
 import ./briefing { Briefing }
 import ./delays { Delay }
@@ -6,6 +7,7 @@ import ./desk
 import ./extension { Extension, seat_changes }
 import ./room { Request }
 import ./schedule { Visitor }
+import ./suggestion { suggest }
 import ./trial { delays_from }
 
 // What the librarian has chosen for a request, in place of the advice.
@@ -15,6 +17,7 @@ var drafts: List<Draft> = []
 
 live advice = recommend(desk.room)
 pub live briefings = briefing.briefings(desk.room, @advice)
+pub live suggested = suggest(desk.room)
 
 // Extensions that each delay nobody can still delay someone together.
 pub live delays_if_all_advised = delays_from(desk.room, @advice)

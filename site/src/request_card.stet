@@ -20,11 +20,11 @@ pub view RequestCard(briefing: Briefing) {
 
   <article
     class="request"
-    class.previewed={preview.current?.extension.visitor == visitor.id}
+    class.previewed={preview.current?.subject == preview.Subject.request(visitor.id)}
     aria-label="{visitor.name}’s request"
-    on.pointerenter={preview.point_at(visitor.id)}
+    on.pointerenter={preview.point_at(:request(visitor.id))}
     on.pointerleave={preview.point_at(none)}
-    on.focusin={preview.focus(visitor.id)}
+    on.focusin={preview.focus(:request(visitor.id))}
     on.focusout={preview.focus(none)}
   >
     <Heading request={briefing.request}/>

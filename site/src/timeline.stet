@@ -10,10 +10,7 @@ import ./words { clock, pc, span }
 
 pub view Timeline() {
   live axis = chart.axis(desk.room)
-  live blocks = match preview.current {
-    some(shown) => chart.previewed_blocks(desk.room, shown.extension, shown.trial)
-    none => chart.blocks(desk.room)
-  }
+  live blocks = preview.current?.blocks else chart.blocks(desk.room)
 
   <div class="timeline" style.--lanes={desk.room.schedule.computers.size}>
     <ul class="computers" aria-label="Computers">
@@ -125,8 +122,8 @@ view Caption(block: Block) {
 // Says whether the timeline shows the room as it is.
 pub view PreviewNotice() {
   if preview.current is some(shown) {
-    <span class="notice previewing">
-      "Preview: if {shown.name} gets {span(shown.extension.minutes)}"
+    <span class="notice previewing" class.of-move={shown.subject is :move(_)}>
+      "Preview: if {shown.condition}"
     </span>
   } else if not desk.room.requests.is_empty() {
     <small class="notice">"Point at a request to preview it here."</small>

@@ -75,7 +75,7 @@ view WhoCell(row: Row) {
 
 view TurnCell(row: Row) {
   <span class="turn" class.danger={row.turn is none}>{turn_words(row.waiter, row.turn)}</span>
-  if preview.current?.trial.turns.get(row.place - 1) is some(would) and would != row.turn {
+  if preview.current?.turns.get(row.place - 1) is some(would) and would != row.turn {
     " "
     <b class="would">"→ {turn_words(row.waiter, would)}"</b>
   }

@@ -98,6 +98,15 @@ pub fn turns_that_changed(gains: [Gain], delays: [Delay]) -> List<Text> {
   gains.map(was_brought_forward) + delays.map(was_put_off)
 }
 
+pub fn move(what: Move) -> Text {
+  (booking, to) = (what.booking(), pc(what.destination()))
+  match what {
+    :session(_, _) => "{booking.visitor.name} moves to {to}"
+    :pending(_, _) => "{possessive(booking)} at {clock(booking.start)} moves to {to}"
+    :swap(_, partner) => "{booking.visitor.name} swaps seats with {partner.visitor.name} at {to}"
+  }
+}
+
 pub fn was_moved(move: Move) -> Text {
   (booking, from, to) = (move.booking(), pc(move.booking().computer), pc(move.destination()))
   name = booking.visitor.name

@@ -1,9 +1,12 @@
-// Moves in crowded rooms that are built from a seed, against slow models of the ticket's words.
+// Moves and breakdowns in crowded rooms that are built from a seed, against slow models of the
+// ticket's words.
 import random
 import ./busy_rooms { model_starts, some_equipment }
 import ./day { Day }
 import ./delays { Delay, Gain }
 import ./extension { Extension, Seating }
+import ./forecast { Waiter }
+import ./impact
 import ./offers { offers_for }
 import ./room { Room }
 import ./schedule { Booking, Computer, Schedule }
@@ -12,7 +15,7 @@ import ./trial { delays_from }
 
 // Times are multiples of 5, so that there are ties. Some people have extra time to come at other
 // computers, and some have counts of delay.
-pub fn lived_in_room(seed: u32) -> Room {
+fn lived_in_room(seed: u32) -> Room {
   var rng = random.new(seed)
   var computers = List<Computer>()
   for _ in 0..2 + rng.below(4) {
@@ -44,7 +47,7 @@ pub fn lived_in_room(seed: u32) -> Room {
 }
 
 // Checks a minute at a time that it works, suits the person, and has nobody else from now on.
-pub fn model_fits(room: Room, others: [Booking], booking: Booking) -> Bool {
+fn model_fits(room: Room, others: [Booking], booking: Booking) -> Bool {
   (computer, needs) = (room.schedule.computers[booking.computer], booking.visitor.needs)
   has = computer.equipment
   if needs.scanner > has.scanner or needs.adjustable_desk > has.adjustable_desk { return false }
@@ -57,7 +60,7 @@ pub fn model_fits(room: Room, others: [Booking], booking: Booking) -> Bool {
   computer.is_in_service
 }
 
-pub fn model_extras(room: Room, computer: Size) -> Int {
+fn model_extras(room: Room, computer: Size) -> Int {
   has = room.schedule.computers[computer].equipment
   [has.scanner, has.adjustable_desk].count(it => it)
 }
@@ -90,13 +93,13 @@ fn model_moves(room: Room, own: Size) -> List<ModelMove> {
 }
 
 // The name and both times of everyone whose turn differs.
-pub fn model_changes(room: Room, was: [Int?], starts: [Int?]) -> List<(Text, Int?, Int?)> {
+fn model_changes(room: Room, was: [Int?], starts: [Int?]) -> List<(Text, Int?, Int?)> {
   List
     .filled_by(was.size, place => (room.line[place].visitor.name, was[place], starts[place]))
     .filter(((_, from, to)) => from != to)
 }
 
-pub fn named(gains: [Gain], put_off: [Delay]) -> List<(Text, Int?, Int?)> {
+fn named(gains: [Gain], put_off: [Delay]) -> List<(Text, Int?, Int?)> {
   var all = List<(Text, Int?, Int?)>()
   for it in gains {
     all.push((it.waiter.visitor.name, it.from.map(n => Int(n)), it.to))
@@ -173,5 +176,91 @@ test "the suggestion is the model's" (seed: u32) {
   for _ in 0..5 {
     room = lived_in_room(u32(rng.below(1 << 32)))
     expect suggest(room)?.schedule == model_suggestion(room)
+  }
+}
+
+// The bookings that are left, and anyone who's sent to the line.
+fn model_breakdown(room: Room, broken: Size) -> (List<Booking>, List<Waiter>) {
+  var kept = room.schedule.bookings.filter(it => it.computer != broken)
+  var homeless = room.schedule.bookings.filter(it => it.computer == broken)
+  var sent = List<Waiter>()
+  homeless.sort_by(it => it.start)
+  while not homeless.is_empty() {
+    next = homeless.remove(0)
+    is_seated = next.start <= room.now
+    slack = if next.kind == :reservation and not is_seated {
+      room.schedule.closing - next.end
+    } else {
+      0
+    }
+
+    var places = List<Booking>()
+    for later in 0..=slack {
+      for computer in 0..room.schedule.computers.size {
+        place = Booking { ..next, computer, start: next.start + later, end: next.end + later }
+        if computer != broken and model_fits(room, kept, place) { places.push(place) }
+      }
+    }
+
+    if places.min_by(it => (it.start, model_extras(room, it.computer), it.computer))
+        is some(place) {
+      kept.push(place)
+      continue
+    }
+
+    theirs = (kept + homeless + [next]).filter(it => it.visitor == next.visitor)
+    left = Int(theirs.map(it => it.end).max() else 0) - room.now
+    if is_seated {
+      sent.push(Waiter {
+        visitor: next.visitor,
+        minutes: min(max(left, 10), 240),
+        joined: room.now,
+      })
+    }
+
+    kept.retain(it => it.visitor != next.visitor or it.start < next.start)
+    homeless.retain(it => it.visitor != next.visitor)
+  }
+
+  (kept, sent)
+}
+
+test "a breakdown does what the model does, and says all of it beforehand" (seed: u32) {
+  room = lived_in_room(seed)
+  for broken, computer in room.schedule.computers {
+    if not computer.is_in_service { continue }
+    shown = impact.of_breakdown(room, broken)
+    (kept, sent) = model_breakdown(room, broken)
+    var after = copy room
+    _ = after.break_down(broken)
+    expect after.schedule.bookings.sorted_by(it => (it.computer, it.start))
+      == kept.sorted_by(it => (it.computer, it.start))
+    expect after.line == sent + room.line
+    expect after.requests
+      == room.requests.filter(it => sent.all(gone => gone.visitor != it.visitor))
+
+    for booking in room.schedule.bookings {
+      expect shown.outcomes.count(it => it.booking == booking)
+        == if kept.has(booking) { 0 } else { 1 }
+    }
+
+    for outcome in shown.outcomes {
+      is_sent = sent.any(it => it.visitor == outcome.booking.visitor)
+      expect match outcome.fate {
+        :rehoused(place) => kept.has(place) and place.visitor == outcome.booking.visitor
+        :queued(minutes, _) => is_sent and sent[0].minutes == minutes
+        :folded_in => is_sent
+        :canceled => not is_sent
+      }
+    }
+
+    (was, starts) = (model_starts(room, room.schedule), model_starts(after, after.schedule))
+    expect named(shown.gains, shown.delays) == model_changes(room, was, starts[sent.size..])
+    expect sent.is_empty() or shown.front_turn.map(it => Int(it.start)) == starts[0]
+
+    var day = Day { room }
+    _ = day.apply(:break_down(broken, shown))
+    _ = after.advance(after.now)
+    expect day.room == after
   }
 }

@@ -4,6 +4,7 @@ import ./advice { recommend, to_decline }
 import ./delays { Delay }
 import ./extension { Extension, ExtraMinutes, Obstacle, extend_all }
 import ./forecast { SessionMinutes, forecast }
+import ./impact { Impact }
 import ./moves { Move }
 import ./offers { try_move }
 import ./promises { advanced, counts_change_no_turn, keeps_promises, seating_keeps_promises }
@@ -17,7 +18,7 @@ pub data Entry is Json { at: Minute, text: Text }
 
 pub data Day is Json { room: Room, log: List<Entry> = [] }
 
-// `shown` has the delays that the page said a command would cause.
+// `shown` is what the page said that a command would do.
 pub type Command =
   | join(name: Text, needs: Equipment, minutes: SessionMinutes)
   | book(name: Text, needs: Equipment, computer: Size, start: Minute, minutes: SessionMinutes)
@@ -26,6 +27,8 @@ pub type Command =
   | grant_anyway(Extension, shown: List<Delay>)
   | move(Move, shown: List<Delay>)
   | move_anyway(Move, shown: List<Delay>)
+  | break_down(computer: Size, shown: Impact)
+  | repair(computer: Size, shown: Impact)
   | remove(Visitor)
   | rearrange(computers: List<Computer>, closing: Minute, limit: Limit)
 
@@ -233,6 +236,16 @@ fn carry_out(edit room: Room, command: Command) -> List<Text> {
     :grant_anyway(extension, shown) => answer(edit room, [extension], [], shown, shown)
     :move(move, shown) => make_move(edit room, move, shown, [])
     :move_anyway(move, shown) => make_move(edit room, move, shown, shown)
+    :break_down(computer, shown) => {
+      sentences = as_shown(impact.of_breakdown(room, computer), shown)
+      _ = room.break_down(computer)
+      ["{pc(computer)} is out of order."] + sentences
+    }
+    :repair(computer, shown) => {
+      sentences = as_shown(impact.of_repair(room, computer), shown)
+      room.repair(computer)
+      ["{pc(computer)} is working again."] + sentences
+    }
     :remove(visitor) => {
       sentence = departure(room, visitor)
       room.remove(visitor.id)
@@ -321,6 +334,15 @@ fn make_move(edit room: Room, move: Move, shown: [Delay], accepted: [Delay]) -> 
   }
 
   [words.was_moved(move)] + words.turns_that_changed(offer.gains, offer.delays)
+}
+
+// What the log says of an impact, so long as it does nothing to anyone that wasn't shown.
+fn as_shown(real: Impact, shown: Impact) -> List<Text> fails Problem {
+  if real.first_surprised(shown) is some(visitor) {
+    fail Problem { message: words.surprised(visitor.name) }
+  }
+
+  words.outcomes(real, :did) + words.turns_that_changed(real.gains, real.delays)
 }
 
 fn departure(room: Room, visitor: Visitor) -> Text {

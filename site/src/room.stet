@@ -4,6 +4,7 @@ import ./delays { Delay, delay_between }
 import ./extension { ExtraMinutes, Extension, Seating, extend_all, keeps_everyones_time }
 import ./forecast { SessionMinutes, Waiter, are_all_apart, forecast, is_first_turn }
 import ./moves { Move, changes_just_its_computers, moved }
+import ./rehousing { Fate, Outcome, minutes_owed, new_place }
 import ./schedule {
   Booking, Computer, Equipment, Kind, Minute, Schedule, Visitor, are_apart, is_sound,
 }
@@ -19,7 +20,14 @@ pub fn Request.in_full(self, seating: Seating) -> Extension {
   Extension { visitor: @visitor.id, minutes: @minutes, seating }
 }
 
-pub type Refusal = in_the_past | not_at_a_computer | already_asked | not_asked | closed
+pub type Refusal =
+  | in_the_past
+  | not_at_a_computer
+  | already_asked
+  | not_asked
+  | closed
+  | not_working
+  | not_broken
 
 // A grant or a move would cause this delay, which is beyond the limit and hasn't been accepted.
 pub data OverLimit { delay: Delay }
@@ -358,6 +366,58 @@ pub fn Room.rearrange(edit self, computers: [Computer], closing: Minute, limit: 
 
   @schedule = Schedule(computers, closing, @schedule.bookings)
   @limit = limit
+}
+
+// Rehouses the computer's bookings in order of start, and takes it out of service. This returns
+// what became of each booking that it changed.
+pub fn Room.break_down(edit self, computer: Size) -> List<Outcome> fails Refusal {
+  if @schedule.computers.get(computer)?.is_in_service != true { fail Refusal.not_working }
+
+  var outcomes = List<Outcome>()
+  while @schedule.bookings.filter(it => it.computer == computer).min_by(it => it.start)
+      is some(next) {
+    outcomes += @rehouse(next)
+  }
+
+  @set_in_service(computer, false)
+  outcomes
+}
+
+fn Room.rehouse(edit self, booking: Booking) -> List<Outcome> {
+  if new_place(@schedule, booking, @now) is some(rehoused) {
+    bookings = @schedule.bookings.map(it => if it == booking { rehoused } else { it })
+    @schedule = Schedule(@schedule.computers, @schedule.closing, bookings) catch _ {
+      panic("a new place is always free")
+    }
+
+    return [Outcome { booking, fate: :rehoused(rehoused) }]
+  }
+
+  // Any extra time that would have followed goes with it.
+  visitor = booking.visitor
+  rest = @schedule.bookings.filter(it => it.visitor.id == visitor.id and it.start >= booking.start)
+  if @now < booking.start {
+    @schedule.remove_from(visitor.id, booking.start)
+    return rest.map(it => Outcome { booking: it, fate: :canceled })
+  }
+
+  minutes = minutes_owed(rest, @now)
+  queued = Fate.queued(minutes, @request_of(visitor.id) is not none)
+  @remove(visitor.id)
+  @line.insert(0, Waiter { visitor, minutes, joined: @now })
+  rest.map(it => Outcome { booking: it, fate: if it == booking { queued } else { :folded_in } })
+}
+
+// Nobody is moved back.
+pub fn Room.repair(edit self, computer: Size) fails Refusal {
+  if @schedule.computers.get(computer)?.is_in_service != false { fail Refusal.not_broken }
+  @set_in_service(computer, true)
+}
+
+fn Room.set_in_service(edit self, computer: Size, is_in_service: Bool) {
+  var computers = copy @schedule.computers
+  computers[computer].is_in_service = is_in_service
+  @rearrange(computers, @schedule.closing, @limit) catch _ { panic("nobody is stranded") }
 }
 
 // Moves the clock on, and returns what happened, in order. Time never goes back, so an earlier

@@ -119,6 +119,10 @@ pub fn Schedule.remove_visitor(edit self, visitor: Int) {
   @bookings.retain(booking => booking.visitor.id != visitor)
 }
 
+pub fn Schedule.remove_from(edit self, visitor: Int, start: Minute) {
+  @bookings.retain(booking => booking.visitor.id != visitor or booking.start < start)
+}
+
 pub fn Schedule.remove_ended(edit self, now: Minute) {
   @bookings.retain(booking => booking.end > now)
 }

@@ -2,7 +2,9 @@
 import time
 import ./delays { Delay, Gain }
 import ./extension { Extension, Obstacle, last_booking }
+import ./impact { Impact }
 import ./moves { Move }
+import ./rehousing { Outcome }
 import ./room { Refusal }
 import ./schedule { Booking, Conflict, Equipment, Schedule }
 import ./steps { TooLate }
@@ -120,6 +122,37 @@ pub fn was_moved(move: Move) -> Text {
   }
 }
 
+// A form says what would happen, and the log what did.
+pub type Tense = would | did
+
+fn Tense.verb(self, plain: Str, past: Str) -> Text {
+  if self == :would { "would {plain}" } else { past }
+}
+
+pub fn outcomes(impact: Impact, tense: Tense) -> List<Text> {
+  impact.outcomes.map(it => outcome(it, impact.front_turn, tense))
+}
+
+fn outcome(what: Outcome, front_turn: Booking?, tense: Tense) -> Text {
+  (was, name) = (what.booking, what.booking.visitor.name)
+  whole = "{possessive(was)} at {pc(was.computer)} {times(was)}"
+  match what.fate {
+    :rehoused(now) if now.start == was.start =>
+      "{whole} {tense.verb("move", "moved")} to {pc(now.computer)}."
+    :rehoused(now) => "{name} {tense.verb("get", "got")} {pc(now.computer)} {times(now)}, in place of the reservation at {clock(was.start)}."
+    :queued(minutes, had_request) => {
+      turn = front_turn.map(it => "a turn at {clock(it.start)} at {pc(it.computer)}")
+        else "no turn today"
+      lapse = if had_request { " {name}’s request {tense.verb("lapse", "lapsed")}." } else { "" }
+      "{name} {tense.verb("go", "went")} to the front of the line for {span(minutes)}, with {turn}.{lapse}"
+    }
+    :folded_in => "That {tense.verb("take", "took")} the place of {whole}."
+    :canceled => "{whole} {tense.verb("be", "was")} canceled."
+  }
+}
+
+fn times(booking: Booking) -> Text { "from {clock(booking.start)} to {clock(booking.end)}" }
+
 // This finishes a sentence such as "A longer one would…".
 pub fn obstacle(what: Obstacle, closing: Int) -> Text {
   match what {
@@ -158,6 +191,10 @@ pub fn not_granted(harm: Str) -> Text { "{overtaken(harm)} Nothing was granted."
 
 pub fn not_moved(harm: Str) -> Text { "{overtaken(harm)} Nobody was moved." }
 
+pub fn surprised(name: Str) -> Text {
+  "{overtaken("affect {name} in a way that wasn’t shown")} Nothing was changed."
+}
+
 pub fn beyond_limit(what: Delay) -> Text { "delay {what.waiter.visitor.name} beyond the limit" }
 
 pub fn unshown(what: Delay) -> Text {
@@ -182,6 +219,8 @@ pub table refusal(what: Refusal) -> Str {
   :already_asked     => "That person already has a request in the queue."
   :not_asked         => "That request is no longer in the queue."
   :closed            => "The room has closed for today."
+  :not_working       => "That computer is already out of order, or has been removed."
+  :not_broken        => "That computer is already working, or has been removed."
 }
 
 expect [0, 5, 720, 785, 1440].map(full_clock)

@@ -1,0 +1,46 @@
+// What it would do to everyone if a computer were put out of order, or back to work.
+import ./delays { Delay, Gain, delays_between, gains_between }
+import ./rehousing { Outcome }
+import ./room { Refusal, Room }
+import ./schedule { Booking, Visitor }
+
+// `front_turn` is the turn of someone who's sent to the front of the line.
+pub data Impact {
+  outcomes: List<Outcome> = [],
+  front_turn: Booking? = none,
+  gains: List<Gain> = [],
+  delays: List<Delay> = [],
+}
+
+pub fn of_breakdown(room: Room, computer: Size) -> Impact fails Refusal {
+  var after = copy room
+  outcomes = after.break_down(computer)
+  between(room, after, outcomes)
+}
+
+pub fn of_repair(room: Room, computer: Size) -> Impact fails Refusal {
+  var after = copy room
+  after.repair(computer)
+  between(room, after, [])
+}
+
+fn between(before: Room, after: Room, outcomes: [Outcome]) -> Impact {
+  (told, turns) = (before.turns(), after.turns())
+  newcomers = turns.size - told.size
+  Impact {
+    outcomes,
+    front_turn: if newcomers > 0 { turns[0] } else { none },
+    gains: gains_between(before.line, told, turns[newcomers..]),
+    delays: delays_between(before.line, told, turns[newcomers..]),
+  }
+}
+
+// The first person whom it would move, cancel or delay in some way that `shown` doesn't have.
+pub fn Impact.first_surprised(self, shown: Impact) -> Visitor? {
+  for outcome in @outcomes {
+    has_other_turn = outcome.fate is :queued(_, _) and @front_turn != shown.front_turn
+    if has_other_turn or not shown.outcomes.has(outcome) { return outcome.booking.visitor }
+  }
+
+  @delays.first_where(delay => not shown.delays.has(delay))?.waiter.visitor
+}

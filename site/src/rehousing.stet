@@ -1,0 +1,59 @@
+// Where a booking goes when its computer breaks.
+import ./forecast { SessionMinutes, extras, longest_session, shortest_session }
+import ./schedule { Booking, Minute, Schedule, are_apart, is_equipped }
+
+// Extra time is `folded_in` to the minutes that its person is `queued` for.
+pub type Fate =
+  | rehoused(Booking)
+  | queued(minutes: SessionMinutes, had_request: Bool)
+  | folded_in
+  | canceled
+
+pub data Outcome { booking: Booking, fate: Fate }
+
+// It keeps its times if it can. Only a reservation may begin later, and then as soon as it can.
+pub fn new_place(schedule: Schedule, booking: Booking, now: Minute) -> Booking? {
+  length = booking.end - booking.start
+  latest = if may_be_postponed(schedule, booking, now) {
+    schedule.closing - length
+  } else {
+    booking.start
+  }
+
+  for start in booking.start..=latest {
+    if elsewhere(schedule, Booking { ..booking, start, end: start + length }) is some(found) {
+      return found
+    }
+  }
+
+  none
+}
+
+// A reservation that's yet to begin is its person's only booking, so it can't pass another of
+// theirs.
+fn may_be_postponed(schedule: Schedule, booking: Booking, now: Minute) -> Bool {
+  booking.kind == :reservation
+    and now < booking.start
+    and schedule.bookings.all(it => it == booking or it.visitor.id != booking.visitor.id)
+}
+
+// The booking at the plainest other computer that suits it and is free, lowest number first.
+fn elsewhere(schedule: Schedule, booking: Booking) -> Booking? {
+  var best: Booking? = none
+  for index, computer in schedule.computers {
+    there = Booking { ..booking, computer: index }
+    if index == booking.computer or not is_equipped(schedule.computers, there) { continue }
+    if best is some(rival) and extras(schedule.computers[rival.computer]) <= extras(computer) {
+      continue
+    }
+
+    if schedule.bookings.all(other => are_apart(other, there)) { best = there }
+  }
+
+  best
+}
+
+// How long someone waits in the line for, in place of these bookings.
+pub fn minutes_owed(bookings: [Booking], now: Minute) -> SessionMinutes {
+  bookings.sum(it => Int(it.end) - max(it.start, now)).clamp(shortest_session, longest_session)
+}

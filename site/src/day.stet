@@ -79,6 +79,7 @@ pub fn Day.apply(edit self, command: Command) -> Text fails Problem {
   sentences = carry_out(edit room, command) catch failure {
     message = match failure {
       Refusal(refusal) => words.refusal(refusal)
+      Conflict(:unsuited(booking)) if command is :rearrange(_, _, _) => words.stranded(booking)
       Conflict(conflict) => words.conflict(conflict)
       Obstacle(obstacle) => "That would {words.obstacle(obstacle, room.schedule.closing)}."
       OverLimit(over) => words.not_granted(words.beyond_limit(over.delay))

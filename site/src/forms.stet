@@ -3,6 +3,7 @@ import ./desk
 import ./help { Help }
 import ./move_form { MoveForm }
 import ./request_form { RequestForm }
+import ./service_forms { BreakdownForm, RepairForm }
 import ./settings_form { SettingsForm }
 import ./visitor_forms { JoinForm, ReserveForm }
 
@@ -11,6 +12,8 @@ pub type Form =
   | join
   | reserve
   | move(visitor: Int, start: Int)
+  | breakdown(computer: Size)
+  | repair(computer: Size)
   | settings
   | help
 
@@ -20,7 +23,7 @@ pub fn can_open(form: Form) -> Bool {
   match form {
     :request(_) => not desk.room.sessions_that_may_ask().is_empty()
     :join | :reserve => not desk.room.is_closed()
-    :move(_, _) | :settings | :help => true
+    :move(_, _) | :breakdown(_) | :repair(_) | :settings | :help => true
   }
 }
 
@@ -36,6 +39,8 @@ pub view OpenForm() {
     some(:join) => <JoinForm on.close={close()}/>
     some(:reserve) => <ReserveForm on.close={close()}/>
     some(:move(visitor, start)) => <MoveForm visitor={visitor} start={start} on.close={close()}/>
+    some(:breakdown(computer)) => <BreakdownForm computer={computer} on.close={close()}/>
+    some(:repair(computer)) => <RepairForm computer={computer} on.close={close()}/>
     some(:settings) => <SettingsForm on.close={close()}/>
     some(:help) => <Help on.close={close()}/>
     none => {}

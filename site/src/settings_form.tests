@@ -33,12 +33,16 @@ test "settings that would strand someone are refused, and the form stays open to
   tab.click("Room settings")
   tab.click("PC 5: Adjustable desk")
   tab.click("Save")
-  expect tab.is_visible("Harold needs the adjustable desk, and PC 5 can’t offer that.")
+  expect tab.is_visible(
+    "Harold needs the adjustable desk, and PC 5 can’t offer that. In the room, click Harold and choose “Move…”, or click PC 5 and choose “Out of order…”."
+  )
   tab.click("PC 5: Adjustable desk")
   expect tab.count(css("dialog .alert")) == 0
   tab.click("PC 6: Working")
   tab.click("Save")
-  expect tab.is_visible("Jun is booked at PC 6, so it has to stay in use.")
+  expect tab.is_visible(
+    "Jun is booked at PC 6, so it has to stay in use. In the room, click Jun and choose “Move…”, or click PC 6 and choose “Out of order…”."
+  )
   tab.click("PC 6: Working")
   tab.type("Closing time", "16:30")
   tab.click("Save")

@@ -10,18 +10,23 @@ ul { list-style: none; margin: 0; padding: 0 }
 
 .computers { padding-top: var(--axis-height); border-right: 1px solid var(--border) }
 
-.computers li {
+.computers li { height: var(--lane-height); margin: 0; border-top: 1px solid var(--border) }
+
+.lane {
   display: flex;
   align-items: center;
+  justify-content: start;
   gap: 0.4rem;
-  height: var(--lane-height);
-  margin: 0;
-  padding-right: 0.6rem;
-  border-top: 1px solid var(--border);
+  width: 100%;
+  height: 100%;
+  padding: 0 0.6rem 0 0;
   white-space: nowrap;
 }
 
-.computers .out-of-service {
+.lane b { text-decoration: underline dotted var(--muted-foreground); text-underline-offset: 0.25em }
+.lane:hover b { text-decoration-style: solid }
+
+.out-of-service .lane {
   flex-direction: column;
   align-items: start;
   justify-content: center;

@@ -4,6 +4,7 @@ import ./chart { Axis, Block, Role }
 import ./desk
 import ./equipment_icons { EquipmentIcons }
 import ./forms
+import ./impact
 import ./preview
 import ./schedule { Computer, Equipment }
 import ./words { clock, pc, span }
@@ -37,14 +38,33 @@ pub view Timeline() {
   </ul>
 }
 
-view LaneLabel(index: Int, computer: Computer) {
-  <li class.out-of-service={not computer.is_in_service}>
-    <b>{pc(index)}</b>
-    if computer.is_in_service {
-      <span><EquipmentIcons equipment={computer.equipment}/></span>
+view LaneLabel(index: Size, computer: Computer) {
+  // That takes just one click, unless someone would be put off.
+  fn repair() {
+    shown = impact.of_repair(desk.room, index) catch _ { return }
+    if shown.delays.is_empty() {
+      desk.run(:repair(index, shown))
     } else {
-      <small>"Out of order"</small>
+      forms.open(:repair(index))
     }
+  }
+
+  <li class.out-of-service={not computer.is_in_service}>
+    <menus.Menu class="lane plain">
+      view label() {
+        <b>{pc(index)}</b>
+        if computer.is_in_service {
+          <span><EquipmentIcons equipment={computer.equipment}/></span>
+        } else {
+          <small>"Out of order"</small>
+        }
+      }
+      if computer.is_in_service {
+        <menus.MenuItem on.click={forms.open(:breakdown(index))}>"Out of order…"</menus.MenuItem>
+      } else {
+        <menus.MenuItem on.click={repair()}>"Working again"</menus.MenuItem>
+      }
+    </menus.Menu>
   </li>
 }
 

@@ -184,6 +184,11 @@ pub fn conflict(what: Conflict) -> Text {
   }
 }
 
+// Room settings move nobody, so this points to what does.
+pub fn stranded(what: Booking) -> Text {
+  "{conflict(:unsuited(what))} In the room, click {what.visitor.name} and choose “Move…”, or click {pc(what.computer)} and choose “Out of order…”."
+}
+
 // The page offers nothing that it expects to be refused, so what it showed was out of date.
 fn overtaken(harm: Str) -> Text { "The room has just changed, and that would now {harm}." }
 

@@ -1,0 +1,59 @@
+// The forms that put a computer out of order, and back to work.
+import ./day { Command }
+import ./desk
+import ./form_parts { CommandDialog }
+import ./impact { Impact }
+import ./words { pc }
+
+pub view BreakdownForm(computer: Size, on.close) {
+  live shown: Impact? = impact.of_breakdown(desk.room, computer) catch _ { none }
+
+  <CommandDialog
+    title="Put {pc(computer)} out of order"
+    action_label="Put out of order"
+    is_risky={true}
+    keeps_refusal={true}
+    command={@shown.map(it => Command.break_down(computer, it))}
+    on.close={on.close()}
+  >
+    match @shown {
+      some(it) => <Consequences impact={it}/>
+      none => <p class="alert warning" role="status">{words.refusal(:not_working)}</p>
+    }
+  </CommandDialog>
+}
+
+// One more computer can put someone off, by letting those ahead of them take other gaps.
+pub view RepairForm(computer: Size, on.close) {
+  live shown: Impact? = impact.of_repair(desk.room, computer) catch _ { none }
+
+  <CommandDialog
+    title="Put {pc(computer)} back to work"
+    action_label="Put back to work"
+    keeps_refusal={true}
+    command={@shown.map(it => Command.repair(computer, it))}
+    on.close={on.close()}
+  >
+    match @shown {
+      some(it) => <Consequences impact={it}/>
+      none => <p class="alert warning" role="status">{words.refusal(:not_broken)}</p>
+    }
+  </CommandDialog>
+}
+
+view Consequences(impact: Impact) {
+  <div class="impact" role="status" tabindex="0">
+    <ul>
+      for index, text in words.outcomes(impact, :would) key index { <li>{text}</li> }
+      if impact.outcomes.is_empty() { <li>"No booking would change."</li> }
+      for delay in impact.delays key delay.waiter.visitor.id {
+        <li class="delay">{words.would_be_put_off(delay)}</li>
+      }
+      if impact.delays.is_empty() { <li>"Nobody who’s in the line would wait longer."</li> }
+      for gain in impact.gains key gain.waiter.visitor.id {
+        <li class="gain">{words.gain(gain)}</li>
+      }
+    </ul>
+  </div>
+  if not impact.delays.is_empty() { <small>"This isn’t counted toward the delay limit."</small> }
+}

@@ -54,6 +54,7 @@ ul { list-style: none; margin: 0; padding: 0 }
 .tick { border-left: 1px dotted var(--border); color: var(--muted-foreground); font-size: 0.75rem }
 .tick.hour { border-left-style: solid; color: var(--foreground); font-weight: 600 }
 .tick span { position: absolute; top: -1.4rem; translate: -50% }
+.tick .cut { opacity: 0 }
 
 .closed {
   right: 0;

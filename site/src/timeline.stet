@@ -1,4 +1,5 @@
 // The room from now until closing, with a lane for each computer.
+import browser
 import widgets/menus
 import ./chart { Axis, Block, Role }
 import ./desk
@@ -71,11 +72,26 @@ view LaneLabel(index: Size, computer: Computer) {
 view Markings(axis: Axis) {
   for minute in axis.ticks() {
     <div class="tick" class.hour={minute % 60 == 0} style.left="{axis.percent(minute)}%">
-      <span>{clock(minute)}</span>
+      <TickLabel minute={minute}/>
     </div>
   }
   <div class="closed" style.left="{axis.percent(desk.room.schedule.closing)}%">"Closed"</div>
   <div class="now" style.left="{axis.percent(desk.room.now)}%"></div>
+}
+
+// The edge of the scroller can fall anywhere, and half of a time would be misread.
+view TickLabel(minute: Int) {
+  var is_cut = false
+
+  fn watch(label: HTMLElement) {
+    IntersectionObserver(
+      entries => @is_cut = (entries.last()?.intersection_ratio else 1.0) < 0.99,
+      root: label.closest(".scroller"),
+      threshold: 0.99,
+    ).observe(label)
+  }
+
+  <span class.cut={@is_cut} on.mount={watch(element)}>{clock(minute)}</span>
 }
 
 view BlockView(block: Block, axis: Axis) {

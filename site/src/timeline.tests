@@ -1,4 +1,4 @@
-import test_tabs { BrowserTab, css, open_tab }
+import test_tabs { BrowserTab, css, open_tab, wait }
 import ./reading { askers, has_block }
 
 with test_tabs
@@ -69,4 +69,28 @@ test "the present and closing time are marked where the axis has them" {
     < 1.0
   expect (tab.bounding_box(css(".closed")).x - tab.bounding_box(css(".tick", text: "6:00")).x).abs()
     < 1.0
+}
+
+// The labels that are drawn, each of which has to be wholly inside the part that's scrolled to.
+fn whole_labels(tab: BrowserTab) -> List<Text> {
+  wait(1s)
+  (frame, drawn) = (tab.bounding_box(css(".scroller")), css(".tick span:not(.cut)"))
+  for label in tab.bounding_boxes(drawn) {
+    expect frame.x <= label.x + 0.5 and label.x + label.width <= frame.x + frame.width + 0.5
+  }
+
+  tab.texts(drawn)
+}
+
+test "no label is cut off, at any width or however far it's scrolled" {
+  tab = open_tab("/")
+  tab.set_reduced_motion(true)
+  tab.resize(1366, 768)
+  expect whole_labels(tab) == ["3:15", "3:30", "3:45", "4:00", "4:15", "4:30", "4:45"]
+  tab.scroll_by(css(".scroller"), 35.0, 0.0)
+  expect whole_labels(tab) == ["3:30", "3:45", "4:00", "4:15", "4:30", "4:45", "5:00"]
+  for width in 1030..1500 by 70 {
+    tab.resize(width, 768)
+    expect whole_labels(tab).size >= 5
+  }
 }

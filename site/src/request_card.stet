@@ -8,7 +8,7 @@ import ./equipment_icons { EquipmentIcons }
 import ./preview
 import ./queue
 import ./room { Request }
-import ./words { clock, pc, span }
+import ./words { span }
 
 // A request lapses with its session, so one that's this near the end is flagged.
 const urgent_minutes = 5
@@ -41,7 +41,7 @@ view Heading(request: Request) {
     if words.booking_of(desk.room.schedule, request.visitor.id) is some(booking) {
       left = booking.end - desk.room.now
       <small class="where" class.urgent={left <= urgent_minutes}>
-        "{pc(booking.computer)} until {clock(booking.end)} · {span(left)} left"
+        "{words.whereabouts(desk.room.schedule, request.visitor.id)} · {span(left)} left"
       </small>
     }
     if not request.reason.is_empty() { <q>{request.reason}</q> }

@@ -71,3 +71,23 @@ test "the button for all of the advice names someone whom no one card would dela
   tab.click("Answer all 2 as advised")
   expect tab.texts(css(".allowance")) == ["10 of 10 min"]
 }
+
+test "the heading has where someone is now, and where they're still to move to" {
+  tab = open_tab("/")
+  tab.click("Grant 20 min to Maya")
+  tab.click("New request")
+  tab.type("Who", "Maya, at PC 1 until 3:25")
+  tab.click("Add to the queue")
+  heading = css("[aria-label='Maya’s request'] .where")
+  expect tab.texts(heading) == ["PC 1 until 3:25, then PC 4 until 3:45 · 25 min left"]
+
+  // If she takes that seat now, there's no move to come.
+  tab.click("Maya is at PC 1, to 3:25")
+  tab.click("Move…")
+  tab.click("Swap with Dev at PC 4")
+  tab.click("Move")
+  expect tab.texts(heading) == ["PC 4 until 3:45 · 25 min left"]
+  tab.click("Undo")
+  tab.click("+5 min")
+  expect tab.texts(heading) == ["PC 4 until 3:45 · 20 min left"]
+}

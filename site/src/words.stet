@@ -57,6 +57,18 @@ pub fn booking_of(schedule: Schedule, visitor: Int) -> Booking? {
   schedule.bookings[try last_booking(schedule.bookings, visitor)]
 }
 
+// Where someone is now, and each computer that they're still to move to.
+pub fn whereabouts(schedule: Schedule, visitor: Int) -> Text {
+  theirs = schedule.bookings.filter(it => it.visitor.id == visitor)
+  var stays = List<Text>()
+  for index, it in theirs {
+    if theirs.get(index + 1)?.computer == it.computer { continue }
+    stays.push("{pc(it.computer)} until {clock(it.end)}")
+  }
+
+  stays.join(", then ")
+}
+
 pub fn booking(what: Booking, now: Int) -> Text {
   (place, end) = (pc(what.computer), clock(what.end))
   if what.start <= now { return "{what.visitor.name} has {place} until {end}." }

@@ -7,6 +7,7 @@ import ./trial { verdict_on }
 import ./words { span }
 
 const most_solutions = 3
+pub const most_named = 5
 
 pub data Briefing {
   request: Request,
@@ -66,9 +67,12 @@ pub fn Briefing.harmless_words(self, room: Room) -> Text {
   "{length} at {words.pc(booking.computer)}"
 }
 
-// What happens beyond the longest harmless extension.
-pub fn Briefing.longer_words(self, room: Room) -> Text {
-  delayed = @staying.at_risk.map(it => "{it.visitor.name} (from {span(it.minutes)})").join(", ")
+// What happens beyond the longest harmless extension. Those who'd be delayed soonest come first.
+pub fn Briefing.longer_words(self, room: Room, names_all: Bool = false) -> Text {
+  at_risk = @staying.at_risk
+  named = if names_all { at_risk.size } else { min(at_risk.size, most_named) }
+  names = at_risk[..named].map(it => "{it.visitor.name} (from {span(it.minutes)})").join(", ")
+  delayed = if named < at_risk.size { "{names} and {at_risk.size - named} more" } else { names }
   if @staying.obstacle is not some(obstacle) {
     if delayed.is_empty() { return "{span(longest_extension)} is the most at one time." }
     return "Would delay {delayed}."

@@ -31,6 +31,7 @@ q { width: 100%; color: var(--muted-foreground); font-family: var(--font-heading
 dl { display: grid; grid-template-columns: auto minmax(0, 1fr); gap: 0.2rem 0.8rem; margin: 0; line-height: 1.35 }
 dt, dd { margin: 0; font-size: 0.875rem }
 dt { color: var(--muted-foreground); font-weight: 400 }
+dd .link { font-size: inherit }
 .harmless, .advice { font-weight: 600 }
 .good { color: var(--harmless); font-weight: 600 }
 

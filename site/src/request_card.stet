@@ -1,5 +1,5 @@
 // One request, with what it would do and the buttons that answer it.
-import ./briefing { Briefing }
+import ./briefing { Briefing, most_named }
 import ./chooser { Chooser }
 import ./desk
 import ./extension { Extension }
@@ -49,13 +49,23 @@ view Heading(request: Request) {
 }
 
 view Facts(briefing: Briefing) {
+  var names_all = false
+
   <dl>
     <dt>"Longest harmless"</dt>
     <dd class="harmless" class.good={briefing.staying.longest_harmless > 0}>
       {briefing.harmless_words(desk.room)}
     </dd>
     <dt>"Any longer"</dt>
-    <dd>{briefing.longer_words(desk.room)}</dd>
+    <dd>
+      {briefing.longer_words(desk.room, names_all: @names_all)}
+      if briefing.staying.at_risk.size > most_named {
+        " "
+        <button class="link" aria-expanded={@names_all} on.click={@names_all = not @names_all}>
+          if @names_all { "Show fewer" } else { "Show all {briefing.staying.at_risk.size}" }
+        </button>
+      }
+    </dd>
     <dt>"Changing seats"</dt>
     <dd class.good={not briefing.is_harmless() and not briefing.solutions.is_empty()}>
       {briefing.seats_words(desk.room)}

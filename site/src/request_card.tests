@@ -2,7 +2,9 @@ import json
 import test_tabs { css, open_tab }
 import ./day { Day }
 import ./reading { askers, facts, has_block }
-import ./samples { both_asking }
+import ./room { Room }
+import ./samples { both_asking, plain_pc }
+import ./schedule { Equipment }
 
 with test_tabs
 
@@ -90,4 +92,30 @@ test "the heading has where someone is now, and where they're still to move to" 
   tab.click("Undo")
   tab.click("+5 min")
   expect tab.texts(heading) == ["PC 4 until 3:45 · 20 min left"]
+}
+
+// Ann's computer is the first to come free, and another does every two minutes. Each person in the
+// line is delayed two minutes after the one ahead.
+fn ann_delays(count: Size) -> Day {
+  var room = Room(List.filled(count, plain_pc), 1200, 10, 480)
+  for pc in 0..count {
+    room.book(if pc == 0 { "Ann" } else { "Al" }, Equipment {}, pc, 480, 500 + 2 * pc)
+  }
+
+  for place in 1..=count { room.join_line("W{place}", Equipment {}, 240) }
+  room.ask(1, 30, "")
+  Day { room }
+}
+
+test "“Any longer” names the five who'd be delayed soonest, and opens the rest" {
+  five = "Would delay W1 (from 1 min), W2 (from 3 min), W3 (from 5 min), W4 (from 7 min), W5 (from 9 min)"
+  tab = open_tab("/")
+  tab.store(:local, "practice", json.encode(ann_delays(5)))
+  expect facts(tab, "Ann")[1] == "{five}."
+  tab.store(:local, "practice", json.encode(ann_delays(7)))
+  expect facts(tab, "Ann")[1] == "{five} and 2 more. Show all 7"
+  tab.click("Show all 7")
+  expect facts(tab, "Ann")[1] == "{five}, W6 (from 11 min), W7 (from 13 min). Show fewer"
+  tab.click("Show fewer")
+  expect facts(tab, "Ann")[1] == "{five} and 2 more. Show all 7"
 }

@@ -108,6 +108,36 @@ pub fn to_decline(room: Room, advice: [Extension]) -> List<Visitor> {
     .filter(visitor => advice.all(it => it.visitor != visitor.id))
 }
 
+// Whose advice, alone or with others', kept it from recommending these extensions.
+pub fn in_the_way(room: Room, advice: [Extension], passed_over: [Extension]) -> List<Visitor> {
+  causes = passed_over.flat_map(extension => advice_against(room, advice, extension))
+  room.requests.map(it => it.visitor).filter(visitor => causes.any(it => it.visitor == visitor.id))
+}
+
+// The earlier advice that rules an extension out, or else on top of which it would add to the wait.
+fn advice_against(room: Room, advice: [Extension], extension: Extension) -> List<Extension> {
+  order = by_priority(room).map(request => request.visitor.id)
+  ahead = order[..order.find(extension.visitor) else 0]
+  earlier = advice.filter(it => ahead.has(it.visitor))
+  ruling_out = needed_for(earlier, part => {
+    moves_anyone_twice(part, extension) or not is_allowed(room, part + [extension])
+  })
+
+  if not ruling_out.is_empty() { return ruling_out }
+  needed_for(earlier, part => not adds_no_delay(room, part, extension))
+}
+
+// The extensions in each part that has an effect, and has no smaller part that does.
+fn needed_for(extensions: [Extension], has_effect: fn([Extension]) -> Bool) -> List<Extension> {
+  var least = List<List<Extension>>()
+  for part in parts_of(extensions) {
+    if least.any(smaller => smaller.all(it => part.has(it))) { continue }
+    if has_effect(part) { least.push(part) }
+  }
+
+  least.flat_map(part => part)
+}
+
 // Requests go in the order that they were made, except that the harmless ones go first. Otherwise
 // someone could be put out of their own seat to make room for a request that's hard to fit.
 fn by_priority(room: Room) -> List<Request> {
@@ -206,7 +236,7 @@ fn is_allowed(room: Room, extensions: [Extension]) -> Bool {
   verdict_on(room, extensions) is some(:harmless | :within_limit)
 }
 
-// Every way to choose some of the extensions, in their order.
+// Every way to choose some of the extensions, in their order. Each comes after its own parts.
 fn parts_of(extensions: [Extension]) -> List<List<Extension>> {
   claim every chosen: List<Extension> { result.has(extensions.filter(it => chosen.has(it))) }
   claim every part in result {

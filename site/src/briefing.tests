@@ -1,5 +1,6 @@
 import ./advice { recommend }
 import ./extension { ExtraMinutes }
+import ./room { Limit }
 import ./samples { plain_pc, scanner, scanner_pc }
 import ./schedule { Equipment, Minute }
 
@@ -67,15 +68,52 @@ fn bo_asks_second(minutes: ExtraMinutes) -> List<Text> {
 }
 
 test "a move that's advised isn't said to be needless" {
-  expect bo_asks_second(10) == [
-    "Only to leave room for the other requests.",
-    "Grant all 10 min, if Bo moves to PC 3 at 12:20.",
-  ]
+  expect bo_asks_second(10)
+    == ["Only to leave room for Ann’s request.", "Grant all 10 min, if Bo moves to PC 3 at 12:20."]
 }
 
 test "a move isn't said to help someone who could have longer where they are" {
   expect bo_asks_second(30) == [
-    "Wouldn’t solve it, but leaves room for the other requests.",
+    "Wouldn’t solve it, but leaves room for Ann’s request.",
     "Shorten to 10 min, if Bo moves to PC 3 at 12:20.",
   ]
+}
+
+// Ann, Bo and Cy each want 10 minutes more, and have someone waiting for their scanner. This gives
+// the advice for each, with that many computers to spare.
+fn three_ask(spare: Size, limit: Limit) -> List<Text> {
+  var room = Room(List.filled(3, scanner_pc) + List.filled(spare, plain_pc), 300, limit, 0)
+  for pc, name in ["Ann", "Bo", "Cy"] {
+    room.book(name, nothing, pc, 0, 20)
+    room.ask(pc + 1, 10, "")
+  }
+
+  for _ in 0..3 { room.join_line("Di", scanner, 30) }
+  briefings(room, recommend(room)).map(it => it.advice_words(room))
+}
+
+test "whatever is advised in place of a solution, the card says whose request has that" {
+  expect three_ask(1, 10) == [
+    "Grant all 10 min, if Ann moves to PC 4 at 12:20.",
+    "Grant all 10 min without changing seats, to leave room for Ann’s request.",
+    "Grant all 10 min without changing seats, to leave room for Ann’s request.",
+  ]
+  expect three_ask(1, 4)[1] == "Shorten to 4 min, to leave room for Ann’s request."
+  expect three_ask(2, 0)[1..] == [
+    "Grant all 10 min, if Bo moves to PC 5 at 12:20, to leave room for Ann’s request.",
+    "Decline, to leave room for Ann’s and Bo’s requests.",
+  ]
+}
+
+test "requests that are only in the way together are all named, and no other is" {
+  // Di can have any one of the three scanners.
+  var room = Room([plain_pc] + List.filled(3, scanner_pc), 300, 0, 0)
+  for pc, name in ["Al", "Ann", "Bo", "Cy"] {
+    room.book(name, if pc == 0 { nothing } else { scanner }, pc, 0, 20)
+    room.ask(pc + 1, 10, "")
+  }
+
+  room.join_line("Di", scanner, 30)
+  expect briefings(room, recommend(room))[3].advice_words(room)
+    == "Decline, to leave room for Ann’s and Bo’s requests."
 }

@@ -4,7 +4,7 @@ import random
 import ./advice { recommend, to_decline }
 import ./briefing { briefings }
 import ./day { Command, Day }
-import ./extension { Extension }
+import ./extension { Extension, Seating }
 import ./outlook { outlook }
 import ./real_desk { at }
 import ./room { Room }
@@ -202,10 +202,27 @@ test "what a card says of changing seats is so, and agrees with its advice" (see
         expect staying != 0 and not is_solved
       }
 
-      if said.ends_with("for the other requests.") { expect room.requests.size > 1 }
+      if said.contains(" room for ") { expect room.requests.size > 1 }
     } else if not is_solved or is_harmless {
       expect said == if is_harmless { "Not needed." } else { "Wouldn’t solve it." }
     }
+  }
+}
+
+test "a card says whose advice is in the way just if its solution is passed over" (seed: u32) {
+  var room = busy_room(seed)
+  room.rearrange(room.schedule.computers + [Computer {}], room.schedule.closing, seed % 2 * 10)
+  advice = recommend(room)
+  for card in briefings(room, advice) {
+    said = "{card.seats_words(room)} {card.advice_words(room)}"
+    expect said.contains(" room for Seated’s") != card.yields_to.is_empty()
+    expect not card.yields_to.has(card.request.visitor)
+    expect card.yields_to.all(visitor => advice.any(it => it.visitor == visitor.id))
+
+    seatings: List<Seating> = [:stay] + card.solutions
+    solution =
+      seatings.map(it => card.request.in_full(it)).first_where(it => model_cost(room, it) == 0)
+    if solution is some(it) { expect card.yields_to.is_empty() == (card.advised == it) }
   }
 }
 

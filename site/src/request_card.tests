@@ -23,7 +23,7 @@ test "each request shows what's harmless, who'd be delayed, and whether seats so
     "10 min at PC 3",
     "Would run into Grace’s reservation at 3:40.",
     "Solves it: Walter moves to PC 4 at 3:30.",
-    "Shorten to 10 min, to leave room for the other requests.",
+    "Shorten to 10 min, to leave room for Maya’s request.",
   ]
 
   // From 14 minutes on, Luis takes the adjustable desk at 3:45, which Edith is waiting for.

@@ -40,7 +40,7 @@ test "nobody is advised more once a waiter's limit is used up" {
   tab.click("Add to the queue")
 
   // She could move to PC 4, but Maya asked first.
-  expect facts(tab, "Priya").last() == "Decline, to leave room for the other requests."
+  expect facts(tab, "Priya").last() == "Decline, to leave room for Maya’s request."
   tab.click("Grant 20 min to Maya")
   expect facts(tab, "Priya").last() == "Decline, to keep everyone within the limit."
 }

@@ -42,3 +42,14 @@ test "no way of clicking around breaks the page" {
   tab = open_tab("/")
   tab.run_random_steps(100)
 }
+
+test "the help explains moves, the suggestion and breakdowns" {
+  tab = open_tab("/")
+  tab.resize(1366, 600)
+  tab.click("How it works")
+  expect tab.bounding_box(css("dialog h2")).y > 0.0
+  expect tab.texts(css("dialog summary"))
+    == ["Moving someone", "The suggested move", "When a computer breaks"]
+  tab.click("When a computer breaks")
+  expect tab.has_text(css("dialog"), "“Working again”, which moves nobody back.")
+}

@@ -7,3 +7,7 @@ i { flex: none; width: 1.2rem; height: 0.7rem; border-radius: 2px; background: v
 .within { background: var(--within-limit-fill) }
 .over { background: var(--over-limit-fill) }
 footer { text-align: end }
+.topics { display: grid; gap: 0.3rem }
+.topics details { margin: 0; padding-block: 0 }
+.topics details p { margin-block: 0.3rem }
+h2 { outline: none }

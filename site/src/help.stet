@@ -18,7 +18,8 @@ pub const keys: List<shortcuts.Command<Shortcut>> = [
 pub view Help(on.close) {
   <dialog.Dialog class="help" aria-label="How it works" on.close={on.close()}>
     <div class="stack">
-      <h2>"How it works"</h2>
+      // With the focus on Close, a short window would open scrolled past the beginning.
+      <h2 autofocus tabindex="-1">"How it works"</h2>
       <p>
         "Each request has a ruler with a notch for every minute. Slide it to see who would wait."
       </p>
@@ -26,7 +27,7 @@ pub view Help(on.close) {
         <li><i class="harmless"></i>"Harmless: nobody in the line sits down any later."</li>
         <li>
           <i class="within"></i>
-          "Someone waits longer, but by {span(desk.room.limit)} at most, counting earlier extensions."
+          "Someone waits longer, but by {span(desk.room.limit)} at most, counting earlier extensions and moves."
         </li>
         <li><i class="over"></i>"Over that limit. It’s never advised, but you may grant it."</li>
         <li><i></i>"Into a reservation or past closing. It can’t be granted."</li>
@@ -35,8 +36,51 @@ pub view Help(on.close) {
         "Sessions end and the line is seated as the clock moves, and a request that isn’t answered "
         "in time lapses. If someone leaves early or doesn’t turn up, click them in the room."
       </p>
+      <MovesAndBreakdowns/>
       <shortcuts.Sheet commands={keys}/>
-      <footer><button autofocus class="primary" on.click={on.close()}>"Close"</button></footer>
+      <footer><button class="primary" on.click={on.close()}>"Close"</button></footer>
     </div>
   </dialog.Dialog>
+}
+
+view MovesAndBreakdowns() {
+  <div class="topics">
+    <details name="topic">
+      <summary>"Moving someone"</summary>
+      <p>
+        "Click a session, a reservation or extra time in the room, and choose “Move…”. Only that "
+        "booking’s computer changes, and its person keeps their request. You’re offered each computer "
+        "that suits them and is free, and each swap that works for both people, with everyone whose "
+        "turn would change. Any delay is counted, as a grant’s is. To pass the limit or cost someone "
+        "their turn, you have to choose “Move anyway”."
+      </p>
+    </details>
+    <details name="topic">
+      <summary>"The suggested move"</summary>
+      <p>
+        "Above the line is the one move or swap that saves the most waiting, if that’s at least 10 "
+        "minutes and nobody’s turn gets later. Having no turn counts as waiting until closing. A tie "
+        "goes to the fewest people leaving their seats, then the plainest computer, then the lowest "
+        "numbers. Point at it to preview it, and click to make it. It never happens by itself."
+      </p>
+    </details>
+    <details name="topic">
+      <summary>"When a computer breaks"</summary>
+      <p>
+        "Click its name and choose “Out of order…”. Each of its bookings, earliest first, keeps its "
+        "times at the plainest computer that suits and is free. If there’s none, someone seated goes "
+        "to the front of the line for the minutes that they had left, from 10 to 240, and their "
+        "request lapses. A reservation gets the earliest later start that fits today, or is canceled. "
+        "Extra time is canceled from that point on."
+      </p>
+      <p>
+        "You see all of that before you confirm, and it isn’t counted as delay. Once it’s mended, "
+        "click its name and choose “Working again”, which moves nobody back."
+      </p>
+    </details>
+    <p>
+      "Each of those is logged, and is one step of Undo. If the room has just changed, so that a click "
+      "would delay, move or cancel anyone in a way that you weren’t shown, it’s refused."
+    </p>
+  </div>
 }

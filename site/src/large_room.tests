@@ -41,6 +41,26 @@ test "a large, crowded room is drawn in full, and its advice keeps the limit" wi
   expect tab.count(css(".request")) == 0 and tab.count(css(".allowance.over")) == 0
 }
 
+test "it has a suggestion, and anyone in it can be moved or rehoused" with test_tabs {
+  set_time_limit(120s)
+  tab = open_tab("/")
+  tab.store(:local, "practice", json.encode(Day { room: large_room() }))
+  tab.hover(css(".suggestion"))
+  tab.click("Make this move")
+  expect tab.count(css(".request")) == 8 and tab.count(css(".block")) == 24 + 12 + 30
+  expect tab.texts(css(".allowance")).all(it => it == "0 of 10 min")
+  tab.click("Undo")
+
+  tab.click("Seated 0 is at PC 1, to 3:05")
+  tab.click("Move…")
+  expect tab.count(css(".choice")) == 23
+  tab.click("Cancel")
+  tab.click(css(".computers li:first-child .lane"))
+  tab.click("Out of order…")
+  tab.click("Put out of order")
+  expect tab.texts(css(".who b"))[0] == "Seated 0" and tab.count(css(".block")) == 24 + 12 + 30
+}
+
 test "on the real desk, its settings name the whole line, and can be undone until it's too late"
     with test_tabs, DeviceClock = FakeDevice() {
   set_time_limit(120s)

@@ -1,15 +1,16 @@
 // A day at the desk: the room, the things that a librarian does to it, and a log of what happened.
 import json { Json }
 import ./advice { recommend, to_decline }
-import ./delays { Delay }
+import ./delays { Delay, shows_each_delay }
 import ./extension { Extension, ExtraMinutes, Obstacle, extend_all }
 import ./forecast { SessionMinutes, forecast }
 import ./impact { Impact }
-import ./moves { Move }
+import ./moves { Move, moved }
 import ./offers { try_move }
 import ./promises { advanced, counts_change_no_turn, keeps_promises, seating_keeps_promises }
 import ./quotes { delays_from_settings }
-import ./room { Happening, Limit, OverLimit, Refusal, Room }
+import ./rehousing { is_in_place_of }
+import ./room { Happening, Limit, OverLimit, Refusal, Room, keeps_the_line }
 import ./schedule { Computer, Conflict, Equipment, Minute, Visitor }
 import ./trial { delays_from, delays_only, first_unshown }
 import ./words { clock, pc, span }
@@ -51,7 +52,17 @@ pub fn Day.apply(edit self, command: Command) -> Text fails Problem {
       and if succeeds { is_answered(before, [extension], [], @room) }
   }
 
-  // No grant makes anyone wait longer, except as the librarian was shown.
+  // A move is made just if the room allows it. Then everyone keeps their request.
+  claim if command is :move(move, shown) { succeeds == may_move(before, move, shown, []) }
+  claim if command is :move_anyway(move, shown) { succeeds == may_move(before, move, shown, shown) }
+  claim if succeeds and command is :move(move, _) | :move_anyway(move, _) {
+    is_moved(before, move, @room)
+  }
+
+  // A breakdown loses nobody, and changes no booking, except as the librarian was shown.
+  claim if succeeds and command is :break_down(_, shown) { is_rehoused(before, @room, shown) }
+
+  // No grant or move makes anyone wait longer, except as the librarian was shown.
   claim if succeeds { was_shown(before, command) }
 
   // Rule 3 holds for any answer at all, so it doesn't matter when its advice was worked out.
@@ -63,13 +74,18 @@ pub fn Day.apply(edit self, command: Command) -> Text fails Problem {
   // down.
   claim keeps_counts(before, @room, command is :grant_anyway(_, _) | :move_anyway(_, _))
 
-  // What new settings do to the line isn't counted as delay by extensions.
-  claim if command is :rearrange(_, _, _) {
+  // What new settings, a repair or a breakdown do to the line isn't counted as delay.
+  claim if command is :rearrange(_, _, _) | :repair(_, _) {
     every waiter in @room.line { before.line.has(waiter) }
   }
 
-  // No command takes anyone's booking or place in the line, but for the one that removes them.
-  claim keeps_bookings(before, @room, leaver(command))
+  claim if command is :break_down(_, _) {
+    every waiter in @room.line { before.line.has(waiter) or waiter.delay == 0 }
+  }
+
+  // No other command takes anyone's booking, and none takes a place in the line, but for the one
+  // that removes them.
+  claim command is :break_down(_, _) or keeps_bookings(before, @room, leaver(command))
   claim @room.now >= @room.schedule.closing or keeps_waiters(before, @room, leaver(command))
 
   // An old card can't come to name someone else.
@@ -127,8 +143,46 @@ pub spec fn was_shown(room: Room, command: Command) -> Bool {
   match command {
     :answer(granted, _, shown) => delays_only(room, granted, shown)
     :grant_anyway(extension, shown) => delays_only(room, [extension], shown)
+    :move(move, shown) | :move_anyway(move, shown) => moves_as_shown(room, move, shown)
     else => true
   }
+}
+
+pub spec fn may_move(room: Room, move: Move, shown: [Delay], accepted: [Delay]) -> Bool {
+  moves_as_shown(room, move, shown)
+    and moved(room.schedule, move, room.now) returns rearranged
+    and room.allows_delays(rearranged, accepted)
+}
+
+spec fn moves_as_shown(room: Room, move: Move, shown: [Delay]) -> Bool {
+  moved(room.schedule, move, room.now) returns rearranged
+    and shows_each_delay(shown, room.line, room.turns(), forecast(rearranged, room.line, room.now))
+}
+
+spec fn is_moved(before: Room, move: Move, after: Room) -> Bool {
+  moved(before.schedule, move, before.now) returns rearranged
+    and (every booking in rearranged.bookings { after.schedule.bookings.has(booking) })
+    and after.requests == before.requests
+}
+
+// Each booking is as it was, or its fate was shown. Its minutes are still booked, or its person
+// went to the line, or it was shown as canceled.
+pub spec fn is_rehoused(before: Room, after: Room, shown: Impact) -> Bool {
+  every booking in before.schedule.bookings {
+    (after.schedule.bookings.has(booking) or any it in shown.outcomes { it.booking == booking })
+      and ((any kept in after.schedule.bookings { is_in_place_of(kept, booking, before.now) })
+        or was_queued(booking.visitor, after, shown)
+        or any it in shown.outcomes {
+          it.fate == :canceled and is_in_place_of(it.booking, booking, before.now)
+        })
+  }
+}
+
+// They were shown as going to the line, and are in it, or have sat down from it at once.
+spec fn was_queued(visitor: Visitor, after: Room, shown: Impact) -> Bool {
+  (any it in shown.outcomes { it.booking.visitor == visitor and it.fate is :queued(_, _) })
+    and ((any waiter in after.line { waiter.visitor == visitor })
+      or any booking in after.schedule.bookings { booking.visitor == visitor })
 }
 
 // The extensions are in the schedule, and just the requests that were answered have left the queue.
@@ -150,7 +204,9 @@ pub spec fn is_answered(
 
 pub spec fn keeps_counts(before: Room, after: Room, may_pass_limit: Bool) -> Bool {
   every waiter in after.line {
-    (waiter.visitor.id == before.next_id and waiter.delay == 0) or any was in before.line {
+    is_new = waiter.visitor.id == before.next_id
+      or any booking in before.schedule.bookings { booking.visitor == waiter.visitor }
+    (is_new and waiter.delay == 0) or any was in before.line {
       was.visitor == waiter.visitor
         and was.delay <= waiter.delay
         and (may_pass_limit or waiter.delay <= max(before.limit, was.delay))
@@ -213,8 +269,8 @@ pub fn Day.advance(edit self, time: Minute) {
 }
 
 fn carry_out(edit room: Room, command: Command) -> List<Text> {
-  claim keeps_bookings(old room, room, leaver(command))
-    and keeps_waiters(old room, room, leaver(command))
+  claim command is :break_down(_, _) or keeps_bookings(old room, room, leaver(command))
+  claim keeps_waiters(old room, room, leaver(command))
   claim room.now == old room.now
 
   match command {
@@ -237,16 +293,8 @@ fn carry_out(edit room: Room, command: Command) -> List<Text> {
     :grant_anyway(extension, shown) => answer(edit room, [extension], [], shown, shown)
     :move(move, shown) => make_move(edit room, move, shown, [])
     :move_anyway(move, shown) => make_move(edit room, move, shown, shown)
-    :break_down(computer, shown) => {
-      sentences = as_shown(impact.of_breakdown(room, computer), shown)
-      _ = room.break_down(computer)
-      ["{pc(computer)} is out of order."] + sentences
-    }
-    :repair(computer, shown) => {
-      sentences = as_shown(impact.of_repair(room, computer), shown)
-      room.repair(computer)
-      ["{pc(computer)} is working again."] + sentences
-    }
+    :break_down(computer, shown) => break_down(edit room, computer, shown)
+    :repair(computer, shown) => repair(edit room, computer, shown)
     :remove(visitor) => {
       sentence = departure(room, visitor)
       room.remove(visitor.id)
@@ -321,6 +369,16 @@ fn answer(
 
 fn make_move(edit room: Room, move: Move, shown: [Delay], accepted: [Delay]) -> List<Text>
     fails Problem {
+  spec before = old room
+  claim succeeds == may_move(before, move, shown, accepted)
+  claim if succeeds {
+    is_moved(before, move, room) and keeps_counts(before, room, not accepted.is_empty())
+  }
+
+  claim keeps_bookings(before, room, none)
+    and keeps_waiters(before, room, none)
+    and room.now == before.now
+
   offer = try_move(room, move) catch obstacle {
     fail Problem { message: words.not_moved(words.obstacle(obstacle, room.schedule.closing)) }
   }
@@ -335,6 +393,33 @@ fn make_move(edit room: Room, move: Move, shown: [Delay], accepted: [Delay]) -> 
   }
 
   [words.was_moved(move)] + words.turns_that_changed(offer.gains, offer.delays)
+}
+
+fn break_down(edit room: Room, computer: Size, shown: Impact) -> List<Text> {
+  claim if succeeds {
+    is_rehoused(old room, room, shown) and delays_as_shown(old room, room, shown)
+  }
+
+  claim keeps_the_line(old room, room) and room.now == old room.now
+  claim keeps_waiters(old room, room, none) and keeps_counts(old room, room, false)
+
+  before = copy room
+  outcomes = room.break_down(computer)
+  ["{pc(computer)} is out of order."] + as_shown(impact.between(before, room, outcomes), shown)
+}
+
+fn repair(edit room: Room, computer: Size, shown: Impact) -> List<Text> {
+  claim if succeeds { delays_as_shown(old room, room, shown) }
+
+  before = copy room
+  room.repair(computer)
+  ["{pc(computer)} is working again."] + as_shown(impact.between(before, room, []), shown)
+}
+
+spec fn delays_as_shown(before: Room, after: Room, shown: Impact) -> Bool {
+  newcomers = after.line.size - before.line.size
+  newcomers >= 0
+    and shows_each_delay(shown.delays, before.line, before.turns(), after.turns()[newcomers..])
 }
 
 // What the log says of an impact, so long as it does nothing to anyone that wasn't shown.

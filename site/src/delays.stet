@@ -44,15 +44,7 @@ pub data Gain { waiter: Waiter, from: Minute?, to: Minute }
 pub fn gains_between(line: [Waiter], before: [Booking?], after: [Booking?]) -> List<Gain> {
   require before.size == line.size and after.size == line.size
 
-  // Everyone whose turn is earlier or new is listed with both times, and nobody else is.
-  claim every gain: Gain {
-    result.has(gain) == any place in 0..line.size {
-      not is_no_later(after[place], before[place])
-        and gain.waiter == line[place]
-        and gain.from == before[place]?.start
-        and gain.to == after[place]?.start
-    }
-  }
+  claim names_the_gainers(result, line, before, after)
 
   // A gain is a delay, seen from the other side.
   delays_between(line, after, before)
@@ -71,4 +63,53 @@ pub fn Delay.minutes(self, closing: Minute) -> Int { (@to else closing) - @from 
 pub spec fn is_no_later(before: Booking?, after: Booking?) -> Bool {
   was = before else return true
   after is some(turn) and turn.start <= was.start
+}
+
+// Everyone whose turn is later or lost is there with their old and new times, and nobody else is.
+pub spec fn names_the_delayed(
+  delays: [Delay],
+  line: [Waiter],
+  told: [Booking?],
+  retold: [Booking?],
+) -> Bool {
+  told.size == line.size and retold.size == line.size and every delay: Delay {
+    delays.has(delay) == any place in 0..line.size {
+      not is_no_later(told[place], retold[place])
+        and delay.waiter == line[place]
+        and delay.from == told[place]?.start
+        and delay.to == retold[place]?.start
+    }
+  }
+}
+
+// Everyone whose turn is earlier or new is there with their old and new times, and nobody else is.
+pub spec fn names_the_gainers(
+  gains: [Gain],
+  line: [Waiter],
+  told: [Booking?],
+  retold: [Booking?],
+) -> Bool {
+  told.size == line.size and retold.size == line.size and every gain: Gain {
+    gains.has(gain) == any place in 0..line.size {
+      not is_no_later(retold[place], told[place])
+        and gain.waiter == line[place]
+        and gain.from == told[place]?.start
+        and gain.to == retold[place]?.start
+    }
+  }
+}
+
+// Anyone who sits down later is among `shown`, with those very times.
+pub spec fn shows_each_delay(
+  shown: [Delay],
+  line: [Waiter],
+  told: [Booking?],
+  retold: [Booking?],
+) -> Bool {
+  told.size == line.size and retold.size == line.size and every place, waiter in line {
+    if told[place] is some(was) {
+      (retold[place] is some(turn) and turn.start <= was.start)
+        or shown.has(Delay { waiter, from: was.start, to: retold[place]?.start })
+    }
+  }
 }

@@ -214,7 +214,7 @@ spec fn is_turn_for(turn: Booking, waiter: Waiter, closing: Int) -> Bool {
 }
 
 // Of two that are equally plain, the one with the lower number goes first.
-spec fn is_as_plain(schedule: Schedule, chosen: Int, other: Int) -> Bool {
+pub spec fn is_as_plain(schedule: Schedule, chosen: Int, other: Int) -> Bool {
   require 0 <= chosen < schedule.computers.size and 0 <= other < schedule.computers.size
 
   (mine, theirs) = (extras(schedule.computers[chosen]), extras(schedule.computers[other]))

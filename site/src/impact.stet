@@ -1,5 +1,5 @@
 // What it would do to everyone if a computer were put out of order, or back to work.
-import ./delays { Delay, Gain, delays_between, gains_between }
+import ./delays { Delay, Gain, delays_between, gains_between, names_the_delayed, names_the_gainers }
 import ./rehousing { Outcome }
 import ./room { Refusal, Room }
 import ./schedule { Booking, Visitor }
@@ -24,7 +24,14 @@ pub fn of_repair(room: Room, computer: Size) -> Impact fails Refusal {
   between(room, after, [])
 }
 
-fn between(before: Room, after: Room, outcomes: [Outcome]) -> Impact {
+// Anyone who's new to the line is at its front.
+pub fn between(before: Room, after: Room, outcomes: [Outcome]) -> Impact {
+  proved require after.line.size >= before.line.size
+  spec retold = after.turns()[after.line.size - before.line.size..]
+  claim result.outcomes == outcomes
+  claim names_the_gainers(result.gains, before.line, before.turns(), retold)
+  claim names_the_delayed(result.delays, before.line, before.turns(), retold)
+
   (told, turns) = (before.turns(), after.turns())
   newcomers = turns.size - told.size
   Impact {
@@ -37,6 +44,14 @@ fn between(before: Room, after: Room, outcomes: [Outcome]) -> Impact {
 
 // The first person whom it would move, cancel or delay in some way that `shown` doesn't have.
 pub fn Impact.first_surprised(self, shown: Impact) -> Visitor? {
+  claim if result is none {
+    (every outcome in @outcomes { shown.outcomes.has(outcome) })
+      and every delay in @delays { shown.delays.has(delay) }
+  }
+
+  // A form that's up to date is never refused.
+  claim if self == shown { result is none }
+
   for outcome in @outcomes {
     has_other_turn = outcome.fate is :queued(_, _) and @front_turn != shown.front_turn
     if has_other_turn or not shown.outcomes.has(outcome) { return outcome.booking.visitor }

@@ -31,6 +31,7 @@ pub fn is_as_shown(booking: Booking, shown: Booking) -> Bool {
 }
 
 pub fn moved(schedule: Schedule, move: Move, now: Minute) -> Schedule fails Obstacle {
+  claim succeeds == can_be_made(schedule, move, now)
   claim if succeeds { changes_just_its_computers(schedule, move, result) }
 
   own = position(schedule.bookings, move.booking(), not (move is :pending(_, _)), now)
@@ -58,6 +59,32 @@ fn obstacle_in(schedule: Schedule, conflict: Conflict) -> Obstacle {
   :booked(if schedule.bookings.has(first) { first } else { second })
 }
 
+// Each booking is where it was shown, and goes to another computer that suits its person and is
+// free.
+pub spec fn can_be_made(schedule: Schedule, move: Move, now: Minute) -> Bool {
+  move.destination() != move.booking().computer and match move {
+    :session(booking, to) => booking.start <= now and can_go(schedule, booking, to, none)
+    :pending(booking, to) => now < booking.start and can_go(schedule, booking, to, none)
+    :swap(booking, partner) => booking.start <= now
+      and partner.start <= now
+      and can_go(schedule, booking, partner.computer, partner)
+      and can_go(schedule, partner, booking.computer, booking)
+  }
+}
+
+spec fn can_go(schedule: Schedule, shown: Booking, to: Size, leaving: Booking?) -> Bool {
+  to < schedule.computers.size
+    and schedule.computers[to].suits(shown.visitor.needs)
+    and any mine in schedule.bookings {
+      is_as_shown(mine, shown) and every other in schedule.bookings {
+        other.computer != to
+          or other.end <= mine.start
+          or mine.end <= other.start
+          or (leaving is some(partner) and is_as_shown(other, partner))
+      }
+    }
+}
+
 // Every booking keeps its person and its times, and only those that the move names change computer.
 pub spec fn changes_just_its_computers(before: Schedule, move: Move, after: Schedule) -> Bool {
   after.computers == before.computers
@@ -76,11 +103,28 @@ spec fn computer_after(move: Move, booking: Booking) -> Size {
 
 // The moves to try for a booking: to each computer, and then a swap with each person who's seated.
 pub fn moves_of(schedule: Schedule, booking: Booking, now: Minute) -> List<Move> {
+  claim every move: Move { result.has(move) == is_tried(schedule, booking, now, move) }
+
   count = schedule.computers.size
   if now < booking.start {
     return List.filled_by(count, to => Move.pending(booking, to))
   }
 
   seated = schedule.bookings.filter(it => it.start <= now).sorted_by(it => it.computer)
-  List.filled_by(count, to => Move.session(booking, to)) + seated.map(it => Move.swap(booking, it))
+  (alone, swaps) = (
+    List.filled_by(count, to => Move.session(booking, to)),
+    seated.map(it => Move.swap(booking, it)),
+  )
+  prove every to in 0..count { alone.has(:session(booking, to)) }
+  prove every partner in seated { swaps.has(:swap(booking, partner)) }
+  alone + swaps
+}
+
+pub spec fn is_tried(schedule: Schedule, booking: Booking, now: Minute, move: Move) -> Bool {
+  move.booking() == booking and match move {
+    :pending(_, to) => now < booking.start and to < schedule.computers.size
+    :session(_, to) => booking.start <= now and to < schedule.computers.size
+    :swap(_, partner) =>
+      booking.start <= now and partner.start <= now and schedule.bookings.has(partner)
+  }
 }

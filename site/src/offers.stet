@@ -1,8 +1,8 @@
 // The moves that are open to a booking, and what each would do to the people who are waiting.
-import ./delays { Delay, Gain, delays_between, gains_between }
+import ./delays { Delay, Gain, delays_between, gains_between, names_the_delayed, names_the_gainers }
 import ./extension { Obstacle }
 import ./forecast { forecast }
-import ./moves { Move, moved, moves_of }
+import ./moves { Move, can_be_made, is_tried, moved, moves_of }
 import ./room { Room }
 import ./schedule { Booking, Schedule }
 
@@ -21,6 +21,10 @@ pub fn try_move(room: Room, move: Move) -> Offer fails Obstacle {
 
 // `told` is the room's own turns, which a search works out just once.
 pub fn try_against(room: Room, told: [Booking?], move: Move) -> Offer fails Obstacle {
+  proved require told == room.turns()
+  claim succeeds == can_be_made(room.schedule, move, room.now)
+  claim if succeeds { result.move == move and is_true(room, result) }
+
   schedule = moved(room.schedule, move, room.now)
   turns = forecast(schedule, room.line, room.now)
   Offer {
@@ -32,11 +36,29 @@ pub fn try_against(room: Room, told: [Booking?], move: Move) -> Offer fails Obst
   }
 }
 
+// It has the move's own schedule and turns, and names just those whose turn would change.
+pub spec fn is_true(room: Room, offer: Offer) -> Bool {
+  moved(room.schedule, offer.move, room.now) returns schedule
+    and offer.schedule == schedule
+    and offer.turns == forecast(offer.schedule, room.line, room.now)
+    and names_the_gainers(offer.gains, room.line, room.turns(), offer.turns)
+    and names_the_delayed(offer.delays, room.line, room.turns(), offer.turns)
+}
+
 pub fn offers_for(room: Room, booking: Booking) -> List<Offer> {
+  // Every move of this booking that can be made is offered, and nothing else is.
+  claim every move: Move {
+    (any offer in result { offer.move == move })
+      == (is_tried(room.schedule, booking, room.now, move)
+        and can_be_made(room.schedule, move, room.now))
+  }
+
+  claim every offer in result { is_true(room, offer) }
+
   moves_of(room.schedule, booking, room.now).filter_map(move => offer_of(room, move))
 }
 
-pub fn offer_of(room: Room, move: Move) -> Offer? {
+fn offer_of(room: Room, move: Move) -> Offer? {
   try_move(room, move) catch _ { none }
 }
 

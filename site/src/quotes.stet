@@ -1,7 +1,7 @@
 // What a form says will happen before it's sent: what the room can offer someone who has just come
 // to the desk, and whom a change would put off.
-import ./delays { Delay, delays_between, is_no_later }
-import ./forecast { SessionMinutes, Waiter, extras, forecast }
+import ./delays { Delay, delays_between, names_the_delayed }
+import ./forecast { SessionMinutes, extras, forecast }
 import ./room { Room }
 import ./schedule { Booking, Computer, Equipment, Minute, Schedule }
 
@@ -47,21 +47,4 @@ pub fn delays_from_settings(room: Room, computers: [Computer], closing: Minute) 
 
   schedule = Schedule(computers, closing, room.schedule.bookings) catch _ { return [] }
   delays_between(room.line, room.turns(), forecast(schedule, room.line, room.now))
-}
-
-// Everyone whose turn is later or lost is there with their old and new times, and nobody else is.
-spec fn names_the_delayed(
-  delays: [Delay],
-  line: [Waiter],
-  told: [Booking?],
-  retold: [Booking?],
-) -> Bool {
-  told.size == line.size and retold.size == line.size and every delay: Delay {
-    delays.has(delay) == any place in 0..line.size {
-      not is_no_later(told[place], retold[place])
-        and delay.waiter == line[place]
-        and delay.from == told[place]?.start
-        and delay.to == retold[place]?.start
-    }
-  }
 }

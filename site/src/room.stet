@@ -4,7 +4,7 @@ import ./delays { Delay, delay_between }
 import ./extension { ExtraMinutes, Extension, Seating, extend_all, keeps_everyones_time }
 import ./forecast { SessionMinutes, Waiter, are_all_apart, forecast, is_first_turn }
 import ./moves { Move, changes_just_its_computers, moved }
-import ./rehousing { Fate, Outcome, minutes_owed, new_place }
+import ./rehousing { Fate, Outcome, is_in_place_of, minutes_owed, new_place }
 import ./schedule {
   Booking, Computer, Equipment, Kind, Minute, Schedule, Visitor, are_apart, is_sound,
 }
@@ -283,7 +283,15 @@ pub fn Room.grant(edit self, extensions: [Extension], accepted: [Delay] = []) {
 pub fn Room.make_move(edit self, move: Move, accepted: [Delay] = []) {
   spec before = old self
   claim if fails { identical(self, before) }
-  claim if succeeds { changes_just_its_computers(before.schedule, move, @schedule) }
+  claim succeeds
+    == (moved(before.schedule, move, before.now) returns rearranged
+      and before.allows_delays(rearranged, accepted))
+  claim if succeeds {
+    moved(before.schedule, move, before.now) == @schedule
+      and changes_just_its_computers(before.schedule, move, @schedule)
+      and before.is_recounted(@line, @schedule, accepted)
+  }
+
   claim @requests == before.requests and @has_settings_of(before)
 
   rearranged = moved(@schedule, move, @now)
@@ -293,6 +301,11 @@ pub fn Room.make_move(edit self, move: Move, accepted: [Delay] = []) {
 
 // The line, with what a new schedule would cost each person added to their count.
 fn Room.recounted(self, schedule: Schedule, accepted: [Delay]) -> List<Waiter> fails OverLimit {
+  proved require schedule.closing == @schedule.closing
+  claim succeeds == @allows_delays(schedule, accepted)
+  claim if succeeds { @is_recounted(result, schedule, accepted) }
+  claim @turns() returns _ and forecast(schedule, @line, @now) returns _
+
   (was, turns) = (@turns(), forecast(schedule, @line, @now))
   var line = copy @line
   for place, waiter in @line {
@@ -304,23 +317,40 @@ fn Room.recounted(self, schedule: Schedule, accepted: [Delay]) -> List<Waiter> f
   line
 }
 
+// Everyone keeps their place, and each minute that their turn is put off goes on their count. No
+// count rises to beyond the limit, unless a delay to that person was accepted.
+pub spec fn Room.is_recounted(self, line: [Waiter], schedule: Schedule, accepted: [Delay]) -> Bool {
+  (before, after) = (@turns(), forecast(schedule, @line, @now))
+  line.size == @line.size and every place, waiter in @line {
+    line[place].visitor == waiter.visitor
+      and line[place].minutes == waiter.minutes
+      and line[place].delay
+        == waiter.delay + minutes_lost(before[place], after[place], schedule.closing)
+      and (line[place].delay <= max(@limit, waiter.delay)
+        or any delay in accepted { delay.waiter == waiter })
+  }
+}
+
 // Each of these people has asked, the extensions can all be given, and any delay that's beyond the
 // limit is exactly one that was accepted.
 pub spec fn Room.may_grant(self, extensions: [Extension], accepted: [Delay]) -> Bool {
   if extend_all(@schedule, extensions, @now) returns extended {
-    (before, after) = (@turns(), forecast(extended, @line, @now))
     (every it in extensions {
       any request in @requests { request.visitor.id == it.visitor }
-    })
-      and every place, waiter in @line {
-        if before[place] is some(was) {
-          (after[place] is some(turn)
-              and (turn.start <= was.start or waiter.delay + (turn.start - was.start) <= @limit))
-            or accepted.has(Delay { waiter, from: was.start, to: after[place]?.start })
-        }
-      }
+    }) and @allows_delays(extended, accepted)
   } else {
     false
+  }
+}
+
+pub spec fn Room.allows_delays(self, schedule: Schedule, accepted: [Delay]) -> Bool {
+  (before, after) = (@turns(), forecast(schedule, @line, @now))
+  every place, waiter in @line {
+    if before[place] is some(was) {
+      (after[place] is some(turn)
+          and (turn.start <= was.start or waiter.delay + (turn.start - was.start) <= @limit))
+        or accepted.has(Delay { waiter, from: was.start, to: after[place]?.start })
+    }
   }
 }
 
@@ -371,6 +401,28 @@ pub fn Room.rearrange(edit self, computers: [Computer], closing: Minute, limit: 
 // Rehouses the computer's bookings in order of start, and takes it out of service. This returns
 // what became of each booking that it changed.
 pub fn Room.break_down(edit self, computer: Size) -> List<Outcome> fails Refusal {
+  spec before = old self
+  claim never panics
+  claim succeeds == (before.schedule.computers.get(computer)?.is_in_service == true)
+  claim if fails { identical(self, before) }
+  claim if succeeds {
+    loses_nobody(before, self, result) and is_explained(before, self, result)
+  }
+
+  claim if succeeds { not @schedule.computers[computer].is_in_service }
+
+  // Only those who were booked at that computer are disturbed.
+  claim if succeeds {
+    every outcome in result {
+      any it in before.schedule.bookings {
+        it.computer == computer and it.visitor == outcome.booking.visitor
+      }
+    }
+  }
+
+  claim keeps_the_line(before, self) and @now == before.now and @limit == before.limit
+  claim @schedule.closing == before.schedule.closing and @next_id == before.next_id
+
   if @schedule.computers.get(computer)?.is_in_service != true { fail Refusal.not_working }
 
   var outcomes = List<Outcome>()
@@ -383,7 +435,57 @@ pub fn Room.break_down(edit self, computer: Size) -> List<Outcome> fails Refusal
   outcomes
 }
 
+// Each booking's minutes are all still booked, or its person is in the line, or is named as
+// canceled.
+pub spec fn loses_nobody(before: Room, after: Room, named: [Outcome]) -> Bool {
+  every booking in before.schedule.bookings {
+    (any kept in after.schedule.bookings { is_in_place_of(kept, booking, before.now) })
+      or (any waiter in after.line { waiter.visitor == booking.visitor })
+      or any it in named {
+        it.fate == :canceled and is_in_place_of(it.booking, booking, before.now)
+      }
+  }
+}
+
+// No booking goes or comes, and nobody joins the line, without an outcome that says so.
+pub spec fn is_explained(before: Room, after: Room, named: [Outcome]) -> Bool {
+  (every booking in before.schedule.bookings {
+    after.schedule.bookings.has(booking) or any it in named { it.booking == booking }
+  })
+    and (every booking in after.schedule.bookings {
+      before.schedule.bookings.has(booking) or any it in named { it.fate == :rehoused(booking) }
+    })
+    and every waiter in after.line {
+      before.line.has(waiter) or any it in named {
+        it.booking.visitor == waiter.visitor
+          and it.fate is :queued(minutes, _)
+          and minutes == waiter.minutes
+      }
+    }
+}
+
+// Those who were waiting keep their order and their counts. Anyone who's put ahead of them was
+// seated, and has a count of 0.
+pub spec fn keeps_the_line(before: Room, after: Room) -> Bool {
+  newcomers = after.line.size - before.line.size
+  newcomers >= 0
+    and after.line[newcomers..] == before.line
+    and every waiter in after.line[..newcomers] {
+      waiter.delay == 0 and is_seated(before.schedule.bookings, waiter.visitor, before.now)
+    }
+}
+
 fn Room.rehouse(edit self, booking: Booking) -> List<Outcome> {
+  proved require @schedule.bookings.has(booking)
+  spec before = old self
+  claim loses_nobody(before, self, result) and is_explained(before, self, result)
+  claim keeps_the_line(before, self) and @has_settings_of(before) and @next_id == before.next_id
+  claim every outcome in result { outcome.booking.visitor == booking.visitor }
+  claim every it in @schedule.bookings {
+    before.schedule.bookings.has(it)
+      or (it.computer != booking.computer and is_in_place_of(it, booking, @now))
+  }
+
   if new_place(@schedule, booking, @now) is some(rehoused) {
     bookings = @schedule.bookings.map(it => if it == booking { rehoused } else { it })
     @schedule = Schedule(@schedule.computers, @schedule.closing, bookings) catch _ {
@@ -410,6 +512,12 @@ fn Room.rehouse(edit self, booking: Booking) -> List<Outcome> {
 
 // Nobody is moved back.
 pub fn Room.repair(edit self, computer: Size) fails Refusal {
+  spec before = old self
+  claim succeeds == (before.schedule.computers.get(computer)?.is_in_service == false)
+  claim if fails { identical(self, before) } else { @schedule.computers[computer].is_in_service }
+  claim @schedule.bookings == before.schedule.bookings and @now == before.now
+  claim @line == before.line and @requests == before.requests
+
   if @schedule.computers.get(computer)?.is_in_service != false { fail Refusal.not_broken }
   @set_in_service(computer, true)
 }

@@ -5,6 +5,8 @@ import ./advice { recommend, to_decline }
 import ./briefing { briefings }
 import ./day { Command, Day }
 import ./extension { Extension, Seating }
+import ./impact
+import ./offers { offers_for }
 import ./outlook { outlook }
 import ./real_desk { at }
 import ./room { Room }
@@ -277,7 +279,8 @@ fn some_command(room: Room, edit rng: random.Rng) -> Command {
   visitors = room.schedule.bookings.map(it => it.visitor) + room.line.map(it => it.visitor)
   advice = recommend(room)
   computer = rng.below(room.schedule.computers.size)
-  match rng.below(6) {
+  offers = room.schedule.bookings.flat_map(booking => offers_for(room, booking))
+  match rng.below(9) {
     0 => :book("Late", Equipment {}, computer, room.now + rng.below(40), 10 + rng.below(10))
     1 if not visitors.is_empty() => :remove(visitors[rng.below(visitors.size)])
     2 => :rearrange(room.schedule.computers + [Computer {}], 60 + rng.below(140), room.limit)
@@ -285,6 +288,13 @@ fn some_command(room: Room, edit rng: random.Rng) -> Command {
       granted = [advice[rng.below(advice.size)]]
       :answer(granted, [], delays_from(room, granted))
     }
+    6..=7 if not offers.is_empty() => {
+      offer = offers[rng.below(offers.size)]
+      :move_anyway(offer.move, offer.delays)
+    }
+    8 if room.schedule.computers[computer].is_in_service =>
+      :break_down(computer, impact.of_breakdown(room, computer))
+    8 => :repair(computer, impact.of_repair(room, computer))
     else => :join("Late", some_equipment(edit rng, 4), 10 + rng.below(30))
   }
 }

@@ -5,13 +5,15 @@ import ./offers { Offer }
 import ./preview
 import ./words { span }
 
+// It can appear under a pointer that's at rest, just as the librarian looks for what they've done.
+// So the preview waits for the pointer to move.
 pub view SuggestedMove(offer: Offer) {
   <div
     class="suggestion"
     class.previewed={preview.current?.subject == preview.Subject.move(offer.move)}
     role="group"
     aria-label="Suggested move"
-    on.pointerenter={preview.point_at(:move(offer.move))}
+    on.pointermove={preview.point_at(:move(offer.move))}
     on.pointerleave={preview.point_at(none)}
     on.focusin={preview.focus(:move(offer.move))}
     on.focusout={preview.focus(none)}

@@ -81,11 +81,23 @@ test "a suggestion that another tab has overtaken is refused if it would delay a
   expect suggestion(tab).is_empty()
 }
 
-test "a double click makes one move only" {
+fn open_with_two_to_suggest() -> BrowserTab {
   var day = ann_is_in_bos_way()
   seat(edit day, "Cy", 2, am(9, 30))
   join(edit day, "Di", 30, needs: desk)
-  tab = open_on_today(day)
+  open_on_today(day)
+}
+
+test "one that appears under the resting pointer isn't previewed until it's pointed at" {
+  tab = open_with_two_to_suggest()
+  tab.click("Make this move")
+  expect has_block(tab, "Cy is at PC 2, to 9:30") and tab.count(css(".previewing")) == 0
+  tab.hover(css(".suggestion p"))
+  expect tab.is_visible("Preview: if Cy moves to PC 4")
+}
+
+test "a double click makes one move only" {
+  tab = open_with_two_to_suggest()
   tab.double_click("Make this move")
   expect has_block(tab, "Ann is at PC 3, to 10:00") and turns(tab) == ["9:30 at PC 2"]
 }

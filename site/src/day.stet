@@ -1,6 +1,7 @@
 // A day at the desk: the room, the things that a librarian does to it, and a log of what happened.
 import json { Json }
 import ./advice { recommend, to_decline }
+import ./correction { Correction }
 import ./delays { Delay, shows_each_delay }
 import ./extension { Extension, ExtraMinutes, Obstacle, extend_all }
 import ./forecast { SessionMinutes, forecast }
@@ -30,6 +31,7 @@ pub type Command =
   | move_anyway(Move, shown: List<Delay>)
   | break_down(computer: Size, shown: Impact)
   | repair(computer: Size, shown: Impact)
+  | correct(Correction, shown: List<Delay>)
   | remove(Visitor)
   | rearrange(computers: List<Computer>, closing: Minute, limit: Limit)
 
@@ -96,6 +98,7 @@ pub fn Day.apply(edit self, command: Command) -> Text fails Problem {
     message = match failure {
       Refusal(refusal) => words.refusal(refusal)
       Conflict(:unsuited(booking)) if command is :rearrange(_, _, _) => words.stranded(booking)
+      Conflict(conflict) if command is :correct(_, _) => words.not_corrected(conflict, room.schedule)
       Conflict(conflict) => words.conflict(conflict)
       Obstacle(obstacle) => "That would {words.obstacle(obstacle, room.schedule.closing)}."
       OverLimit(over) => words.not_granted(words.beyond_limit(over.delay))
@@ -295,6 +298,7 @@ fn carry_out(edit room: Room, command: Command) -> List<Text> {
     :move_anyway(move, shown) => make_move(edit room, move, shown, shown)
     :break_down(computer, shown) => break_down(edit room, computer, shown)
     :repair(computer, shown) => repair(edit room, computer, shown)
+    :correct(correction, shown) => correct(edit room, correction, shown)
     :remove(visitor) => {
       sentence = departure(room, visitor)
       room.remove(visitor.id)
@@ -431,11 +435,24 @@ fn as_shown(real: Impact, shown: Impact) -> List<Text> fails Problem {
   words.outcomes(real, :did) + words.turns_that_changed(real.gains, real.delays)
 }
 
+fn correct(edit room: Room, correction: Correction, shown: [Delay]) -> List<Text> {
+  was = room.visitor(correction.was.id)
+    else fail Problem { message: words.gone(correction.was.name) }
+  real = impact.of_correction(room, correction)
+  if real.delays.first_where(delay => not delay.is_among(shown)) is some(delay) {
+    fail Problem { message: words.surprised(delay.waiter.visitor.name) }
+  }
+
+  room.correct(correction)
+  words.was_corrected(was, correction.applied_to(was))
+    + words.turns_that_changed(real.gains, real.delays)
+}
+
 fn departure(room: Room, visitor: Visitor) -> Text {
   is_waiting = room.line.any(waiter => waiter.visitor == visitor)
   if is_waiting or room.session_of(visitor.id) is not none { return "{visitor.name} left." }
   if words.booking_of(room.schedule, visitor.id) is none {
-    fail Problem { message: "{visitor.name} has already gone." }
+    fail Problem { message: words.gone(visitor.name) }
   }
 
   "{visitor.name}’s reservation was canceled."

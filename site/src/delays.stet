@@ -56,6 +56,11 @@ pub fn Delay.is_within(self, limit: Int) -> Bool {
   @to is some(to) and @waiter.delay + to - @from <= limit
 }
 
+// It's for the same person and times, whatever they were called.
+pub fn Delay.is_among(self, shown: [Delay]) -> Bool {
+  shown.any(it => it.waiter.visitor.id == @waiter.visitor.id and it.from == @from and it.to == @to)
+}
+
 // Someone who loses their turn is counted as waiting until closing.
 pub fn Delay.minutes(self, closing: Minute) -> Int { (@to else closing) - @from }
 

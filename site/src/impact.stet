@@ -1,8 +1,10 @@
-// What it would do to everyone if a computer were put out of order, or back to work.
+// What it would do to everyone if a computer were put out of order or back to work, or if someone
+// were corrected.
+import ./correction { Correction }
 import ./delays { Delay, Gain, delays_between, gains_between, names_the_delayed, names_the_gainers }
 import ./rehousing { Outcome }
 import ./room { Refusal, Room }
-import ./schedule { Booking, Visitor }
+import ./schedule { Booking, Conflict, Visitor }
 
 // `front_turn` is the turn of someone who's sent to the front of the line.
 pub data Impact {
@@ -22,6 +24,17 @@ pub fn of_repair(room: Room, computer: Size) -> Impact fails Refusal {
   var after = copy room
   after.repair(computer)
   between(room, after, [])
+}
+
+// This names people as they'd be afterward.
+pub fn of_correction(room: Room, correction: Correction) -> Impact fails Conflict {
+  var after = copy room
+  after.correct(correction)
+  (told, retold) = (room.turns(), after.turns())
+  Impact {
+    gains: gains_between(after.line, told, retold),
+    delays: delays_between(after.line, told, retold),
+  }
 }
 
 // Anyone who's new to the line is at its front.

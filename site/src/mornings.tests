@@ -2,12 +2,14 @@
 // desk, and the limit is 10. Computers go by the numbers that the page shows.
 import json
 import test_tabs { BrowserTab, open_tab }
+import ./correction { Correction }
 import ./day { Day }
 import ./extension { Extension, ExtraMinutes, Seating }
 import ./forecast { SessionMinutes }
+import ./impact
 import ./real_desk { at }
 import ./samples { scanner }
-import ./schedule { Booking, Equipment, Minute }
+import ./schedule { Booking, Equipment, Minute, Visitor }
 import ./today { SavedDay }
 import ./trial { delays_from }
 import ./words { clock, pc }
@@ -48,6 +50,18 @@ pub fn give_time_at(edit day: Day, name: Str, minutes: ExtraMinutes, number: Int
   visitor = bookings_of(day, name)[0].visitor.id
   extension = Extension { visitor, minutes, seating: Seating.continue_on(number - 1) }
   _ = day.apply(:grant_anyway(extension, delays_from(day.room, [extension])))
+}
+
+pub fn person(day: Day, name: Str) -> Visitor {
+  everyone = day.room.schedule.bookings.map(it => it.visitor) + day.room.line.map(it => it.visitor)
+  everyone.first_where(it => it.name == name) else panic("nobody has that name")
+}
+
+// Returns what the log says.
+pub fn correct(edit day: Day, name: Str, to: Text? = none, needs: Equipment? = none) -> Text {
+  was = person(day, name)
+  correction = Correction { was, name: to else was.name, needs: needs else was.needs }
+  day.apply(:correct(correction, impact.of_correction(day.room, correction).delays))
 }
 
 // Ann has PC 1, Cy has PC 3, the rest are taken, and Bo waits for 30 minutes with the scanner.

@@ -1,12 +1,13 @@
 // The computer room at one minute of the day: its schedule, its waiting line and its requests.
 import json { Json }
+import ./correction { Correction }
 import ./delays { Delay, delay_between }
 import ./extension { ExtraMinutes, Extension, Seating, extend_all, keeps_everyones_time }
 import ./forecast { SessionMinutes, Waiter, are_all_apart, forecast, is_first_turn }
 import ./moves { Move, changes_just_its_computers, moved }
 import ./rehousing { Fate, Outcome, is_in_place_of, minutes_owed, new_place }
 import ./schedule {
-  Booking, Computer, Equipment, Kind, Minute, Schedule, Visitor, are_apart, is_sound,
+  Booking, Computer, Conflict, Equipment, Kind, Minute, Schedule, Visitor, are_apart, is_sound,
 }
 
 // The most that extensions and moves should add to one person's wait, in minutes.
@@ -118,6 +119,12 @@ pub fn Room.turns(self) -> List<Booking?> {
 }
 
 pub fn Room.is_closed(self) -> Bool { @now >= @schedule.closing }
+
+// The person with this id, unless they have gone.
+pub fn Room.visitor(self, id: Int) -> Visitor? {
+  if @line.first_where(it => it.visitor.id == id) is some(waiter) { return waiter.visitor }
+  @schedule.bookings.first_where(it => it.visitor.id == id)?.visitor
+}
 
 pub fn Room.session_of(self, visitor: Int) -> Booking? {
   claim if result is some(session) {
@@ -379,6 +386,15 @@ pub fn Room.remove(edit self, visitor: Int) {
   @withdraw_request(visitor)
   @schedule.remove_visitor(visitor)
   @line.retain(waiter => waiter.visitor.id != visitor)
+}
+
+// Nobody is moved, so this fails if one of the person's computers lacks what they'd need.
+pub fn Room.correct(edit self, correction: Correction) fails Conflict {
+  bookings =
+    @schedule.bookings.map(it => Booking { ..it, visitor: correction.applied_to(it.visitor) })
+  @schedule = Schedule(@schedule.computers, @schedule.closing, bookings)
+  @line = @line.map(it => Waiter { ..it, visitor: correction.applied_to(it.visitor) })
+  @requests = @requests.map(it => Request { ..it, visitor: correction.applied_to(it.visitor) })
 }
 
 // Fails if that would leave a booking without its equipment, or past closing.

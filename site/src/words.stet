@@ -6,7 +6,7 @@ import ./impact { Impact }
 import ./moves { Move }
 import ./rehousing { Outcome }
 import ./room { Refusal }
-import ./schedule { Booking, Conflict, Equipment, Schedule }
+import ./schedule { Booking, Conflict, Equipment, Schedule, Visitor }
 import ./steps { TooLate }
 
 pub fn clock(minute: Int) -> Text { "{(minute / 60 + 11) % 12 + 1}:{(minute % 60).zero_pad(2)}" }
@@ -134,6 +134,21 @@ pub fn was_moved(move: Move) -> Text {
   }
 }
 
+pub fn was_corrected(was: Visitor, now: Visitor) -> List<Text> {
+  var sentences = List<Text>()
+  if now.name != was.name { sentences.push("{was.name}’s name was changed to {now.name}.") }
+  if now.needs != was.needs {
+    (from, to) = (needs_or_nothing(was.needs), needs_or_nothing(now.needs))
+    sentences.push("{now.name}’s needs were changed from {from} to {to}.")
+  }
+
+  sentences
+}
+
+fn needs_or_nothing(needs: Equipment) -> Str {
+  if needs == Equipment {} { "nothing" } else { needed(needs) }
+}
+
 // A form says what would happen, and the log what did.
 pub type Tense = would | did
 
@@ -200,6 +215,20 @@ pub fn conflict(what: Conflict) -> Text {
 pub fn stranded(what: Booking) -> Text {
   "{conflict(:unsuited(what))} In the room, click {what.visitor.name} and choose “Move…”, or click {pc(what.computer)} and choose “Out of order…”."
 }
+
+// Nor does a correction move anyone. The booking has the needs that it would have afterward.
+pub fn not_corrected(what: Conflict, schedule: Schedule) -> Text {
+  (:unsuited(booking)) = what else panic("a correction changes no times")
+  needs = booking.visitor.needs
+  reason = "{possessive(booking)} is at {pc(booking.computer)}, which can’t offer {needed(needs)}."
+  if not schedule.computers.any(it => it.suits(needs)) {
+    return "{reason} Nor can any other working computer."
+  }
+
+  "{reason} Leave the new need off until you’ve used “Move…” on that booking."
+}
+
+pub fn gone(name: Str) -> Text { "{name} has already gone." }
 
 // The page offers nothing that it expects to be refused, so what it showed was out of date.
 fn overtaken(harm: Str) -> Text { "The room has just changed, and that would now {harm}." }

@@ -1,0 +1,19 @@
+// A correction to someone's name or needs.
+import ./schedule { Equipment, Visitor }
+
+// `was` is the person as the form had them, and the rest is what its fields hold.
+pub data Correction { was: Visitor, name: Text, needs: Equipment }
+
+// Only what was changed in the form is changed, since another tab may have corrected the rest.
+pub fn Correction.applied_to(self, visitor: Visitor) -> Visitor {
+  if visitor.id != @was.id { return visitor }
+
+  var corrected = copy visitor
+  if @name != @was.name { corrected.name = @name }
+  if @needs.scanner != @was.needs.scanner { corrected.needs.scanner = @needs.scanner }
+  if @needs.adjustable_desk != @was.needs.adjustable_desk {
+    corrected.needs.adjustable_desk = @needs.adjustable_desk
+  }
+
+  corrected
+}

@@ -38,6 +38,13 @@ pub type Command =
 // Why a command was refused, in words for the librarian.
 pub data Problem { message: Text }
 
+// It's a correction that would leave its person just as they are.
+pub fn Command.changes_nothing(self, room: Room) -> Bool {
+  self is :correct(correction, _)
+    and room.visitor(correction.was.id) is some(visitor)
+    and correction.applied_to(visitor) == visitor
+}
+
 // Returns what the log says of the command and of anyone whom it let sit down.
 pub fn Day.apply(edit self, command: Command) -> Text fails Problem {
   spec before = old @room

@@ -127,6 +127,10 @@ pub fn attempt(command: Command) fails Problem {
   wall_clock.refresh()
   now = wall_clock.now
   catch_up(now)
+
+  // Even saving the desk as it is could cost another tab its Undo.
+  if command.changes_nothing(@room) { return }
+
   (before, news) = match @mode {
     :practice => @practice_day.change(it => (copy it, it.apply(command)))
     :today => @real_day.change(it => it.apply(now, command))

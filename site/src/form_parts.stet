@@ -1,8 +1,11 @@
 // The pieces that the desk's forms share.
+import unicode
 import widgets/dialog
 import ./day { Command }
 import ./desk
+import ./impact { Impact }
 import ./schedule { Equipment }
+import ./words
 
 // A form in a dialog. It's sent as `command`, which is none while it's incomplete. If the room
 // refuses it, the dialog stays open and says why, until the command changes. A command that holds
@@ -49,6 +52,11 @@ pub view NameField(edit name: Text) {
   <label>"Name" <input autofocus autocomplete="off" maxlength="24" value={edit @name}/></label>
 }
 
+pub fn tidied(name: Str) -> Text? {
+  trimmed = unicode.trim(name)
+  if trimmed.is_empty() { none } else { trimmed }
+}
+
 pub view NeedsField(edit needs: Equipment) {
   <fieldset class="row">
     <legend>"Needs"</legend>
@@ -73,4 +81,21 @@ pub view MinutesField(edit minutes: Int?, usual: [Int], least: Int, most: Int) {
   if not (@minutes is some(typed) and least <= typed <= most) {
     <small class="danger">"Enter from {least} to {most} minutes."</small>
   }
+}
+
+pub view Consequences(impact: Impact, lists_bookings: Bool = true) {
+  <div class="impact" role="status" tabindex="0">
+    <ul>
+      for index, text in words.outcomes(impact, :would) key index { <li>{text}</li> }
+      if lists_bookings and impact.outcomes.is_empty() { <li>"No booking would change."</li> }
+      for delay in impact.delays key delay.waiter.visitor.id {
+        <li class="delay">{words.would_be_put_off(delay)}</li>
+      }
+      if impact.delays.is_empty() { <li>"Nobody who’s in the line would wait longer."</li> }
+      for gain in impact.gains key gain.waiter.visitor.id {
+        <li class="gain">{words.gain(gain)}</li>
+      }
+    </ul>
+  </div>
+  if not impact.delays.is_empty() { <small>"This isn’t counted toward the delay limit."</small> }
 }

@@ -1,8 +1,10 @@
 // Which of the desk's forms is open. Any part of the page can open one.
 import ./desk
+import ./edit_form { EditForm }
 import ./help { Help }
 import ./move_form { MoveForm }
 import ./request_form { RequestForm }
+import ./schedule { Visitor }
 import ./service_forms { BreakdownForm, RepairForm }
 import ./settings_form { SettingsForm }
 import ./visitor_forms { JoinForm, ReserveForm }
@@ -11,6 +13,7 @@ pub type Form =
   | request(visitor: Int?)
   | join
   | reserve
+  | correct(Visitor)
   | move(visitor: Int, start: Int)
   | breakdown(computer: Size)
   | repair(computer: Size)
@@ -23,7 +26,7 @@ pub fn can_open(form: Form) -> Bool {
   match form {
     :request(_) => not desk.room.sessions_that_may_ask().is_empty()
     :join | :reserve => not desk.room.is_closed()
-    :move(_, _) | :breakdown(_) | :repair(_) | :settings | :help => true
+    :correct(_) | :move(_, _) | :breakdown(_) | :repair(_) | :settings | :help => true
   }
 }
 
@@ -38,6 +41,7 @@ pub view OpenForm() {
     some(:request(visitor)) => <RequestForm first_choice={visitor} on.close={close()}/>
     some(:join) => <JoinForm on.close={close()}/>
     some(:reserve) => <ReserveForm on.close={close()}/>
+    some(:correct(visitor)) => <EditForm visitor={visitor} on.close={close()}/>
     some(:move(visitor, start)) => <MoveForm visitor={visitor} start={start} on.close={close()}/>
     some(:breakdown(computer)) => <BreakdownForm computer={computer} on.close={close()}/>
     some(:repair(computer)) => <RepairForm computer={computer} on.close={close()}/>

@@ -1,7 +1,7 @@
 // The forms that put a computer out of order, and back to work.
 import ./day { Command }
 import ./desk
-import ./form_parts { CommandDialog }
+import ./form_parts { CommandDialog, Consequences }
 import ./impact { Impact }
 import ./words { pc }
 
@@ -39,21 +39,4 @@ pub view RepairForm(computer: Size, on.close) {
       none => <p class="alert warning" role="status">{words.refusal(:not_broken)}</p>
     }
   </CommandDialog>
-}
-
-view Consequences(impact: Impact) {
-  <div class="impact" role="status" tabindex="0">
-    <ul>
-      for index, text in words.outcomes(impact, :would) key index { <li>{text}</li> }
-      if impact.outcomes.is_empty() { <li>"No booking would change."</li> }
-      for delay in impact.delays key delay.waiter.visitor.id {
-        <li class="delay">{words.would_be_put_off(delay)}</li>
-      }
-      if impact.delays.is_empty() { <li>"Nobody who’s in the line would wait longer."</li> }
-      for gain in impact.gains key gain.waiter.visitor.id {
-        <li class="gain">{words.gain(gain)}</li>
-      }
-    </ul>
-  </div>
-  if not impact.delays.is_empty() { <small>"This isn’t counted toward the delay limit."</small> }
 }

@@ -126,6 +126,7 @@ view BlockActions(block: Block) {
       "{visitor.name} asks for more time…"
     </menus.MenuItem>
   }
+  <menus.MenuItem on.click={forms.open(:correct(visitor))}>"Edit…"</menus.MenuItem>
   if block.role is :session | :reservation | :continuation {
     <menus.MenuItem on.click={forms.open(:move(visitor.id, block.start))}>"Move…"</menus.MenuItem>
   }

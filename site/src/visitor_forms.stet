@@ -1,10 +1,9 @@
 // The forms for someone who has come to the desk for a computer.
 import time
-import unicode
 import ./day { Command }
 import ./desk
 import ./forecast { SessionMinutes, longest_session, shortest_session }
-import ./form_parts { CommandDialog, MinutesField, NameField, NeedsField }
+import ./form_parts { CommandDialog, MinutesField, NameField, NeedsField, tidied }
 import ./quotes { Opening }
 import ./schedule { Equipment, Minute }
 import ./words { clock, full_clock, pc, span }
@@ -129,8 +128,3 @@ view LengthField(edit minutes: Int?) {
 }
 
 fn session_length(typed: Int?) -> SessionMinutes? { SessionMinutes.of(try typed) }
-
-fn tidied(name: Str) -> Text? {
-  trimmed = unicode.trim(name)
-  if trimmed.is_empty() { none } else { trimmed }
-}

@@ -1,6 +1,8 @@
 .who { overflow-wrap: anywhere }
 .wants { white-space: nowrap }
 
+.actions { display: inline-flex; align-items: center; white-space: nowrap }
+
 .allowance { display: inline-flex; align-items: center; gap: 0.5rem; white-space: nowrap }
 .allowance.over { color: var(--over-limit); font-weight: 600 }
 

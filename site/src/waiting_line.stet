@@ -5,6 +5,7 @@ import extra/data_table
 import ./desk
 import ./equipment_icons { EquipmentIcons }
 import ./forecast { Waiter }
+import ./forms
 import ./preview
 import ./schedule { Booking }
 import ./words { clock, pc, span }
@@ -30,7 +31,7 @@ pub view WaitingLine() {
     column("turn", "Sits down"),
     column("wait", "Wait", width: 76),
     column("delay", "Counted delay", width: 168),
-    data_table.actions_column("Actions"),
+    data_table.actions_column("Actions", width: 120),
   ]
   live table = data_table.table(@rows, row => "{row.waiter.visitor.id}", @columns, is_paged: false)
 
@@ -49,7 +50,14 @@ view Cell(row: Row, field: Str) {
       if row.turn is some(turn) { {span(turn.start - desk.room.now)} } else { "–" }
     </span>
     "delay" => <Allowance used={row.waiter.delay}/>
-    else => {
+    else => <span class="actions">
+      <button
+        class="ghost small"
+        aria-label="Edit {visitor.name}…"
+        on.click={forms.open(:correct(visitor))}
+      >
+        "Edit…"
+      </button>
       <button
         class="ghost icon small"
         aria-label="Take {visitor.name} out of the line"
@@ -58,7 +66,7 @@ view Cell(row: Row, field: Str) {
       >
         <Icon name={icons.x}/>
       </button>
-    }
+    </span>
   }
 }
 

@@ -1,0 +1,64 @@
+// The form that corrects someone's name and needs.
+import ./correction { Correction }
+import ./day { Command }
+import ./desk
+import ./form_parts { CommandDialog, Consequences, NameField, NeedsField, tidied }
+import ./impact { Impact }
+import ./schedule { Visitor }
+import ./words
+
+type Prospect = possible(Impact) | refused(reason: Text)
+
+pub view EditForm(visitor: Visitor, on.close) {
+  var was = copy visitor
+  var name = copy visitor.name
+  var needs = visitor.needs
+
+  live current = desk.room.visitor(visitor.id)
+  live correction = Correction { was: @was, name: tidied(@name) else @was.name, needs: @needs }
+  live prospect = prospect_of(@correction)
+
+  // Another tab may correct them too, and then the fields that are untouched here follow it.
+  task follow_the_room {
+    restart on @current
+
+    latest = @current else return
+    merged = Correction { was: @was, name: @name, needs: @needs }.applied_to(latest)
+    @name = merged.name
+    @needs = merged.needs
+    @was = latest
+  }
+
+  fn command() -> Command? {
+    if tidied(@name) is none { return none }
+    (:possible(shown)) = @prospect else return none
+    :correct(@correction, shown.delays)
+  }
+
+  <CommandDialog
+    title="Edit name and needs"
+    action_label="Save"
+    keeps_refusal={@prospect is :possible(_)}
+    command={command()}
+    on.close={on.close()}
+  >
+    <NameField name={edit @name}/>
+    <NeedsField needs={edit @needs}/>
+    match @prospect {
+      :possible(it) => <Consequences impact={it} lists_bookings={false}/>
+      :refused(reason) => <p class="alert warning" role="status">{reason}</p>
+    }
+  </CommandDialog>
+}
+
+fn prospect_of(correction: Correction) -> Prospect {
+  if desk.room.visitor(correction.was.id) is none {
+    return :refused(words.gone(correction.was.name))
+  }
+
+  shown = impact.of_correction(desk.room, correction) catch conflict {
+    return :refused(words.not_corrected(conflict, desk.room.schedule))
+  }
+
+  :possible(shown)
+}

@@ -1,5 +1,5 @@
 .who { overflow-wrap: anywhere }
-.wants { white-space: nowrap }
+.wants, .wait { white-space: nowrap }
 
 .actions { display: inline-flex; align-items: center; white-space: nowrap }
 
@@ -10,6 +10,8 @@
 .gauge i { background: var(--within-limit-fill) }
 .over .gauge i { background: var(--over-limit-fill) }
 
+/* In a narrow window, names and turns wrap, so that the buttons stay in sight. */
+.line :global(table) { min-width: 0 !important }
 .line :global(tr) { --row-background: var(--card) }
 .line :global(td) { white-space: normal }
 .would { display: inline-block; color: var(--extra) }

@@ -29,9 +29,9 @@ pub view WaitingLine() {
   live columns = [
     column("who", "Who"),
     column("turn", "Sits down"),
-    column("wait", "Wait", width: 76),
+    column("wait", "Wait", width: 104),
     column("delay", "Counted delay", width: 168),
-    data_table.actions_column("Actions", width: 120),
+    data_table.actions_column("Actions", width: 104),
   ]
   live table = data_table.table(@rows, row => "{row.waiter.visitor.id}", @columns, is_paged: false)
 

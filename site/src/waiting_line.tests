@@ -1,4 +1,7 @@
+import json
 import test_tabs { css, open_tab }
+import ./mornings { am, join, morning, seat }
+import ./samples { scanner }
 
 with test_tabs
 
@@ -57,4 +60,22 @@ test "near closing, the line says whose session is cut short, and who would lose
   tab.type("Minutes for Harold", "46")
   expect tab.is_visible("Edith loses the turn at 3:45, and gets none today.")
   expect tab.texts(css(".would")).first() == "→ No turn today"
+}
+
+test "a long wait stays on one line, and a row's buttons stay in sight" {
+  var day = morning()
+  seat(edit day, "Ann", 1, am(9, 30))
+  for minutes in [60, 240, 240, 80, 10] { join(edit day, "Bo", minutes, needs: scanner) }
+  tab = open_tab("/")
+  tab.store(:local, "practice", json.encode(day))
+  expect tab.texts(css(".wait"))
+    == ["30 min", "1 h 30 min", "5 h 30 min", "9 h 30 min", "10 h 50 min"]
+  for width in [1366, 1030, 700, 360] {
+    tab.resize(width, 768)
+    (waits, counts) = (tab.bounding_boxes(css(".wait")), tab.bounding_boxes(css(".allowance")))
+    expect waits.all(it => it.height == waits[0].height and it.x + it.width < counts[0].x)
+    panel = tab.bounding_box(css("[aria-labelledby=line-title]"))
+    expect tab.bounding_boxes(css(".line button"))
+      .all(it => it.x + it.width < panel.x + panel.width)
+  }
 }

@@ -3,6 +3,7 @@ import json
 import random
 import ./advice { recommend, to_decline }
 import ./briefing { briefings }
+import ./correction { Correction }
 import ./day { Command, Day }
 import ./extension { Extension, Seating }
 import ./impact
@@ -280,7 +281,7 @@ fn some_command(room: Room, edit rng: random.Rng) -> Command {
   advice = recommend(room)
   computer = rng.below(room.schedule.computers.size)
   offers = room.schedule.bookings.flat_map(booking => offers_for(room, booking))
-  match rng.below(9) {
+  match rng.below(11) {
     0 => :book("Late", Equipment {}, computer, room.now + rng.below(40), 10 + rng.below(10))
     1 if not visitors.is_empty() => :remove(visitors[rng.below(visitors.size)])
     2 => :rearrange(room.schedule.computers + [Computer {}], 60 + rng.below(140), room.limit)
@@ -295,6 +296,11 @@ fn some_command(room: Room, edit rng: random.Rng) -> Command {
     8 if room.schedule.computers[computer].is_in_service =>
       :break_down(computer, impact.of_breakdown(room, computer))
     8 => :repair(computer, impact.of_repair(room, computer))
+    9..=10 if not visitors.is_empty() => {
+      was = visitors[rng.below(visitors.size)]
+      correction = Correction { was, name: "Corrected", needs: some_equipment(edit rng, 4) }
+      :correct(correction, impact.of_correction(room, correction).delays catch _ { [] })
+    }
     else => :join("Late", some_equipment(edit rng, 4), 10 + rng.below(30))
   }
 }

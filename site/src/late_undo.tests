@@ -105,3 +105,32 @@ test "a session that has ended can't be made to have ended sooner" {
     "It’s too late to undo that, since Ann’s time at PC 1 would have ended at 9:30. Nothing was changed."
   )
 }
+
+fn rename_bo(tab: BrowserTab) {
+  tab.click("Edit Bo…")
+  tab.type("Name", "Beau")
+}
+
+test "a new name can be undone and redone after its person has sat down, since they would have anyway" {
+  tab = open_with_ann_and_bo()
+  rename_bo(tab)
+  tab.click("Save")
+  set_clock(9, 35)
+  tab.click("Undo")
+  expect has_block(tab, "Bo is at PC 1, to 10:00")
+  tab.click("Redo")
+  expect has_block(tab, "Beau is at PC 1, to 10:00")
+}
+
+test "a correction that changed a turn can't be undone once that turn would have come" {
+  tab = open_with_ann_and_bo()
+  rename_bo(tab)
+  tab.click("The adjustable desk")
+  tab.click("Save")
+  set_clock(9, 30)
+  tab.click("Undo")
+  expect turns(tab) == ["No turn today"]
+    and tab.is_visible(
+      "It’s too late to undo that, since Beau would have been seated at PC 1 at 9:30. Nothing was changed."
+    )
+}

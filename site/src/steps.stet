@@ -1,7 +1,7 @@
 // The steps that Undo and Redo go through, and what the clock has done since one was taken.
 import ./day { Day }
 import ./room { Room }
-import ./schedule { Booking, Minute, Visitor }
+import ./schedule { Booking, Minute }
 
 // A day just before a change, and just after. On the real desk, both are at the same minute.
 pub data Step { from: Day, to: Day }
@@ -10,20 +10,21 @@ pub fn Step.reversed(self) -> Step { Step { from: @to, to: @from } }
 
 pub type Act = seating | ending
 
-// The clock seated someone at a computer, or ended their time there.
-pub data Deed { act: Act, visitor: Visitor, computer: Size, at: Minute }
+// The clock seated someone at a computer, or ended their time there. They go by their id, since a
+// correction leaves them the same person.
+pub data Deed { act: Act, visitor: Int, computer: Size, at: Minute }
 
 pub fn seating_of(booking: Booking) -> Deed {
-  Deed { act: :seating, visitor: booking.visitor, computer: booking.computer, at: booking.start }
+  Deed { act: :seating, visitor: booking.visitor.id, computer: booking.computer, at: booking.start }
 }
 
 pub fn ending_of(booking: Booking) -> Deed {
-  Deed { act: :ending, visitor: booking.visitor, computer: booking.computer, at: booking.end }
+  Deed { act: :ending, visitor: booking.visitor.id, computer: booking.computer, at: booking.end }
 }
 
 // A step can't be retraced, since that would take back a deed that `is_done`, or add one that
 // isn't.
-pub data TooLate { deed: Deed, is_done: Bool }
+pub data TooLate { deed: Deed, name: Text, is_done: Bool }
 
 // Fails if the clock, by `until`, would do anything after the step that it wouldn't have without
 // it, or the other way around. It names a seating before an ending, since someone had to be called.
@@ -36,7 +37,9 @@ pub fn Step.check_in_time(self, until: Minute) fails TooLate {
   lost = done.filter(deed => not instead.has(deed))
   added = instead.filter(deed => not done.has(deed))
   if (lost + added).min_by(deed => (deed.act == :ending, deed.at)) is some(deed) {
-    fail TooLate { deed, is_done: done.has(deed) }
+    visitor = @from.room.visitor(deed.visitor)
+      else @to.room.visitor(deed.visitor) else panic("a deed is done to someone in the room")
+    fail TooLate { deed, name: visitor.name, is_done: done.has(deed) }
   }
 }
 
@@ -59,7 +62,7 @@ pub spec fn clock_does(room: Room, until: Minute, deed: Deed) -> Bool {
 }
 
 spec fn is_part_of(deed: Deed, booking: Booking) -> Bool {
-  deed.visitor == booking.visitor
+  deed.visitor == booking.visitor.id
     and deed.computer == booking.computer
     and deed.at == if deed.act == :seating { booking.start } else { booking.end }
 }

@@ -248,7 +248,7 @@ pub fn unshown(what: Delay) -> Text {
 }
 
 pub fn too_late(verb: Str, why: TooLate) -> Text {
-  (name, place, at) = (why.deed.visitor.name, pc(why.deed.computer), clock(why.deed.at))
+  (name, place, at) = (why.name, pc(why.deed.computer), clock(why.deed.at))
   reason = match (why.deed.act, why.is_done) {
     (:seating, true) => "{name} was seated at {place} at {at}"
     (:seating, false) => "{name} would have been seated at {place} at {at}"

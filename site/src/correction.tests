@@ -1,7 +1,8 @@
 import ./day { Command, Day }
 import ./impact
 import ./mornings {
-  am, ask, bo_waits_for_ann, correct, give_time_at, join, morning, person, places, reserve, seat,
+  am, ask, bo_waits_for_ann, bookings_of, correct, give_time_at, join, morning, person, places,
+  reserve, seat,
 }
 import ./samples { desk, scanner }
 
@@ -72,4 +73,20 @@ test "someone who has gone can't be corrected" {
   correction = Correction { was: person(day, "Ann"), name: "Anne", needs: Equipment {} }
   day.advance(am(9, 10))
   expect refusal(day, :correct(correction, [])) == "Ann has already gone."
+}
+
+test "an old click still removes or moves someone who's been corrected, under their new name" {
+  var day = bo_waits_for_ann(am(9, 30), am(9, 30))
+  (ann, cy, bo) = (bookings_of(day, "Ann")[0], bookings_of(day, "Cy")[0], person(day, "Bo"))
+  for (name, to) in [("Ann", "Anne"), ("Cy", "Cyd"), ("Bo", "Beau")] {
+    _ = correct(edit day, name, to: to)
+  }
+
+  expect day.apply(:remove(bo)) == "Beau left."
+  var needy = copy day
+  expect day.apply(:move(:swap(ann, cy), []))
+    == "Anne and Cyd swapped seats, so Anne has PC 3 and Cyd has PC 1."
+
+  _ = correct(edit needy, "Anne", needs: scanner)
+  expect refusal(needy, :move(:swap(ann, cy), [])).contains("without the equipment that they need")
 }

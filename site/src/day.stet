@@ -105,7 +105,8 @@ pub fn Day.apply(edit self, command: Command) -> Text fails Problem {
     message = match failure {
       Refusal(refusal) => words.refusal(refusal)
       Conflict(:unsuited(booking)) if command is :rearrange(_, _, _) => words.stranded(booking)
-      Conflict(conflict) if command is :correct(_, _) => words.not_corrected(conflict, room.schedule)
+      Conflict(conflict) if command is :correct(_, _) =>
+        words.not_corrected(conflict, room.schedule)
       Conflict(conflict) => words.conflict(conflict)
       Obstacle(obstacle) => "That would {words.obstacle(obstacle, room.schedule.closing)}."
       OverLimit(over) => words.not_granted(words.beyond_limit(over.delay))
@@ -307,7 +308,7 @@ fn carry_out(edit room: Room, command: Command) -> List<Text> {
     :repair(computer, shown) => repair(edit room, computer, shown)
     :correct(correction, shown) => correct(edit room, correction, shown)
     :remove(visitor) => {
-      sentence = departure(room, visitor)
+      sentence = departure(room, still_here(room, visitor))
       room.remove(visitor.id)
       [sentence]
     }
@@ -403,7 +404,7 @@ fn make_move(edit room: Room, move: Move, shown: [Delay], accepted: [Delay]) -> 
     fail Problem { message: words.not_moved(words.unshown(delay)) }
   }
 
-  [words.was_moved(move)] + words.turns_that_changed(offer.gains, offer.delays)
+  [words.was_moved(room, move)] + words.turns_that_changed(offer.gains, offer.delays)
 }
 
 fn break_down(edit room: Room, computer: Size, shown: Impact) -> List<Text> {
@@ -443,8 +444,7 @@ fn as_shown(real: Impact, shown: Impact) -> List<Text> fails Problem {
 }
 
 fn correct(edit room: Room, correction: Correction, shown: [Delay]) -> List<Text> {
-  was = room.visitor(correction.was.id)
-    else fail Problem { message: words.gone(correction.was.name) }
+  was = still_here(room, correction.was)
   real = impact.of_correction(room, correction)
   if real.delays.first_where(delay => not delay.is_among(shown)) is some(delay) {
     fail Problem { message: words.surprised(delay.waiter.visitor.name) }
@@ -455,13 +455,14 @@ fn correct(edit room: Room, correction: Correction, shown: [Delay]) -> List<Text
     + words.turns_that_changed(real.gains, real.delays)
 }
 
+// The person as they are now, since they may have been corrected after they were drawn.
+fn still_here(room: Room, drawn: Visitor) -> Visitor fails Problem {
+  room.visitor(drawn.id) else fail Problem { message: words.gone(drawn.name) }
+}
+
 fn departure(room: Room, visitor: Visitor) -> Text {
   is_waiting = room.line.any(waiter => waiter.visitor == visitor)
   if is_waiting or room.session_of(visitor.id) is not none { return "{visitor.name} left." }
-  if words.booking_of(room.schedule, visitor.id) is none {
-    fail Problem { message: words.gone(visitor.name) }
-  }
-
   "{visitor.name}’s reservation was canceled."
 }
 

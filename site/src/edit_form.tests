@@ -224,3 +224,14 @@ test "it works in Practice, and is kept through a reload" {
   expect has_block(tab, "Luís is expected at PC 2, 3:32–4:17")
   expect tab.texts(css(".allowance"))[1] == "4 of 10 min"
 }
+
+test "what's chosen on someone's card outlasts their correction" {
+  tab = open_tab("/")
+  tab.type("Minutes for Priya", "3")
+  edit_block(tab, "Priya is at PC 2, to 3:32")
+  tab.type("Name", "Pria")
+  tab.click("Save")
+  expect tab.is_visible("Grant 3 min to Pria")
+  tab.click("Use the advice")
+  expect tab.is_visible("Grant 6 min to Pria")
+}

@@ -23,9 +23,9 @@ pub fn Move.destination(self) -> Size {
   }
 }
 
-// It's still that booking, at that computer, though it may have been extended.
+// It's still that booking, at that computer, though it may have been extended or corrected.
 pub fn is_as_shown(booking: Booking, shown: Booking) -> Bool {
-  booking.visitor == shown.visitor
+  booking.visitor.id == shown.visitor.id
     and booking.start == shown.start
     and booking.computer == shown.computer
 }
@@ -73,16 +73,16 @@ pub spec fn can_be_made(schedule: Schedule, move: Move, now: Minute) -> Bool {
 }
 
 spec fn can_go(schedule: Schedule, shown: Booking, to: Size, leaving: Booking?) -> Bool {
-  to < schedule.computers.size
-    and schedule.computers[to].suits(shown.visitor.needs)
-    and any mine in schedule.bookings {
-      is_as_shown(mine, shown) and every other in schedule.bookings {
+  to < schedule.computers.size and any mine in schedule.bookings {
+    is_as_shown(mine, shown)
+      and schedule.computers[to].suits(mine.visitor.needs)
+      and every other in schedule.bookings {
         other.computer != to
           or other.end <= mine.start
           or mine.end <= other.start
           or (leaving is some(partner) and is_as_shown(other, partner))
       }
-    }
+  }
 }
 
 // Every booking keeps its person and its times, and only those that the move names change computer.

@@ -13,6 +13,11 @@ import ./trial { delays_from }
 // What the librarian has chosen for a request, in place of the advice.
 data Draft { request: Request, extension: Extension }
 
+// It's still the same request once its person has been corrected.
+fn Draft.is_for(self, request: Request) -> Bool {
+  @request.visitor.id == request.visitor.id and Request { ..@request, visitor: request.visitor } == request
+}
+
 var drafts: List<Draft> = []
 
 live advice = recommend(desk.room)
@@ -23,7 +28,7 @@ pub live suggested = suggest(desk.room)
 pub live delays_if_all_advised = delays_from(desk.room, @advice)
 
 pub fn choice_for(briefing: Briefing) -> Extension {
-  draft = @drafts.first_where(it => it.request == briefing.request)
+  draft = @drafts.first_where(it => it.is_for(briefing.request))
   draft?.extension else briefing.advised else briefing.request.in_full(:stay)
 }
 
@@ -32,7 +37,7 @@ pub fn choose(request: Request, extension: Extension) {
   @drafts.push(Draft { request, extension })
 }
 
-pub fn forget_choice(request: Request) { @drafts.retain(draft => draft.request != request) }
+pub fn forget_choice(request: Request) { @drafts.retain(draft => not draft.is_for(request)) }
 
 pub fn forget_all_choices() { @drafts.clear() }
 
@@ -41,7 +46,7 @@ task forget_outdated_choices {
   restart on desk.room
 
   @drafts.retain(
-    draft => desk.room.requests.has(draft.request) and is_still_offered(draft.extension)
+    draft => desk.room.requests.any(it => draft.is_for(it)) and is_still_offered(draft.extension)
   )
 }
 

@@ -4,7 +4,7 @@ import ./samples { desk, scanner }
 import ./words
 
 fn suggested(day: Day) -> Text {
-  suggest(day.room).map(it => words.was_moved(it.move)) else ""
+  suggest(day.room).map(it => words.was_moved(day.room, it.move)) else ""
 }
 
 test "a swap is suggested just if it saves 10 minutes, and delays nobody" {

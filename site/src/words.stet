@@ -5,7 +5,7 @@ import ./extension { Extension, Obstacle, last_booking }
 import ./impact { Impact }
 import ./moves { Move }
 import ./rehousing { Outcome }
-import ./room { Refusal }
+import ./room { Refusal, Room }
 import ./schedule { Booking, Conflict, Equipment, Schedule, Visitor }
 import ./steps { TooLate }
 
@@ -121,17 +121,23 @@ pub fn move(what: Move) -> Text {
   }
 }
 
-pub fn was_moved(move: Move) -> Text {
-  (booking, from, to) = (move.booking(), pc(move.booking().computer), pc(move.destination()))
+// A move has its people as they were drawn, so their names are taken from the room.
+pub fn was_moved(room: Room, move: Move) -> Text {
+  booking = Booking { ..move.booking(), visitor: person_in(room, move.booking()) }
+  (from, to) = (pc(booking.computer), pc(move.destination()))
   name = booking.visitor.name
   match move {
     :session(_, _) => "{name} moved from {from} to {to}."
     :pending(_, _) => "{possessive(booking)} at {clock(booking.start)} moved from {from} to {to}."
     :swap(_, partner) => {
-      other = partner.visitor.name
+      other = person_in(room, partner).name
       "{name} and {other} swapped seats, so {name} has {to} and {other} has {from}."
     }
   }
+}
+
+fn person_in(room: Room, booking: Booking) -> Visitor {
+  room.visitor(booking.visitor.id) else panic("they have just been moved")
 }
 
 pub fn was_corrected(was: Visitor, now: Visitor) -> List<Text> {

@@ -18,7 +18,8 @@ import ./words { clock, pc, span }
 
 pub data Entry is Json { at: Minute, text: Text }
 
-pub data Day is Json { room: Room, log: List<Entry> = [] }
+// Only Practice has `originals`, which are people as they were before each correction.
+pub data Day is Json { room: Room, log: List<Entry> = [], originals: List<Visitor> = [] }
 
 // `shown` is what the page said that a command would do.
 pub type Command =

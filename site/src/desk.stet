@@ -132,7 +132,7 @@ pub fn attempt(command: Command) fails Problem {
   if command.changes_nothing(@room) { return }
 
   (before, news) = match @mode {
-    :practice => @practice_day.change(it => (copy it, it.apply(command)))
+    :practice => @practice_day.change(it => (copy it, practice.apply(edit it, command)))
     :today => @real_day.change(it => it.apply(now, command))
   }
 

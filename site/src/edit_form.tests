@@ -235,3 +235,34 @@ test "what's chosen on someone's card outlasts their correction" {
   tab.click("Use the advice")
   expect tab.is_visible("Grant 6 min to Pria")
 }
+
+test "in Practice, people who are renamed play their own parts" {
+  tab = open_tab("/")
+  tab.click("Answer all 3 as advised")
+  for (from, to) in [("Harold", "Hal"), ("Hal", "Harry")] {
+    edit_block(tab, "{from} is at PC 5, to 3:45")
+    tab.type("Name", to)
+    tab.click("Save")
+  }
+
+  edit_block(tab, "Walter is at PC 3, to 3:40")
+  tab.type("Name", "Harold")
+  tab.click("Save")
+  tab.reload()
+  tab.click("Skip ahead to 3:35")
+  expect askers(tab) == ["Harry"]
+}
+
+// This is how the page saved a desk before it had corrections.
+const old_desk = `{"date":"2027-03-01","day":{"room":{"schedule":{"computers":[{"equipment":{"scanner":true,"adjustable_desk":false},"is_in_service":true}],"closing":1200,"bookings":[{"visitor":{"id":1,"name":"Anm","needs":{"scanner":false,"adjustable_desk":false}},"kind":"walk_in","computer":0,"start":540,"end":570}]},"limit":10,"now":540,"line":[],"requests":[],"next_id":2},"log":[{"at":540,"text":"Anm has PC 1 until 9:30."}]}}`
+
+test "a desk that was saved before still opens, and can be corrected" {
+  tab = open_tab("/")
+  tab.store(:local, "today", old_desk)
+  tab.click("Today")
+  edit_block(tab, "Anm is at PC 1, to 9:30")
+  tab.type("Name", "Ann")
+  tab.click("Save")
+  expect logged(tab, 2) == ["Anm has PC 1 until 9:30.", "Anm’s name was changed to Ann."]
+  expect stored_day(tab)?.originals.size == 0
+}

@@ -1,6 +1,6 @@
 // A made-up afternoon to practice on. It opens with three requests, and more people come as its
 // clock is moved on.
-import ./day { Command, Day }
+import ./day { Command, Day, Problem }
 import ./extension { Extension, ExtraMinutes }
 import ./forecast { SessionMinutes }
 import ./room { Room }
@@ -65,11 +65,19 @@ pub fn play(edit day: Day, until: Minute) {
     day.advance(at)
 
     // The librarian may have changed the room so that a scene can't happen, and then it's skipped.
-    command = command_for(day.room, scene) else continue
+    command = command_for(day, scene) else continue
     _ = day.apply(command) catch _ { continue }
   }
 
   day.advance(until)
+}
+
+// The script knows people by the names that they came with, so this notes those.
+pub fn apply(edit day: Day, command: Command) -> Text fails Problem {
+  was = if command is :correct(correction, _) { day.room.visitor(correction.was.id) } else { none }
+  news = day.apply(command)
+  if was is some(visitor) { day.originals.push(visitor) }
+  news
 }
 
 // When someone is next due to ask for more time.
@@ -77,18 +85,22 @@ pub fn next_request(now: Minute) -> Minute? {
   script.first_where(((at, scene)) => at > now and scene is :asks(_, _, _))?.0
 }
 
-fn command_for(room: Room, scene: Scene) -> Command? {
+fn command_for(day: Day, scene: Scene) -> Command? {
   match scene {
     :books(name, needs, computer, start, minutes) => :book(name, needs, computer, start, minutes)
     :arrives(name, needs, minutes) => :join(name, needs, minutes)
-    :asks(name, minutes, reason) => :ask(try id_of(room, name), minutes, reason)
+    :asks(name, minutes, reason) => :ask(try id_of(day, name), minutes, reason)
     :is_given(name, minutes) => {
-      granted = [Extension { visitor: try id_of(room, name), minutes }]
-      :answer(granted, [], delays_from(room, granted))
+      granted = [Extension { visitor: try id_of(day, name), minutes }]
+      :answer(granted, [], delays_from(day.room, granted))
     }
   }
 }
 
-fn id_of(room: Room, name: Str) -> Int? {
-  room.schedule.bookings.first_where(booking => booking.visitor.name == name)?.visitor.id
+fn id_of(day: Day, name: Str) -> Int? {
+  day.room.schedule.bookings
+    .map(
+      booking => day.originals.first_where(it => it.id == booking.visitor.id) else booking.visitor
+    )
+    .first_where(visitor => visitor.name == name)?.id
 }

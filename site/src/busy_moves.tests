@@ -1,7 +1,9 @@
-// Moves and breakdowns in crowded rooms that are built from a seed, against slow models of the
-// ticket's words.
+// Moves, breakdowns and corrections in crowded rooms that are built from a seed, against slow
+// models of the tickets' words.
+import json
 import random
 import ./busy_rooms { model_starts, some_equipment }
+import ./correction { Correction }
 import ./day { Day }
 import ./delays { Delay, Gain }
 import ./extension { Extension, Seating }
@@ -9,7 +11,7 @@ import ./forecast { Waiter }
 import ./impact
 import ./offers { offers_for }
 import ./room { Room }
-import ./schedule { Booking, Computer, Schedule }
+import ./schedule { Booking, Computer, Schedule, Visitor }
 import ./suggestion { suggest }
 import ./trial { delays_from }
 
@@ -262,5 +264,39 @@ test "a breakdown does what the model does, and says all of it beforehand" (seed
     _ = day.apply(:break_down(broken, shown))
     _ = after.advance(after.now)
     expect day.room == after
+  }
+}
+
+// Replaces the person wherever the saved room has them. It's none if that room can't be read, which
+// is when it breaks a rule.
+fn model_correction(room: Room, was: Visitor, now: Visitor) -> Room? {
+  json.try_decode<Room>(json.encode(room).replace(json.encode(was), json.encode(now)))
+}
+
+test "a correction does what the model does, and says whose turn changes beforehand" (seed: u32) {
+  var rng = random.new(seed)
+  room = lived_in_room(seed)
+  for was in room.schedule.bookings.map(it => it.visitor) + room.line.map(it => it.visitor) {
+    name = if rng.below(2) == 0 { was.name } else { "{was.name} again" }
+    needs = some_equipment(edit rng, 3)
+    correction = Correction { was, name, needs }
+    var day = Day { room }
+    corrected = model_correction(room, was, Visitor { id: was.id, name, needs }) else {
+      expect day.apply(:correct(correction, [])) fails _
+      continue
+    }
+
+    shown = impact.of_correction(room, correction)
+    (told, starts) = (model_starts(room, room.schedule), model_starts(corrected, room.schedule))
+    expect named(shown.gains, shown.delays) == model_changes(corrected, told, starts)
+    for left_out in shown.delays {
+      expect day.apply(:correct(correction, shown.delays.filter(it => it != left_out))) fails _
+    }
+
+    _ = day.apply(:correct(correction, shown.delays))
+    var after = copy corrected
+    _ = after.advance(after.now)
+    expect day.room == after and day.log.is_empty() == (corrected == room)
+    expect day.log.count(it => it.text.contains(" turn ")) == shown.gains.size + shown.delays.size
   }
 }

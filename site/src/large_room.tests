@@ -3,7 +3,7 @@ import json
 import test_tabs { css, open_tab }
 import ./day { Day }
 import ./reading { askers, facts }
-import ./real_desk { FakeDevice, at }
+import ./real_desk { FakeDevice, at, turns }
 import ./room { Room }
 import ./schedule { Computer, Equipment }
 import ./today { SavedDay }
@@ -59,6 +59,24 @@ test "it has a suggestion, and anyone in it can be moved or rehoused" with test_
   tab.click("Out of order…")
   tab.click("Put out of order")
   expect tab.texts(css(".who b"))[0] == "Seated 0" and tab.count(css(".block")) == 24 + 12 + 30
+}
+
+test "anyone in it can be corrected, however many turns that changes" with test_tabs {
+  set_time_limit(120s)
+  tab = open_tab("/")
+  tab.store(:local, "practice", json.encode(Day { room: large_room() }))
+  was = turns(tab)
+  tab.click("Edit Waiting 1…")
+  tab.type("Name", "Corrected")
+  tab.click("The scanner")
+  tab.click("The adjustable desk")
+  named = tab.count(css(".impact .gain, .impact .delay"))
+  tab.click("Save")
+  now = turns(tab)
+  expect named > 10 and tab.texts(css(".who b"))[1] == "Corrected" and now[1] == "No turn today"
+  expect named == List.filled_by(30, it => was[it][..4] != now[it][..4]).count(it => it)
+  expect tab.count(css(".request")) == 8
+  expect tab.texts(css(".allowance")).all(it => it == "0 of 10 min")
 }
 
 test "on the real desk, its settings name the whole line, and can be undone until it's too late"

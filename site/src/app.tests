@@ -43,13 +43,19 @@ test "no way of clicking around breaks the page" {
   tab.run_random_steps(100)
 }
 
-test "the help explains moves, the suggestion and breakdowns" {
+test "the help explains moves, the suggestion, breakdowns and corrections" {
   tab = open_tab("/")
   tab.resize(1366, 600)
   tab.click("How it works")
   expect tab.bounding_box(css("dialog h2")).y > 0.0
-  expect tab.texts(css("dialog summary"))
-    == ["Moving someone", "The suggested move", "When a computer breaks"]
+  expect tab.texts(css("dialog summary")) == [
+    "Moving someone",
+    "The suggested move",
+    "When a computer breaks",
+    "Correcting a name or needs",
+  ]
   tab.click("When a computer breaks")
   expect tab.has_text(css("dialog"), "“Working again”, which moves nobody back.")
+  tab.click("Correcting a name or needs")
+  expect tab.has_text(css("dialog"), "A correction moves nobody.")
 }

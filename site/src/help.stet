@@ -36,14 +36,14 @@ pub view Help(on.close) {
         "Sessions end and the line is seated as the clock moves, and a request that isn’t answered "
         "in time lapses. If someone leaves early or doesn’t turn up, click them in the room."
       </p>
-      <MovesAndBreakdowns/>
+      <Topics/>
       <shortcuts.Sheet commands={keys}/>
       <footer><button class="primary" on.click={on.close()}>"Close"</button></footer>
     </div>
   </dialog.Dialog>
 }
 
-view MovesAndBreakdowns() {
+view Topics() {
   <div class="topics">
     <details name="topic">
       <summary>"Moving someone"</summary>
@@ -76,6 +76,19 @@ view MovesAndBreakdowns() {
       <p>
         "You see all of that before you confirm, and it isn’t counted as delay. Once it’s mended, "
         "click its name and choose “Working again”, which moves nobody back."
+      </p>
+    </details>
+    <details name="topic">
+      <summary>"Correcting a name or needs"</summary>
+      <p>
+        "Choose “Edit…” on someone’s row of the line, or after clicking them in the room. Save corrects "
+        "them everywhere but in the log’s earlier lines. They keep their booked times, their request, "
+        "their place in the line and their count of delay. Before you save, you see everyone whose turn "
+        "would be earlier, later or lost, and that isn’t counted as delay."
+      </p>
+      <p>
+        "A correction moves nobody. So if someone now needs what their computer lacks, use “Move…” "
+        "first, and then add the need."
       </p>
     </details>
     <p>

@@ -6,6 +6,12 @@ pub data Correction { was: Visitor, name: Text, needs: Equipment }
 
 // Only what was changed in the form is changed, since another tab may have corrected the rest.
 pub fn Correction.applied_to(self, visitor: Visitor) -> Visitor {
+  claim result.id == visitor.id
+  claim if visitor.id != @was.id { result == visitor }
+  claim if visitor == @was { result.name == @name and result.needs == @needs }
+  claim if @name == @was.name { result.name == visitor.name }
+  claim if @needs == @was.needs { result.needs == visitor.needs }
+
   if visitor.id != @was.id { return visitor }
 
   var corrected = copy visitor

@@ -2,16 +2,21 @@
 import json { Json }
 import ./advice { recommend, to_decline }
 import ./correction { Correction }
-import ./delays { Delay, shows_each_delay }
+import ./delays { Delay, shows_each_delay, shows_each_time }
 import ./extension { Extension, ExtraMinutes, Obstacle, extend_all }
 import ./forecast { SessionMinutes, forecast }
-import ./impact { Impact }
+import ./impact { Impact, corrected }
 import ./moves { Move, moved }
 import ./offers { try_move }
-import ./promises { advanced, counts_change_no_turn, keeps_promises, seating_keeps_promises }
+import ./promises {
+  advanced, counts_change_no_turn, just_seats, keeps_promises, seating_keeps_promises,
+  seating_takes_no_time,
+}
 import ./quotes { delays_from_settings }
 import ./rehousing { is_in_place_of }
-import ./room { Happening, Limit, OverLimit, Refusal, Room, keeps_the_line }
+import ./room {
+  Happening, Limit, OverLimit, Refusal, Room, changes_just_its_person, keeps_the_line,
+}
 import ./schedule { Computer, Conflict, Equipment, Minute, Visitor }
 import ./trial { delays_from, delays_only, first_unshown }
 import ./words { clock, pc, span }
@@ -72,6 +77,16 @@ pub fn Day.apply(edit self, command: Command) -> Text fails Problem {
   // A breakdown loses nobody, and changes no booking, except as the librarian was shown.
   claim if succeeds and command is :break_down(_, shown) { is_rehoused(before, @room, shown) }
 
+  // A correction is refused just if its person has gone, one of their computers would lack what
+  // they need, or it would put someone off in a way that wasn't shown.
+  claim if command is :correct(correction, shown) {
+    succeeds == may_correct(before, correction, shown)
+      and if succeeds { is_corrected(before, correction, @room) }
+  }
+
+  // The log's earlier lines stay as they were written.
+  claim every index, entry in old @log { @log.get(index) == entry }
+
   // No grant or move makes anyone wait longer, except as the librarian was shown.
   claim if succeeds { was_shown(before, command) }
 
@@ -81,8 +96,10 @@ pub fn Day.apply(edit self, command: Command) -> Text fails Problem {
   }
 
   // Only granting or moving anyway can take a count of delay past the limit, and nothing takes one
-  // down.
-  claim keeps_counts(before, @room, command is :grant_anyway(_, _) | :move_anyway(_, _))
+  // down. This and the two below know people by name too, so `is_corrected` says it of a
+  // correction.
+  claim command is :correct(_, _)
+    or keeps_counts(before, @room, command is :grant_anyway(_, _) | :move_anyway(_, _))
 
   // What new settings, a repair or a breakdown do to the line isn't counted as delay.
   claim if command is :rearrange(_, _, _) | :repair(_, _) {
@@ -95,8 +112,11 @@ pub fn Day.apply(edit self, command: Command) -> Text fails Problem {
 
   // No other command takes anyone's booking, and none takes a place in the line, but for the one
   // that removes them.
-  claim command is :break_down(_, _) or keeps_bookings(before, @room, leaver(command))
-  claim @room.now >= @room.schedule.closing or keeps_waiters(before, @room, leaver(command))
+  claim command is :break_down(_, _) | :correct(_, _)
+    or keeps_bookings(before, @room, leaver(command))
+  claim command is :correct(_, _)
+    or @room.now >= @room.schedule.closing
+    or keeps_waiters(before, @room, leaver(command))
 
   // An old card can't come to name someone else.
   claim reuses_no_id(before, @room)
@@ -121,9 +141,21 @@ pub fn Day.apply(edit self, command: Command) -> Text fails Problem {
   @room = room
   for text in sentences { @log.push(Entry { at: @room.now, text }) }
   spec changed = @room
+  prove if command is :break_down(_, shown) { is_rehoused(before, changed, shown) }
+  prove command is :correct(_, _)
+    or keeps_counts(before, changed, command is :grant_anyway(_, _) | :move_anyway(_, _))
   @advance(@room.now)
+  prove every waiter in @room.line { changed.line.has(waiter) }
   prove every booking in changed.schedule.bookings { @room.schedule.bookings.has(booking) }
   prove @room.now >= @room.schedule.closing or keeps_waiters(changed, @room, none)
+  if command is :break_down(_, shown) {
+    proof seating_loses_nobody(before, changed, @room, shown)
+  }
+
+  prove if command is :correct(_, _) { just_seats(changed, @room) } by {
+    seating_takes_no_time(changed, @room)
+  }
+
   prove if command is :answer(_, _, _) and @room.turns() returns _ {
     keeps_promises(before, before.turns(), @room, @room.turns())
   } by {
@@ -177,6 +209,20 @@ spec fn is_moved(before: Room, move: Move, after: Room) -> Bool {
     and after.requests == before.requests
 }
 
+pub spec fn may_correct(room: Room, correction: Correction, shown: [Delay]) -> Bool {
+  room.visitor(correction.was.id) is not none
+    and corrected(room, correction) returns after
+    and shows_each_time(shown, room.line, room.turns(), after.turns())
+}
+
+// Everyone keeps their bookings, their request, their place and their count, and only the name and
+// needs of the one person change. Then those whose turn is now sit down.
+pub spec fn is_corrected(before: Room, correction: Correction, after: Room) -> Bool {
+  corrected(before, correction) returns changed
+    and changes_just_its_person(before, correction, changed)
+    and just_seats(changed, after)
+}
+
 // Each booking is as it was, or its fate was shown. Its minutes are still booked, or its person
 // went to the line, or it was shown as canceled.
 pub spec fn is_rehoused(before: Room, after: Room, shown: Impact) -> Bool {
@@ -188,6 +234,17 @@ pub spec fn is_rehoused(before: Room, after: Room, shown: Impact) -> Bool {
           it.fate == :canceled and is_in_place_of(it.booking, booking, before.now)
         })
   }
+}
+
+proof fn seating_loses_nobody(before: Room, after: Room, seated: Room, shown: Impact) {
+  require is_rehoused(before, after, shown) and after.now == before.now
+  require after.schedule.closing == before.schedule.closing
+    and seated.schedule.closing == after.schedule.closing
+    and seated.now == after.now
+  require every booking in after.schedule.bookings { seated.schedule.bookings.has(booking) }
+  require seated.now >= seated.schedule.closing or keeps_waiters(after, seated, none)
+
+  claim is_rehoused(before, seated, shown)
 }
 
 // They were shown as going to the line, and are in it, or have sat down from it at once.
@@ -281,8 +338,9 @@ pub fn Day.advance(edit self, time: Minute) {
 }
 
 fn carry_out(edit room: Room, command: Command) -> List<Text> {
-  claim command is :break_down(_, _) or keeps_bookings(old room, room, leaver(command))
-  claim keeps_waiters(old room, room, leaver(command))
+  claim command is :break_down(_, _) | :correct(_, _)
+    or keeps_bookings(old room, room, leaver(command))
+  claim command is :correct(_, _) or keeps_waiters(old room, room, leaver(command))
   claim room.now == old room.now
 
   match command {
@@ -414,6 +472,7 @@ fn break_down(edit room: Room, computer: Size, shown: Impact) -> List<Text> {
   }
 
   claim keeps_the_line(old room, room) and room.now == old room.now
+  claim room.schedule.closing == old room.schedule.closing
   claim keeps_waiters(old room, room, none) and keeps_counts(old room, room, false)
 
   before = copy room
@@ -445,6 +504,16 @@ fn as_shown(real: Impact, shown: Impact) -> List<Text> fails Problem {
 }
 
 fn correct(edit room: Room, correction: Correction, shown: [Delay]) -> List<Text> {
+  spec before = old room
+  claim succeeds == may_correct(before, correction, shown)
+  claim if succeeds {
+    corrected(before, correction) returns after
+      and room == after
+      and changes_just_its_person(before, correction, room)
+  }
+
+  claim room.now == before.now and room.next_id == before.next_id
+
   was = still_here(room, correction.was)
   real = impact.of_correction(room, correction)
   if real.delays.first_where(delay => not delay.is_among(shown)) is some(delay) {

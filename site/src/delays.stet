@@ -118,3 +118,19 @@ pub spec fn shows_each_delay(
     }
   }
 }
+
+// The same, where the person is known by their id alone.
+pub spec fn shows_each_time(
+  shown: [Delay],
+  line: [Waiter],
+  told: [Booking?],
+  retold: [Booking?],
+) -> Bool {
+  told.size == line.size and retold.size == line.size and every place, waiter in line {
+    is_no_later(told[place], retold[place]) or any it in shown {
+      it.waiter.visitor.id == waiter.visitor.id
+        and it.from == told[place]?.start
+        and it.to == retold[place]?.start
+    }
+  }
+}

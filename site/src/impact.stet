@@ -28,13 +28,25 @@ pub fn of_repair(room: Room, computer: Size) -> Impact fails Refusal {
 
 // This names people as they'd be afterward.
 pub fn of_correction(room: Room, correction: Correction) -> Impact fails Conflict {
-  var after = copy room
-  after.correct(correction)
+  claim succeeds == room.stays_equipped(correction)
+  claim if succeeds {
+    corrected(room, correction) returns after
+      and names_the_gainers(result.gains, after.line, room.turns(), after.turns())
+      and names_the_delayed(result.delays, after.line, room.turns(), after.turns())
+  }
+
+  after = corrected(room, correction)
   (told, retold) = (room.turns(), after.turns())
   Impact {
     gains: gains_between(after.line, told, retold),
     delays: delays_between(after.line, told, retold),
   }
+}
+
+pub fn corrected(room: Room, correction: Correction) -> Room fails Conflict {
+  var after = copy room
+  after.correct(correction)
+  after
 }
 
 // Anyone who's new to the line is at its front.

@@ -46,6 +46,28 @@ pub proof fn seating_keeps_promises(
   the_clock_keeps_every_turn(after, after.now, seated, turns, retold)
 }
 
+// The only new bookings are turns that begin now. Until closing, everyone else stays in the line,
+// in order.
+pub spec fn just_seats(room: Room, later: Room) -> Bool {
+  booked = room.schedule.bookings.size
+  if later.schedule.bookings.size < booked { return false }
+
+  seated = later.schedule.bookings[booked..]
+  later.schedule.bookings[..booked] == room.schedule.bookings
+    and later.requests == room.requests
+    and (every it in seated { it.start == room.now and room.turns().has(it) })
+    and (room.now >= room.schedule.closing
+      or later.line
+        == room.line.filter(waiter => not seated.any(it => it.visitor == waiter.visitor)))
+}
+
+// Every command ends with this.
+pub proof fn seating_takes_no_time(room: Room, later: Room) {
+  require advanced(room, room.now) == later
+
+  claim just_seats(room, later)
+}
+
 pub fn advanced(room: Room, time: Minute) -> Room {
   var later = copy room
   _ = later.advance(time)

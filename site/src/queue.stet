@@ -15,7 +15,8 @@ data Draft { request: Request, extension: Extension }
 
 // It's still the same request once its person has been corrected.
 fn Draft.is_for(self, request: Request) -> Bool {
-  @request.visitor.id == request.visitor.id and Request { ..@request, visitor: request.visitor } == request
+  @request.visitor.id == request.visitor.id
+    and Request { ..@request, visitor: request.visitor } == request
 }
 
 var drafts: List<Draft> = []

@@ -122,6 +122,23 @@ pub fn Room.is_closed(self) -> Bool { @now >= @schedule.closing }
 
 // The person with this id, unless they have gone.
 pub fn Room.visitor(self, id: Int) -> Visitor? {
+  // A person has one name and one set of needs, wherever the room has them.
+  claim every it in @schedule.bookings {
+    if it.visitor.id == id { result == it.visitor }
+  }
+
+  claim every it in @line {
+    if it.visitor.id == id { result == it.visitor }
+  }
+
+  claim every it in @requests {
+    if it.visitor.id == id { result == it.visitor }
+  }
+
+  claim (result is none)
+    == ((every it in @schedule.bookings { it.visitor.id != id })
+      and every it in @line { it.visitor.id != id })
+
   if @line.first_where(it => it.visitor.id == id) is some(waiter) { return waiter.visitor }
   @schedule.bookings.first_where(it => it.visitor.id == id)?.visitor
 }
@@ -390,11 +407,43 @@ pub fn Room.remove(edit self, visitor: Int) {
 
 // Nobody is moved, so this fails if one of the person's computers lacks what they'd need.
 pub fn Room.correct(edit self, correction: Correction) fails Conflict {
+  spec before = old self
+  claim succeeds == before.stays_equipped(correction)
+  claim if fails {
+    identical(self, before)
+  } else {
+    changes_just_its_person(before, correction, self)
+  }
+
+  claim @has_settings_of(before) and @next_id == before.next_id
+
   bookings =
     @schedule.bookings.map(it => Booking { ..it, visitor: correction.applied_to(it.visitor) })
   @schedule = Schedule(@schedule.computers, @schedule.closing, bookings)
   @line = @line.map(it => Waiter { ..it, visitor: correction.applied_to(it.visitor) })
   @requests = @requests.map(it => Request { ..it, visitor: correction.applied_to(it.visitor) })
+}
+
+pub spec fn Room.stays_equipped(self, correction: Correction) -> Bool {
+  every it in @schedule.bookings {
+    @schedule.computers[it.computer].suits(correction.applied_to(it.visitor).needs)
+  }
+}
+
+// Each booking, place in the line and request is as it was, but for its person's name and needs.
+pub spec fn changes_just_its_person(before: Room, correction: Correction, after: Room) -> Bool {
+  after.schedule.bookings.size == before.schedule.bookings.size
+    and after.line.size == before.line.size
+    and after.requests.size == before.requests.size
+    and (every index, it in before.schedule.bookings {
+      after.schedule.bookings[index] == Booking { ..it, visitor: correction.applied_to(it.visitor) }
+    })
+    and (every place, it in before.line {
+      after.line[place] == Waiter { ..it, visitor: correction.applied_to(it.visitor) }
+    })
+    and every index, it in before.requests {
+      after.requests[index] == Request { ..it, visitor: correction.applied_to(it.visitor) }
+    }
 }
 
 // Fails if that would leave a booking without its equipment, or past closing.

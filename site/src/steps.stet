@@ -38,7 +38,8 @@ pub fn Step.check_in_time(self, until: Minute) fails TooLate {
   added = instead.filter(deed => not done.has(deed))
   if (lost + added).min_by(deed => (deed.act == :ending, deed.at)) is some(deed) {
     visitor = @from.room.visitor(deed.visitor)
-      else @to.room.visitor(deed.visitor) else panic("a deed is done to someone in the room")
+      else @to.room.visitor(deed.visitor)
+      else panic("a deed is done to someone in the room")
     fail TooLate { deed, name: visitor.name, is_done: done.has(deed) }
   }
 }

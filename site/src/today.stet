@@ -3,8 +3,8 @@
 import json { Json }
 import time
 import ./day {
-  Command, Day, Problem, is_answered, is_rehoused, keeps_counts, may_answer, reuses_no_id,
-  was_shown,
+  Command, Day, Problem, is_answered, is_corrected, is_rehoused, keeps_counts, may_answer,
+  may_correct, reuses_no_id, was_shown,
 }
 import ./promises { advanced, keeps_promises }
 import ./room { Room }
@@ -101,7 +101,13 @@ pub fn SavedDay.apply(edit self, now: WallTime, command: Command) -> (Day, Text)
 
   claim if succeeds { was_shown(before, command) }
   claim if succeeds and command is :break_down(_, shown) { is_rehoused(before, @day.room, shown) }
-  claim keeps_counts(before, @day.room, command is :grant_anyway(_, _) | :move_anyway(_, _))
+  claim if command is :correct(correction, shown) {
+    succeeds == may_correct(before, correction, shown)
+      and if succeeds { is_corrected(before, correction, @day.room) }
+  }
+
+  claim (succeeds and command is :correct(_, _))
+    or keeps_counts(before, @day.room, command is :grant_anyway(_, _) | :move_anyway(_, _))
 
   @catch_up(now)
   (copy @day, @day.apply(command))

@@ -142,7 +142,10 @@ fn person_in(room: Room, booking: Booking) -> Visitor {
 
 pub fn was_corrected(was: Visitor, now: Visitor) -> List<Text> {
   var sentences = List<Text>()
-  if now.name != was.name { sentences.push("{was.name}’s name was changed to {now.name}.") }
+  if now.name != was.name {
+    sentences.push("{was.name}’s name was changed to {now.name}.")
+  }
+
   if now.needs != was.needs {
     (from, to) = (needs_or_nothing(was.needs), needs_or_nothing(now.needs))
     sentences.push("{now.name}’s needs were changed from {from} to {to}.")

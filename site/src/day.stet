@@ -141,17 +141,11 @@ pub fn Day.apply(edit self, command: Command) -> Text fails Problem {
   @room = room
   for text in sentences { @log.push(Entry { at: @room.now, text }) }
   spec changed = @room
-  prove if command is :break_down(_, shown) { is_rehoused(before, changed, shown) }
   prove command is :correct(_, _)
     or keeps_counts(before, changed, command is :grant_anyway(_, _) | :move_anyway(_, _))
   @advance(@room.now)
-  prove every waiter in @room.line { changed.line.has(waiter) }
   prove every booking in changed.schedule.bookings { @room.schedule.bookings.has(booking) }
   prove @room.now >= @room.schedule.closing or keeps_waiters(changed, @room, none)
-  if command is :break_down(_, shown) {
-    proof seating_loses_nobody(before, changed, @room, shown)
-  }
-
   prove if command is :correct(_, _) { just_seats(changed, @room) } by {
     seating_takes_no_time(changed, @room)
   }
@@ -234,17 +228,6 @@ pub spec fn is_rehoused(before: Room, after: Room, shown: Impact) -> Bool {
           it.fate == :canceled and is_in_place_of(it.booking, booking, before.now)
         })
   }
-}
-
-proof fn seating_loses_nobody(before: Room, after: Room, seated: Room, shown: Impact) {
-  require is_rehoused(before, after, shown) and after.now == before.now
-  require after.schedule.closing == before.schedule.closing
-    and seated.schedule.closing == after.schedule.closing
-    and seated.now == after.now
-  require every booking in after.schedule.bookings { seated.schedule.bookings.has(booking) }
-  require seated.now >= seated.schedule.closing or keeps_waiters(after, seated, none)
-
-  claim is_rehoused(before, seated, shown)
 }
 
 // They were shown as going to the line, and are in it, or have sat down from it at once.

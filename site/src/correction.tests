@@ -90,3 +90,13 @@ test "an old click still removes or moves someone who's been corrected, under th
   _ = correct(edit needy, "Anne", needs: scanner)
   expect refusal(needy, :move(:swap(ann, cy), [])).contains("without the equipment that they need")
 }
+
+test "two forms that each change one need both have their way" {
+  var day = bo_waits_for_ann(am(9, 30), am(9, 30))
+  (first, second) = (needing(day, "Bo", Equipment {}), needing(day, "Bo", both))
+  for correction in each([first, second], [second, first]) {
+    _ = day.apply(:correct(correction, impact.of_correction(day.room, correction).delays))
+  }
+
+  expect person(day, "Bo").needs == desk
+}

@@ -9,8 +9,14 @@ pub fn Correction.applied_to(self, visitor: Visitor) -> Visitor {
   claim result.id == visitor.id
   claim if visitor.id != @was.id { result == visitor }
   claim if visitor == @was { result.name == @name and result.needs == @needs }
-  claim if @name == @was.name { result.name == visitor.name }
-  claim if @needs == @was.needs { result.needs == visitor.needs }
+  claim if visitor.id == @was.id {
+    is_merged(@was.name, @name, visitor.name, result.name)
+      and is_merged(@was.needs.scanner, @needs.scanner, visitor.needs.scanner, result.needs.scanner)
+      and is_merged(
+        @was.needs.adjustable_desk, @needs.adjustable_desk, visitor.needs.adjustable_desk,
+        result.needs.adjustable_desk,
+      )
+  }
 
   if visitor.id != @was.id { return visitor }
 
@@ -22,4 +28,8 @@ pub fn Correction.applied_to(self, visitor: Visitor) -> Visitor {
   }
 
   corrected
+}
+
+spec fn is_merged<T: Equal>(shown: T, typed: T, current: T, merged: T) -> Bool {
+  if typed == shown { merged == current } else { merged == typed }
 }

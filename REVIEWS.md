@@ -65,3 +65,61 @@ These follow README.md or the claims, but could hurt someone.
    scanner, from 10:00. Closing at 10:10 leaves him 10 minutes, and neither the form nor the log names him.
 7. **A device whose date is wrong for a moment loses the day.** Set it a day ahead and then back, and the
    bookings and the log are gone, with no question asked and no Undo.
+
+## 2027-01-09, of 1b1e6ad
+
+The code is as it was for the review above, so its two bugs are still open. I read it again, and drove the
+release build in Chromium, with real mouse and key events and a clock that I could set.
+
+- The keyboard and where the focus goes, controls that stay in place after a press, a list of computers
+  that's open as the minute changes, and three time zones.
+- Storage that's blocked, a frozen tab, and coming back to the page with Back. Nothing was lost silently,
+  and both the frozen tab and the restored one showed the other tab's work.
+- Widths from 360 to 1366, with long names, Arabic names and names that look like HTML.
+- More than 8 requests, and 72 timed rooms with up to 24 computers and 120 reservations. Nothing panicked.
+
+Every case below begins on a new Today desk at 9:00.
+
+### Bugs
+
+**1. A double click on "Answer the first 8 as advised" also answers the requests that had no advice yet.**
+- *Input:* Add four computers in Room settings. Add eight people who need nothing, then Ivy, who needs the
+  scanner, and Jo, who needs the adjustable desk, all for 30 minutes. Add Kim, who waits for the scanner
+  until 9:30, and reserve PC 2 for Lee at 9:30, with the adjustable desk. The ten who are seated ask for 10
+  minutes each, Ivy and Jo last. Their two cards have no advice yet, and the button lists no delay.
+  Double-click it.
+- *Right answer:* The first eight are granted, and Ivy and Jo stay in the queue, as after one click. The
+  button offered only that. README.md says that it "lists the delays that it would cause", and a double
+  click on Decline or on the suggested move acts once.
+- *What it did:* With the clicks 120 ms apart, it also declined Jo and granted Ivy's request, on advice
+  that nobody had time to read. Kim's turn went from 9:30 to 9:40, which used up her whole limit, and the
+  log doesn't mention her. Two quick presses of Enter do the same. One Undo brings back Ivy's and Jo's
+  requests.
+
+**2. On a phone, two ordinary full names push a card's swap button off the screen.** This is only layout.
+- *Input:* At 390 wide, remove three computers. Seat Maria Rodriguez at PC 1 for 30 minutes, with "Reserve
+  a computer". Add Christopher Johnson, and then Bo, who needs the scanner. Maria asks for 20 minutes.
+- *Right answer:* The button fits its card, as the rest of the page fits a phone.
+- *What it did:* "Maria Rodriguez swaps seats with Christopher Johnson" ran off the screen, which hid "at
+  PC 3", and the page became 451 wide. With longer names at 360 wide, the Edit form opened partly off the
+  screen too.
+
+### For the owner to decide
+
+1. **Someone leaving early can put a waiting person off, and nothing says so.** Ann needs the scanner and
+   has PC 1 until 9:30. Cy has PC 3 until 9:10, and the rest are taken. Bo waits for 60 minutes, and then Di
+   for 30 with the scanner. After "Ann has left", Bo gets PC 1, and Di goes from 9:30 to 10:00. Neither the
+   log nor its toast names her, though "Working again" asks first in the like case. Here a swap is then
+   suggested, which would more than make up for it.
+2. **A look at Practice costs Today its Undo.** Take Bo out of the line by mistake, click Practice and then
+   Today, and Undo is disabled. README.md doesn't say so. Also, once another tab has chosen Practice,
+   reloading the real desk's tab opens Practice.
+3. **Nobody is called if the device sleeps through their minute.** Bo's turn is at 9:30, and the clock
+   jumps from 9:00 to 9:32. He's seated with no toast, and his time is running.
+4. **Reservations make the largest room slower than README.md suggests.** With 24 computers, 30 people
+   waiting, 8 requests and 120 reservations, one click usually froze the page for 2 to 3 seconds, and once
+   for 9. Without the reservations it took 0.5 to 1.7, as README.md says.
+5. **The room can't stay open past midnight.** A closing time of 2:00 am is saved with no warning, and the
+   room is then closed, so nobody can be added.
+6. **A toast can cover a phone's screen.** With 30 people waiting, a breakdown's toast gives every changed
+   turn, and is taller than the window even at 1366 by 768.

@@ -1,0 +1,80 @@
+// Another tab can change the room while Room settings or a reservation's form is open.
+import test_tabs { BrowserTab, css, open_tab }
+import ./real_desk { FakeDevice, add, turns }
+import ./wall_clock { DeviceClock }
+
+with test_tabs, DeviceClock = FakeDevice()
+
+// They have storage of their own, so that a test can say what each of them hears.
+fn two_tabs() -> (BrowserTab, BrowserTab) {
+  (tab, other) = (open_tab("/"), open_tab("/", browser: "elsewhere"))
+  for each_tab in [tab, other] { each_tab.click("Today") }
+  (tab, other)
+}
+
+fn pass_on(from: BrowserTab, to: BrowserTab, is_heard: Bool = true) {
+  to.store(:local, "today", from.stored(:local, "today"), is_heard: is_heard)
+}
+
+fn refusals(tab: BrowserTab) -> List<Text> { tab.texts(css("dialog [role=alert]")) }
+
+fn break_pc_1(tab: BrowserTab) {
+  tab.click(css(".computers li:first-child .lane"))
+  tab.click("Out of order…")
+  tab.click("Put out of order")
+}
+
+test "saving a new limit doesn't put a computer that another tab found broken back to work" {
+  (tab, other) = two_tabs()
+  tab.click("Room settings")
+  break_pc_1(other)
+  add(other, "Bo", "30", needs: "The scanner")
+  pass_on(other, tab, is_heard: each(true, false))
+  tab.type("Delay limit", "15")
+  tab.click("Save")
+  pass_on(tab, other)
+  for each_tab in [tab, other] {
+    expect turns(each_tab) == ["No turn today"]
+    expect each_tab.texts(css(".allowance")) == ["0 of 15 min"]
+    expect each_tab.texts(css(".out-of-service b")) == ["PC 1"]
+  }
+}
+
+fn close_at_five_with_a_limit_of_five(tab: BrowserTab, adds_a_computer: Bool = false) {
+  tab.click("Room settings")
+  tab.type("Closing time", "17:00")
+  tab.type("Delay limit", "5")
+  if adds_a_computer { tab.click("Add a computer") }
+  tab.click("Save")
+}
+
+test "saving new equipment keeps another tab's closing time and limit" {
+  (tab, other) = two_tabs()
+  tab.click("Room settings")
+  close_at_five_with_a_limit_of_five(other)
+  pass_on(other, tab, is_heard: each(true, false))
+  tab.click("PC 4: Scanner")
+  tab.click("Save")
+  expect tab.count(css("dialog")) == 0 and tab.is_visible("Closing at 5:00 pm")
+  tab.click("Room settings")
+  expect tab.is_checked("PC 4: Scanner") and tab.value("Delay limit") == "5"
+}
+
+test "a change to the computers is refused once another tab has added one" {
+  (tab, other) = two_tabs()
+  tab.click("Room settings")
+  close_at_five_with_a_limit_of_five(other, adds_a_computer: true)
+  pass_on(other, tab, is_heard: each(true, false))
+  tab.click("PC 4: Scanner")
+  for _ in 0..2 {
+    tab.click("Save")
+    expect refusals(tab) == [
+      "Another tab has added or removed a computer since this form was opened. Nothing was changed. To change the computers, cancel and open Room settings again.",
+    ]
+  }
+
+  expect tab.stored(:local, "today") == other.stored(:local, "today")
+  tab.click("Cancel")
+  tab.click("Room settings")
+  expect tab.count(css(".computer")) == 7 and not tab.is_checked("PC 4: Scanner")
+}

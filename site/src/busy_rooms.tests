@@ -11,7 +11,8 @@ import ./offers { offers_for }
 import ./outlook { outlook }
 import ./real_desk { at }
 import ./room { Room }
-import ./schedule { Booking, Computer, Equipment, Schedule }
+import ./schedule { Booking, Computer, Equipment, Minute, Schedule }
+import ./settings { Revision, Settings }
 import ./steps { Step }
 import ./today { SavedDay }
 import ./trial { Verdict, delays_from, try_out }
@@ -275,6 +276,11 @@ fn act_at_random(edit day: Day, edit cards: List<Extension>, edit rng: random.Rn
   }
 }
 
+fn new_settings(room: Room, computers: [Computer], closing: Minute) -> Command {
+  typed = Settings { computers, closing, limit: room.limit }
+  :rearrange(Revision { was: settings.of(room), typed })
+}
+
 // Any command that a librarian might give in this room. It may be refused.
 fn some_command(room: Room, edit rng: random.Rng) -> Command {
   visitors = room.schedule.bookings.map(it => it.visitor) + room.line.map(it => it.visitor)
@@ -284,7 +290,7 @@ fn some_command(room: Room, edit rng: random.Rng) -> Command {
   match rng.below(11) {
     0 => :book("Late", Equipment {}, computer, room.now + rng.below(40), 10 + rng.below(10))
     1 if not visitors.is_empty() => :remove(visitors[rng.below(visitors.size)])
-    2 => :rearrange(room.schedule.computers + [Computer {}], 60 + rng.below(140), room.limit)
+    2 => new_settings(room, room.schedule.computers + [Computer {}], 60 + rng.below(140))
     3..=4 if not advice.is_empty() => {
       granted = [advice[rng.below(advice.size)]]
       :answer(granted, [], delays_from(room, granted))
@@ -388,7 +394,7 @@ test "new settings name just those whom the model puts off, and count no delay" 
   if rng.below(3) == 0 { computers.push(Computer {}) }
   computers[rng.below(computers.size)].equipment = some_equipment(edit rng, 2)
   closing = 40 + rng.below(100)
-  _ = day.apply(:rearrange(computers, closing, before.limit)) catch _ { return }
+  _ = day.apply(new_settings(before, computers, closing)) catch _ { return }
 
   was = model_starts(before, before.schedule)
   starts = model_starts(before, Schedule(computers, closing, before.schedule.bookings))

@@ -30,6 +30,6 @@ pub fn Correction.applied_to(self, visitor: Visitor) -> Visitor {
   corrected
 }
 
-spec fn is_merged<T: Equal>(shown: T, typed: T, current: T, merged: T) -> Bool {
+pub spec fn is_merged<T: Equal>(shown: T, typed: T, current: T, merged: T) -> Bool {
   if typed == shown { merged == current } else { merged == typed }
 }

@@ -18,6 +18,7 @@ import ./room {
   Happening, Limit, OverLimit, Refusal, Room, changes_just_its_person, keeps_the_line,
 }
 import ./schedule { Computer, Conflict, Equipment, Minute, Visitor }
+import ./settings { Revision, Settings, changes_just_what_was_typed }
 import ./trial { delays_from, delays_only, first_unshown }
 import ./words { clock, pc, span }
 
@@ -39,7 +40,7 @@ pub type Command =
   | repair(computer: Size, shown: Impact)
   | correct(Correction, shown: List<Delay>)
   | remove(Visitor)
-  | rearrange(computers: List<Computer>, closing: Minute, limit: Limit)
+  | rearrange(Revision)
 
 // Why a command was refused, in words for the librarian.
 pub data Problem { message: Text }
@@ -84,6 +85,11 @@ pub fn Day.apply(edit self, command: Command) -> Text fails Problem {
       and if succeeds { is_corrected(before, correction, @room) }
   }
 
+  // Saving settings changes only those that were changed in the form, however old the form is.
+  claim if succeeds and command is :rearrange(revision) {
+    changes_just_what_was_typed(settings.of(before), revision, settings.of(@room))
+  }
+
   // The log's earlier lines stay as they were written.
   claim every index, entry in old @log { @log.get(index) == entry }
 
@@ -102,7 +108,7 @@ pub fn Day.apply(edit self, command: Command) -> Text fails Problem {
     or keeps_counts(before, @room, command is :grant_anyway(_, _) | :move_anyway(_, _))
 
   // What new settings, a repair or a breakdown do to the line isn't counted as delay.
-  claim if command is :rearrange(_, _, _) | :repair(_, _) {
+  claim if command is :rearrange(_) | :repair(_, _) {
     every waiter in @room.line { before.line.has(waiter) }
   }
 
@@ -125,7 +131,7 @@ pub fn Day.apply(edit self, command: Command) -> Text fails Problem {
   sentences = carry_out(edit room, command) catch failure {
     message = match failure {
       Refusal(refusal) => words.refusal(refusal)
-      Conflict(:unsuited(booking)) if command is :rearrange(_, _, _) => words.stranded(booking)
+      Conflict(:unsuited(booking)) if command is :rearrange(_) => words.stranded(booking)
       Conflict(conflict) if command is :correct(_, _) =>
         words.not_corrected(conflict, room.schedule)
       Conflict(conflict) => words.conflict(conflict)
@@ -354,7 +360,8 @@ fn carry_out(edit room: Room, command: Command) -> List<Text> {
       room.remove(visitor.id)
       [sentence]
     }
-    :rearrange(computers, closing, limit) => {
+    :rearrange(revision) => {
+      Settings { computers, closing, limit } = revision.typed
       delays = delays_from_settings(room, computers, closing)
       room.rearrange(computers, closing, limit)
       ["The room’s settings were changed."] + delays.map(words.was_put_off)

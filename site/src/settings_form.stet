@@ -7,12 +7,14 @@ import ./form_parts { CommandDialog }
 import ./quotes { delays_from_settings }
 import ./room { Limit }
 import ./schedule { Computer, Minute, minutes_in_day }
+import ./settings { Revision, Settings }
 import ./words { pc, would_be_put_off }
 
 // Every request is tried at every other seat, which gets slow in a much larger room.
 const most_computers = 24
 
 pub view SettingsForm(on.close) {
+  var was = settings.of(desk.room)
   var computers = copy desk.room.schedule.computers
   var closes: time.TimeOfDay? = time_of_day(desk.room.schedule.closing)
   var limit: Int? = desk.room.limit
@@ -25,7 +27,13 @@ pub view SettingsForm(on.close) {
   }
 
   fn command() -> Command? {
-    :rearrange(@computers, closing_minute(try @closes), try @valid_limit)
+    typed = Settings {
+      computers: @computers,
+      closing: closing_minute(try @closes),
+      limit: try @valid_limit,
+    }
+
+    :rearrange(Revision { was: @was, typed })
   }
 
   <CommandDialog

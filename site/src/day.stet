@@ -360,12 +360,7 @@ fn carry_out(edit room: Room, command: Command) -> List<Text> {
       room.remove(visitor.id)
       [sentence]
     }
-    :rearrange(revision) => {
-      Settings { computers, closing, limit } = revision.typed
-      delays = delays_from_settings(room, computers, closing)
-      room.rearrange(computers, closing, limit)
-      ["The room’s settings were changed."] + delays.map(words.was_put_off)
-    }
+    :rearrange(revision) => rearrange(edit room, revision)
   }
 }
 
@@ -513,6 +508,14 @@ fn correct(edit room: Room, correction: Correction, shown: [Delay]) -> List<Text
   room.correct(correction)
   words.was_corrected(was, correction.applied_to(was))
     + words.turns_that_changed(real.gains, real.delays)
+}
+
+fn rearrange(edit room: Room, revision: Revision) -> List<Text> {
+  Settings { computers, closing, limit } = revision.applied_to(settings.of(room))
+    else fail Problem { message: words.other_computers }
+  delays = delays_from_settings(room, computers, closing)
+  room.rearrange(computers, closing, limit)
+  ["The room’s settings were changed."] + delays.map(words.was_put_off)
 }
 
 // The person as they are now, since they may have been corrected after they were drawn.

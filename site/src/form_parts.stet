@@ -8,8 +8,9 @@ import ./schedule { Equipment }
 import ./words
 
 // A form in a dialog. It's sent as `command`, which is none while it's incomplete. If the room
-// refuses it, the dialog stays open and says why, until the command changes. A command that holds
-// what the form showed changes with the very room that refused it, so its form `keeps_refusal`.
+// refuses it, the dialog stays open and says why, until the librarian makes it another command. A
+// command can also change with the very room that refused it, and that doesn't count. A form that
+// `keeps_refusal` says why for as long as it's open.
 pub view CommandDialog(
   title: Str,
   action_label: Str,
@@ -20,11 +21,15 @@ pub view CommandDialog(
   on.close,
 ) {
   var refused: (Command, Text)? = none
+  var is_touched = false
+
+  live is_unchanged = @refused?.0 == command or (command is not none and not @is_touched)
 
   fn submit() {
     sent = command else return
     desk.attempt(sent) catch problem {
       @refused = (sent, problem.message)
+      @is_touched = false
       return
     }
 
@@ -32,10 +37,10 @@ pub view CommandDialog(
   }
 
   <dialog.AlertDialog role="dialog" aria-label={title} on.close={on.close()}>
-    <form on.submit={submit()}>
+    <form on.submit={submit()} on.input={@is_touched = true} on.click={@is_touched = true}>
       <h2>{title}</h2>
       children()
-      if @refused is some((sent, message)) and (keeps_refusal or sent == command) {
+      if @refused is some((_, message)) and (keeps_refusal or @is_unchanged) {
         <p class="alert danger" role="alert">{message}</p>
       }
       <footer>

@@ -78,3 +78,31 @@ test "a change to the computers is refused once another tab has added one" {
   tab.click("Room settings")
   expect tab.count(css(".computer")) == 7 and not tab.is_checked("PC 4: Scanner")
 }
+
+test "the fields that are untouched follow another tab, so its change can be taken back on purpose" {
+  (tab, other) = two_tabs()
+  tab.click("Room settings")
+  tab.type("Delay limit", "15")
+  tab.click("PC 1: Adjustable desk")
+  close_at_five_with_a_limit_of_five(other)
+  break_pc_1(other)
+  pass_on(other, tab)
+  expect tab.value("Delay limit") == "15" and tab.value("Closing time") == "17:00"
+  expect tab.is_checked("PC 1: Adjustable desk") and not tab.is_checked("PC 1: Working")
+  tab.type("Closing time", "20:00")
+  tab.click("PC 1: Working")
+  tab.click("Save")
+  expect tab.is_visible("Closing at 8:00 pm") and tab.count(css(".out-of-service")) == 0
+}
+
+test "a new limit leaves the computers that another tab has added or removed as they are" {
+  set_time_limit(120s)
+  (button, count) = each(("Add a computer", 7), ("Remove the last", 5))
+  (tab, other) = two_tabs()
+  tab.click("Room settings")
+  for label in ["Room settings", button, "Save"] { other.click(label) }
+  pass_on(other, tab, is_heard: each(true, false))
+  tab.type("Delay limit", "15")
+  tab.click("Save")
+  expect tab.count(css("dialog")) == 0 and tab.count(css(".lane")) == count
+}

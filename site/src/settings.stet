@@ -1,7 +1,7 @@
 // The room's settings, and a change to them.
 import ./correction { is_merged }
 import ./room { Limit, Room }
-import ./schedule { Computer, Minute }
+import ./schedule { Computer, Equipment, Minute }
 
 pub data Settings { computers: List<Computer>, closing: Minute, limit: Limit }
 
@@ -15,6 +15,52 @@ pub fn of(room: Room) -> Settings {
 
 // `was` is the settings as the form had them, and `typed` is what its fields hold.
 pub data Revision { was: Settings, typed: Settings }
+
+// Only what was changed in the form is changed, since another tab may have changed the rest. It's
+// none if the computers were changed here, and another tab has added or removed one.
+pub fn Revision.applied_to(self, current: Settings) -> Settings? {
+  claim (result is none)
+    == (@typed.computers != @was.computers and current.computers.size != @was.computers.size)
+  claim if result is some(saved) { changes_just_what_was_typed(current, self, saved) }
+
+  var computers = copy current.computers
+  if @typed.computers != @was.computers {
+    if computers.size != @was.computers.size { return none }
+    computers = merged_computers(@was.computers, @typed.computers, current.computers)
+  }
+
+  Settings {
+    computers,
+    closing: merged(@was.closing, @typed.closing, current.closing),
+    limit: merged(@was.limit, @typed.limit, current.limit),
+  }
+}
+
+pub fn merged_computers(was: [Computer], typed: [Computer], current: [Computer]) -> List<Computer> {
+  require current.size == was.size
+
+  var computers: List<Computer> = typed
+  for index in 0..min(was.size, typed.size) {
+    computers[index] = merged_computer(was[index], typed[index], current[index])
+  }
+
+  computers
+}
+
+fn merged_computer(was: Computer, typed: Computer, current: Computer) -> Computer {
+  (had, ticked, has) = (was.equipment, typed.equipment, current.equipment)
+  Computer {
+    equipment: Equipment {
+      scanner: merged(had.scanner, ticked.scanner, has.scanner),
+      adjustable_desk: merged(had.adjustable_desk, ticked.adjustable_desk, has.adjustable_desk),
+    },
+    is_in_service: merged(was.is_in_service, typed.is_in_service, current.is_in_service),
+  }
+}
+
+fn merged<T: Equal + Copy>(was: T, typed: T, current: T) -> T {
+  if typed == was { current } else { typed }
+}
 
 // Each setting is as it was typed if it was changed in the form, and otherwise as it is now.
 pub spec fn changes_just_what_was_typed(

@@ -7,7 +7,7 @@ import ./form_parts { CommandDialog }
 import ./quotes { delays_from_settings }
 import ./room { Limit }
 import ./schedule { Computer, Minute, minutes_in_day }
-import ./settings { Revision, Settings }
+import ./settings { Revision, Settings, merged_computers }
 import ./words { pc, would_be_put_off }
 
 // Every request is tried at every other seat, which gets slow in a much larger room.
@@ -20,20 +20,39 @@ pub view SettingsForm(on.close) {
   var limit: Int? = desk.room.limit
 
   live valid_limit = if @limit is some(typed) { Limit.of(typed) } else { none }
-  live delays = if @closes is some(closes) {
-    delays_from_settings(desk.room, @computers, closing_minute(closes))
+  live current = settings.of(desk.room)
+  live revision = Revision {
+    was: @was,
+    typed: Settings {
+      computers: @computers,
+      closing: @closes.map(closing_minute) else @was.closing,
+      limit: @valid_limit else @was.limit,
+    },
+  }
+
+  live delays = if @closes is not none and @revision.applied_to(@current) is some(saved) {
+    delays_from_settings(desk.room, saved.computers, saved.closing)
   } else {
     []
   }
 
-  fn command() -> Command? {
-    typed = Settings {
-      computers: @computers,
-      closing: closing_minute(try @closes),
-      limit: try @valid_limit,
-    }
+  // Another tab may change the settings too, and then the fields that are untouched here follow it.
+  // The list of computers follows only while it's a list of the same ones.
+  task follow_the_room {
+    restart on @current
 
-    :rearrange(Revision { was: @was, typed })
+    if @limit == @was.limit { @limit = @current.limit }
+    if @closes == time_of_day(@was.closing) { @closes = time_of_day(@current.closing) }
+    @was = Settings { ..@current, computers: @was.computers }
+    if @current.computers.size == @was.computers.size {
+      @computers = merged_computers(@was.computers, @computers, @current.computers)
+      @was.computers = @current.computers
+    }
+  }
+
+  fn command() -> Command? {
+    if @closes is none or @valid_limit is none { return none }
+    :rearrange(@revision)
   }
 
   <CommandDialog

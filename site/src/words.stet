@@ -225,6 +225,8 @@ pub fn stranded(what: Booking) -> Text {
   "{conflict(:unsuited(what))} In the room, click {what.visitor.name} and choose “Move…”, or click {pc(what.computer)} and choose “Out of order…”."
 }
 
+pub const other_computers = "Another tab has added or removed a computer since this form was opened. Nothing was changed. To change the computers, cancel and open Room settings again."
+
 // Nor does a correction move anyone. The booking has the needs that it would have afterward.
 pub fn not_corrected(what: Conflict, schedule: Schedule) -> Text {
   (:unsuited(booking)) = what else panic("a correction changes no times")

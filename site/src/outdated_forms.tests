@@ -106,3 +106,45 @@ test "a new limit leaves the computers that another tab has added or removed as 
   tab.click("Save")
   expect tab.count(css("dialog")) == 0 and tab.count(css(".lane")) == count
 }
+
+// Ann has the only scanner until 10:00, in both tabs.
+fn two_tabs_with_ann() -> (BrowserTab, BrowserTab) {
+  (tab, other) = two_tabs()
+  add(tab, "Ann", "60", needs: "The scanner")
+  pass_on(tab, other)
+  (tab, other)
+}
+
+fn miss_bos_arrival(tab: BrowserTab, other: BrowserTab) {
+  add(other, "Bo", "30", needs: "The scanner")
+  pass_on(other, tab, is_heard: false)
+}
+
+const bo_was_not_shown = "The room has just changed, and that would now affect Bo in a way that wasn’t shown. Nothing was changed."
+
+test "an earlier closing is refused until the form has shown whose turn it costs" {
+  (tab, other) = two_tabs_with_ann()
+  tab.click("Room settings")
+  tab.type("Closing time", "10:05")
+  miss_bos_arrival(tab, other)
+  tab.click("Save")
+  expect turns(tab) == ["10:00 at PC 1"] and refusals(tab) == [bo_was_not_shown]
+  expect tab.texts(css("dialog [role=status]"))
+    == ["Bo would lose the turn at 10:00, and get none today."]
+  tab.click("Save")
+  expect turns(tab) == ["No turn today"] and tab.texts(css(".allowance")) == ["0 of 10 min"]
+}
+
+test "a reservation is refused until the form has shown whom it puts off" {
+  (tab, other) = two_tabs_with_ann()
+  tab.click("Reserve a computer")
+  tab.type("Name", "Cy")
+  tab.click("The scanner")
+  tab.type("Starts at", "10:00")
+  miss_bos_arrival(tab, other)
+  tab.click("Reserve")
+  expect turns(tab) == ["10:00 at PC 1"] and refusals(tab) == [bo_was_not_shown]
+  expect tab.texts(css("dialog [role=status]")) == ["Bo would wait 60 min longer."]
+  tab.click("Reserve")
+  expect turns(tab) == ["11:00 at PC 1"] and tab.texts(css(".allowance")) == ["0 of 10 min"]
+}

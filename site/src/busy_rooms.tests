@@ -6,9 +6,11 @@ import ./briefing { briefings }
 import ./correction { Correction }
 import ./day { Command, Day }
 import ./extension { Extension, Seating }
+import ./forecast { SessionMinutes }
 import ./impact
 import ./offers { offers_for }
 import ./outlook { outlook }
+import ./quotes { delays_from_settings, openings }
 import ./real_desk { at }
 import ./room { Room }
 import ./schedule { Booking, Computer, Equipment, Minute, Schedule }
@@ -278,7 +280,16 @@ fn act_at_random(edit day: Day, edit cards: List<Extension>, edit rng: random.Rn
 
 fn new_settings(room: Room, computers: [Computer], closing: Minute) -> Command {
   typed = Settings { computers, closing, limit: room.limit }
-  :rearrange(Revision { was: settings.of(room), typed })
+  :rearrange(
+    Revision { was: settings.of(room), typed },
+    delays_from_settings(room, computers, closing),
+  )
+}
+
+fn reservation(room: Room, computer: Size, start: Minute, minutes: SessionMinutes) -> Command {
+  opening =
+    openings(room, Equipment {}, start, start + minutes).first_where(it => it.computer == computer)
+  :book("Late", Equipment {}, computer, start, minutes, opening?.delays else [])
 }
 
 // Any command that a librarian might give in this room. It may be refused.
@@ -288,7 +299,7 @@ fn some_command(room: Room, edit rng: random.Rng) -> Command {
   computer = rng.below(room.schedule.computers.size)
   offers = room.schedule.bookings.flat_map(booking => offers_for(room, booking))
   match rng.below(11) {
-    0 => :book("Late", Equipment {}, computer, room.now + rng.below(40), 10 + rng.below(10))
+    0 => reservation(room, computer, room.now + rng.below(40), 10 + rng.below(10))
     1 if not visitors.is_empty() => :remove(visitors[rng.below(visitors.size)])
     2 => new_settings(room, room.schedule.computers + [Computer {}], 60 + rng.below(140))
     3..=4 if not advice.is_empty() => {

@@ -9,8 +9,8 @@ import ./impact { Impact, corrected }
 import ./moves { Move, moved }
 import ./offers { try_move }
 import ./promises {
-  advanced, counts_change_no_turn, just_seats, keeps_promises, seating_keeps_promises,
-  seating_takes_no_time,
+  advanced, counts_change_no_turn, just_seats, keeps_promises, puts_off_only,
+  seating_keeps_promises, seating_takes_no_time,
 }
 import ./quotes { delays_from_settings }
 import ./rehousing { is_in_place_of }
@@ -30,7 +30,14 @@ pub data Day is Json { room: Room, log: List<Entry> = [], originals: List<Visito
 // `shown` is what the page said that a command would do.
 pub type Command =
   | join(name: Text, needs: Equipment, minutes: SessionMinutes)
-  | book(name: Text, needs: Equipment, computer: Size, start: Minute, minutes: SessionMinutes)
+  | book(
+    name: Text,
+    needs: Equipment,
+    computer: Size,
+    start: Minute,
+    minutes: SessionMinutes,
+    shown: List<Delay>,
+  )
   | ask(visitor: Int, minutes: ExtraMinutes, reason: Text)
   | answer(granted: List<Extension>, declined: List<Visitor>, shown: List<Delay>)
   | grant_anyway(Extension, shown: List<Delay>)
@@ -40,7 +47,7 @@ pub type Command =
   | repair(computer: Size, shown: Impact)
   | correct(Correction, shown: List<Delay>)
   | remove(Visitor)
-  | rearrange(Revision)
+  | rearrange(Revision, shown: List<Delay>)
 
 // Why a command was refused, in words for the librarian.
 pub data Problem { message: Text }
@@ -86,8 +93,13 @@ pub fn Day.apply(edit self, command: Command) -> Text fails Problem {
   }
 
   // Saving settings changes only those that were changed in the form, however old the form is.
-  claim if succeeds and command is :rearrange(revision) {
+  claim if succeeds and command is :rearrange(revision, _) {
     changes_just_what_was_typed(settings.of(before), revision, settings.of(@room))
+  }
+
+  // No new setting or reservation puts anyone off in a way that its form didn't show.
+  claim if succeeds and command is :book(_, _, _, _, _, shown) | :rearrange(_, shown) {
+    if @room.turns() returns retold { puts_off_only(shown, before, before.turns(), @room, retold) }
   }
 
   // The log's earlier lines stay as they were written.
@@ -108,7 +120,7 @@ pub fn Day.apply(edit self, command: Command) -> Text fails Problem {
     or keeps_counts(before, @room, command is :grant_anyway(_, _) | :move_anyway(_, _))
 
   // What new settings, a repair or a breakdown do to the line isn't counted as delay.
-  claim if command is :rearrange(_) | :repair(_, _) {
+  claim if command is :rearrange(_, _) | :repair(_, _) {
     every waiter in @room.line { before.line.has(waiter) }
   }
 
@@ -131,7 +143,7 @@ pub fn Day.apply(edit self, command: Command) -> Text fails Problem {
   sentences = carry_out(edit room, command) catch failure {
     message = match failure {
       Refusal(refusal) => words.refusal(refusal)
-      Conflict(:unsuited(booking)) if command is :rearrange(_) => words.stranded(booking)
+      Conflict(:unsuited(booking)) if command is :rearrange(_, _) => words.stranded(booking)
       Conflict(conflict) if command is :correct(_, _) =>
         words.not_corrected(conflict, room.schedule)
       Conflict(conflict) => words.conflict(conflict)
@@ -337,7 +349,7 @@ fn carry_out(edit room: Room, command: Command) -> List<Text> {
       room.join_line(name, needs, minutes)
       ["{name} joined the line for {words.needed(needs)}."]
     }
-    :book(name, needs, computer, start, minutes) => {
+    :book(name, needs, computer, start, minutes, _) => {
       end = Minute.of(start + minutes)
         else fail Problem { message: "That would run past midnight." }
       room.book(name, needs, computer, start, end)
@@ -360,7 +372,7 @@ fn carry_out(edit room: Room, command: Command) -> List<Text> {
       room.remove(visitor.id)
       [sentence]
     }
-    :rearrange(revision) => rearrange(edit room, revision)
+    :rearrange(revision, _) => rearrange(edit room, revision)
   }
 }
 

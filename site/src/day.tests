@@ -36,12 +36,12 @@ test "the log has each thing at the time that it happened" {
 }
 
 test "a refusal says what's in the way" {
-  expect problem(:book("Bo", nothing, 0, 860, 30)) == "Ann has PC 1 from 2:00 pm to 2:30 pm."
-  expect problem(:book("Bo", scanner, 0, 900, 30))
+  expect problem(:book("Bo", nothing, 0, 860, 30, [])) == "Ann has PC 1 from 2:00 pm to 2:30 pm."
+  expect problem(:book("Bo", scanner, 0, 900, 30, []))
     == "Bo needs the scanner, and PC 1 can’t offer that."
-  expect problem(:book("Bo", nothing, 0, 1060, 30))
+  expect problem(:book("Bo", nothing, 0, 1060, 30, []))
     == "Bo’s reservation runs until 6:10 pm, which is past closing."
-  expect problem(:book("Bo", nothing, 0, 1430, 30)) == "That would run past midnight."
+  expect problem(:book("Bo", nothing, 0, 1430, 30, [])) == "That would run past midnight."
   expect problem(:remove(Visitor { id: 7, name: "Bo" })) == "Bo has already gone."
   expect problem(:answer([Extension { visitor: 1, minutes: 5 }], [], []))
     == "That request is no longer in the queue."

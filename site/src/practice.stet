@@ -87,7 +87,8 @@ pub fn next_request(now: Minute) -> Minute? {
 
 fn command_for(day: Day, scene: Scene) -> Command? {
   match scene {
-    :books(name, needs, computer, start, minutes) => :book(name, needs, computer, start, minutes)
+    :books(name, needs, computer, start, minutes) =>
+      :book(name, needs, computer, start, minutes, [])
     :arrives(name, needs, minutes) => :join(name, needs, minutes)
     :asks(name, minutes, reason) => :ask(try id_of(day, name), minutes, reason)
     :is_given(name, minutes) => {

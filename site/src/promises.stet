@@ -1,5 +1,6 @@
 // Proofs that a forecast comes true. Delays are measured by the forecast, so these are what make
 // them minutes that someone really waits.
+import ./delays { Delay }
 import ./forecast { Waiter, are_all_apart, forecast, is_first_turn, is_open }
 import ./room { Room }
 import ./schedule { Booking, Minute, Schedule, Visitor }
@@ -44,6 +45,26 @@ pub proof fn seating_keeps_promises(
   claim keeps_promises(before, told, seated, retold)
 
   the_clock_keeps_every_turn(after, after.now, seated, turns, retold)
+}
+
+// Whoever was `told` of a turn sits down by then, unless they were shown as put off from it. Then
+// they sit down by the time that was shown, if there was one.
+pub spec fn puts_off_only(
+  shown: [Delay],
+  before: Room,
+  told: [Booking?],
+  after: Room,
+  retold: [Booking?],
+) -> Bool {
+  told.size == before.line.size and every place, waiter in before.line {
+    if told[place] is some(turn) {
+      is_seated_by(after, retold, waiter.visitor, turn.start) or any it in shown {
+        it.waiter.visitor.id == waiter.visitor.id
+          and it.from == turn.start
+          and if it.to is some(to) { is_seated_by(after, retold, waiter.visitor, to) }
+      }
+    }
+  }
 }
 
 // The only new bookings are turns that begin now. Until closing, everyone else stays in the line,

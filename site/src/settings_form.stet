@@ -52,7 +52,7 @@ pub view SettingsForm(on.close) {
 
   fn command() -> Command? {
     if @closes is none or @valid_limit is none { return none }
-    :rearrange(@revision)
+    :rearrange(@revision, @delays)
   }
 
   <CommandDialog

@@ -63,7 +63,8 @@ pub view ReserveForm(on.close) {
   live opening = @openings.get(@openings.find_where(it => it.computer == @wanted_computer) else 0)
 
   fn command() -> Command? {
-    :book(try tidied(@name), @needs, try @opening?.computer, @start, try @length)
+    Opening { computer, delays } = try @opening
+    :book(try tidied(@name), @needs, computer, @start, try @length, delays)
   }
 
   <CommandDialog

@@ -4,7 +4,7 @@ import random
 import ./advice { recommend, to_decline }
 import ./briefing { briefings }
 import ./correction { Correction }
-import ./day { Command, Day }
+import ./day { Command, Day, Problem }
 import ./extension { Extension, Seating }
 import ./forecast { SessionMinutes }
 import ./impact
@@ -395,6 +395,34 @@ test "however far the device's clock is set back, the day carries on as if it ha
     expect (saved.apply(wrong, command).1 catch refused { refused.message })
       == (steady.apply(at(0, minute), command).1 catch refused { refused.message })
     expect saved == steady
+  }
+}
+
+// Each form is drawn for the room as it is, or before the last in the line came.
+test "settings and reservations are refused just if the model puts off someone unseen" (seed: u32) {
+  var rng = random.new(seed), room = busy_room(seed)
+  room.join_line("Last", Equipment {}, 10 + rng.below(30))
+  var drawn = copy room
+  if rng.below(2) == 0 { drawn.remove(room.next_id - 1) }
+
+  computers = room.schedule.computers
+  (computer, start, closing) = (rng.below(computers.size), rng.below(45), 40 + rng.below(40))
+  var after = copy room
+  command = if rng.below(2) == 0 {
+    after.book("Late", Equipment {}, computer, start, start + 20) catch _ { return }
+    reservation(drawn, computer, start, 20)
+  } else {
+    after.rearrange(computers, closing, room.limit) catch _ { return }
+    new_settings(drawn, computers, closing)
+  }
+
+  is_put_off = model_delays(room, after)[room.line.size - 1] > 0
+  var day = Day { room }
+  if is_put_off and drawn != room {
+    expect day.apply(command) fails Problem { message: words.surprised("Last") }
+  } else {
+    _ = day.apply(command)
+    expect day.room.line.all(it => it.delay == 0)
   }
 }
 

@@ -2,7 +2,7 @@
 import json { Json }
 import ./advice { recommend, to_decline }
 import ./correction { Correction }
-import ./delays { Delay, shows_each_delay, shows_each_time }
+import ./delays { Delay, delays_between, shows_each_delay, shows_each_time }
 import ./extension { Extension, ExtraMinutes, Obstacle, extend_all }
 import ./forecast { SessionMinutes, forecast }
 import ./impact { Impact, corrected }
@@ -10,14 +10,14 @@ import ./moves { Move, moved }
 import ./offers { try_move }
 import ./promises {
   advanced, counts_change_no_turn, just_seats, keeps_promises, puts_off_only,
-  seating_keeps_promises, seating_takes_no_time,
+  seating_keeps_promises, seating_takes_no_time, the_clock_keeps_every_turn,
 }
 import ./quotes { delays_from_settings }
 import ./rehousing { is_in_place_of }
 import ./room {
   Happening, Limit, OverLimit, Refusal, Room, changes_just_its_person, keeps_the_line,
 }
-import ./schedule { Computer, Conflict, Equipment, Minute, Visitor }
+import ./schedule { Computer, Conflict, Equipment, Minute, Schedule, Visitor }
 import ./settings { Revision, Settings, changes_just_what_was_typed }
 import ./trial { delays_from, delays_only, first_unshown }
 import ./words { clock, pc, span }
@@ -90,6 +90,12 @@ pub fn Day.apply(edit self, command: Command) -> Text fails Problem {
   claim if command is :correct(correction, shown) {
     succeeds == may_correct(before, correction, shown)
       and if succeeds { is_corrected(before, correction, @room) }
+  }
+
+  // Settings are refused just if they're for other computers than the room has, would strand a
+  // booking, or would put someone off in a way that wasn't shown.
+  claim if command is :rearrange(revision, shown) {
+    succeeds == may_rearrange(before, revision, shown)
   }
 
   // Saving settings changes only those that were changed in the form, however old the form is.
@@ -174,6 +180,13 @@ pub fn Day.apply(edit self, command: Command) -> Text fails Problem {
     seating_keeps_promises(before, before.turns(), changed, changed.turns(), @room, @room.turns())
   }
 
+  prove if command is :book(_, _, _, _, _, shown) | :rearrange(_, shown)
+      and @room.turns() returns _ {
+    puts_off_only(shown, before, before.turns(), @room, @room.turns())
+  } by {
+    the_clock_keeps_every_turn(changed, changed.now, @room, changed.turns(), @room.turns())
+  }
+
   @log[logged..].map(entry => entry.text).join(" ")
 }
 
@@ -225,6 +238,12 @@ pub spec fn may_correct(room: Room, correction: Correction, shown: [Delay]) -> B
   room.visitor(correction.was.id) is not none
     and corrected(room, correction) returns after
     and shows_each_time(shown, room.line, room.turns(), after.turns())
+}
+
+spec fn may_rearrange(room: Room, revision: Revision, shown: [Delay]) -> Bool {
+  revision.applied_to(settings.of(room)) is some(saved)
+    and Schedule(saved.computers, saved.closing, room.schedule.bookings) returns rearranged
+    and shows_each_time(shown, room.line, room.turns(), forecast(rearranged, room.line, room.now))
 }
 
 // Everyone keeps their bookings, their request, their place and their count, and only the name and
@@ -343,16 +362,24 @@ fn carry_out(edit room: Room, command: Command) -> List<Text> {
     or keeps_bookings(old room, room, leaver(command))
   claim command is :correct(_, _) or keeps_waiters(old room, room, leaver(command))
   claim room.now == old room.now
+  claim if succeeds and command is :book(_, _, _, _, _, shown) | :rearrange(_, shown) {
+    room.line == old room.line
+      and (old room).turns() returns _
+      and room.turns() returns _
+      and shows_each_time(shown, room.line, (old room).turns(), room.turns())
+  }
 
   match command {
     :join(name, needs, minutes) => {
       room.join_line(name, needs, minutes)
       ["{name} joined the line for {words.needed(needs)}."]
     }
-    :book(name, needs, computer, start, minutes, _) => {
+    :book(name, needs, computer, start, minutes, shown) => {
       end = Minute.of(start + minutes)
         else fail Problem { message: "That would run past midnight." }
+      told = room.turns()
       room.book(name, needs, computer, start, end)
+      check_shown(delays_between(room.line, told, room.turns()), shown)
       verb = if start == room.now { "has" } else { "reserved" }
       ["{name} {verb} {pc(computer)} from {clock(start)} to {clock(end)}."]
     }
@@ -372,7 +399,7 @@ fn carry_out(edit room: Room, command: Command) -> List<Text> {
       room.remove(visitor.id)
       [sentence]
     }
-    :rearrange(revision, _) => rearrange(edit room, revision)
+    :rearrange(revision, shown) => rearrange(edit room, revision, shown)
   }
 }
 
@@ -513,21 +540,27 @@ fn correct(edit room: Room, correction: Correction, shown: [Delay]) -> List<Text
 
   was = still_here(room, correction.was)
   real = impact.of_correction(room, correction)
-  if real.delays.first_where(delay => not delay.is_among(shown)) is some(delay) {
-    fail Problem { message: words.surprised(delay.waiter.visitor.name) }
-  }
-
+  check_shown(real.delays, shown)
   room.correct(correction)
   words.was_corrected(was, correction.applied_to(was))
     + words.turns_that_changed(real.gains, real.delays)
 }
 
-fn rearrange(edit room: Room, revision: Revision) -> List<Text> {
+fn rearrange(edit room: Room, revision: Revision, shown: [Delay]) -> List<Text> {
+  claim succeeds == may_rearrange(old room, revision, shown)
+
   Settings { computers, closing, limit } = revision.applied_to(settings.of(room))
     else fail Problem { message: words.other_computers }
   delays = delays_from_settings(room, computers, closing)
+  check_shown(delays, shown)
   room.rearrange(computers, closing, limit)
   ["The room’s settings were changed."] + delays.map(words.was_put_off)
+}
+
+fn check_shown(delays: [Delay], shown: [Delay]) fails Problem {
+  if delays.first_where(delay => not delay.is_among(shown)) is some(delay) {
+    fail Problem { message: words.surprised(delay.waiter.visitor.name) }
+  }
 }
 
 // The person as they are now, since they may have been corrected after they were drawn.

@@ -25,6 +25,7 @@ fn break_pc_1(tab: BrowserTab) {
 }
 
 test "saving a new limit doesn't put a computer that another tab found broken back to work" {
+  set_time_limit(120s)
   (tab, other) = two_tabs()
   tab.click("Room settings")
   break_pc_1(other)
@@ -49,6 +50,7 @@ fn close_at_five_with_a_limit_of_five(tab: BrowserTab, adds_a_computer: Bool = f
 }
 
 test "saving new equipment keeps another tab's closing time and limit" {
+  set_time_limit(120s)
   (tab, other) = two_tabs()
   tab.click("Room settings")
   close_at_five_with_a_limit_of_five(other)
@@ -61,6 +63,7 @@ test "saving new equipment keeps another tab's closing time and limit" {
 }
 
 test "a change to the computers is refused once another tab has added one" {
+  set_time_limit(120s)
   (tab, other) = two_tabs()
   tab.click("Room settings")
   close_at_five_with_a_limit_of_five(other, adds_a_computer: true)

@@ -6,9 +6,10 @@ import ./day {
   Command, Day, Problem, is_answered, is_corrected, is_rehoused, keeps_counts, may_answer,
   may_correct, reuses_no_id, was_shown,
 }
-import ./promises { advanced, keeps_promises }
+import ./promises { advanced, keeps_promises, puts_off_only }
 import ./room { Room }
 import ./schedule { Computer, Equipment, Minute }
+import ./settings { changes_just_what_was_typed }
 import ./steps { Deed, Step, TooLate, clock_does, ending_of, seating_of }
 
 pub data WallTime { date: time.Date, minute: Minute }
@@ -100,6 +101,14 @@ pub fn SavedDay.apply(edit self, now: WallTime, command: Command) -> (Day, Text)
   }
 
   claim if succeeds { was_shown(before, command) }
+  claim if succeeds and command is :book(_, _, _, _, _, shown) | :rearrange(_, shown) {
+    if @day.room.turns() returns retold { puts_off_only(shown, before, before.turns(), @day.room, retold) }
+  }
+
+  claim if succeeds and command is :rearrange(revision, _) {
+    changes_just_what_was_typed(settings.of(before), revision, settings.of(@day.room))
+  }
+
   claim if succeeds and command is :break_down(_, shown) { is_rehoused(before, @day.room, shown) }
   claim if command is :correct(correction, shown) {
     succeeds == may_correct(before, correction, shown)

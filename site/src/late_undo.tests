@@ -1,5 +1,5 @@
 // On the real desk, Undo and Redo leave alone what the clock has done.
-import test_tabs { BrowserTab, css, wait }
+import test_tabs { BrowserTab, css, open_tab, wait }
 import ./reading { askers, has_block }
 import ./real_desk { FakeDevice, add, ann_asks_for_ten, at, one_tick, open_with_ann_and_bo, turns }
 import ./wall_clock { DeviceClock }
@@ -133,4 +133,63 @@ test "a correction that changed a turn can't be undone once that turn would have
     and tab.is_visible(
       "It’s too late to undo that, since Beau would have been seated at PC 1 at 9:30. Nothing was changed."
     )
+}
+
+// Ann has PC 1 until 10:00, and Bo, who's waiting for its scanner, gets it when she leaves at 9:00.
+fn open_with_bo_in_anns_seat() -> BrowserTab {
+  tab = open_tab("/")
+  tab.click("Today")
+  add(tab, "Ann", "60", needs: "The scanner")
+  add(tab, "Bo", "30", needs: "The scanner")
+  ann_leaves(tab)
+  tab
+}
+
+fn ann_leaves(tab: BrowserTab) {
+  tab.click("Ann is at PC 1, to 10:00")
+  tab.click("Ann has left")
+}
+
+test "a late Redo doesn't seat someone in the past" {
+  tab = open_with_bo_in_anns_seat()
+  tab.click("Undo")
+  saved = tab.stored(:local, "today")
+  set_clock(9, 25)
+  for _ in 0..2 { tab.click("Redo") }
+  expect has_block(tab, "Ann is at PC 1, to 10:00") and turns(tab) == ["10:00 at PC 1"]
+  expect tab.is_visible(
+    "It’s too late to redo that, since Bo would have been seated at PC 1 at 9:00. Nothing was changed."
+  )
+  expect tab.stored(:local, "today") == saved
+  ann_leaves(tab)
+  expect has_block(tab, "Bo is at PC 1, to 9:55")
+}
+
+test "a step that seated someone can be redone in the same minute as its Undo" {
+  tab = open_with_bo_in_anns_seat()
+  for minute in [10, 20] {
+    set_clock(9, minute)
+    tab.click("Undo")
+    expect turns(tab) == ["10:00 at PC 1"]
+    tab.click("Redo")
+    expect has_block(tab, "Bo is at PC 1, to 9:30")
+  }
+}
+
+test "a later Undo of an earlier step doesn't give it another chance" {
+  tab = open_with_bo_in_anns_seat()
+  tab.click("Undo")
+  set_clock(9, 25)
+  for label in ["Undo", "Redo", "Redo"] { tab.click(label) }
+  expect has_block(tab, "Ann is at PC 1, to 10:00") and turns(tab) == ["10:00 at PC 1"]
+}
+
+test "in Practice, a step that seated someone can be redone at any time" {
+  tab = open_tab("/")
+  tab.click("Maya is at PC 1, to 3:25")
+  tab.click("Maya has left")
+  tab.click("Undo")
+  set_clock(9, 25)
+  tab.click("Redo")
+  expect has_block(tab, "Tom is at PC 1, to 3:50")
 }

@@ -342,18 +342,23 @@ fn model_moves(start: Room, until: Int) -> List<Text> {
   moves.sorted()
 }
 
-test "a step can be undone or redone just if the same people sat down and got up" (seed: u32) {
+// The log calls each person whom a command seats, with the time that they have until.
+fn model_has_seated(news: Str) -> Bool { news.contains(" has PC ") }
+
+test "a step can be undone or redone just if the same people sat down and got up, and nobody waited on it" (
+  seed: u32,
+) {
   var rng = random.new(seed)
   var saved = SavedDay { date: at(0, 0).date, day: Day { room: busy_room(seed) } }
   taken = at(0, rng.below(10))
-  (before, _) = saved.apply(taken, some_command(saved.as_of(taken).room, edit rng)) catch _ {
+  (before, news) = saved.apply(taken, some_command(saved.as_of(taken).room, edit rng)) catch _ {
     return
   }
 
   var step = Step { from: saved.day, to: before }
   var minute = taken.minute
   for _ in 0..4 {
-    minute += rng.below(15)
+    minute += if rng.below(4) == 0 { 0 } else { rng.below(15) }
     was = copy saved
     is_done = {
       saved.retrace(at(0, minute), step)
@@ -362,7 +367,10 @@ test "a step can be undone or redone just if the same people sat down and got up
       false
     }
 
-    expect is_done == (model_moves(step.from.room, minute) == model_moves(step.to.room, minute))
+    has_waited = step.undone_at is some(undone) and undone < minute and model_has_seated(news)
+    expect is_done
+      == (model_moves(step.from.room, minute) == model_moves(step.to.room, minute)
+        and not has_waited)
     if not is_done {
       expect saved == was
       continue
@@ -372,7 +380,8 @@ test "a step can be undone or redone just if the same people sat down and got up
     restored.advance(minute)
     expect saved.day.log == restored.log and saved.day.room.schedule == restored.room.schedule
     expect saved.day.room.line == restored.room.line
-    step = step.reversed()
+    undone_at: Minute? = if step.undone_at is none { minute } else { none }
+    step = Step { ..step.reversed(), undone_at }
   }
 }
 

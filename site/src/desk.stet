@@ -149,6 +149,7 @@ pub fn undo_last() {
   now = wall_clock.refresh()
   catch_up(now)
   if @history.can_undo() and @last_step is some(step) and retrace(now, step.reversed(), "undo") {
+    @last_step = Step { ..step, undone_at: @room.now }
     @history.undo(edit @last_step)
   }
 }

@@ -3,8 +3,9 @@ import ./day { Day }
 import ./room { Room }
 import ./schedule { Booking, Minute }
 
-// A day just before a change, and just after. On the real desk, both are at the same minute.
-pub data Step { from: Day, to: Day }
+// A day just before a change, and just after. On the real desk, both are at the same minute. A step
+// that's to be redone has the room's time at its latest Undo.
+pub data Step { from: Day, to: Day, undone_at: Minute? = none }
 
 pub fn Step.reversed(self) -> Step { Step { from: @to, to: @from } }
 

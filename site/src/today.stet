@@ -149,6 +149,18 @@ pub fn SavedDay.retrace(edit self, now: WallTime, step: Step) fails TooLate {
     }
   }
 
+  // Once the minute of its Undo has passed, Redo takes no minute of waiting out of a session.
+  // Whoever is then at a computer sat down at that very time without it.
+  claim if succeeds and step.undone_at is some(undone) and undone != minute {
+    every booking in @day.room.schedule.bookings {
+      minute < booking.start
+        or clock_does(step.from.room, minute, seating_of(booking))
+        or any it in step.from.room.schedule.bookings {
+          it.visitor.id == booking.visitor.id and it.start == booking.start
+        }
+    }
+  }
+
   // The room's clock isn't turned back.
   claim if succeeds { @day.room.now == max(minute, step.to.room.now) }
 

@@ -27,11 +27,25 @@ pub fn ending_of(booking: Booking) -> Deed {
 // isn't.
 pub data TooLate { deed: Deed, name: Text, is_done: Bool }
 
-// Fails if the clock, by `until`, would do anything after the step that it wouldn't have without
-// it, or the other way around. It names a seating before an ending, since someone had to be called.
+// The clock, by `until`, would do just the same after the step as without it. And a step that
+// itself seated someone is redone only in the minute of its Undo, since they've waited from then on.
+pub spec fn Step.is_in_time(self, until: Minute) -> Bool {
+  (every deed: Deed { clock_does(@from.room, until, deed) == clock_does(@to.room, until, deed) })
+    and (@undone_at is none
+      or @undone_at == until
+      or every booking in @to.room.schedule.bookings {
+        @to.room.now < booking.start or any it in @from.room.schedule.bookings {
+          it.visitor.id == booking.visitor.id and it.start == booking.start
+        }
+      })
+}
+
+// It names a seating before an ending, since someone had to be called.
 pub fn Step.check_in_time(self, until: Minute) fails TooLate {
-  claim succeeds == every deed: Deed {
-    clock_does(@from.room, until, deed) == clock_does(@to.room, until, deed)
+  claim succeeds == @is_in_time(until)
+
+  if @undone_at is some(undone) and undone != until and @first_seated() is some(session) {
+    fail TooLate { deed: seating_of(session), name: session.visitor.name, is_done: false }
   }
 
   (done, instead) = (deeds(@from.room, until), deeds(@to.room, until))
@@ -43,6 +57,15 @@ pub fn Step.check_in_time(self, until: Minute) fails TooLate {
       else panic("a deed is done to someone in the room")
     fail TooLate { deed, name: visitor.name, is_done: done.has(deed) }
   }
+}
+
+// A session that the step itself began. One that it only moved, lengthened or corrected isn't new.
+fn Step.first_seated(self) -> Booking? {
+  earlier = @from.room.schedule.bookings
+  @to.room.schedule.bookings.first_where(booking => {
+    booking.start <= @to.room.now
+      and not earlier.any(it => it.visitor.id == booking.visitor.id and it.start == booking.start)
+  })
 }
 
 fn deeds(room: Room, until: Minute) -> List<Deed> {

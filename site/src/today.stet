@@ -10,7 +10,7 @@ import ./promises { advanced, keeps_promises, puts_off_only }
 import ./room { Room }
 import ./schedule { Computer, Equipment, Minute }
 import ./settings { changes_just_what_was_typed }
-import ./steps { Deed, Step, TooLate, clock_does, ending_of, seating_of }
+import ./steps { Step, TooLate, clock_does, ending_of, seating_of }
 
 pub data WallTime { date: time.Date, minute: Minute }
 
@@ -126,10 +126,7 @@ pub fn SavedDay.apply(edit self, now: WallTime, command: Command) -> (Day, Text)
 // it was `step.from`.
 pub fn SavedDay.retrace(edit self, now: WallTime, step: Step) fails TooLate {
   spec minute = (old self).as_of(now).room.now
-  claim succeeds == every deed: Deed {
-    clock_does(step.from.room, minute, deed) == clock_does(step.to.room, minute, deed)
-  }
-
+  claim succeeds == step.is_in_time(minute)
   claim if fails { identical(self, old self) }
   claim @date == old @date and reuses_no_id(old @day.room, @day.room)
 

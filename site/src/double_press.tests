@@ -4,7 +4,7 @@ import ./day { Day }
 import ./mornings { am, ask, join, morning, open_on_today, reserve, seat }
 import ./reading { askers, has_block }
 import ./real_desk { FakeDevice, turns }
-import ./samples { desk, plain_pc, scanner }
+import ./samples { desk, plain_pc, scanner, scanner_pc }
 import ./wall_clock { DeviceClock }
 
 with test_tabs, DeviceClock = FakeDevice()
@@ -47,4 +47,45 @@ test "answering the first 8 leaves the rest for a later press" {
   tab.click("Answer all 2 as advised")
   expect askers(tab).is_empty() and turns(tab) == ["9:40 at PC 1"]
   expect has_block(tab, "Ivy is at PC 1, to 9:40") and has_block(tab, "Jo is at PC 2, to 9:30")
+}
+
+// The name of each button that Tab reaches under the top bar. One User's stand for all of theirs.
+fn buttons(tab: BrowserTab) -> List<Text> {
+  var names = Set<Text>()
+  tab.focus("New request")
+  while tab.count(css("main :focus")) == 1 {
+    if tab.count(css("button:focus:not([aria-haspopup])")) == 1 {
+      name = tab.name_of(css(":focus"))
+      if not name.contains("User") or name.contains("User 3") { names.add(name) }
+    }
+
+    tab.press("tab")
+  }
+
+  names.keys()
+}
+
+test "no button of the queue or the line takes two steps for a double press" {
+  set_time_limit(120s)
+  way = each(Way.all)
+
+  // Whatever is answered, moved or removed, there's another to take its place.
+  var day = ten_requests()
+  day.room.rearrange(
+    day.room.schedule.computers + [scanner_pc, scanner_pc, plain_pc, plain_pc],
+    am(20, 0),
+    10,
+  )
+  for number in [11, 12] { seat(edit day, "User {number}", number, am(10, 0)) }
+  join(edit day, "Max", 30, needs: scanner)
+  tab = open_on_today(day)
+  names = buttons(tab)
+  expect names.has("Answer the first 8 as advised") and names.has("Make this move")
+  for name in names {
+    press_twice(tab, name, way)
+    wait(3s)
+    tab.press("escape")
+    if tab.is_enabled("Undo") { tab.click("Undo") }
+    expect tab.is_disabled("Undo")
+  }
 }

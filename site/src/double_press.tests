@@ -1,5 +1,5 @@
 // A double click, or two quick presses of Enter, does just what one press does.
-import test_tabs { BrowserTab, css, wait }
+import test_tabs { BrowserTab, css, role, wait }
 import ./day { Day }
 import ./mornings { am, ask, join, morning, open_on_today, reserve, seat }
 import ./reading { askers, has_block }
@@ -79,13 +79,21 @@ test "no button of the queue or the line takes two steps for a double press" {
   for number in [11, 12] { seat(edit day, "User {number}", number, am(10, 0)) }
   join(edit day, "Max", 30, needs: scanner)
   tab = open_on_today(day)
-  names = buttons(tab)
+  (names, undo) = (buttons(tab), role(:button, "Undo"))
   expect names.has("Answer the first 8 as advised") and names.has("Make this move")
   for name in names {
     press_twice(tab, name, way)
     wait(3s)
-    tab.press("escape")
-    if tab.is_enabled("Undo") { tab.click("Undo") }
-    expect tab.is_disabled("Undo")
+    if tab.is_visible("Cancel") { tab.click("Cancel") }
+    if tab.is_enabled(undo) { tab.click(undo) }
+    expect tab.is_disabled(undo)
   }
+}
+
+test "Undo doesn't have to wait for that" {
+  tab = open_on_today(ten_requests())
+  tab.press_in("Answer the first 8 as advised", "enter")
+  expect askers(tab).size == 2
+  tab.press("ctrl+z")
+  expect askers(tab).size == 10
 }

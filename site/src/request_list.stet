@@ -8,6 +8,9 @@ import ./queue
 import ./request_card { RequestCard }
 import ./words { clock, span }
 
+// A second press within this time is part of the first.
+const double_press = 1s
+
 pub view RequestList() {
   <section class="stack" aria-labelledby="requests-title" tabindex="-1">
     <header>
@@ -40,6 +43,14 @@ pub view RequestList() {
 }
 
 view AnswerAll(delays: [Delay]) {
+  // The button may stay, with new advice behind it, and it takes no presses while this waits. The
+  // wait begins once that advice is drawn, which can take longer than the wait itself.
+  fn answer() {
+    queue.follow_all_advice(delays)
+    await next_draw()
+    await sleep(double_press)
+  }
+
   advised = queue.briefings.count(it => not it.awaits_advice)
   which = if advised == queue.briefings.size { "all" } else { "the first" }
 
@@ -47,7 +58,7 @@ view AnswerAll(delays: [Delay]) {
     <small>
       "Taken together, the advice below delays nobody beyond the limit of {span(desk.room.limit)}."
     </small>
-    <button class="small" on.click={queue.follow_all_advice(delays)}>
+    <button class="small" on.click={await answer()}>
       "Answer {which} {advised} as advised"
     </button>
     for delay in delays key delay.waiter.visitor.id {

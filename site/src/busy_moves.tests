@@ -3,6 +3,7 @@
 import json
 import random
 import ./busy_rooms { model_starts, some_equipment }
+import ./chart
 import ./correction { Correction }
 import ./day { Day }
 import ./delays { Delay, Gain }
@@ -12,8 +13,11 @@ import ./impact
 import ./offers { offers_for }
 import ./room { Room }
 import ./schedule { Booking, Computer, Schedule, Visitor }
+import ./steps { Step }
 import ./suggestion { suggest }
+import ./timeline { summary }
 import ./trial { delays_from }
+import ./words { clock, pc }
 
 // Times are multiples of 5, so that there are ties. Some people have extra time to come at other
 // computers, and some have counts of delay.
@@ -299,4 +303,56 @@ test "a correction does what the model does, and says whose turn changes beforeh
     expect day.room == after and day.log.is_empty() == (corrected == room)
     expect day.log.count(it => it.text.contains(" turn ")) == shown.gains.size + shown.delays.size
   }
+}
+
+fn model_seat(room: Room, visitor: Visitor, minute: Int) -> Size? {
+  room.schedule.bookings.first_where(
+    it => it.visitor == visitor and it.start <= minute < it.end
+  )?.computer
+}
+
+// Watches those who were booked a minute at a time, and notes who gets up from where, and when.
+fn model_leavings(room: Room) -> List<(Text, Size, Int)> {
+  var leavings = List<(Text, Size, Int)>()
+  visitors = Set.of(room.schedule.bookings.map(it => it.visitor))
+  for visitor in visitors.keys().filter(it => it.name.starts_with("Booked")) {
+    for minute in room.now + 1..=room.schedule.closing {
+      was = model_seat(room, visitor, minute - 1) else continue
+      if model_seat(room, visitor, minute) != was { leavings.push((visitor.name, was, minute)) }
+    }
+  }
+
+  leavings
+}
+
+test "after any move, people are said to move or to finish just when they get up" (seed: u32) {
+  var rng = random.new(seed)
+  before = Day { room: lived_in_room(seed) }
+  offers = before.room.schedule.bookings.flat_map(it => offers_for(before.room, it))
+  if offers.is_empty() { return }
+  offer = offers[rng.below(offers.size)]
+  var day = copy before
+  _ = day.apply(:move_anyway(offer.move, offer.delays))
+  leavings = model_leavings(day.room)
+
+  for block in chart.blocks(day.room) + chart.moved_blocks(before.room, offer) {
+    gets_up = leavings.any(((name, _, at)) => name == block.visitor.name and at == block.start)
+    expect summary(block).contains(" moves to ") == gets_up
+  }
+
+  (Step { from: day, to: before }).check_in_time(rng.below(60)) catch why {
+    said = words.too_late("undo", why)
+    if said.contains("Booked") and said.contains("ended") {
+      expect (if why.is_done { leavings } else { model_leavings(before.room) }).has(
+        (why.name, why.deed.computer, why.deed.at)
+      )
+    }
+  }
+
+  while not day.room.is_closed() { day.advance(day.room.now + 1 + rng.below(20)) }
+  endings = day.log.filter(it => it.text.starts_with("Booked") and it.text.ends_with("ended."))
+  expect endings.map(it => "{clock(it.at)} {it.text}").sorted()
+    == leavings
+      .map(((name, computer, at)) => "{clock(at)} {name}’s time at {pc(computer)} ended.")
+      .sorted()
 }

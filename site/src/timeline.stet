@@ -172,7 +172,7 @@ fn times(block: Block) -> Text {
   "{clock(block.start)}–{clock(block.end)}"
 }
 
-fn summary(block: Block) -> Text {
+pub fn summary(block: Block) -> Text {
   "{block.visitor.name} {verb(block.role)} {pc(block.computer)}, {times(block)}"
 }
 

@@ -39,7 +39,8 @@ pub fn Axis.ticks(self) -> List<Int> {
 // An `extra` is time that's only being previewed.
 pub type Role = session | reservation | continuation | turn | extra
 
-// A block keeps its `id` as it's moved or seated, so that it can slide from place to place.
+// A block keeps its `id` as it's moved or seated, so that it can slide from place to place. It
+// `carries_on` if its person will already be at that computer.
 pub data Block {
   key id: Text,
   role: Role,
@@ -48,6 +49,7 @@ pub data Block {
   start: Int,
   end: Int,
   delay: Delay? = none,
+  carries_on: Bool = false,
 }
 
 pub fn blocks(room: Room) -> List<Block> {
@@ -71,7 +73,10 @@ pub fn moved_blocks(room: Room, offer: Offer) -> List<Block> {
 }
 
 fn booked_blocks(bookings: [Booking], now: Int) -> List<Block> {
-  bookings.map(booking => block(booking, role_of(booking, now)))
+  bookings.map(booking => Block {
+    ..block(booking, role_of(booking, now)),
+    carries_on: bookings.any(it => booking.carries_on_from(it)),
+  })
 }
 
 fn turn_blocks(turns: [Booking?], delays: [Delay]) -> List<Block> {

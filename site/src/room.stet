@@ -632,7 +632,11 @@ pub fn Room.advance(edit self, time: Minute) -> List<(Minute, Happening)> {
   lapsed = @end_sessions(until)
 
   var happenings = List<(Minute, Happening)>()
-  for booking in ended { happenings.push((booking.end, :ended(booking))) }
+  for booking in ended {
+    if starting.any(it => it.carries_on_from(booking)) { continue }
+    happenings.push((booking.end, :ended(booking)))
+  }
+
   for request in lapsed {
     last = ended.last_where(booking => booking.visitor.id == request.visitor.id)
     happenings.push((last?.end else @now, :lapsed(request)))

@@ -14,7 +14,8 @@ pub data Computer is Json { equipment: Equipment = Equipment {}, is_in_service: 
 
 pub data Visitor is Json { id: Int, name: Text, needs: Equipment = Equipment {} }
 
-// A continuation is extra time that's spent at another computer.
+// A continuation is extra time that was given at another computer. A move may since have brought
+// the two together.
 pub type Kind = walk_in | reservation | continuation
 pub Kind is Json
 
@@ -74,6 +75,11 @@ pub fn are_apart(a: Booking, b: Booking) -> Bool {
 }
 
 pub fn Booking.is_running(self, now: Minute) -> Bool { @start <= now < @end }
+
+// Its person goes straight on from the earlier one, without getting up.
+pub fn Booking.carries_on_from(self, earlier: Booking) -> Bool {
+  @visitor.id == earlier.visitor.id and @computer == earlier.computer and @start == earlier.end
+}
 
 // Fails with the first conflict among the bookings.
 pub fn Schedule.new(computers: [Computer], closing: Minute, bookings: [Booking]) -> Schedule {

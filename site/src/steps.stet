@@ -24,8 +24,8 @@ pub fn ending_of(booking: Booking) -> Deed {
 }
 
 // A step can't be retraced, since that would take back a deed that `is_done`, or add one that
-// isn't.
-pub data TooLate { deed: Deed, name: Text, is_done: Bool }
+// isn't. The person `carries_on` if that deed only took them into extra time at the same computer.
+pub data TooLate { deed: Deed, name: Text, is_done: Bool, carries_on: Bool = false }
 
 // The clock, by `until`, would do just the same after the step as without it. And a step that
 // itself seated someone is redone only in the minute of its Undo, since they've waited from then on.
@@ -55,7 +55,10 @@ pub fn Step.check_in_time(self, until: Minute) fails TooLate {
     visitor = @from.room.visitor(deed.visitor)
       else @to.room.visitor(deed.visitor)
       else panic("a deed is done to someone in the room")
-    fail TooLate { deed, name: visitor.name, is_done: done.has(deed) }
+    is_done = done.has(deed)
+    along = if is_done { done } else { instead }
+    carries_on = Act.all.all(act => along.has(Deed { ..deed, act }))
+    fail TooLate { deed, name: visitor.name, is_done, carries_on }
   }
 }
 

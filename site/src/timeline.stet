@@ -173,13 +173,14 @@ fn times(block: Block) -> Text {
 }
 
 pub fn summary(block: Block) -> Text {
-  "{block.visitor.name} {verb(block.role)} {pc(block.computer)}, {times(block)}"
+  "{block.visitor.name} {verb(block.role, block.carries_on)} {pc(block.computer)}, {times(block)}"
 }
 
-table verb(role: Role) -> Str {
-  :session      => "is at"
-  :reservation  => "has reserved"
-  :continuation => "moves to"
-  :turn         => "is expected at"
-  :extra        => "would have extra time at"
+table verb(role: Role, carries_on: Bool) -> Str {
+  :session      | _ => "is at"
+  :reservation  | _ => "has reserved"
+  :continuation | true => "stays at"
+  :continuation | false => "moves to"
+  :turn         | _ => "is expected at"
+  :extra        | _ => "would have extra time at"
 }

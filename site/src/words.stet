@@ -40,8 +40,9 @@ pub fn seating(schedule: Schedule, extension: Extension) -> Text {
   own = booking_of(schedule, extension.visitor) else return ""
   name = own.visitor.name
   match extension.seating {
-    :stay => "{name} stays at {pc(own.computer)}"
-    :continue_on(computer) => "{name} moves to {pc(computer)} at {clock(own.end)}"
+    :continue_on(computer) if computer != own.computer =>
+      "{name} moves to {pc(computer)} at {clock(own.end)}"
+    :stay | :continue_on(_) => "{name} stays at {pc(own.computer)}"
     :move_reservation(visitor, computer) => {
       other = booking_of(schedule, visitor) else return ""
       "{other.visitor.name}’s reservation moves to {pc(computer)}"
@@ -261,6 +262,8 @@ pub fn unshown(what: Delay) -> Text {
 pub fn too_late(verb: Str, why: TooLate) -> Text {
   (name, place, at) = (why.name, pc(why.deed.computer), clock(why.deed.at))
   reason = match (why.deed.act, why.is_done) {
+    (_, true) if why.carries_on => "{name} carried on at {place} at {at}"
+    (_, false) if why.carries_on => "{name} would have carried on at {place} at {at}"
     (:seating, true) => "{name} was seated at {place} at {at}"
     (:seating, false) => "{name} would have been seated at {place} at {at}"
     (:ending, true) => "{name}’s time at {place} ended at {at}"

@@ -1,0 +1,41 @@
+// Ordinary names fit the page, from a phone's width up.
+import test_tabs { BrowserTab, css }
+import ./day { Day }
+import ./mornings { am, ask, join, morning, open_on_today, seat }
+import ./real_desk { FakeDevice }
+import ./samples { desk_pc, plain_pc, scanner, scanner_pc }
+import ./wall_clock { DeviceClock }
+
+with test_tabs, DeviceClock = FakeDevice()
+
+// In a room of three computers, the first person's request is solved by a swap with the second.
+fn swap_on_offer(first: Str, second: Str, waiting: [Text]) -> Day {
+  var day = morning()
+  day.room.rearrange([scanner_pc, desk_pc, plain_pc], am(20, 0), 10)
+  seat(edit day, first, 1, am(9, 30))
+  seat(edit day, second, 3, am(9, 30))
+  for name in waiting { join(edit day, name, 30, needs: scanner) }
+  ask(edit day, first, 20)
+  day
+}
+
+// Each button is within the sides of its card, and its words are within the button.
+fn holds_its_buttons(tab: BrowserTab, card: Str) -> Bool {
+  (box, buttons) = (tab.bounding_boxes(css(card))[0], css("{card} button"))
+  tab.bounding_boxes(buttons).all(it => box.x <= it.x and it.x + it.width <= box.x + box.width)
+    and not tab.overflows_horizontally(buttons)
+}
+
+// The minutes beside a name are in smaller type, and never wrap.
+fn has_each_name_on_one_line(tab: BrowserTab) -> Bool {
+  line = tab.bounding_boxes(css(".wants"))[0].height
+  tab.bounding_boxes(css(".who b")).all(it => it.height < 2.0 * line)
+}
+
+test "a swap between two full names fits its card, and a long first name stays whole" {
+  tab = open_on_today(swap_on_offer("Maria Rodriguez", "Christopher Johnson", ["Bartholomew"]))
+  tab.resize(each(360, 390, 1030, 1366), 800)
+  expect tab.is_visible("Maria Rodriguez swaps seats with Christopher Johnson at PC 3")
+  expect holds_its_buttons(tab, ".request") and not tab.overflows_horizontally(css("html"))
+  expect has_each_name_on_one_line(tab)
+}

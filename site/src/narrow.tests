@@ -39,3 +39,40 @@ test "a swap between two full names fits its card, and a long first name stays w
   expect holds_its_buttons(tab, ".request") and not tab.overflows_horizontally(css("html"))
   expect has_each_name_on_one_line(tab)
 }
+
+// The widths at which the layout changes, and some between them.
+const widths: List<Int> = [
+  360, 390, 480, 640, 641, 768, 769, 820, 900, 1023, 1024, 1100, 1180, 1260, 1280, 1366, 1920,
+]
+
+test "at any width, the widest names leave every button in its card, and 12 letters stay whole" {
+  set_time_limit(120s)
+  long = each("W".repeat(24), "Maximiliano Mohammedammo")
+  day = swap_on_offer(long, long, ["W".repeat(12), "Mohammedammo", "Bartholomew"])
+  tab = open_on_today(day)
+  for width in widths {
+    tab.resize(width, 3000)
+    for previewed in ["h1", ".request h3", ".suggestion p"] {
+      tab.hover(css(previewed))
+      expect [".request", ".suggestion", ".line"].all(card => holds_its_buttons(tab, card))
+      expect not tab.overflows_horizontally(css("html, .desk > *, .request, .panel"))
+      expect has_each_name_on_one_line(tab)
+    }
+  }
+}
+
+test "the widest name fits the line and the forms on a phone" {
+  long = "W".repeat(24)
+  tab = open_on_today(swap_on_offer("Ann", long, [long]))
+  tab.resize(360, 3000)
+  expect holds_its_buttons(tab, ".line") and not tab.overflows_horizontally(css("html, .line"))
+  steps: List<Text> = each(
+    ["Edit {long}…", "The adjustable desk"],
+    ["New request"],
+    ["Reserve a computer", "The adjustable desk"],
+    ["Room settings", "PC 1: Scanner"],
+    ["Ann is at PC 1, to 9:30", "Move…"],
+  )
+  for label in steps { tab.click(label) }
+  expect holds_its_buttons(tab, "dialog") and not tab.overflows_horizontally(css("dialog"))
+}

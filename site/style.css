@@ -47,6 +47,9 @@ h2, h3 { margin: 0; font-family: var(--font-heading); font-size: 1.3rem }
 
 [role="alertdialog"] h2 { margin-bottom: 1rem }
 
+/* These have names in them, and a name can be wider than a phone. */
+.toast, dialog .alert { overflow-wrap: anywhere }
+
 .room { display: grid; grid-template-columns: minmax(0, 1fr); gap: 1.25rem }
 
 .room > .alert { margin: 0 0 -0.5rem; padding-block: 0.5rem; font-size: 0.875rem }

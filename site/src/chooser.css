@@ -1,5 +1,5 @@
 .seatings { display: flex; flex-wrap: wrap; gap: 0.3rem }
-.seatings button { height: auto; border: 1px solid var(--border); border-radius: 1rem; background: none; white-space: normal }
+.seatings button { max-width: 100%; height: auto; padding-block: 0.15rem; border: 1px solid var(--border); border-radius: 1rem; background: none; white-space: normal }
 .seatings [aria-pressed="true"] { border-color: var(--session); background: var(--session); color: var(--on-session) }
 
 [data-verdict="harmless"] { --fill: var(--harmless-fill); --ink: var(--harmless) }

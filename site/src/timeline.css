@@ -147,7 +147,7 @@ ul { list-style: none; margin: 0; padding: 0 }
 .block:has(.late.over) { --fill: var(--over-limit-fill) }
 
 .notice { margin-left: 0.5rem; color: var(--muted-foreground) }
-.previewing { padding: 0.1rem 0.6rem; border-radius: 1rem; background: var(--extra); color: var(--on-extra); font-size: 0.8125rem; font-weight: 600 }
+.previewing { padding: 0.1rem 0.6rem; border-radius: 1rem; background: var(--extra); color: var(--on-extra); font-size: 0.8125rem; font-weight: 600; overflow-wrap: anywhere }
 
 /* The suggestion is below this, and would be pushed from under the pointer if the header grew. */
 small.notice, .of-move { flex: 1 1 0; max-width: max-content; overflow: hidden; text-overflow: ellipsis; white-space: nowrap }

@@ -35,7 +35,14 @@ pub view WaitingLine() {
   ]
   live table = data_table.table(@rows, row => "{row.waiter.visitor.id}", @columns, is_paged: false)
 
-  <data_table.Table table={@table} label="Waiting line" empty="Nobody is waiting." class="line">
+  // Beside the queue the table can be narrow in a wide window, so its own width decides when the
+  // rows become cards, which give a name the whole row.
+  <data_table.Table
+    table={@table}
+    label="Waiting line"
+    empty="Nobody is waiting."
+    class="line in-pane"
+  >
     view cell(row, field) { <Cell row={row} field={field}/> }
   </data_table.Table>
 }

@@ -1,5 +1,8 @@
 # Reviews
 
+Each review is of the commit that it names. The bugs in the two below have since been fixed, and README.md
+says what holds today.
+
 ## 2027-01-09, of 69edb68
 
 I read the code and its claims, and drove the page in Chromium with a clock that I could set.

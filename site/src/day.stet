@@ -14,10 +14,8 @@ import ./promises {
 }
 import ./quotes { delays_from_settings }
 import ./rehousing { is_in_place_of }
-import ./room {
-  Happening, Limit, OverLimit, Refusal, Room, changes_just_its_person, keeps_the_line,
-}
-import ./schedule { Computer, Conflict, Equipment, Minute, Schedule, Visitor }
+import ./room { Happening, OverLimit, Refusal, Room, changes_just_its_person, keeps_the_line }
+import ./schedule { Conflict, Equipment, Minute, Schedule, Visitor }
 import ./settings { Revision, Settings, changes_just_what_was_typed }
 import ./trial { delays_from, delays_only, first_unshown }
 import ./words { clock, pc, span }

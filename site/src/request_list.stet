@@ -58,9 +58,7 @@ view AnswerAll(delays: [Delay]) {
     <small>
       "Taken together, the advice below delays nobody beyond the limit of {span(desk.room.limit)}."
     </small>
-    <button class="small" on.click={await answer()}>
-      "Answer {which} {advised} as advised"
-    </button>
+    <button class="small" on.click={await answer()}>"Answer {which} {advised} as advised"</button>
     for delay in delays key delay.waiter.visitor.id {
       <small class="delay">{words.delay(delay)}</small>
     }

@@ -28,16 +28,17 @@ pub fn ending_of(booking: Booking) -> Deed {
 pub data TooLate { deed: Deed, name: Text, is_done: Bool, carries_on: Bool = false }
 
 // The clock, by `until`, would do just the same after the step as without it. And a step that
-// itself seated someone is redone only in the minute of its Undo, since they've waited from then on.
+// itself seated someone is redone only in the minute of its Undo, since they've waited from then
+// on.
 pub spec fn Step.is_in_time(self, until: Minute) -> Bool {
-  (every deed: Deed { clock_does(@from.room, until, deed) == clock_does(@to.room, until, deed) })
-    and (@undone_at is none
-      or @undone_at == until
-      or every booking in @to.room.schedule.bookings {
-        @to.room.now < booking.start or any it in @from.room.schedule.bookings {
-          it.visitor.id == booking.visitor.id and it.start == booking.start
-        }
-      })
+  (every deed: Deed {
+    clock_does(@from.room, until, deed) == clock_does(@to.room, until, deed)
+  })
+    and (@undone_at is none or @undone_at == until or every booking in @to.room.schedule.bookings {
+      @to.room.now < booking.start or any it in @from.room.schedule.bookings {
+        it.visitor.id == booking.visitor.id and it.start == booking.start
+      }
+    })
 }
 
 // It names a seating before an ending, since someone had to be called.

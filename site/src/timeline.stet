@@ -177,10 +177,10 @@ pub fn summary(block: Block) -> Text {
 }
 
 table verb(role: Role, carries_on: Bool) -> Str {
-  :session      | _ => "is at"
-  :reservation  | _ => "has reserved"
-  :continuation | true => "stays at"
+  :session      | _     => "is at"
+  :reservation  | _     => "has reserved"
+  :continuation | true  => "stays at"
   :continuation | false => "moves to"
-  :turn         | _ => "is expected at"
-  :extra        | _ => "would have extra time at"
+  :turn         | _     => "is expected at"
+  :extra        | _     => "would have extra time at"
 }

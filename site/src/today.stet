@@ -102,7 +102,9 @@ pub fn SavedDay.apply(edit self, now: WallTime, command: Command) -> (Day, Text)
 
   claim if succeeds { was_shown(before, command) }
   claim if succeeds and command is :book(_, _, _, _, _, shown) | :rearrange(_, shown) {
-    if @day.room.turns() returns retold { puts_off_only(shown, before, before.turns(), @day.room, retold) }
+    if @day.room.turns() returns retold {
+      puts_off_only(shown, before, before.turns(), @day.room, retold)
+    }
   }
 
   claim if succeeds and command is :rearrange(revision, _) {

@@ -342,8 +342,8 @@ fn model_moves(start: Room, until: Int) -> List<Text> {
   moves.sorted()
 }
 
-// The log calls each person whom a command seats, with the time that they have until.
-fn model_has_seated(news: Str) -> Bool { news.contains(" has PC ") }
+// The log says until when someone from the line has their computer, or that a booking begins now.
+fn model_has_seated(news: Str) -> Bool { news.contains(" until ") or news.starts_with("Late has ") }
 
 test "a step can be undone or redone just if the same people sat down and got up, and nobody waited on it" (
   seed: u32,

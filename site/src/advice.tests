@@ -1,5 +1,5 @@
+import ./helpers/samples { desk, desk_pc, plain_pc, scanner, scanner_pc, tangled_room }
 import ./room { OverLimit }
-import ./samples { desk, desk_pc, plain_pc, scanner, scanner_pc, tangled_room }
 import ./schedule { Equipment }
 
 const nothing = Equipment {}

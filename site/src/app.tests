@@ -1,5 +1,5 @@
 import test_tabs { css, open_tab }
-import ./reading { askers }
+import ./helpers/reading { askers }
 
 with test_tabs
 

@@ -1,7 +1,7 @@
 import ./advice { recommend }
 import ./extension { ExtraMinutes }
+import ./helpers/samples { plain_pc, scanner, scanner_pc }
 import ./room { Limit }
-import ./samples { plain_pc, scanner, scanner_pc }
 import ./schedule { Equipment, Minute }
 
 const nothing = Equipment {}

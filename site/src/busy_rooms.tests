@@ -7,11 +7,11 @@ import ./correction { Correction }
 import ./day { Command, Day, Problem }
 import ./extension { Extension, Seating }
 import ./forecast { SessionMinutes }
+import ./helpers/device { at }
 import ./impact
 import ./offers { offers_for }
 import ./outlook { outlook }
 import ./quotes { delays_from_settings, openings }
-import ./real_desk { at }
 import ./room { Room }
 import ./schedule { Booking, Computer, Equipment, Minute, Schedule }
 import ./settings { Revision, Settings }

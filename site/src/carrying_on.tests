@@ -2,9 +2,10 @@
 import test_tabs { BrowserTab, css, wait }
 import ./day { Day }
 import ./extension { Extension }
-import ./mornings { am, ask, bookings_of, give_time_at, morning, open_on_today, person, seat }
-import ./reading { has_block }
-import ./real_desk { FakeDevice, at, one_tick }
+import ./helpers/clicking { open_on_today }
+import ./helpers/device { FakeDevice, at, one_tick }
+import ./helpers/mornings { am, ask, bookings_of, give_time_at, morning, person, seat }
+import ./helpers/reading { has_block }
 import ./wall_clock { DeviceClock }
 
 with test_tabs, DeviceClock = FakeDevice()

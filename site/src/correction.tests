@@ -1,10 +1,10 @@
 import ./day { Command, Day }
-import ./impact
-import ./mornings {
+import ./helpers/mornings {
   am, ask, bo_waits_for_ann, bookings_of, correct, give_time_at, join, morning, person, places,
   reserve, seat,
 }
-import ./samples { desk, scanner }
+import ./helpers/samples { desk, scanner }
+import ./impact
 
 const both = Equipment { scanner: true, adjustable_desk: true }
 

@@ -1,4 +1,4 @@
-import ./samples { plain_pc, scanner }
+import ./helpers/samples { plain_pc, scanner }
 
 const nothing = Equipment {}
 

@@ -1,10 +1,11 @@
 // A double click, or two quick presses of Enter, does just what one press does.
 import test_tabs { BrowserTab, css, role, wait }
 import ./day { Day }
-import ./mornings { am, ask, join, morning, open_on_today, reserve, seat }
-import ./reading { askers, has_block }
-import ./real_desk { FakeDevice, turns }
-import ./samples { desk, plain_pc, scanner, scanner_pc }
+import ./helpers/clicking { open_on_today }
+import ./helpers/device { FakeDevice }
+import ./helpers/mornings { am, ask, join, morning, reserve, seat }
+import ./helpers/reading { askers, has_block, turns }
+import ./helpers/samples { desk, plain_pc, scanner, scanner_pc }
 import ./wall_clock { DeviceClock }
 
 with test_tabs, DeviceClock = FakeDevice()

@@ -1,12 +1,13 @@
 import json
 import test_tabs { BrowserTab, css, open_tab, wait }
 import ./day { Day }
-import ./mornings {
-  am, ask, correct, give_time_at, join, morning, open_on_today, reserve, saved, seat, take_the_rest,
+import ./helpers/clicking { open_on_today }
+import ./helpers/device { FakeDevice, at, one_tick }
+import ./helpers/mornings {
+  am, ask, correct, give_time_at, join, morning, reserve, saved, seat, take_the_rest,
 }
-import ./reading { askers, has_block }
-import ./real_desk { FakeDevice, at, one_tick, turns }
-import ./samples { scanner }
+import ./helpers/reading { askers, has_block, turns }
+import ./helpers/samples { scanner }
 import ./today { SavedDay }
 import ./wall_clock { DeviceClock }
 

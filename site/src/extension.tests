@@ -1,4 +1,4 @@
-import ./samples { plain_pc, reservation, scanner, scanner_pc, session }
+import ./helpers/samples { plain_pc, reservation, scanner, scanner_pc, session }
 
 // Extends visitor 1 at minute 10, and gives each booking as (visitor, computer, start, end).
 fn after(

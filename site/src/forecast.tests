@@ -1,4 +1,6 @@
-import ./samples { desk, desk_pc, plain_pc, reservation, scanner, scanner_pc, session, waiter }
+import ./helpers/samples {
+  desk, desk_pc, plain_pc, reservation, scanner, scanner_pc, session, waiter,
+}
 
 // Each turn as (computer, start, end).
 fn seats(schedule: Schedule, line: [Waiter], now: Minute = 0) -> List<(Int, Int, Int)?> {

@@ -2,8 +2,8 @@
 import json
 import test_tabs { css, open_tab }
 import ./day { Day }
-import ./reading { askers, facts }
-import ./real_desk { FakeDevice, at, turns }
+import ./helpers/device { FakeDevice, at }
+import ./helpers/reading { askers, facts, turns }
 import ./room { Room }
 import ./schedule { Computer, Equipment }
 import ./today { SavedDay }

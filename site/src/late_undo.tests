@@ -1,7 +1,8 @@
 // On the real desk, Undo and Redo leave alone what the clock has done.
 import test_tabs { BrowserTab, css, open_tab, wait }
-import ./reading { askers, has_block }
-import ./real_desk { FakeDevice, add, ann_asks_for_ten, at, one_tick, open_with_ann_and_bo, turns }
+import ./helpers/clicking { add, ann_asks_for_ten, open_with_ann_and_bo }
+import ./helpers/device { FakeDevice, at, one_tick }
+import ./helpers/reading { askers, has_block, turns }
 import ./wall_clock { DeviceClock }
 
 with test_tabs, DeviceClock = FakeDevice()

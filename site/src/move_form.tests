@@ -1,10 +1,11 @@
 import test_tabs { BrowserTab, css, open_tab, wait }
-import ./mornings {
-  am, bo_waits_for_ann, give_time_at, join, morning, open_on_today, reserve, saved, seat,
+import ./helpers/clicking { open_on_today }
+import ./helpers/device { FakeDevice, at, one_tick }
+import ./helpers/mornings {
+  am, bo_waits_for_ann, give_time_at, join, morning, reserve, saved, seat,
 }
-import ./reading { facts, has_block }
-import ./real_desk { FakeDevice, at, one_tick, turns }
-import ./samples { scanner }
+import ./helpers/reading { facts, has_block, turns }
+import ./helpers/samples { scanner }
 import ./wall_clock { DeviceClock }
 
 with test_tabs, DeviceClock = FakeDevice()

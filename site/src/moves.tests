@@ -1,9 +1,9 @@
 import ./day { Command, Day }
-import ./mornings {
+import ./helpers/mornings {
   am, ask, bo_waits_for_ann, bookings_of, give_time_at, join, morning, places, reserve, seat,
 }
+import ./helpers/samples { scanner }
 import ./offers { try_move }
-import ./samples { scanner }
 
 fn refusal(day: Day, command: Command) -> Text {
   var tried = copy day

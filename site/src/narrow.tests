@@ -1,9 +1,10 @@
 // Ordinary names fit the page, from a phone's width up.
 import test_tabs { BrowserTab, css }
 import ./day { Day }
-import ./mornings { am, ask, join, morning, open_on_today, seat }
-import ./real_desk { FakeDevice }
-import ./samples { desk_pc, plain_pc, scanner, scanner_pc }
+import ./helpers/clicking { open_on_today }
+import ./helpers/device { FakeDevice }
+import ./helpers/mornings { am, ask, join, morning, seat }
+import ./helpers/samples { desk_pc, plain_pc, scanner, scanner_pc }
 import ./wall_clock { DeviceClock }
 
 with test_tabs, DeviceClock = FakeDevice()

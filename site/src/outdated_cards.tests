@@ -4,8 +4,8 @@ import test_tabs { BrowserTab, css, open_tab }
 import time
 import ./day { Day, Problem }
 import ./extension { Extension }
-import ./reading { askers, facts }
-import ./samples { both_asking, tangled_room }
+import ./helpers/reading { askers, facts }
+import ./helpers/samples { both_asking, tangled_room }
 import ./schedule { Equipment }
 import ./today { SavedDay, WallTime }
 import ./trial { delays_from }

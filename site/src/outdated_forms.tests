@@ -1,6 +1,8 @@
 // Another tab can change the room while Room settings or a reservation's form is open.
 import test_tabs { BrowserTab, css, open_tab }
-import ./real_desk { FakeDevice, add, turns }
+import ./helpers/clicking { add }
+import ./helpers/device { FakeDevice }
+import ./helpers/reading { turns }
 import ./wall_clock { DeviceClock }
 
 with test_tabs, DeviceClock = FakeDevice()

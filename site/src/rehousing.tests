@@ -1,10 +1,10 @@
 import ./day { Day, Problem }
 import ./extension { Extension }
-import ./impact { Impact }
-import ./mornings {
+import ./helpers/mornings {
   am, ask, bo_waits_for_ann, give_time_at, join, morning, places, reserve, seat, take_the_rest,
 }
-import ./samples { scanner }
+import ./helpers/samples { scanner }
+import ./impact { Impact }
 import ./words
 
 // Puts a computer out of order, and returns what that adds to the log after saying so.

@@ -1,9 +1,9 @@
 import json
 import test_tabs { css, open_tab }
 import ./day { Day }
-import ./reading { askers, facts, has_block }
+import ./helpers/reading { askers, facts, has_block }
+import ./helpers/samples { both_asking, plain_pc }
 import ./room { Room }
-import ./samples { both_asking, plain_pc }
 import ./schedule { Equipment }
 
 with test_tabs

@@ -1,5 +1,5 @@
 import test_tabs { css, open_tab }
-import ./reading { askers, facts }
+import ./helpers/reading { askers, facts }
 
 with test_tabs
 

@@ -1,4 +1,4 @@
-import ./samples { plain_pc, scanner, scanner_pc }
+import ./helpers/samples { plain_pc, scanner, scanner_pc }
 
 const nothing = Equipment {}
 

@@ -1,4 +1,4 @@
-import ./samples { desk, desk_pc, plain_pc, reservation, scanner, scanner_pc, session }
+import ./helpers/samples { desk, desk_pc, plain_pc, reservation, scanner, scanner_pc, session }
 
 test "a booking may start as another ends, but not a minute sooner" {
   var schedule = Schedule([plain_pc, plain_pc], 100, [session(1, 0, 30)])

@@ -1,6 +1,6 @@
 import test_tabs { BrowserTab, css, open_tab }
-import ./reading { facts, has_block }
-import ./real_desk { add, open_with_ann_and_bo, turns }
+import ./helpers/clicking { add, open_with_ann_and_bo }
+import ./helpers/reading { facts, has_block, turns }
 
 with test_tabs
 

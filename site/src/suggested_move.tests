@@ -1,9 +1,10 @@
 import test_tabs { BrowserTab, css, wait }
 import ./day { Day }
-import ./mornings { am, ask, bo_waits_for_ann, join, morning, open_on_today, saved, seat }
-import ./reading { askers, facts, has_block }
-import ./real_desk { FakeDevice, at, one_tick, turns }
-import ./samples { desk, scanner }
+import ./helpers/clicking { open_on_today }
+import ./helpers/device { FakeDevice, at, one_tick }
+import ./helpers/mornings { am, ask, bo_waits_for_ann, join, morning, saved, seat }
+import ./helpers/reading { askers, facts, has_block, turns }
+import ./helpers/samples { desk, scanner }
 import ./wall_clock { DeviceClock }
 
 with test_tabs, DeviceClock = FakeDevice()

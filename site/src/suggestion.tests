@@ -1,6 +1,6 @@
 import ./day { Day }
-import ./mornings { am, bo_waits_for_ann, join, morning, reserve, seat }
-import ./samples { desk, scanner }
+import ./helpers/mornings { am, bo_waits_for_ann, join, morning, reserve, seat }
+import ./helpers/samples { desk, scanner }
 import ./words
 
 fn suggested(day: Day) -> Text {

@@ -1,5 +1,5 @@
 import test_tabs { BrowserTab, css, open_tab, wait }
-import ./reading { askers, has_block }
+import ./helpers/reading { askers, has_block }
 
 with test_tabs
 

@@ -1,6 +1,6 @@
 import test_tabs { BrowserTab, css, open_blank_tab, open_tab, wait }
-import ./reading { askers, facts, has_block }
-import ./real_desk { add }
+import ./helpers/clicking { add }
+import ./helpers/reading { askers, facts, has_block }
 
 with test_tabs
 

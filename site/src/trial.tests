@@ -1,6 +1,6 @@
 import ./extension { ExtraMinutes }
+import ./helpers/samples { plain_pc }
 import ./room { OverLimit, Refusal }
-import ./samples { plain_pc }
 import ./schedule { Equipment, Minute }
 
 // Ann (1) has the only computer until 20, and has asked for more. Bo and then Cy are waiting.

@@ -1,6 +1,6 @@
 // Undo and Redo put back a whole day, which mustn't cost another tab its work.
 import test_tabs { BrowserTab, open_tab }
-import ./reading { has_block }
+import ./helpers/reading { has_block }
 
 with test_tabs
 

@@ -1,6 +1,8 @@
 // A desk that can't be read has names in it, so it's kept only through the date that it's found.
 import test_tabs { BrowserTab, open_tab, wait }
-import ./real_desk { FakeDevice, add, at, is_stored, notices, one_tick }
+import ./helpers/clicking { add }
+import ./helpers/device { FakeDevice, at, one_tick }
+import ./helpers/reading { is_stored, notices }
 import ./wall_clock { DeviceClock }
 
 with test_tabs, DeviceClock = FakeDevice()

@@ -1,5 +1,5 @@
 import test_tabs { BrowserTab, css, open_tab }
-import ./reading { has_block }
+import ./helpers/reading { has_block }
 
 with test_tabs
 

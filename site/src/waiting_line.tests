@@ -1,7 +1,7 @@
 import json
 import test_tabs { css, open_tab }
-import ./mornings { am, join, morning, seat }
-import ./samples { scanner }
+import ./helpers/mornings { am, join, morning, seat }
+import ./helpers/samples { scanner }
 
 with test_tabs
 

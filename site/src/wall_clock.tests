@@ -1,9 +1,8 @@
 // The device's clock doesn't always move a minute at a time.
 import test_tabs { BrowserTab, css, wait }
-import ./reading { has_block }
-import ./real_desk {
-  FakeDevice, add, ann_asks_for_ten, at, is_stored, notices, one_tick, open_with_ann_and_bo, turns,
-}
+import ./helpers/clicking { add, ann_asks_for_ten, open_with_ann_and_bo }
+import ./helpers/device { FakeDevice, at, one_tick }
+import ./helpers/reading { has_block, is_stored, notices, turns }
 import ./today { WallTime }
 
 with test_tabs, DeviceClock = FakeDevice()

@@ -1,18 +1,17 @@
 // Builds a morning on a new Today desk at 9:00, where PC 1 has the scanner, PC 2 has the adjustable
 // desk, and the limit is 10. Computers go by the numbers that the page shows.
 import json
-import test_tabs { BrowserTab, open_tab }
-import ./correction { Correction }
-import ./day { Day }
-import ./extension { Extension, ExtraMinutes, Seating }
-import ./forecast { SessionMinutes }
-import ./impact
-import ./real_desk { at }
+import ../correction { Correction }
+import ../day { Day }
+import ../extension { Extension, ExtraMinutes, Seating }
+import ../forecast { SessionMinutes }
+import ../impact
+import ../schedule { Booking, Equipment, Minute, Visitor }
+import ../today { SavedDay }
+import ../trial { delays_from }
+import ../words { clock, pc }
+import ./device { at }
 import ./samples { scanner }
-import ./schedule { Booking, Equipment, Minute, Visitor }
-import ./today { SavedDay }
-import ./trial { delays_from }
-import ./words { clock, pc }
 
 pub fn am(hour: Int, minute: Int) -> Minute { hour * 60 + minute }
 
@@ -84,10 +83,3 @@ pub fn places(day: Day, name: Str) -> List<Text> {
 }
 
 pub fn saved(day: Day) -> Text { json.encode(SavedDay { date: at(9, 0).date, day }) }
-
-pub fn open_on_today(day: Day) -> BrowserTab {
-  tab = open_tab("/")
-  tab.store(:local, "today", saved(day))
-  tab.click("Today")
-  tab
-}

@@ -1,8 +1,8 @@
-// Short ways to build the values that tests need. Times are small numbers, for easy sums.
+// Plain values and ready-made rooms, with no page. Times are small numbers, for easy sums.
 import json { Json }
-import ./forecast { SessionMinutes, Waiter }
-import ./room { Request, Room }
-import ./schedule { Booking, Computer, Equipment, Minute, Schedule, Visitor }
+import ../forecast { SessionMinutes, Waiter }
+import ../room { Request, Room }
+import ../schedule { Booking, Computer, Equipment, Minute, Schedule, Visitor }
 
 pub const scanner = Equipment { scanner: true }
 pub const desk = Equipment { adjustable_desk: true }

@@ -1,0 +1,33 @@
+// Opens the page, and clicks through it as a librarian would.
+import test_tabs { BrowserTab, open_tab }
+import ../day { Day }
+import ./mornings { saved }
+
+pub fn open_on_today(day: Day) -> BrowserTab {
+  tab = open_tab("/")
+  tab.store(:local, "today", saved(day))
+  tab.click("Today")
+  tab
+}
+
+pub fn add(tab: BrowserTab, name: Str, minutes: Str, needs: Str? = none) {
+  tab.click("Add to the line")
+  tab.type("Name", name)
+  tab.type("Minutes", minutes)
+  if needs is some(label) { tab.click(label) }
+  tab.click("Add")
+}
+
+// Ann has PC 1, with the only scanner, until 9:30. Bo is waiting for it.
+pub fn open_with_ann_and_bo() -> BrowserTab {
+  tab = open_tab("/")
+  tab.click("Today")
+  for name in ["Ann", "Bo"] { add(tab, name, "30", needs: "The scanner") }
+  tab
+}
+
+pub fn ann_asks_for_ten(tab: BrowserTab) {
+  tab.click("Ann is at PC 1, to 9:30")
+  tab.click("Ann asks for more time…")
+  tab.click("Add to the queue")
+}

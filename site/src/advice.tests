@@ -1,8 +1,5 @@
-import ./helpers/samples { desk, desk_pc, plain_pc, scanner, scanner_pc, tangled_room }
+import ./helpers/samples { desk, desk_pc, nothing, plain_pc, scanner, scanner_pc, tangled_room }
 import ./room { OverLimit }
-import ./schedule { Equipment }
-
-const nothing = Equipment {}
 
 fn advised(room: Room) -> List<(Int, Int, Seating)> {
   recommend(room).map(it => (it.visitor, it.minutes, it.seating))

@@ -1,10 +1,8 @@
 import ./advice { recommend }
 import ./extension { ExtraMinutes }
-import ./helpers/samples { plain_pc, scanner, scanner_pc }
+import ./helpers/samples { nothing, plain_pc, scanner, scanner_pc }
 import ./room { Limit }
 import ./schedule { Equipment, Minute }
-
-const nothing = Equipment {}
 
 // What Ann's card says is harmless, what a longer extension does, and the advice.
 fn card(room: Room) -> List<Text> {

@@ -286,7 +286,7 @@ fn new_settings(room: Room, computers: [Computer], closing: Minute) -> Command {
   )
 }
 
-fn reservation(room: Room, computer: Size, start: Minute, minutes: SessionMinutes) -> Command {
+fn new_reservation(room: Room, computer: Size, start: Minute, minutes: SessionMinutes) -> Command {
   opening =
     openings(room, Equipment {}, start, start + minutes).first_where(it => it.computer == computer)
   :book("Late", Equipment {}, computer, start, minutes, opening?.delays else [])
@@ -299,7 +299,7 @@ fn some_command(room: Room, edit rng: random.Rng) -> Command {
   computer = rng.below(room.schedule.computers.size)
   offers = room.schedule.bookings.flat_map(booking => offers_for(room, booking))
   match rng.below(11) {
-    0 => reservation(room, computer, room.now + rng.below(40), 10 + rng.below(10))
+    0 => new_reservation(room, computer, room.now + rng.below(40), 10 + rng.below(10))
     1 if not visitors.is_empty() => :remove(visitors[rng.below(visitors.size)])
     2 => new_settings(room, room.schedule.computers + [Computer {}], 60 + rng.below(140))
     3..=4 if not advice.is_empty() => {
@@ -324,7 +324,7 @@ fn some_command(room: Room, edit rng: random.Rng) -> Command {
 
 // Watches the room a minute at a time, and notes each person who sits down at a computer or gets
 // up.
-fn model_moves(start: Room, until: Int) -> List<Text> {
+fn model_comings_and_goings(start: Room, until: Int) -> List<Text> {
   var room = copy start, moves = List<Text>()
   for minute in start.now + 1..=until {
     before = room.schedule.bookings.filter(it => it.start < minute)
@@ -369,7 +369,8 @@ test "a step can be undone or redone just if the same people sat down and got up
 
     has_waited = step.undone_at is some(undone) and undone < minute and model_has_seated(news)
     expect is_done
-      == (model_moves(step.from.room, minute) == model_moves(step.to.room, minute)
+      == (model_comings_and_goings(step.from.room, minute)
+          == model_comings_and_goings(step.to.room, minute)
         and not has_waited)
     if not is_done {
       expect saved == was
@@ -419,7 +420,7 @@ test "settings and reservations are refused just if the model puts off someone u
   var after = copy room
   command = if rng.below(2) == 0 {
     after.book("Late", Equipment {}, computer, start, start + 20) catch _ { return }
-    reservation(drawn, computer, start, 20)
+    new_reservation(drawn, computer, start, 20)
   } else {
     after.rearrange(computers, closing, room.limit) catch _ { return }
     new_settings(drawn, computers, closing)

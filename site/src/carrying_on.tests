@@ -3,17 +3,12 @@ import test_tabs { BrowserTab, css, wait }
 import ./day { Day }
 import ./extension { Extension }
 import ./helpers/clicking { open_on_today }
-import ./helpers/device { FakeDevice, at, one_tick }
+import ./helpers/device { FakeDevice, at, set_clock }
 import ./helpers/mornings { am, ask, bookings_of, give_time_at, morning, person, seat }
 import ./helpers/reading { has_block }
 import ./wall_clock { DeviceClock }
 
 with test_tabs, DeviceClock = FakeDevice()
-
-fn set_clock(hour: Int, minute: Int) {
-  DeviceClock.set(at(hour, minute))
-  wait(one_tick)
-}
 
 fn move(tab: BrowserTab, block: Str, to: Str) {
   for label in [block, "Move…", to, "Move"] { tab.click(label) }
@@ -40,9 +35,9 @@ test "her block says that she stays, and it can still be moved by itself" {
 
 test "her time ends just once, when she leaves" {
   tab = open_with_ann_moved()
-  set_clock(9, 30)
+  set_clock(at(9, 30))
   expect has_block(tab, "Ann is at PC 3, to 9:50") and not tab.screen().contains("ended")
-  set_clock(9, 50)
+  set_clock(at(9, 50))
   expect tab.texts(css(".log li"))[..3] == [
     "9:50 Ann’s time at PC 3 ended.",
     "9:30 Ann has PC 3 until 9:50.",
@@ -52,7 +47,7 @@ test "her time ends just once, when she leaves" {
 
 test "nor does a late Undo give the end of her time as its reason" {
   tab = open_with_ann_moved()
-  set_clock(9, 35)
+  set_clock(at(9, 35))
   tab.click("Undo")
   expect tab.is_visible(
     "It’s too late to undo that, since Ann carried on at PC 3 at 9:30. Nothing was changed."

@@ -1,19 +1,12 @@
 import ./day { Command, Day }
 import ./helpers/mornings {
   am, ask, bo_waits_for_ann, bookings_of, correct, give_time_at, join, morning, person, places,
-  reserve, seat,
+  refusal, reserve, seat,
 }
 import ./helpers/samples { desk, scanner }
 import ./impact
 
 const both = Equipment { scanner: true, adjustable_desk: true }
-
-fn refusal(day: Day, command: Command) -> Text {
-  var tried = copy day
-  message = tried.apply(command) catch problem { problem.message }
-  expect tried == day
-  message
-}
 
 fn needing(day: Day, name: Str, needs: Equipment) -> Correction {
   Correction { was: person(day, name), name, needs }

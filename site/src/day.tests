@@ -1,17 +1,11 @@
-import ./helpers/samples { plain_pc, scanner }
-
-const nothing = Equipment {}
+import ./helpers/mornings { refusal }
+import ./helpers/samples { nothing, plain_pc, scanner }
 
 // It's 2:00 pm, and Ann (1) has the only computer until 2:30.
 fn afternoon() -> Day {
   var day = Day { room: Room([plain_pc], 1080, 10, 840) }
   _ = day.apply(:join("Ann", nothing, 30))
   day
-}
-
-fn problem(command: Command) -> Text {
-  var day = afternoon()
-  day.apply(command) catch refused { refused.message }
 }
 
 test "a command says what it did, and who could sit down because of it" {
@@ -36,14 +30,16 @@ test "the log has each thing at the time that it happened" {
 }
 
 test "a refusal says what's in the way" {
-  expect problem(:book("Bo", nothing, 0, 860, 30, [])) == "Ann has PC 1 from 2:00 pm to 2:30 pm."
-  expect problem(:book("Bo", scanner, 0, 900, 30, []))
+  expect refusal(afternoon(), :book("Bo", nothing, 0, 860, 30, []))
+    == "Ann has PC 1 from 2:00 pm to 2:30 pm."
+  expect refusal(afternoon(), :book("Bo", scanner, 0, 900, 30, []))
     == "Bo needs the scanner, and PC 1 can’t offer that."
-  expect problem(:book("Bo", nothing, 0, 1060, 30, []))
+  expect refusal(afternoon(), :book("Bo", nothing, 0, 1060, 30, []))
     == "Bo’s reservation runs until 6:10 pm, which is past closing."
-  expect problem(:book("Bo", nothing, 0, 1430, 30, [])) == "That would run past midnight."
-  expect problem(:remove(Visitor { id: 7, name: "Bo" })) == "Bo has already gone."
-  expect problem(:answer([Extension { visitor: 1, minutes: 5 }], [], []))
+  expect refusal(afternoon(), :book("Bo", nothing, 0, 1430, 30, []))
+    == "That would run past midnight."
+  expect refusal(afternoon(), :remove(Visitor { id: 7, name: "Bo" })) == "Bo has already gone."
+  expect refusal(afternoon(), :answer([Extension { visitor: 1, minutes: 5 }], [], []))
     == "That request is no longer in the queue."
 }
 

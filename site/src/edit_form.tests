@@ -1,4 +1,3 @@
-import json
 import test_tabs { BrowserTab, css, open_tab, wait }
 import ./day { Day }
 import ./helpers/clicking { open_on_today }
@@ -6,9 +5,8 @@ import ./helpers/device { FakeDevice, at, one_tick }
 import ./helpers/mornings {
   am, ask, correct, give_time_at, join, morning, reserve, saved, seat, take_the_rest,
 }
-import ./helpers/reading { askers, has_block, turns }
+import ./helpers/reading { askers, form_notices, has_block, impact_list, stored_day, turns }
 import ./helpers/samples { scanner }
-import ./today { SavedDay }
 import ./wall_clock { DeviceClock }
 
 with test_tabs, DeviceClock = FakeDevice()
@@ -18,15 +16,9 @@ fn edit_block(tab: BrowserTab, summary: Str) {
   tab.click(css("[role=menuitem]", text: "Edit…"))
 }
 
-fn consequences(tab: BrowserTab) -> List<Text> { tab.texts(css(".impact li")) }
-
 // The log's last lines, oldest first.
 fn logged(tab: BrowserTab, count: Size) -> List<Text> {
   tab.texts(css(".log li span"))[..count].reversed()
-}
-
-fn stored_day(tab: BrowserTab) -> Day? {
-  tab.stored(:local, "today").map(it => json.decode<SavedDay>(it).day)
 }
 
 test "a name is corrected on both blocks and the card, but not in the log's earlier lines" {
@@ -38,7 +30,7 @@ test "a name is corrected on both blocks and the card, but not in the log's earl
   edit_block(tab, "Anm moves to PC 4, 9:30–9:50")
   expect tab.value("Name") == "Anm" and tab.is_focused("Name")
   tab.type("Name", " Ann ")
-  expect consequences(tab) == ["Nobody who’s in the line would wait longer."]
+  expect impact_list(tab) == ["Nobody who’s in the line would wait longer."]
   tab.click("Save")
   expect has_block(tab, "Ann is at PC 3, to 9:30")
     and has_block(tab, "Ann moves to PC 4, 9:30–9:50")
@@ -76,7 +68,7 @@ test "someone who no longer needs the scanner sits down at once, and one Undo pu
   tab = open_on_today(day)
   edit_block(tab, "Bo is expected at PC 1, 10:00–10:30")
   tab.click("The scanner")
-  expect consequences(tab).has("Bo sits down 60 min sooner: 10:00 → 9:00.")
+  expect impact_list(tab).has("Bo sits down 60 min sooner: 10:00 → 9:00.")
   tab.click("Save")
   expect has_block(tab, "Bo is at PC 3, to 9:30") and turns(tab).is_empty()
   tab.click("Undo")
@@ -100,7 +92,7 @@ test "the form and then the log name everyone whose turn changes, and no delay i
   tab = open_on_today(day)
   tab.click("Edit Bo…")
   tab.click("The scanner")
-  expect consequences(tab) == [
+  expect impact_list(tab) == [
     "Bo’s turn would be put off from 9:10 to 9:30.",
     "Di’s turn would be put off from 9:30 to 10:00.",
     "Em sits down 30 min sooner: 9:40 → 9:10.",
@@ -124,13 +116,13 @@ test "Save is refused until the form shows the delay of someone whom another tab
   tab.click("The scanner")
   join(edit day, "Di", 30, needs: scanner)
   tab.store(:local, "today", saved(day), is_heard: false)
-  expect consequences(tab) == ["Bo’s turn would be put off from 9:10 to 9:30."]
+  expect impact_list(tab) == ["Bo’s turn would be put off from 9:10 to 9:30."]
   tab.click("Save")
   expect tab.is_visible(
     "The room has just changed, and that would now affect Di in a way that wasn’t shown. Nothing was changed."
   )
   expect tab.stored(:local, "today") == saved(day)
-  expect consequences(tab)[1] == "Di’s turn would be put off from 9:30 to 10:00."
+  expect impact_list(tab)[1] == "Di’s turn would be put off from 9:30 to 10:00."
   wait(1s)
   tab.click("Save")
   expect turns(tab) == ["9:30 at PC 1", "10:00 at PC 1"]
@@ -140,12 +132,12 @@ test "a turn can be lost, and got back from the person's row" {
   tab = open_on_today(bo_waits_for_the_scanner())
   tab.click("Edit Bo…")
   tab.click("The adjustable desk")
-  expect consequences(tab) == ["Bo would lose the turn at 10:00, and get none today."]
+  expect impact_list(tab) == ["Bo would lose the turn at 10:00, and get none today."]
   tab.click("Save")
   expect turns(tab) == ["No turn today"]
   tab.click("Edit Bo…")
   tab.click("The adjustable desk")
-  expect consequences(tab).has("Bo has no turn today, and gets one at 10:00.")
+  expect impact_list(tab).has("Bo has no turn today, and gets one at 10:00.")
   tab.click("Save")
   expect turns(tab) == ["10:00 at PC 1"]
 }
@@ -177,7 +169,7 @@ test "once the person has gone, the form says so and can't be saved" {
   tab.type("Name", each("Anne", "Ann"))
   DeviceClock.set(at(9, 10))
   if each(true, false) { wait(one_tick) } else { tab.click("Save") }
-  expect tab.texts(css("dialog .alert")) == ["Ann has already gone."] and tab.is_disabled("Save")
+  expect form_notices(tab) == ["Ann has already gone."] and tab.is_disabled("Save")
   expect tab.stored(:local, "today") == saved(day)
 }
 

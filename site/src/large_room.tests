@@ -2,6 +2,7 @@
 import json
 import test_tabs { css, open_tab }
 import ./day { Day }
+import ./helpers/clicking { choose_for_computer }
 import ./helpers/device { FakeDevice, at }
 import ./helpers/reading { askers, facts, turns }
 import ./room { Room }
@@ -55,8 +56,7 @@ test "it has a suggestion, and anyone in it can be moved or rehoused" with test_
   tab.click("Move…")
   expect tab.count(css(".choice")) == 23
   tab.click("Cancel")
-  tab.click(css(".computers li:first-child .lane"))
-  tab.click("Out of order…")
+  choose_for_computer(tab, 1, "Out of order…")
   tab.click("Put out of order")
   expect tab.texts(css(".who b"))[0] == "Seated 0" and tab.count(css(".block")) == 24 + 12 + 30
 }

@@ -1,16 +1,11 @@
 // On the real desk, Undo and Redo leave alone what the clock has done.
 import test_tabs { BrowserTab, css, open_tab, wait }
-import ./helpers/clicking { add, ann_asks_for_ten, open_with_ann_and_bo }
-import ./helpers/device { FakeDevice, at, one_tick }
+import ./helpers/clicking { add, ann_asks_for_ten, open_today, open_with_ann_and_bo }
+import ./helpers/device { FakeDevice, at, one_tick, set_clock }
 import ./helpers/reading { askers, has_block, turns }
 import ./wall_clock { DeviceClock }
 
 with test_tabs, DeviceClock = FakeDevice()
-
-fn set_clock(hour: Int, minute: Int) {
-  DeviceClock.set(at(hour, minute))
-  wait(one_tick)
-}
 
 fn grant_ann_ten(tab: BrowserTab) {
   ann_asks_for_ten(tab)
@@ -21,7 +16,7 @@ test "an Undo that would have seated someone by now is refused" {
   tab = open_with_ann_and_bo()
   grant_ann_ten(tab)
   saved = tab.stored(:local, "today")
-  set_clock(9, each(30, 39))
+  set_clock(at(9, each(30, 39)))
   tab.click("Undo")
   expect has_block(tab, "Ann is at PC 1, to 9:40") and turns(tab) == ["9:40 at PC 1"]
   expect tab.texts(css(".allowance")) == ["10 of 10 min"]
@@ -34,7 +29,7 @@ test "an Undo that would have seated someone by now is refused" {
 test "so is one on a device that has just woken" {
   tab = open_with_ann_and_bo()
   grant_ann_ten(tab)
-  set_clock(9, 29)
+  set_clock(at(9, 29))
   DeviceClock.set(at(9, 31))
   tab.click("Undo")
   wait(one_tick)
@@ -46,7 +41,7 @@ fn undo_after_cy_has_gone() -> BrowserTab {
   tab = open_with_ann_and_bo()
   add(tab, "Cy", "10")
   grant_ann_ten(tab)
-  set_clock(9, 20)
+  set_clock(at(9, 20))
   tab.click("Undo")
   tab
 }
@@ -56,14 +51,14 @@ test "Undo and Redo work if the clock would have done the same either way" {
   expect askers(tab) == ["Ann"] and turns(tab) == ["9:30 at PC 1"]
   expect tab.texts(css(".allowance")) == ["0 of 10 min"]
   expect tab.texts(css(".log li"))[0] == "9:10 Cy’s time at PC 3 ended."
-  set_clock(9, 21)
+  set_clock(at(9, 21))
   tab.click("Redo")
   expect askers(tab).is_empty() and turns(tab) == ["9:40 at PC 1"]
 }
 
 test "a Redo that would unseat someone is refused" {
   tab = undo_after_cy_has_gone()
-  set_clock(9, 31)
+  set_clock(at(9, 31))
   tab.click("Redo")
   expect has_block(tab, "Bo is at PC 1, to 10:00") and tab.is_enabled("Redo")
   expect tab.is_visible(
@@ -76,7 +71,7 @@ test "a seating that was the step's own doing can be undone" {
   tab.click("Ann is at PC 1, to 9:30")
   tab.click("Ann has left")
   expect has_block(tab, "Bo is at PC 1, to 9:30")
-  set_clock(9, 2)
+  set_clock(at(9, 2))
   tab.click("Undo")
   expect has_block(tab, "Ann is at PC 1, to 9:30") and turns(tab) == ["9:30 at PC 1"]
 }
@@ -84,9 +79,9 @@ test "a seating that was the step's own doing can be undone" {
 test "each earlier step is judged from its own time" {
   tab = open_with_ann_and_bo()
   add(tab, "Cy", "10")
-  set_clock(9, 15)
+  set_clock(at(9, 15))
   ann_asks_for_ten(tab)
-  set_clock(9, 20)
+  set_clock(at(9, 20))
   tab.click("Undo")
   expect askers(tab).is_empty()
   tab.click("Undo")
@@ -100,7 +95,7 @@ test "a session that has ended can't be made to have ended sooner" {
   tab = open_with_ann_and_bo()
   tab.click("Take Bo out of the line")
   grant_ann_ten(tab)
-  set_clock(9, 45)
+  set_clock(at(9, 45))
   tab.click("Undo")
   expect tab.is_visible(
     "It’s too late to undo that, since Ann’s time at PC 1 would have ended at 9:30. Nothing was changed."
@@ -116,7 +111,7 @@ test "a new name can be undone and redone after its person has sat down, since t
   tab = open_with_ann_and_bo()
   rename_bo(tab)
   tab.click("Save")
-  set_clock(9, 35)
+  set_clock(at(9, 35))
   tab.click("Undo")
   expect has_block(tab, "Bo is at PC 1, to 10:00")
   tab.click("Redo")
@@ -128,7 +123,7 @@ test "a correction that changed a turn can't be undone once that turn would have
   rename_bo(tab)
   tab.click("The adjustable desk")
   tab.click("Save")
-  set_clock(9, 30)
+  set_clock(at(9, 30))
   tab.click("Undo")
   expect turns(tab) == ["No turn today"]
     and tab.is_visible(
@@ -138,8 +133,7 @@ test "a correction that changed a turn can't be undone once that turn would have
 
 // Ann has PC 1 until 10:00, and Bo, who's waiting for its scanner, gets it when she leaves at 9:00.
 fn open_with_bo_in_anns_seat() -> BrowserTab {
-  tab = open_tab("/")
-  tab.click("Today")
+  tab = open_today()
   add(tab, "Ann", "60", needs: "The scanner")
   add(tab, "Bo", "30", needs: "The scanner")
   ann_leaves(tab)
@@ -155,7 +149,7 @@ test "a late Redo doesn't seat someone in the past" {
   tab = open_with_bo_in_anns_seat()
   tab.click("Undo")
   saved = tab.stored(:local, "today")
-  set_clock(9, 25)
+  set_clock(at(9, 25))
   for _ in 0..2 { tab.click("Redo") }
   expect has_block(tab, "Ann is at PC 1, to 10:00") and turns(tab) == ["10:00 at PC 1"]
   expect tab.is_visible(
@@ -169,7 +163,7 @@ test "a late Redo doesn't seat someone in the past" {
 test "a step that seated someone can be redone in the same minute as its Undo" {
   tab = open_with_bo_in_anns_seat()
   for minute in [10, 20] {
-    set_clock(9, minute)
+    set_clock(at(9, minute))
     tab.click("Undo")
     expect turns(tab) == ["10:00 at PC 1"]
     tab.click("Redo")
@@ -180,7 +174,7 @@ test "a step that seated someone can be redone in the same minute as its Undo" {
 test "a later Undo of an earlier step doesn't give it another chance" {
   tab = open_with_bo_in_anns_seat()
   tab.click("Undo")
-  set_clock(9, 25)
+  set_clock(at(9, 25))
   for label in ["Undo", "Redo", "Redo"] { tab.click(label) }
   expect has_block(tab, "Ann is at PC 1, to 10:00") and turns(tab) == ["10:00 at PC 1"]
 }
@@ -190,7 +184,7 @@ test "in Practice, a step that seated someone can be redone at any time" {
   tab.click("Maya is at PC 1, to 3:25")
   tab.click("Maya has left")
   tab.click("Undo")
-  set_clock(9, 25)
+  set_clock(at(9, 25))
   tab.click("Redo")
   expect has_block(tab, "Tom is at PC 1, to 3:50")
 }

@@ -1,6 +1,6 @@
 import test_tabs { BrowserTab, css, open_tab, wait }
 import ./helpers/clicking { open_on_today }
-import ./helpers/device { FakeDevice, at, one_tick }
+import ./helpers/device { FakeDevice, at, set_clock }
 import ./helpers/mornings {
   am, bo_waits_for_ann, give_time_at, join, morning, reserve, saved, seat,
 }
@@ -139,8 +139,7 @@ test "the form notices that the session has ended, and by then it's too late to 
   tab.click("Move")
   open_form(tab, "Ann is at PC 3, to 9:30")
   tab.click("To PC 4")
-  DeviceClock.set(at(9, 30))
-  wait(one_tick)
+  set_clock(at(9, 30))
   expect tab.is_visible("That booking is no longer in the room.") and tab.is_disabled("Move")
   tab.click("Cancel")
   tab.click("Undo")

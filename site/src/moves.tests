@@ -1,16 +1,10 @@
 import ./day { Command, Day }
 import ./helpers/mornings {
-  am, ask, bo_waits_for_ann, bookings_of, give_time_at, join, morning, places, reserve, seat,
+  am, ask, bo_waits_for_ann, bookings_of, give_time_at, join, morning, places, refusal, reserve,
+  seat,
 }
 import ./helpers/samples { scanner }
 import ./offers { try_move }
-
-fn refusal(day: Day, command: Command) -> Text {
-  var tried = copy day
-  message = tried.apply(command) catch problem { problem.message }
-  expect tried == day
-  message
-}
 
 fn swap_ann_and_cy(day: Day) -> Move {
   :swap(bookings_of(day, "Ann")[0], bookings_of(day, "Cy")[0])

@@ -16,7 +16,7 @@ fn open_tangled(browser: Str) -> BrowserTab {
   tab
 }
 
-fn refusal(name: Str) -> Text {
+fn beyond_the_limit(name: Str) -> Text {
   "The room has just changed, and that would now delay {name} beyond the limit. Nothing was granted."
 }
 
@@ -39,7 +39,7 @@ test "a card that another tab's grant has overtaken can't go over the limit" wit
   other.click("Grant 10 min to Visitor 3")
   tab.store(:local, "practice", other.stored(:local, "practice"), is_heard: false)
   tab.click("Grant 10 min to Visitor 2")
-  expect tab.is_visible(refusal("Visitor 13")) and tab.count(css(".allowance.over")) == 0
+  expect tab.is_visible(beyond_the_limit("Visitor 13")) and tab.count(css(".allowance.over")) == 0
   expect facts(tab, "Visitor 2")[3] == "Shorten to 4 min, to keep everyone within the limit."
 }
 
@@ -50,7 +50,7 @@ test "nor can all of the advice, once another tab has lowered the limit" with te
   other.click("Save")
   tab.store(:local, "practice", other.stored(:local, "practice"), is_heard: false)
   tab.click("Answer all 3 as advised")
-  expect tab.is_visible(refusal("Luis")) and askers(tab) == ["Maya", "Walter", "Priya"]
+  expect tab.is_visible(beyond_the_limit("Luis")) and askers(tab) == ["Maya", "Walter", "Priya"]
 }
 
 test "granting anyway allows only the delays that the card showed" with test_tabs {
@@ -59,7 +59,7 @@ test "granting anyway allows only the delays that the card showed" with test_tab
   other.click("Take Luis out of the line")
   tab.store(:local, "practice", other.stored(:local, "practice"), is_heard: false)
   tab.click("Grant 20 min anyway to Priya")
-  expect tab.is_visible(refusal("Noor")) and askers(tab) == ["Maya", "Walter", "Priya"]
+  expect tab.is_visible(beyond_the_limit("Noor")) and askers(tab) == ["Maya", "Walter", "Priya"]
   tab.click("Grant 20 min anyway to Priya")
   expect tab.texts(css(".allowance.over")) == ["20 of 10 min"]
 }
@@ -99,7 +99,7 @@ test "on the real desk, a grant is judged at the time of the click" {
   (before, news) = saved.apply(WallTime { date, minute: 483 }, :answer([third], [], shown))
   expect before.room.now == 483 and news == "Visitor 3 was given 10 min more."
   expect saved.apply(WallTime { date, minute: 485 }, :answer([second], [], [])) fails Problem {
-    message: refusal("Visitor 13"),
+    message: beyond_the_limit("Visitor 13"),
   }
 }
 

@@ -1,8 +1,8 @@
 // Another tab can change the room while Room settings or a reservation's form is open.
 import test_tabs { BrowserTab, css, open_tab }
-import ./helpers/clicking { add }
+import ./helpers/clicking { add, choose_for_computer }
 import ./helpers/device { FakeDevice }
-import ./helpers/reading { turns }
+import ./helpers/reading { refusals, turns }
 import ./wall_clock { DeviceClock }
 
 with test_tabs, DeviceClock = FakeDevice()
@@ -18,11 +18,8 @@ fn pass_on(from: BrowserTab, to: BrowserTab, is_heard: Bool = true) {
   to.store(:local, "today", from.stored(:local, "today"), is_heard: is_heard)
 }
 
-fn refusals(tab: BrowserTab) -> List<Text> { tab.texts(css("dialog [role=alert]")) }
-
 fn break_pc_1(tab: BrowserTab) {
-  tab.click(css(".computers li:first-child .lane"))
-  tab.click("Out of order…")
+  choose_for_computer(tab, 1, "Out of order…")
   tab.click("Put out of order")
 }
 

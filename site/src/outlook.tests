@@ -1,7 +1,4 @@
-import ./helpers/samples { plain_pc, scanner, scanner_pc }
-import ./schedule { Equipment }
-
-const nothing = Equipment {}
+import ./helpers/samples { nothing, plain_pc, scanner, scanner_pc }
 
 // Ann (1) has the scanner until 20, though she doesn't need it, and Bo (2) is next to her until 26.
 fn two_computers() -> Room {

@@ -1,6 +1,4 @@
-import ./helpers/samples { plain_pc, scanner, scanner_pc }
-
-const nothing = Equipment {}
+import ./helpers/samples { nothing, plain_pc, scanner, scanner_pc }
 
 // Ann has the plain computer until 20, and Bo has the scanner until 40.
 fn full_room() -> Room {

@@ -1,22 +1,13 @@
-import json
 import test_tabs { BrowserTab, css, open_tab, wait }
 import ./day { Day }
-import ./helpers/clicking { open_on_today }
-import ./helpers/device { FakeDevice, at, one_tick }
+import ./helpers/clicking { choose_for_computer, open_on_today }
+import ./helpers/device { FakeDevice, at, set_clock }
 import ./helpers/mornings { am, ask, join, morning, reserve, saved, seat, take_the_rest }
-import ./helpers/reading { askers, has_block, turns }
+import ./helpers/reading { askers, has_block, impact_list, stored_day, turns }
 import ./helpers/samples { scanner }
-import ./today { SavedDay }
 import ./wall_clock { DeviceClock }
 
 with test_tabs, DeviceClock = FakeDevice()
-
-fn choose(tab: BrowserTab, number: Int, item: Str) {
-  tab.click(css(".computers li:nth-child({number}) .lane"))
-  tab.click(item)
-}
-
-fn consequences(tab: BrowserTab) -> List<Text> { tab.texts(css(".impact li")) }
 
 test "bookings that can be rehoused keep their times, and a request" {
   var day = morning()
@@ -25,8 +16,8 @@ test "bookings that can be rehoused keep their times, and a request" {
   reserve(edit day, "Gus", 3, am(10, 0), am(11, 0))
   reserve(edit day, "Ivy", 4, am(10, 30), am(11, 0))
   tab = open_on_today(day)
-  choose(tab, 3, "Out of order…")
-  expect consequences(tab) == [
+  choose_for_computer(tab, 3, "Out of order…")
+  expect impact_list(tab) == [
     "Cy’s session at PC 3 from 9:00 to 9:30 would move to PC 4.",
     "Gus’s reservation at PC 3 from 10:00 to 11:00 would move to PC 5.",
     "Nobody who’s in the line would wait longer.",
@@ -47,8 +38,8 @@ test "in a full room, the form and then the log name everyone, and one Undo puts
   reserve(edit day, "Gus", 3, am(9, 40), am(10, 10))
   join(edit day, "Di", 30)
   tab = open_on_today(day)
-  choose(tab, 3, "Out of order…")
-  expect consequences(tab) == [
+  choose_for_computer(tab, 3, "Out of order…")
+  expect impact_list(tab) == [
     "Cy would go to the front of the line for 25 min, with a turn at 10:30 at PC 4. Cy’s request would lapse.",
     "Gus would get PC 1 from 10:00 to 10:30, in place of the reservation at 9:40.",
     "Di’s turn would be put off from 10:00 to 10:30.",
@@ -63,7 +54,7 @@ test "in a full room, the form and then the log name everyone, and one Undo puts
   expect askers(tab).is_empty() and turns(tab) == ["10:30 at PC 4", "10:30 at PC 5"]
   expect tab.texts(css(".allowance")) == ["0 of 10 min", "0 of 10 min"]
   tab.click("Undo")
-  expect tab.stored(:local, "today").map(it => json.decode<SavedDay>(it).day) == day
+  expect stored_day(tab) == day
 }
 
 test "with the only scanner broken, people wait until it's working again" {
@@ -72,8 +63,8 @@ test "with the only scanner broken, people wait until it's working again" {
   reserve(edit day, "Ivy", 1, am(11, 0), am(11, 30), needs: scanner)
   join(edit day, "Bo", 30, needs: scanner)
   tab = open_on_today(day)
-  choose(tab, 1, "Out of order…")
-  expect consequences(tab) == [
+  choose_for_computer(tab, 1, "Out of order…")
+  expect impact_list(tab) == [
     "Ann would go to the front of the line for 30 min, with no turn today.",
     "Ivy’s reservation at PC 1 from 11:00 to 11:30 would be canceled.",
     "Bo would lose the turn at 9:30, and get none today.",
@@ -81,13 +72,12 @@ test "with the only scanner broken, people wait until it's working again" {
   tab.click("Cancel")
   expect tab.stored(:local, "today") == saved(day) and tab.is_disabled("Undo")
 
-  choose(tab, 1, "Out of order…")
+  choose_for_computer(tab, 1, "Out of order…")
   tab.click("Put out of order")
   expect tab.texts(css(".who b")) == ["Ann", "Bo"]
   expect turns(tab) == ["No turn today", "No turn today"]
-  DeviceClock.set(at(9, 5))
-  wait(one_tick)
-  choose(tab, 1, "Working again")
+  set_clock(at(9, 5))
+  choose_for_computer(tab, 1, "Working again")
   expect has_block(tab, "Ann is at PC 1, to 9:35") and turns(tab) == ["9:35 at PC 1"]
   expect tab.count(css(".block")) == 2
   expect tab.texts(css(".log li"))[..4].reversed() == [
@@ -102,9 +92,9 @@ test "with the only scanner broken, people wait until it's working again" {
 
 test "in Practice too, and “Working again” moves nobody back" {
   tab = open_tab("/")
-  choose(tab, 3, "Out of order…")
+  choose_for_computer(tab, 3, "Out of order…")
   tab.click("Put out of order")
-  choose(tab, 3, "Working again")
+  choose_for_computer(tab, 3, "Working again")
   expect has_block(tab, "Grace has reserved PC 2, 3:40–4:40")
   expect has_block(tab, "Walter is at PC 3, to 3:30")
 }
@@ -112,8 +102,8 @@ test "in Practice too, and “Working again” moves nobody back" {
 test "a form that another tab has overtaken is refused, and then names the newcomer" {
   var day = morning()
   tab = open_on_today(day)
-  choose(tab, 1, "Out of order…")
-  expect consequences(tab)[0] == "No booking would change."
+  choose_for_computer(tab, 1, "Out of order…")
+  expect impact_list(tab)[0] == "No booking would change."
   reserve(edit day, "Ivy", 1, am(11, 0), am(11, 30), needs: scanner)
   tab.store(:local, "today", saved(day), is_heard: false)
   tab.click("Put out of order")
@@ -121,7 +111,7 @@ test "a form that another tab has overtaken is refused, and then names the newco
     "The room has just changed, and that would now affect Ivy in a way that wasn’t shown. Nothing was changed."
   )
   expect tab.stored(:local, "today") == saved(day)
-  expect consequences(tab)[0] == "Ivy’s reservation at PC 1 from 11:00 to 11:30 would be canceled."
+  expect impact_list(tab)[0] == "Ivy’s reservation at PC 1 from 11:00 to 11:30 would be canceled."
 }
 
 // PC 3 is broken. With it, Bo doesn't take PC 1 at 9:10, so Cy does, and keeps Di from it for
@@ -140,8 +130,8 @@ fn repair_would_put_di_off() -> Day {
 
 test "“Working again” asks first if it would put someone off" {
   tab = open_on_today(repair_would_put_di_off())
-  choose(tab, 3, "Working again")
-  expect consequences(tab)[1] == "Di’s turn would be put off from 9:30 to 10:30."
+  choose_for_computer(tab, 3, "Working again")
+  expect impact_list(tab)[1] == "Di’s turn would be put off from 9:30 to 10:30."
   tab.click("Put back to work")
   expect turns(tab) == ["9:10 at PC 1", "10:30 at PC 1"]
   expect tab.texts(css(".allowance")) == ["0 of 10 min", "0 of 10 min"]

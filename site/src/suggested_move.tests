@@ -1,7 +1,7 @@
 import test_tabs { BrowserTab, css, wait }
 import ./day { Day }
 import ./helpers/clicking { open_on_today }
-import ./helpers/device { FakeDevice, at, one_tick }
+import ./helpers/device { FakeDevice, at, set_clock }
 import ./helpers/mornings { am, ask, bo_waits_for_ann, join, morning, saved, seat }
 import ./helpers/reading { askers, facts, has_block, turns }
 import ./helpers/samples { desk, scanner }
@@ -46,8 +46,7 @@ test "pointing at it previews it, and neither that nor the clock makes it" {
   expect has_block(tab, "Bo is expected at PC 1, 9:10–9:40")
   expect tab.texts(css(".would")) == ["→ 9:10 at PC 1"]
   tab.hover(css("h1"))
-  DeviceClock.set(at(9, 15))
-  wait(one_tick)
+  set_clock(at(9, 15))
   expect has_block(tab, "Ann is at PC 1, to 10:00") and turns(tab) == ["10:00 at PC 1"]
   tab.focus("Make this move")
   expect has_block(tab, "Bo is expected at PC 1, 9:15–9:45")

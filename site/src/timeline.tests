@@ -3,7 +3,7 @@ import ./helpers/reading { askers, has_block }
 
 with test_tabs
 
-fn turns(tab: BrowserTab) -> List<Text> { tab.texts(css(".block[data-role=turn] small")) }
+fn turn_labels(tab: BrowserTab) -> List<Text> { tab.texts(css(".block[data-role=turn] small")) }
 
 // Reads a block's place off the drawing, as (lane, minutes from 3:30, minutes long).
 fn measured(tab: BrowserTab, name: Str) -> (Int, Int, Int) {
@@ -30,10 +30,10 @@ test "each block is drawn in its computer's lane, at its time" {
 
 test "as the clock moves on, turns become sessions" {
   tab = open_tab("/")
-  expect turns(tab) == ["3:25–3:55", "3:32–4:17", "3:45–4:15", "3:55–4:25"]
+  expect turn_labels(tab) == ["3:25–3:55", "3:32–4:17", "3:45–4:15", "3:55–4:25"]
   tab.click("+5 min")
   expect has_block(tab, "Tom is at PC 1, to 3:55")
-  expect turns(tab) == ["3:32–4:17", "3:45–4:15", "3:55–4:25"]
+  expect turn_labels(tab) == ["3:32–4:17", "3:45–4:15", "3:55–4:25"]
 }
 
 test "the afternoon is kept through a reload, until it's started over" {

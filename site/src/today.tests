@@ -1,17 +1,8 @@
 import test_tabs { BrowserTab, css, open_blank_tab, open_tab, wait }
-import ./helpers/clicking { add }
+import ./helpers/clicking { add, open_today }
 import ./helpers/reading { askers, facts, has_block }
 
 with test_tabs
-
-// A test's clock starts at 9:00 am in UTC.
-fn open_today(zone: Str = "UTC") -> BrowserTab {
-  tab = open_blank_tab()
-  tab.set_time_zone(zone)
-  tab.visit("/")
-  tab.click("Today")
-  tab
-}
 
 test "the real desk follows the clock, and seats the line by itself" {
   tab = open_today()

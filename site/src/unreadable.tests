@@ -1,17 +1,11 @@
 // A desk that can't be read has names in it, so it's kept only through the date that it's found.
 import test_tabs { BrowserTab, open_tab, wait }
-import ./helpers/clicking { add }
-import ./helpers/device { FakeDevice, at, one_tick }
+import ./helpers/clicking { add, open_today }
+import ./helpers/device { FakeDevice, at, set_clock }
 import ./helpers/reading { is_stored, notices }
 import ./wall_clock { DeviceClock }
 
 with test_tabs, DeviceClock = FakeDevice()
-
-fn open_today() -> BrowserTab {
-  tab = open_tab("/")
-  tab.click("Today")
-  tab
-}
 
 test "it can be recovered that day, and is gone the next, whether or not the desk was used" {
   tab = open_today()
@@ -71,10 +65,7 @@ test "however a name was left behind, it's gone as soon as the page meets a late
       DeviceClock.set(at(8, 0, days: 3))
       tab.reload()
     }
-    "left open" => {
-      DeviceClock.set(at(0, 0, days: 1))
-      wait(one_tick)
-    }
+    "left open" => set_clock(at(0, 0, days: 1))
     else => {
       tab.click("Room settings")
       DeviceClock.set(at(8, 0, days: 1))
@@ -126,11 +117,9 @@ test "one that's first found as a new day begins is kept through that day" {
   tab = open_today()
   add(tab, "Bo", "30")
   tab.store(:local, "today", `["Ann"]`, is_heard: false)
-  DeviceClock.set(at(8, 0, days: 1))
-  wait(one_tick)
+  set_clock(at(8, 0, days: 1))
   expect is_stored(tab, "Ann") and not is_stored(tab, "Bo") and tab.is_disabled("Undo")
-  DeviceClock.set(at(8, 0, days: 2))
-  wait(one_tick)
+  set_clock(at(8, 0, days: 2))
   expect not is_stored(tab, "Ann")
 }
 

@@ -1,18 +1,16 @@
 import test_tabs { BrowserTab, css, open_tab }
-import ./helpers/reading { has_block }
+import ./helpers/reading { form_notices, has_block }
 
 with test_tabs
-
-fn notice(tab: BrowserTab) -> List<Text> { tab.texts(css("dialog .alert")) }
 
 test "someone who joins the line gets the turn that they were quoted" {
   tab = open_tab("/")
   tab.click("Add to the line")
   tab.type("Name", " Zoe ")
-  expect notice(tab) == ["They’d wait 55 min, and have PC 5 from 4:15 to 4:45."]
+  expect form_notices(tab) == ["They’d wait 55 min, and have PC 5 from 4:15 to 4:45."]
   tab.click("The scanner")
   tab.click("15")
-  expect notice(tab) == ["They’d wait 35 min, and have PC 1 from 3:55 to 4:10."]
+  expect form_notices(tab) == ["They’d wait 35 min, and have PC 1 from 3:55 to 4:10."]
   tab.click("Add")
   expect has_block(tab, "Zoe is expected at PC 1, 3:55–4:10") and tab.count(css("dialog")) == 0
 }
@@ -23,7 +21,7 @@ test "someone whom no computer suits is told so, and isn't given one" {
   tab.type("Name", "Zoe")
   tab.click("The scanner")
   tab.click("The adjustable desk")
-  expect notice(tab)
+  expect form_notices(tab)
     == ["As things stand, they wouldn’t get the scanner and the adjustable desk today."]
   tab.click("Add")
   expect tab.texts(css(".turn")).last() == "No turn today"
@@ -48,9 +46,9 @@ test "a reservation is offered only the computers that are free, and says who it
   tab.type("Name", "Zoe")
   tab.type("Starts at", "16:20")
   expect tab.texts(css("dialog option")) == ["PC 2", "PC 5", "PC 6"]
-  expect notice(tab) == ["Nobody in the line would wait longer."]
+  expect form_notices(tab) == ["Nobody in the line would wait longer."]
   tab.type("Computer", "PC 6")
-  expect notice(tab) == ["Noor would wait 20 min longer."]
+  expect form_notices(tab) == ["Noor would wait 20 min longer."]
   tab.click("Reserve")
   expect has_block(tab, "Zoe has reserved PC 6, 4:20–5:20")
   expect tab.texts(css(".turn")).last() == "4:15 at PC 5"
@@ -60,9 +58,10 @@ test "a reservation that can't be made says why" {
   tab = open_tab("/")
   tab.click("Reserve a computer")
   tab.type("Name", "Zoe")
-  expect notice(tab) == ["They can’t have a computer from 3:20 to 4:20. Try another time."]
+  expect form_notices(tab) == ["They can’t have a computer from 3:20 to 4:20. Try another time."]
   tab.type("Starts at", "03:30")
-  expect notice(tab) == ["3:30 am has already passed."]
+  expect form_notices(tab) == ["3:30 am has already passed."]
   tab.type("Starts at", "23:30")
-  expect notice(tab) == ["That would run past closing at 6:00 pm."] and tab.is_disabled("Reserve")
+  expect form_notices(tab) == ["That would run past closing at 6:00 pm."]
+    and tab.is_disabled("Reserve")
 }

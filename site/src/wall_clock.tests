@@ -1,16 +1,11 @@
 // The device's clock doesn't always move a minute at a time.
 import test_tabs { BrowserTab, css, wait }
 import ./helpers/clicking { add, ann_asks_for_ten, open_with_ann_and_bo }
-import ./helpers/device { FakeDevice, at, one_tick }
+import ./helpers/device { FakeDevice, at, set_clock }
 import ./helpers/reading { has_block, is_stored, notices, turns }
 import ./today { WallTime }
 
 with test_tabs, DeviceClock = FakeDevice()
-
-fn set_clock(time: WallTime) {
-  DeviceClock.set(time)
-  wait(one_tick)
-}
 
 fn reopen_at(tab: BrowserTab, time: WallTime) {
   DeviceClock.set(time)

@@ -1,7 +1,10 @@
 // A device whose clock a test sets.
+import test_tabs { wait }
 import time
 import ../today { WallTime }
 import ../wall_clock { DeviceClock }
+
+with DeviceClock = FakeDevice()
 
 // How long the page may take to notice that the device's clock has changed.
 pub const one_tick = 5s
@@ -21,4 +24,10 @@ pub fn FakeDevice.set(edit self, to: WallTime) { @time = to }
 
 pub FakeDevice is DeviceClock {
   fn read(self) -> WallTime { @time }
+}
+
+// This waits for the page to notice. After `DeviceClock.set` alone, the device has only just woken.
+pub fn set_clock(to: WallTime) {
+  DeviceClock.set(to)
+  wait(one_tick)
 }

@@ -2,7 +2,7 @@
 // desk, and the limit is 10. Computers go by the numbers that the page shows.
 import json
 import ../correction { Correction }
-import ../day { Day }
+import ../day { Command, Day }
 import ../extension { Extension, ExtraMinutes, Seating }
 import ../forecast { SessionMinutes }
 import ../impact
@@ -61,6 +61,14 @@ pub fn correct(edit day: Day, name: Str, to: Text? = none, needs: Equipment? = n
   was = person(day, name)
   correction = Correction { was, name: to else was.name, needs: needs else was.needs }
   day.apply(:correct(correction, impact.of_correction(day.room, correction).delays))
+}
+
+// Why the command is refused. This also expects that it changes nothing.
+pub fn refusal(day: Day, command: Command) -> Text {
+  var tried = copy day
+  message = tried.apply(command) catch problem { problem.message }
+  expect tried == day
+  message
 }
 
 // Ann has PC 1, Cy has PC 3, the rest are taken, and Bo waits for 30 minutes with the scanner.

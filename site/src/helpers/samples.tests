@@ -4,6 +4,7 @@ import ../forecast { SessionMinutes, Waiter }
 import ../room { Request, Room }
 import ../schedule { Booking, Computer, Equipment, Minute, Schedule, Visitor }
 
+pub const nothing = Equipment {}
 pub const scanner = Equipment { scanner: true }
 pub const desk = Equipment { adjustable_desk: true }
 
@@ -40,7 +41,6 @@ data SavedRoom is Json {
 // It's 8:00, the limit is 30, and visitors 1 to 7 are at PCs 1 to 7. All four requests together
 // keep the limit, but those of 3 and 2 alone would put the last in line off by 45 minutes.
 pub fn tangled_room() -> Room {
-  nothing = Equipment {}
   equipment = [nothing, scanner, nothing, nothing, desk, nothing, nothing]
   ends = [17, 12, 4, 29, 39, 25, 17]
   bookings = List.filled_by(7, pc => session(pc + 1, pc, 480 + ends[pc], needs: equipment[pc]))

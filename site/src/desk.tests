@@ -1,4 +1,5 @@
 import test_tabs { css, open_tab }
+import ./helpers/other_tab { pass_on, two_tabs }
 import ./helpers/reading { askers, has_block }
 
 with test_tabs
@@ -33,9 +34,9 @@ test "two tabs share the desk, and neither can undo the other's work" {
 }
 
 test "a request that another tab has just granted isn't granted twice" {
-  (tab, other) = (open_tab("/"), open_tab("/", browser: "elsewhere"))
+  (tab, other) = two_tabs(desk: :practice)
   other.click("Grant 6 min to Priya")
-  tab.store(:local, "practice", other.stored(:local, "practice"), is_heard: false)
+  pass_on(other, tab, desk: :practice, is_heard: false)
   tab.click("Grant 6 min to Priya")
   expect tab.is_visible("That request is no longer in the queue.")
   tab.reload()
@@ -43,11 +44,11 @@ test "a request that another tab has just granted isn't granted twice" {
 }
 
 test "Undo doesn't erase another tab's work that this one missed" {
-  (tab, other) = (open_tab("/"), open_tab("/", browser: "elsewhere"))
+  (tab, other) = two_tabs(desk: :practice)
   tab.click("Decline Maya’s request")
-  other.store(:local, "practice", tab.stored(:local, "practice"))
+  pass_on(tab, other, desk: :practice)
   other.click("Grant 6 min to Priya")
-  tab.store(:local, "practice", other.stored(:local, "practice"), is_heard: false)
+  pass_on(other, tab, desk: :practice, is_heard: false)
   tab.click("Undo")
   expect askers(tab) == ["Walter"] and has_block(tab, "Priya is at PC 2, to 3:38")
 }

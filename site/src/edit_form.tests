@@ -5,6 +5,7 @@ import ./helpers/device { FakeDevice, at, one_tick }
 import ./helpers/mornings {
   am, ask, correct, give_time_at, join, morning, reserve, saved, seat, take_the_rest,
 }
+import ./helpers/other_tab { pass_day_on }
 import ./helpers/reading { askers, form_notices, has_block, impact_list, stored_day, turns }
 import ./helpers/samples { scanner }
 import ./wall_clock { DeviceClock }
@@ -115,7 +116,7 @@ test "Save is refused until the form shows the delay of someone whom another tab
   tab.click("Edit Bo…")
   tab.click("The scanner")
   join(edit day, "Di", 30, needs: scanner)
-  tab.store(:local, "today", saved(day), is_heard: false)
+  pass_day_on(day, tab, is_heard: false)
   expect impact_list(tab) == ["Bo’s turn would be put off from 9:10 to 9:30."]
   tab.click("Save")
   expect tab.is_visible(
@@ -201,7 +202,7 @@ test "what another tab has corrected meanwhile isn't taken back" {
   tab.click("The scanner")
   _ = correct(edit day, "Bo", to: "Beau")
   is_heard = each(true, false)
-  tab.store(:local, "today", saved(day), is_heard: is_heard)
+  pass_day_on(day, tab, is_heard: is_heard)
   expect tab.value("Name") == if is_heard { "Beau" } else { "Bo" }
   tab.click("Save")
   expect has_block(tab, "Beau is at PC 3, to 9:30")

@@ -1,9 +1,8 @@
 import test_tabs { BrowserTab, css, open_tab, wait }
 import ./helpers/clicking { open_on_today }
 import ./helpers/device { FakeDevice, at, set_clock }
-import ./helpers/mornings {
-  am, bo_waits_for_ann, give_time_at, join, morning, reserve, saved, seat,
-}
+import ./helpers/mornings { am, bo_waits_for_ann, give_time_at, join, morning, reserve, seat }
+import ./helpers/other_tab { pass_day_on }
 import ./helpers/reading { facts, has_block, turns }
 import ./helpers/samples { scanner }
 import ./wall_clock { DeviceClock }
@@ -120,7 +119,7 @@ test "a form that another tab has overtaken is refused, says why, and can be sen
   open_form(tab, "Ann is at PC 1, to 10:00")
   tab.click("Swap with Cy at PC 3")
   join(edit day, "Di", 30)
-  tab.store(:local, "today", saved(day), is_heard: false)
+  pass_day_on(day, tab, is_heard: false)
   tab.click("Move")
   expect tab.is_visible(
     "The room has just changed, and that would now delay Di beyond the limit. Nobody was moved."

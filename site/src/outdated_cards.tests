@@ -4,16 +4,21 @@ import test_tabs { BrowserTab, css, open_tab }
 import time
 import ./day { Day, Problem }
 import ./extension { Extension }
+import ./helpers/other_tab { pass_on, two_tabs }
 import ./helpers/reading { askers, facts }
 import ./helpers/samples { both_asking, tangled_room }
+import ./room { Room }
 import ./schedule { Equipment }
 import ./today { SavedDay, WallTime }
 import ./trial { delays_from }
 
-fn open_tangled(browser: Str) -> BrowserTab {
-  tab = open_tab("/", browser: browser)
-  tab.store(:local, "practice", json.encode(Day { room: tangled_room() }))
-  tab
+fn two_tabs_in(room: Room) -> (BrowserTab, BrowserTab) {
+  (tab, other) = two_tabs(desk: :practice)
+  for each_tab in [tab, other] {
+    each_tab.store(:local, "practice", json.encode(Day { room }))
+  }
+
+  (tab, other)
 }
 
 fn beyond_the_limit(name: Str) -> Text {
@@ -21,7 +26,8 @@ fn beyond_the_limit(name: Str) -> Text {
 }
 
 test "the advice is worked out again after each answer" with test_tabs {
-  tab = open_tangled("desk")
+  tab = open_tab("/")
+  tab.store(:local, "practice", json.encode(Day { room: tangled_room() }))
   expect tab.texts(css(".advice"))[..3]
     == ["Grant all 30 min.", "Grant all 30 min.", "Grant all 10 min."]
   expect tab.value("Minutes for Visitor 2") == "4"
@@ -34,30 +40,30 @@ test "the advice is worked out again after each answer" with test_tabs {
 }
 
 test "a card that another tab's grant has overtaken can't go over the limit" with test_tabs {
-  (tab, other) = (open_tangled("desk"), open_tangled("elsewhere"))
+  (tab, other) = two_tabs_in(tangled_room())
   tab.type("Minutes for Visitor 2", "10")
   other.click("Grant 10 min to Visitor 3")
-  tab.store(:local, "practice", other.stored(:local, "practice"), is_heard: false)
+  pass_on(other, tab, desk: :practice, is_heard: false)
   tab.click("Grant 10 min to Visitor 2")
   expect tab.is_visible(beyond_the_limit("Visitor 13")) and tab.count(css(".allowance.over")) == 0
   expect facts(tab, "Visitor 2")[3] == "Shorten to 4 min, to keep everyone within the limit."
 }
 
 test "nor can all of the advice, once another tab has lowered the limit" with test_tabs {
-  (tab, other) = (open_tab("/"), open_tab("/", browser: "elsewhere"))
+  (tab, other) = two_tabs(desk: :practice)
   other.click("Room settings")
   other.type("Delay limit", "9")
   other.click("Save")
-  tab.store(:local, "practice", other.stored(:local, "practice"), is_heard: false)
+  pass_on(other, tab, desk: :practice, is_heard: false)
   tab.click("Answer all 3 as advised")
   expect tab.is_visible(beyond_the_limit("Luis")) and askers(tab) == ["Maya", "Walter", "Priya"]
 }
 
 test "granting anyway allows only the delays that the card showed" with test_tabs {
-  (tab, other) = (open_tab("/"), open_tab("/", browser: "elsewhere"))
+  (tab, other) = two_tabs(desk: :practice)
   tab.type("Minutes for Priya", "20")
   other.click("Take Luis out of the line")
-  tab.store(:local, "practice", other.stored(:local, "practice"), is_heard: false)
+  pass_on(other, tab, desk: :practice, is_heard: false)
   tab.click("Grant 20 min anyway to Priya")
   expect tab.is_visible(beyond_the_limit("Noor")) and askers(tab) == ["Maya", "Walter", "Priya"]
   tab.click("Grant 20 min anyway to Priya")
@@ -65,13 +71,9 @@ test "granting anyway allows only the delays that the card showed" with test_tab
 }
 
 test "an old card that says it delays nobody can't delay anyone" with test_tabs {
-  (tab, other) = (open_tab("/"), open_tab("/", browser: "elsewhere"))
-  for each_tab in [tab, other] {
-    each_tab.store(:local, "practice", json.encode(Day { room: both_asking() }))
-  }
-
+  (tab, other) = two_tabs_in(both_asking())
   other.click("Grant 10 min to Ann")
-  tab.store(:local, "practice", other.stored(:local, "practice"), is_heard: false)
+  pass_on(other, tab, desk: :practice, is_heard: false)
   expect tab.texts(css(".request .consequences")) == List.filled(2, "10 min delays nobody.")
   tab.click("Grant 10 min to Bo")
   expect tab.is_visible(

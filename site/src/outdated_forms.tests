@@ -2,21 +2,11 @@
 import test_tabs { BrowserTab, css, open_tab }
 import ./helpers/clicking { add, choose_for_computer }
 import ./helpers/device { FakeDevice }
+import ./helpers/other_tab { pass_on, two_tabs }
 import ./helpers/reading { refusals, turns }
 import ./wall_clock { DeviceClock }
 
 with test_tabs, DeviceClock = FakeDevice()
-
-// They have storage of their own, so that a test can say what each of them hears.
-fn two_tabs() -> (BrowserTab, BrowserTab) {
-  (tab, other) = (open_tab("/"), open_tab("/", browser: "elsewhere"))
-  for each_tab in [tab, other] { each_tab.click("Today") }
-  (tab, other)
-}
-
-fn pass_on(from: BrowserTab, to: BrowserTab, is_heard: Bool = true) {
-  to.store(:local, "today", from.stored(:local, "today"), is_heard: is_heard)
-}
 
 fn break_pc_1(tab: BrowserTab) {
   choose_for_computer(tab, 1, "Out of order…")

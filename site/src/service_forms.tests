@@ -3,6 +3,7 @@ import ./day { Day }
 import ./helpers/clicking { choose_for_computer, open_on_today }
 import ./helpers/device { FakeDevice, at, set_clock }
 import ./helpers/mornings { am, ask, join, morning, reserve, saved, seat, take_the_rest }
+import ./helpers/other_tab { pass_day_on }
 import ./helpers/reading { askers, has_block, impact_list, stored_day, turns }
 import ./helpers/samples { scanner }
 import ./wall_clock { DeviceClock }
@@ -105,7 +106,7 @@ test "a form that another tab has overtaken is refused, and then names the newco
   choose_for_computer(tab, 1, "Out of order…")
   expect impact_list(tab)[0] == "No booking would change."
   reserve(edit day, "Ivy", 1, am(11, 0), am(11, 30), needs: scanner)
-  tab.store(:local, "today", saved(day), is_heard: false)
+  pass_day_on(day, tab, is_heard: false)
   tab.click("Put out of order")
   expect tab.is_visible(
     "The room has just changed, and that would now affect Ivy in a way that wasn’t shown. Nothing was changed."

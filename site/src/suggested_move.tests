@@ -3,6 +3,7 @@ import ./day { Day }
 import ./helpers/clicking { open_on_today }
 import ./helpers/device { FakeDevice, at, set_clock }
 import ./helpers/mornings { am, ask, bo_waits_for_ann, join, morning, saved, seat }
+import ./helpers/other_tab { pass_day_on }
 import ./helpers/reading { askers, facts, has_block, turns }
 import ./helpers/samples { desk, scanner }
 import ./wall_clock { DeviceClock }
@@ -72,7 +73,7 @@ test "a suggestion that another tab has overtaken is refused if it would delay a
   var day = bo_waits_for_ann(ann_until, cy_until)
   tab = open_on_today(day)
   join(edit day, "Di", 30)
-  tab.store(:local, "today", saved(day), is_heard: false)
+  pass_day_on(day, tab, is_heard: false)
   tab.click("Make this move")
   expect tab.is_visible(
     "The room has just changed, and that would now delay Di {how}. Nobody was moved."

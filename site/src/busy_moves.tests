@@ -1,5 +1,5 @@
 // Moves, breakdowns and corrections in crowded rooms that are built from a seed, against slow
-// models of the tickets' words.
+// models of README.md's rules for them.
 import json
 import random
 import ./busy_rooms { model_starts, some_equipment }

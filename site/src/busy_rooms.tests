@@ -342,8 +342,14 @@ fn model_comings_and_goings(start: Room, until: Int) -> List<Text> {
   moves.sorted()
 }
 
-// The log says until when someone from the line has their computer, or that a booking begins now.
-fn model_has_seated(news: Str) -> Bool { news.contains(" until ") or news.starts_with("Late has ") }
+// Someone is at a computer just after a command, who was at none just before it.
+fn model_has_seated(before: Room, after: Room) -> Bool {
+  model_at_computers(after).any(id => not model_at_computers(before).has(id))
+}
+
+fn model_at_computers(room: Room) -> List<Int> {
+  room.schedule.bookings.filter(it => it.start <= room.now < it.end).map(it => it.visitor.id)
+}
 
 test "a step can be undone or redone just if the same people sat down and got up, and nobody waited on it" (
   seed: u32,
@@ -351,10 +357,11 @@ test "a step can be undone or redone just if the same people sat down and got up
   var rng = random.new(seed)
   var saved = SavedDay { date: at(0, 0).date, day: Day { room: busy_room(seed) } }
   taken = at(0, rng.below(10))
-  (before, news) = saved.apply(taken, some_command(saved.as_of(taken).room, edit rng)) catch _ {
+  (before, _) = saved.apply(taken, some_command(saved.as_of(taken).room, edit rng)) catch _ {
     return
   }
 
+  has_seated = model_has_seated(before.room, saved.day.room)
   var step = Step { from: saved.day, to: before }
   var minute = taken.minute
   for _ in 0..4 {
@@ -367,7 +374,7 @@ test "a step can be undone or redone just if the same people sat down and got up
       false
     }
 
-    has_waited = step.undone_at is some(undone) and undone < minute and model_has_seated(news)
+    has_waited = step.undone_at is some(undone) and undone < minute and has_seated
     expect is_done
       == (model_comings_and_goings(step.from.room, minute)
           == model_comings_and_goings(step.to.room, minute)

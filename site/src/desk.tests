@@ -26,6 +26,15 @@ test "moving the practice clock, and starting over, can be undone" {
   expect tab.is_visible("3:20 pm") and tab.is_disabled("Undo")
 }
 
+test "Undo goes back 50 steps, and no further" {
+  set_time_limit(120s)
+  tab = open_tab("/")
+  for _ in 0..52 { tab.click("+1 min") }
+  expect tab.is_visible("4:12 pm")
+  for _ in 0..50 { tab.click("Undo") }
+  expect tab.is_visible("3:22 pm") and tab.is_disabled("Undo")
+}
+
 test "two tabs share the desk, and neither can undo the other's work" {
   (tab, other) = (open_tab("/"), open_tab("/"))
   tab.click("Grant 20 min to Maya")

@@ -3,7 +3,8 @@ import ./day { Day }
 import ./helpers/clicking { open_on_today }
 import ./helpers/device { FakeDevice, at, one_tick }
 import ./helpers/mornings {
-  am, ask, correct, give_time_at, join, morning, reserve, saved, seat, take_the_rest,
+  am, ask, bo_waits_for_the_scanner, correct, give_time_at, join, morning, reserve, saved, seat,
+  take_the_rest,
 }
 import ./helpers/other_tab { pass_day_on }
 import ./helpers/reading { askers, form_notices, has_block, impact_list, stored_day, turns }
@@ -42,13 +43,6 @@ test "a name is corrected on both blocks and the card, but not in the log's earl
   expect has_block(tab, "Anm is at PC 3, to 9:30")
     and has_block(tab, "Anm moves to PC 4, 9:30–9:50")
   expect askers(tab) == ["Anm"] and stored_day(tab) == day
-}
-
-fn bo_waits_for_the_scanner() -> Day {
-  var day = morning()
-  seat(edit day, "Ann", 1, am(10, 0), needs: scanner)
-  join(edit day, "Bo", 30, needs: scanner)
-  day
 }
 
 test "taking a need away moves nobody, but a move may then be suggested" {

@@ -1,8 +1,10 @@
 // On the real desk, Undo and Redo leave alone what the clock has done.
 import test_tabs { BrowserTab, css, open_tab, wait }
-import ./helpers/clicking { add, ann_asks_for_ten, open_today, open_with_ann_and_bo }
+import ./helpers/clicking { add, ann_asks_for_ten, open_on_today, open_today, open_with_ann_and_bo }
 import ./helpers/device { FakeDevice, at, one_tick, set_clock }
+import ./helpers/mornings { am, join, morning, seat }
 import ./helpers/reading { askers, has_block, turns }
+import ./helpers/samples { desk_pc, scanner_pc }
 import ./wall_clock { DeviceClock }
 
 with test_tabs, DeviceClock = FakeDevice()
@@ -158,6 +160,24 @@ test "a late Redo doesn't seat someone in the past" {
   expect tab.stored(:local, "today") == saved
   ann_leaves(tab)
   expect has_block(tab, "Bo is at PC 1, to 9:55")
+}
+
+test "a late Redo of a step that seated two people names the first" {
+  var day = morning()
+  day.room.rearrange([scanner_pc, desk_pc], am(20, 0), 10)
+  seat(edit day, "Ann", 1, am(10, 0))
+  seat(edit day, "Cy", 2, am(10, 0))
+  for name in ["Bo", "Di"] { join(edit day, name, 30) }
+  tab = open_on_today(day)
+  for label in ["Room settings", "Add a computer", "Add a computer", "Save"] { tab.click(label) }
+  expect has_block(tab, "Bo is at PC 3, to 9:30") and has_block(tab, "Di is at PC 4, to 9:30")
+  tab.click("Undo")
+  set_clock(at(9, 1))
+  tab.click("Redo")
+  expect tab.is_visible(
+    "It’s too late to redo that, since Bo would have been seated at PC 3 at 9:00. Nothing was changed."
+  )
+  expect tab.count(css(".lane")) == 2 and turns(tab) == ["10:00 at PC 1", "10:00 at PC 2"]
 }
 
 test "a step that seated someone can be redone in the same minute as its Undo" {

@@ -3,7 +3,7 @@ import ./helpers/clicking { open_on_today }
 import ./helpers/device { FakeDevice, at, set_clock }
 import ./helpers/mornings { am, bo_waits_for_ann, give_time_at, join, morning, reserve, seat }
 import ./helpers/other_tab { pass_day_on }
-import ./helpers/reading { facts, has_block, turns }
+import ./helpers/reading { facts, has_block, refusals, turns }
 import ./helpers/samples { scanner }
 import ./wall_clock { DeviceClock }
 
@@ -127,6 +127,23 @@ test "a form that another tab has overtaken is refused, says why, and can be sen
   expect has_block(tab, "Ann is at PC 1, to 10:00")
   tab.click("Move anyway")
   expect has_block(tab, "Ann is at PC 3, to 10:00")
+}
+
+test "a refusal stays while another computer is chosen" {
+  var day = morning()
+  seat(edit day, "Ann", 3, am(9, 30))
+  tab = open_on_today(day)
+  open_form(tab, "Ann is at PC 3, to 9:30")
+  tab.click("To PC 4")
+  reserve(edit day, "Cy", 4, am(9, 10), am(9, 40))
+  pass_day_on(day, tab, is_heard: false)
+  tab.click("Move")
+  why = "The room has just changed, and that would now run into Cy’s reservation at 9:10. Nobody was moved."
+  expect refusals(tab) == [why] and choices(tab) == ["To PC 1", "To PC 2", "To PC 5", "To PC 6"]
+  tab.click("To PC 5")
+  expect refusals(tab) == [why]
+  tab.click("Move")
+  expect has_block(tab, "Ann is at PC 5, to 9:30")
 }
 
 test "the form notices that the session has ended, and by then it's too late to undo a move" {

@@ -4,13 +4,17 @@ import test_tabs { BrowserTab, css, open_tab }
 import time
 import ./day { Day, Problem }
 import ./extension { Extension }
-import ./helpers/other_tab { pass_on, two_tabs }
-import ./helpers/reading { askers, facts }
+import ./helpers/clicking { open_on_today }
+import ./helpers/device { FakeDevice }
+import ./helpers/mornings { ask, bo_waits_for_the_scanner, correct }
+import ./helpers/other_tab { pass_day_on, pass_on, two_tabs }
+import ./helpers/reading { askers, facts, turns }
 import ./helpers/samples { both_asking, tangled_room }
 import ./room { Room }
 import ./schedule { Equipment }
 import ./today { SavedDay, WallTime }
 import ./trial { delays_from }
+import ./wall_clock { DeviceClock }
 
 fn two_tabs_in(room: Room) -> (BrowserTab, BrowserTab) {
   (tab, other) = two_tabs(desk: :practice)
@@ -83,6 +87,23 @@ test "an old card that says it delays nobody can't delay anyone" with test_tabs 
   expect tab.is_visible("Cy waits 10 min longer: 8:20 → 8:30.")
   tab.click("Grant 10 min to Bo")
   expect tab.texts(css(".allowance")) == ["10 of 10 min"]
+}
+
+test "a grant is refused once if someone whom it delays has been renamed since"
+    with test_tabs, DeviceClock = FakeDevice() {
+  var day = bo_waits_for_the_scanner()
+  ask(edit day, "Ann", 10)
+  tab = open_on_today(day)
+  _ = correct(edit day, "Bo", to: "Beau")
+  pass_day_on(day, tab, is_heard: false)
+  tab.click("Grant 10 min to Ann")
+  expect tab.is_visible(
+    "The room has just changed, and that would now delay Beau in a way that wasn’t shown. Nothing was granted."
+  )
+  expect askers(tab) == ["Ann"] and turns(tab) == ["10:00 at PC 1"]
+  tab.click("Grant 10 min to Ann")
+  expect tab.texts(css(".who b")) == ["Beau"]
+  expect turns(tab) == ["10:10 at PC 1"] and tab.texts(css(".allowance")) == ["10 of 10 min"]
 }
 
 test "on the real desk, a grant is judged at the time of the click" {

@@ -1,9 +1,10 @@
 // Another tab can change the room while Room settings or a reservation's form is open.
 import test_tabs { BrowserTab, css, open_tab }
-import ./helpers/clicking { add, choose_for_computer }
+import ./helpers/clicking { add, choose_for_computer, fill_in_cys_reservation, open_on_today }
 import ./helpers/device { FakeDevice }
-import ./helpers/other_tab { pass_on, two_tabs }
-import ./helpers/reading { refusals, turns }
+import ./helpers/mornings { bo_waits_for_the_scanner, correct }
+import ./helpers/other_tab { pass_day_on, pass_on, two_tabs }
+import ./helpers/reading { form_notices, refusals, turns }
 import ./wall_clock { DeviceClock }
 
 with test_tabs, DeviceClock = FakeDevice()
@@ -129,14 +130,48 @@ test "an earlier closing is refused until the form has shown whose turn it costs
 
 test "a reservation is refused until the form has shown whom it puts off" {
   (tab, other) = two_tabs_with_ann()
-  tab.click("Reserve a computer")
-  tab.type("Name", "Cy")
-  tab.click("The scanner")
-  tab.type("Starts at", "10:00")
+  fill_in_cys_reservation(tab)
   miss_bos_arrival(tab, other)
   tab.click("Reserve")
   expect turns(tab) == ["10:00 at PC 1"] and refusals(tab) == [bo_was_not_shown]
   expect tab.texts(css("dialog [role=status]")) == ["Bo would wait 60 min longer."]
   tab.click("Reserve")
   expect turns(tab) == ["11:00 at PC 1"] and tab.texts(css(".allowance")) == ["0 of 10 min"]
+}
+
+test "a reservation's refusal goes once the form is changed" {
+  (tab, other) = two_tabs_with_ann()
+  fill_in_cys_reservation(tab)
+  miss_bos_arrival(tab, other)
+  tab.click("Reserve")
+  expect refusals(tab) == [bo_was_not_shown]
+  tab.type("Starts at", "10:30")
+  expect form_notices(tab) == ["Nobody in the line would wait longer."]
+}
+
+fn miss_bos_new_name(tab: BrowserTab) {
+  var day = bo_waits_for_the_scanner()
+  _ = correct(edit day, "Bo", to: "Beau")
+  pass_day_on(day, tab, is_heard: false)
+}
+
+test "a reservation's delay counts as shown, though its person has been renamed since" {
+  tab = open_on_today(bo_waits_for_the_scanner())
+  fill_in_cys_reservation(tab)
+  miss_bos_new_name(tab)
+  expect form_notices(tab) == ["Bo would wait 60 min longer."]
+  tab.click("Reserve")
+  expect tab.count(css("dialog")) == 0 and tab.texts(css(".who b")) == ["Beau"]
+  expect turns(tab) == ["11:00 at PC 1"] and tab.texts(css(".allowance")) == ["0 of 10 min"]
+}
+
+test "so does an earlier closing's, and the log has the new name" {
+  tab = open_on_today(bo_waits_for_the_scanner())
+  tab.click("Room settings")
+  tab.type("Closing time", "10:05")
+  miss_bos_new_name(tab)
+  expect form_notices(tab) == ["Bo would lose the turn at 10:00, and get none today."]
+  tab.click("Save")
+  expect tab.count(css("dialog")) == 0
+  expect tab.texts(css(".log li"))[0] == "9:00 Beau lost the turn at 10:00, and gets none today."
 }

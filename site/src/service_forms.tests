@@ -3,8 +3,8 @@ import ./day { Day }
 import ./helpers/clicking { choose_for_computer, open_on_today }
 import ./helpers/device { FakeDevice, at, set_clock }
 import ./helpers/mornings { am, ask, join, morning, reserve, saved, seat, take_the_rest }
-import ./helpers/other_tab { pass_day_on }
-import ./helpers/reading { askers, has_block, impact_list, stored_day, turns }
+import ./helpers/other_tab { pass_day_on, pass_on, two_tabs }
+import ./helpers/reading { askers, form_notices, has_block, impact_list, stored_day, turns }
 import ./helpers/samples { scanner }
 import ./wall_clock { DeviceClock }
 
@@ -115,6 +115,15 @@ test "a form that another tab has overtaken is refused, and then names the newco
   expect impact_list(tab)[0] == "Ivy’s reservation at PC 1 from 11:00 to 11:30 would be canceled."
 }
 
+test "once another tab has put the computer out of order, the form says so and can't be sent" {
+  (tab, other) = two_tabs()
+  for each_tab in [tab, other] { choose_for_computer(each_tab, 3, "Out of order…") }
+  other.click("Put out of order")
+  pass_on(other, tab)
+  expect form_notices(tab) == ["That computer is already out of order, or has been removed."]
+  expect tab.is_disabled("Put out of order")
+}
+
 // PC 3 is broken. With it, Bo doesn't take PC 1 at 9:10, so Cy does, and keeps Di from it for
 // longer.
 fn repair_would_put_di_off() -> Day {
@@ -136,4 +145,15 @@ test "“Working again” asks first if it would put someone off" {
   tab.click("Put back to work")
   expect turns(tab) == ["9:10 at PC 1", "10:30 at PC 1"]
   expect tab.texts(css(".allowance")) == ["0 of 10 min", "0 of 10 min"]
+}
+
+test "nor can that be sent, once another tab has put the computer back to work" {
+  var day = repair_would_put_di_off()
+  tab = open_on_today(day)
+  choose_for_computer(tab, 3, "Working again")
+  expect tab.texts(css("dialog h2")) == ["Put PC 3 back to work"]
+  day.room.repair(2)
+  pass_day_on(day, tab)
+  expect form_notices(tab) == ["That computer is already working, or has been removed."]
+  expect tab.is_disabled("Put back to work")
 }

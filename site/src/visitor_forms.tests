@@ -1,5 +1,9 @@
 import test_tabs { BrowserTab, css, open_tab }
-import ./helpers/reading { form_notices, has_block }
+import ./helpers/clicking { fill_in_cys_reservation, open_on_today }
+import ./helpers/device { FakeDevice }
+import ./helpers/mornings { am, bo_waits_for_the_scanner }
+import ./helpers/reading { form_notices, has_block, turns }
+import ./wall_clock { DeviceClock }
 
 with test_tabs
 
@@ -52,6 +56,17 @@ test "a reservation is offered only the computers that are free, and says who it
   tab.click("Reserve")
   expect has_block(tab, "Zoe has reserved PC 6, 4:20–5:20")
   expect tab.texts(css(".turn")).last() == "4:15 at PC 5"
+}
+
+test "a reservation that costs someone their turn says so, and isn't counted as delay"
+    with DeviceClock = FakeDevice() {
+  var day = bo_waits_for_the_scanner()
+  day.room.rearrange(day.room.schedule.computers, am(11, 0), 10)
+  tab = open_on_today(day)
+  fill_in_cys_reservation(tab)
+  expect form_notices(tab) == ["Bo would get no turn today."]
+  tab.click("Reserve")
+  expect turns(tab) == ["No turn today"] and tab.texts(css(".allowance")) == ["0 of 10 min"]
 }
 
 test "a reservation that can't be made says why" {

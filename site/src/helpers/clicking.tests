@@ -45,3 +45,11 @@ pub fn choose_for_computer(tab: BrowserTab, number: Int, item: Str) {
   tab.click(css(".computers li:nth-child({number}) .lane"))
   tab.click(item)
 }
+
+// It's for the scanner, for an hour from 10:00, and is yet to be sent.
+pub fn fill_in_cys_reservation(tab: BrowserTab) {
+  tab.click("Reserve a computer")
+  tab.type("Name", "Cy")
+  tab.click("The scanner")
+  tab.type("Starts at", "10:00")
+}

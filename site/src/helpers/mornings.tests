@@ -71,6 +71,14 @@ pub fn refusal(day: Day, command: Command) -> Text {
   message
 }
 
+// Ann needs the scanner and has PC 1 until 10:00, and Bo waits for 30 minutes with it.
+pub fn bo_waits_for_the_scanner() -> Day {
+  var day = morning()
+  seat(edit day, "Ann", 1, am(10, 0), needs: scanner)
+  join(edit day, "Bo", 30, needs: scanner)
+  day
+}
+
 // Ann has PC 1, Cy has PC 3, the rest are taken, and Bo waits for 30 minutes with the scanner.
 pub fn bo_waits_for_ann(ann_until: Minute, cy_until: Minute) -> Day {
   var day = morning()

@@ -2,7 +2,7 @@
 import json { Json }
 import ./advice { recommend, to_decline }
 import ./correction { Correction }
-import ./delays { Delay, delays_between, shows_each_delay, shows_each_time }
+import ./delays { Delay, Unshown, check_shown, delays_between, shows_each_delay }
 import ./extension { Extension, ExtraMinutes, Obstacle, extend_all }
 import ./forecast { SessionMinutes, forecast }
 import ./impact { Impact, corrected }
@@ -17,7 +17,7 @@ import ./rehousing { is_in_place_of }
 import ./room { Happening, OverLimit, Refusal, Room, changes_just_its_person, keeps_the_line }
 import ./schedule { Conflict, Equipment, Minute, Schedule, Visitor }
 import ./settings { Revision, Settings, changes_just_what_was_typed }
-import ./trial { delays_from, delays_only, first_unshown }
+import ./trial { delays_from, grants_as_shown, try_out }
 import ./words { clock, pc, span }
 
 pub data Entry is Json { at: Minute, text: Text }
@@ -145,14 +145,22 @@ pub fn Day.apply(edit self, command: Command) -> Text fails Problem {
 
   var room = copy @room
   sentences = carry_out(edit room, command) catch failure {
+    is_grant = command is :answer(_, _, _) | :grant_anyway(_, _)
+    is_move = command is :move(_, _) | :move_anyway(_, _)
     message = match failure {
       Refusal(refusal) => words.refusal(refusal)
       Conflict(:unsuited(booking)) if command is :rearrange(_, _) => words.stranded(booking)
       Conflict(conflict) if command is :correct(_, _) =>
         words.not_corrected(conflict, room.schedule)
       Conflict(conflict) => words.conflict(conflict)
+      Obstacle(obstacle) if is_move =>
+        words.not_moved(words.obstacle(obstacle, room.schedule.closing))
       Obstacle(obstacle) => "That would {words.obstacle(obstacle, room.schedule.closing)}."
+      OverLimit(over) if is_move => words.not_moved(words.beyond_limit(over.delay))
       OverLimit(over) => words.not_granted(words.beyond_limit(over.delay))
+      Unshown(it) if is_move => words.not_moved(words.unshown(it.visitor.name))
+      Unshown(it) if is_grant => words.not_granted(words.unshown(it.visitor.name))
+      Unshown(it) => words.surprised(it.visitor.name)
       Problem(problem) => problem.message
     }
 
@@ -198,7 +206,7 @@ pub spec fn may_answer(
   accepted: [Delay],
 ) -> Bool {
   room.may_grant(granted, accepted)
-    and delays_only(room, granted, shown)
+    and grants_as_shown(room, granted, shown)
     and every index, visitor in declined {
       (any request in room.requests { request.visitor.id == visitor.id })
         and (every it in granted { it.visitor != visitor.id })
@@ -208,8 +216,8 @@ pub spec fn may_answer(
 
 pub spec fn was_shown(room: Room, command: Command) -> Bool {
   match command {
-    :answer(granted, _, shown) => delays_only(room, granted, shown)
-    :grant_anyway(extension, shown) => delays_only(room, [extension], shown)
+    :answer(granted, _, shown) => grants_as_shown(room, granted, shown)
+    :grant_anyway(extension, shown) => grants_as_shown(room, [extension], shown)
     :move(move, shown) | :move_anyway(move, shown) => moves_as_shown(room, move, shown)
     else => true
   }
@@ -223,7 +231,13 @@ pub spec fn may_move(room: Room, move: Move, shown: [Delay], accepted: [Delay]) 
 
 spec fn moves_as_shown(room: Room, move: Move, shown: [Delay]) -> Bool {
   moved(room.schedule, move, room.now) returns rearranged
-    and shows_each_delay(shown, room.line, room.turns(), forecast(rearranged, room.line, room.now))
+    and shows_each_delay(
+      shown,
+      :whole_waiter,
+      room.line,
+      room.turns(),
+      forecast(rearranged, room.line, room.now),
+    )
 }
 
 spec fn is_moved(before: Room, move: Move, after: Room) -> Bool {
@@ -235,13 +249,19 @@ spec fn is_moved(before: Room, move: Move, after: Room) -> Bool {
 pub spec fn may_correct(room: Room, correction: Correction, shown: [Delay]) -> Bool {
   room.visitor(correction.was.id) is not none
     and corrected(room, correction) returns after
-    and shows_each_time(shown, room.line, room.turns(), after.turns())
+    and shows_each_delay(shown, :by_id, room.line, room.turns(), after.turns())
 }
 
 spec fn may_rearrange(room: Room, revision: Revision, shown: [Delay]) -> Bool {
   revision.applied_to(settings.of(room)) is some(saved)
     and Schedule(saved.computers, saved.closing, room.schedule.bookings) returns rearranged
-    and shows_each_time(shown, room.line, room.turns(), forecast(rearranged, room.line, room.now))
+    and shows_each_delay(
+      shown,
+      :by_id,
+      room.line,
+      room.turns(),
+      forecast(rearranged, room.line, room.now),
+    )
 }
 
 // Everyone keeps their bookings, their request, their place and their count, and only the name and
@@ -364,7 +384,7 @@ fn carry_out(edit room: Room, command: Command) -> List<Text> {
     room.line == old room.line
       and (old room).turns() returns _
       and room.turns() returns _
-      and shows_each_time(shown, room.line, (old room).turns(), room.turns())
+      and shows_each_delay(shown, :by_id, room.line, (old room).turns(), room.turns())
   }
 
   match command {
@@ -377,7 +397,7 @@ fn carry_out(edit room: Room, command: Command) -> List<Text> {
         else fail Problem { message: "That would run past midnight." }
       told = room.turns()
       room.book(name, needs, computer, start, end)
-      check_shown(delays_between(room.line, told, room.turns()), shown)
+      check_shown(delays_between(room.line, told, room.turns()), shown, :by_id)
       verb = if start == room.now { "has" } else { "reserved" }
       ["{name} {verb} {pc(computer)} from {clock(start)} to {clock(end)}."]
     }
@@ -431,11 +451,9 @@ fn answer(
   }
 
   // If it's over the limit as well, that's the reason to give, and the grant gives it.
-  unshown = first_unshown(room, granted, shown)
+  trial = try_out(room, granted)
   room.grant(granted, accepted: accepted)
-  if unshown is some(delay) {
-    fail Problem { message: words.not_granted(words.unshown(delay)) }
-  }
+  check_shown(trial.delays, shown, :whole_waiter)
 
   spec after = room
   for done, visitor in declined {
@@ -460,8 +478,7 @@ fn answer(
   sentences
 }
 
-fn make_move(edit room: Room, move: Move, shown: [Delay], accepted: [Delay]) -> List<Text>
-    fails Problem {
+fn make_move(edit room: Room, move: Move, shown: [Delay], accepted: [Delay]) -> List<Text> {
   spec before = old room
   claim succeeds == may_move(before, move, shown, accepted)
   claim if succeeds {
@@ -472,19 +489,9 @@ fn make_move(edit room: Room, move: Move, shown: [Delay], accepted: [Delay]) -> 
     and keeps_waiters(before, room, none)
     and room.now == before.now
 
-  offer = try_move(room, move) catch obstacle {
-    fail Problem { message: words.not_moved(words.obstacle(obstacle, room.schedule.closing)) }
-  }
-
-  room.make_move(move, accepted: accepted) catch failure {
-    OverLimit(over) = failure else panic("it has just been tried")
-    fail Problem { message: words.not_moved(words.beyond_limit(over.delay)) }
-  }
-
-  if offer.delays.first_where(delay => not shown.has(delay)) is some(delay) {
-    fail Problem { message: words.not_moved(words.unshown(delay)) }
-  }
-
+  offer = try_move(room, move)
+  room.make_move(move, accepted: accepted)
+  check_shown(offer.delays, shown, :whole_waiter)
   [words.was_moved(room, move)] + words.turns_that_changed(offer.gains, offer.delays)
 }
 
@@ -513,15 +520,18 @@ fn repair(edit room: Room, computer: Size, shown: Impact) -> List<Text> {
 spec fn delays_as_shown(before: Room, after: Room, shown: Impact) -> Bool {
   newcomers = after.line.size - before.line.size
   newcomers >= 0
-    and shows_each_delay(shown.delays, before.line, before.turns(), after.turns()[newcomers..])
+    and shows_each_delay(
+      shown.delays,
+      :whole_waiter,
+      before.line,
+      before.turns(),
+      after.turns()[newcomers..],
+    )
 }
 
 // What the log says of an impact, so long as it does nothing to anyone that wasn't shown.
-fn as_shown(real: Impact, shown: Impact) -> List<Text> fails Problem {
-  if real.first_surprised(shown) is some(visitor) {
-    fail Problem { message: words.surprised(visitor.name) }
-  }
-
+fn as_shown(real: Impact, shown: Impact) -> List<Text> fails Unshown {
+  real.check_against(shown)
   words.outcomes(real, :did) + words.turns_that_changed(real.gains, real.delays)
 }
 
@@ -538,7 +548,7 @@ fn correct(edit room: Room, correction: Correction, shown: [Delay]) -> List<Text
 
   was = still_here(room, correction.was)
   real = impact.of_correction(room, correction)
-  check_shown(real.delays, shown)
+  check_shown(real.delays, shown, :by_id)
   room.correct(correction)
   words.was_corrected(was, correction.applied_to(was))
     + words.turns_that_changed(real.gains, real.delays)
@@ -550,15 +560,9 @@ fn rearrange(edit room: Room, revision: Revision, shown: [Delay]) -> List<Text> 
   Settings { computers, closing, limit } = revision.applied_to(settings.of(room))
     else fail Problem { message: words.other_computers }
   delays = delays_from_settings(room, computers, closing)
-  check_shown(delays, shown)
+  check_shown(delays, shown, :by_id)
   room.rearrange(computers, closing, limit)
   ["The room’s settings were changed."] + delays.map(words.was_put_off)
-}
-
-fn check_shown(delays: [Delay], shown: [Delay]) fails Problem {
-  if delays.first_where(delay => not delay.is_among(shown)) is some(delay) {
-    fail Problem { message: words.surprised(delay.waiter.visitor.name) }
-  }
 }
 
 // The person as they are now, since they may have been corrected after they were drawn.

@@ -1,6 +1,7 @@
-// Compares two forecasts for the same waiting line, to find whose wait would change.
+// Compares two forecasts for the same waiting line, to find whose wait would change, and checks
+// that the librarian was shown each delay.
 import ./forecast { Waiter }
-import ./schedule { Booking, Minute }
+import ./schedule { Booking, Minute, Visitor }
 
 // A turn that's put off. `to` is none if the waiter would get no turn today.
 pub data Delay { waiter: Waiter, from: Minute, to: Minute? }
@@ -56,11 +57,6 @@ pub fn Delay.is_within(self, limit: Int) -> Bool {
   @to is some(to) and @waiter.delay + to - @from <= limit
 }
 
-// It's for the same person and times, whatever they were called.
-pub fn Delay.is_among(self, shown: [Delay]) -> Bool {
-  shown.any(it => it.waiter.visitor.id == @waiter.visitor.id and it.from == @from and it.to == @to)
-}
-
 // Someone who loses their turn is counted as waiting until closing.
 pub fn Delay.minutes(self, closing: Minute) -> Int { (@to else closing) - @from }
 
@@ -104,24 +100,46 @@ pub spec fn names_the_gainers(
   }
 }
 
-// Anyone who sits down later is among `shown`, with those very times.
-pub spec fn shows_each_delay(
-  shown: [Delay],
-  line: [Waiter],
-  told: [Booking?],
-  retold: [Booking?],
-) -> Bool {
-  told.size == line.size and retold.size == line.size and every place, waiter in line {
-    if told[place] is some(was) {
-      (retold[place] is some(turn) and turn.start <= was.start)
-        or shown.has(Delay { waiter, from: was.start, to: retold[place]?.start })
+// How a delay is matched with one that was shown. Either way, both of its times have to be the
+// same. A command that adds to counts of delay needs the `whole_waiter`, since what the page said
+// of the limit rested on their count. Any other can go `by_id`, and then a new name doesn't get it
+// refused.
+pub type Matching = whole_waiter | by_id
+
+// A command would do something to this person that the librarian wasn't shown.
+pub data Unshown { visitor: Visitor }
+
+// Every command that carries `shown` goes through this. It names the first who's been left out.
+pub fn check_shown(delays: [Delay], shown: [Delay], matching: Matching) fails Unshown {
+  claim succeeds == every delay in delays {
+    match matching {
+      :whole_waiter => shown.has(delay)
+      :by_id => any it in shown {
+        it.waiter.visitor.id == delay.waiter.visitor.id
+          and it.from == delay.from
+          and it.to == delay.to
+      }
+    }
+  }
+
+  for delay in delays {
+    if not shown.any(it => it.matches(delay, matching)) {
+      fail Unshown { visitor: delay.waiter.visitor }
     }
   }
 }
 
-// The same, where the person is known by their id alone.
-pub spec fn shows_each_time(
+fn Delay.matches(self, other: Delay, matching: Matching) -> Bool {
+  @from == other.from and @to == other.to and match matching {
+    :whole_waiter => @waiter == other.waiter
+    :by_id => @waiter.visitor.id == other.waiter.visitor.id
+  }
+}
+
+// Anyone who sits down later is among `shown`, with those very times.
+pub spec fn shows_each_delay(
   shown: [Delay],
+  matching: Matching,
   line: [Waiter],
   told: [Booking?],
   retold: [Booking?],
@@ -129,6 +147,7 @@ pub spec fn shows_each_time(
   told.size == line.size and retold.size == line.size and every place, waiter in line {
     is_no_later(told[place], retold[place]) or any it in shown {
       it.waiter.visitor.id == waiter.visitor.id
+        and (matching == :by_id or it.waiter == waiter)
         and it.from == told[place]?.start
         and it.to == retold[place]?.start
     }

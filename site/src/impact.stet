@@ -1,10 +1,13 @@
 // What it would do to everyone if a computer were put out of order or back to work, or if someone
 // were corrected.
 import ./correction { Correction }
-import ./delays { Delay, Gain, delays_between, gains_between, names_the_delayed, names_the_gainers }
+import ./delays {
+  Delay, Gain, Unshown, check_shown, delays_between, gains_between, names_the_delayed,
+  names_the_gainers,
+}
 import ./rehousing { Outcome }
 import ./room { Refusal, Room }
-import ./schedule { Booking, Conflict, Visitor }
+import ./schedule { Booking, Conflict }
 
 // `front_turn` is the turn of someone who's sent to the front of the line.
 pub data Impact {
@@ -67,20 +70,23 @@ pub fn between(before: Room, after: Room, outcomes: [Outcome]) -> Impact {
   }
 }
 
-// The first person whom it would move, cancel or delay in some way that `shown` doesn't have.
-pub fn Impact.first_surprised(self, shown: Impact) -> Visitor? {
-  claim if result is none {
+// Fails if it would move, cancel or delay someone in a way that `shown` doesn't have. Its bookings
+// are matched whole, names and all, and so its waiters are too.
+pub fn Impact.check_against(self, shown: Impact) fails Unshown {
+  claim if succeeds {
     (every outcome in @outcomes { shown.outcomes.has(outcome) })
       and every delay in @delays { shown.delays.has(delay) }
   }
 
   // A form that's up to date is never refused.
-  claim if self == shown { result is none }
+  claim if self == shown { succeeds }
 
   for outcome in @outcomes {
     has_other_turn = outcome.fate is :queued(_, _) and @front_turn != shown.front_turn
-    if has_other_turn or not shown.outcomes.has(outcome) { return outcome.booking.visitor }
+    if has_other_turn or not shown.outcomes.has(outcome) {
+      fail Unshown { visitor: outcome.booking.visitor }
+    }
   }
 
-  @delays.first_where(delay => not shown.delays.has(delay))?.waiter.visitor
+  check_shown(@delays, shown.delays, :whole_waiter)
 }

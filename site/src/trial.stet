@@ -1,5 +1,5 @@
 // Tries extensions on a copy of the room, to see what they'd do to the people who are waiting.
-import ./delays { Delay, delays_between, is_no_later }
+import ./delays { Delay, delays_between, is_no_later, shows_each_delay }
 import ./extension { Extension, Obstacle, can_be_given, extend_all }
 import ./forecast { forecast }
 import ./room { Room }
@@ -46,18 +46,11 @@ pub fn try_out(room: Room, extensions: [Extension]) -> Trial fails Obstacle {
 // There are none if the extensions can't be given.
 pub fn delays_from(room: Room, extensions: [Extension]) -> List<Delay> {
   claim if extend_all(room.schedule, extensions, room.now) returns _ {
-    delays_only(room, extensions, result)
+    grants_as_shown(room, extensions, result)
   }
 
   trial = try_out(room, extensions) catch _ { return [] }
   trial.delays
-}
-
-// The first delay that the extensions would cause, and that isn't among `shown`.
-pub fn first_unshown(room: Room, extensions: [Extension], shown: [Delay]) -> Delay? fails Obstacle {
-  claim (succeeds and result is none) == delays_only(room, extensions, shown)
-
-  try_out(room, extensions).delays.first_where(delay => not shown.has(delay))
 }
 
 fn judge(delays: [Delay], limit: Int) -> Verdict {
@@ -105,18 +98,14 @@ pub spec fn keeps_limit(room: Room, extensions: [Extension]) -> Bool {
   }
 }
 
-// The extensions can all be given, and anyone who then sits down later is among `shown`, with those
-// very times.
-pub spec fn delays_only(room: Room, extensions: [Extension], shown: [Delay]) -> Bool {
-  if extend_all(room.schedule, extensions, room.now) returns extended {
-    (before, after) = (room.turns(), forecast(extended, room.line, room.now))
-    every place, waiter in room.line {
-      if before[place] is some(was) {
-        (after[place] is some(turn) and turn.start <= was.start)
-          or shown.has(Delay { waiter, from: was.start, to: after[place]?.start })
-      }
-    }
-  } else {
-    false
-  }
+// The extensions can all be given, and each delay that they cause is among `shown`.
+pub spec fn grants_as_shown(room: Room, extensions: [Extension], shown: [Delay]) -> Bool {
+  extend_all(room.schedule, extensions, room.now) returns extended
+    and shows_each_delay(
+      shown,
+      :whole_waiter,
+      room.line,
+      room.turns(),
+      forecast(extended, room.line, room.now),
+    )
 }

@@ -255,9 +255,7 @@ pub fn surprised(name: Str) -> Text {
 
 pub fn beyond_limit(what: Delay) -> Text { "delay {what.waiter.visitor.name} beyond the limit" }
 
-pub fn unshown(what: Delay) -> Text {
-  "delay {what.waiter.visitor.name} in a way that wasn’t shown"
-}
+pub fn unshown(name: Str) -> Text { "delay {name} in a way that wasn’t shown" }
 
 pub fn too_late(verb: Str, why: TooLate) -> Text {
   (name, place, at) = (why.name, pc(why.deed.computer), clock(why.deed.at))

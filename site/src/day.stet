@@ -5,14 +5,14 @@ import ./correction { Correction }
 import ./delays { Delay, Unshown, check_shown, delays_between, shows_each_delay }
 import ./extension { Extension, ExtraMinutes, Obstacle, extend_all }
 import ./forecast { SessionMinutes, forecast }
-import ./impact { Impact, corrected }
+import ./impact { Impact, broken_down, corrected, repaired }
 import ./moves { Move, moved }
 import ./offers { try_move }
 import ./promises {
   advanced, counts_change_no_turn, just_seats, keeps_promises, puts_off_only,
   seating_keeps_promises, seating_takes_no_time, the_clock_keeps_every_turn,
 }
-import ./quotes { delays_from_settings }
+import ./quotes { booked, delays_from_settings }
 import ./rehousing { is_in_place_of }
 import ./room { Happening, OverLimit, Refusal, Room, changes_just_its_person, keeps_the_line }
 import ./schedule { Conflict, Equipment, Minute, Schedule, Visitor }
@@ -109,7 +109,7 @@ pub fn Day.apply(edit self, command: Command) -> Text fails Problem {
   // The log's earlier lines stay as they were written.
   claim every index, entry in old @log { @log.get(index) == entry }
 
-  // No grant or move makes anyone wait longer, except as the librarian was shown.
+  // No command that carries `shown` makes anyone wait longer, except as the librarian was shown.
   claim if succeeds { was_shown(before, command) }
 
   // Rule 3 holds for any answer at all, so it doesn't matter when its advice was worked out.
@@ -214,12 +214,24 @@ pub spec fn may_answer(
     }
 }
 
+// Each delay that the command causes is one that it says was shown.
 pub spec fn was_shown(room: Room, command: Command) -> Bool {
   match command {
+    :book(name, needs, computer, start, minutes, shown) => Minute.of(start + minutes) is some(end)
+      and booked(room, name, needs, computer, start, end) returns after
+      and shows_each_delay(shown, :by_id, room.line, room.turns(), after.turns())
     :answer(granted, _, shown) => grants_as_shown(room, granted, shown)
     :grant_anyway(extension, shown) => grants_as_shown(room, [extension], shown)
     :move(move, shown) | :move_anyway(move, shown) => moves_as_shown(room, move, shown)
-    else => true
+    :break_down(computer, shown) =>
+      broken_down(room, computer) returns (after, _) and delays_as_shown(room, after, shown)
+    :repair(computer, shown) =>
+      repaired(room, computer) returns after and delays_as_shown(room, after, shown)
+    :correct(correction, shown) => may_correct(room, correction, shown)
+    :rearrange(revision, shown) => may_rearrange(room, revision, shown)
+
+    // These carry no `shown`. Someone's leaving can put another off all the same.
+    :join(_, _, _) | :ask(_, _, _) | :remove(_) => true
   }
 }
 
@@ -500,6 +512,10 @@ fn break_down(edit room: Room, computer: Size, shown: Impact) -> List<Text> {
     is_rehoused(old room, room, shown) and delays_as_shown(old room, room, shown)
   }
 
+  claim if succeeds {
+    broken_down(old room, computer) returns (after, _) and room == after
+  }
+
   claim keeps_the_line(old room, room) and room.now == old room.now
   claim room.schedule.closing == old room.schedule.closing
   claim keeps_waiters(old room, room, none) and keeps_counts(old room, room, false)
@@ -511,6 +527,7 @@ fn break_down(edit room: Room, computer: Size, shown: Impact) -> List<Text> {
 
 fn repair(edit room: Room, computer: Size, shown: Impact) -> List<Text> {
   claim if succeeds { delays_as_shown(old room, room, shown) }
+  claim if succeeds { repaired(old room, computer) returns after and room == after }
 
   before = copy room
   room.repair(computer)

@@ -18,15 +18,12 @@ pub data Impact {
 }
 
 pub fn of_breakdown(room: Room, computer: Size) -> Impact fails Refusal {
-  var after = copy room
-  outcomes = after.break_down(computer)
+  (after, outcomes) = broken_down(room, computer)
   between(room, after, outcomes)
 }
 
 pub fn of_repair(room: Room, computer: Size) -> Impact fails Refusal {
-  var after = copy room
-  after.repair(computer)
-  between(room, after, [])
+  between(room, repaired(room, computer), [])
 }
 
 // This names people as they'd be afterward.
@@ -44,6 +41,18 @@ pub fn of_correction(room: Room, correction: Correction) -> Impact fails Conflic
     gains: gains_between(after.line, told, retold),
     delays: delays_between(after.line, told, retold),
   }
+}
+
+pub fn broken_down(room: Room, computer: Size) -> (Room, List<Outcome>) fails Refusal {
+  var after = copy room
+  outcomes = after.break_down(computer)
+  (after, outcomes)
+}
+
+pub fn repaired(room: Room, computer: Size) -> Room fails Refusal {
+  var after = copy room
+  after.repair(computer)
+  after
 }
 
 pub fn corrected(room: Room, correction: Correction) -> Room fails Conflict {

@@ -21,12 +21,8 @@ pub fn openings(room: Room, needs: Equipment, start: Minute, end: Minute) -> Lis
 
   var found = List<Opening>()
   for computer in 0..room.schedule.computers.size {
-    var booked = copy room
-    booked.book("", needs, computer, start, end) catch _ { continue }
-    found.push(Opening {
-      computer,
-      delays: delays_between(room.line, room.turns(), booked.turns()),
-    })
+    after = booked(room, "", needs, computer, start, end) catch _ { continue }
+    found.push(Opening { computer, delays: delays_between(room.line, room.turns(), after.turns()) })
   }
 
   found.sorted_by(
@@ -35,6 +31,21 @@ pub fn openings(room: Room, needs: Equipment, start: Minute, end: Minute) -> Lis
       extras(room.schedule.computers[opening.computer]),
     )
   )
+}
+
+pub fn booked(
+  room: Room,
+  name: Str,
+  needs: Equipment,
+  computer: Size,
+  start: Minute,
+  end: Minute,
+) -> Room {
+  require start < end
+
+  var after = copy room
+  after.book(name, needs, computer, start, end)
+  after
 }
 
 // The waiters whom these settings would put off. Settings that would be refused put off nobody.

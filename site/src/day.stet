@@ -14,11 +14,11 @@ import ./promises {
 }
 import ./quotes { booked, delays_from_settings }
 import ./rehousing { is_in_place_of }
-import ./room { Happening, OverLimit, Refusal, Room, changes_just_its_person, keeps_the_line }
+import ./room { OverLimit, Refusal, Room, changes_just_its_person, keeps_the_line }
 import ./schedule { Conflict, Equipment, Minute, Schedule, Visitor }
 import ./settings { Revision, Settings, changes_just_what_was_typed }
 import ./trial { delays_from, grants_as_shown, try_out }
-import ./words { clock, pc, span }
+import ./words
 
 pub data Entry is Json { at: Minute, text: Text }
 
@@ -155,7 +155,7 @@ pub fn Day.apply(edit self, command: Command) -> Text fails Problem {
       Conflict(conflict) => words.conflict(conflict)
       Obstacle(obstacle) if is_move =>
         words.not_moved(words.obstacle(obstacle, room.schedule.closing))
-      Obstacle(obstacle) => "That would {words.obstacle(obstacle, room.schedule.closing)}."
+      Obstacle(obstacle) => words.not_possible(obstacle, room.schedule.closing)
       OverLimit(over) if is_move => words.not_moved(words.beyond_limit(over.delay))
       OverLimit(over) => words.not_granted(words.beyond_limit(over.delay))
       Unshown(it) if is_move => words.not_moved(words.unshown(it.visitor.name))
@@ -384,7 +384,9 @@ pub fn Day.advance(edit self, time: Minute) {
   claim (old @room).turns() returns _
   claim advanced(old @room, time) returns _ and @room == advanced(old @room, time)
 
-  for (at, happening) in @room.advance(time) { @log.push(Entry { at, text: describe(happening) }) }
+  for (at, happening) in @room.advance(time) {
+    @log.push(Entry { at, text: words.happening(happening) })
+  }
 }
 
 fn carry_out(edit room: Room, command: Command) -> List<Text> {
@@ -402,20 +404,18 @@ fn carry_out(edit room: Room, command: Command) -> List<Text> {
   match command {
     :join(name, needs, minutes) => {
       room.join_line(name, needs, minutes)
-      ["{name} joined the line for {words.needed(needs)}."]
+      [words.joined(name, needs)]
     }
     :book(name, needs, computer, start, minutes, shown) => {
-      end = Minute.of(start + minutes)
-        else fail Problem { message: "That would run past midnight." }
+      end = Minute.of(start + minutes) else fail Problem { message: words.past_midnight }
       told = room.turns()
       room.book(name, needs, computer, start, end)
       check_shown(delays_between(room.line, told, room.turns()), shown, :by_id)
-      verb = if start == room.now { "has" } else { "reserved" }
-      ["{name} {verb} {pc(computer)} from {clock(start)} to {clock(end)}."]
+      [words.booked(name, computer, start, end, room.now)]
     }
     :ask(visitor, minutes, reason) => {
       room.ask(visitor, minutes, reason)
-      ["{asker(room, visitor)} asked for {span(minutes)} more."]
+      [words.asked(asker(room, visitor), minutes)]
     }
     :answer(granted, declined, shown) => answer(edit room, granted, declined, shown, [])
     :grant_anyway(extension, shown) => answer(edit room, [extension], [], shown, shown)
@@ -425,7 +425,7 @@ fn carry_out(edit room: Room, command: Command) -> List<Text> {
     :repair(computer, shown) => repair(edit room, computer, shown)
     :correct(correction, shown) => correct(edit room, correction, shown)
     :remove(visitor) => {
-      sentence = departure(room, still_here(room, visitor))
+      sentence = words.departure(room, still_here(room, visitor))
       room.remove(visitor.id)
       [sentence]
     }
@@ -458,8 +458,7 @@ fn answer(
 
   var sentences = List<Text>()
   for extension in granted {
-    sentences.push("{asker(room, extension.visitor)} was given {span(extension.minutes)} more.")
-    if extension.seating != :stay { sentences.push("{words.seating(room.schedule, extension)}.") }
+    sentences += words.was_given(asker(room, extension.visitor), extension, room.schedule)
   }
 
   // If it's over the limit as well, that's the reason to give, and the grant gives it.
@@ -475,7 +474,7 @@ fn answer(
         == every index in 0..done { declined[index].id != request.visitor.id }
     }
 
-    sentences.push("{asker(room, visitor.id)}’s request was declined.")
+    sentences.push(words.was_declined(asker(room, visitor.id)))
     room.withdraw_request(visitor.id)
   }
 
@@ -522,7 +521,7 @@ fn break_down(edit room: Room, computer: Size, shown: Impact) -> List<Text> {
 
   before = copy room
   outcomes = room.break_down(computer)
-  ["{pc(computer)} is out of order."] + as_shown(impact.between(before, room, outcomes), shown)
+  [words.out_of_order(computer)] + as_shown(impact.between(before, room, outcomes), shown)
 }
 
 fn repair(edit room: Room, computer: Size, shown: Impact) -> List<Text> {
@@ -531,7 +530,7 @@ fn repair(edit room: Room, computer: Size, shown: Impact) -> List<Text> {
 
   before = copy room
   room.repair(computer)
-  ["{pc(computer)} is working again."] + as_shown(impact.between(before, room, []), shown)
+  [words.working_again(computer)] + as_shown(impact.between(before, room, []), shown)
 }
 
 spec fn delays_as_shown(before: Room, after: Room, shown: Impact) -> Bool {
@@ -579,7 +578,7 @@ fn rearrange(edit room: Room, revision: Revision, shown: [Delay]) -> List<Text> 
   delays = delays_from_settings(room, computers, closing)
   check_shown(delays, shown, :by_id)
   room.rearrange(computers, closing, limit)
-  ["The room’s settings were changed."] + delays.map(words.was_put_off)
+  [words.settings_changed] + delays.map(words.was_put_off)
 }
 
 // The person as they are now, since they may have been corrected after they were drawn.
@@ -587,23 +586,7 @@ fn still_here(room: Room, drawn: Visitor) -> Visitor fails Problem {
   room.visitor(drawn.id) else fail Problem { message: words.gone(drawn.name) }
 }
 
-fn departure(room: Room, visitor: Visitor) -> Text {
-  is_waiting = room.line.any(waiter => waiter.visitor == visitor)
-  if is_waiting or room.session_of(visitor.id) is not none { return "{visitor.name} left." }
-  "{visitor.name}’s reservation was canceled."
-}
-
 fn asker(room: Room, visitor: Int) -> Text {
   request = room.request_of(visitor) else fail Refusal.not_asked
   request.visitor.name
-}
-
-fn describe(happening: Happening) -> Text {
-  match happening {
-    :began(booking) =>
-      "{booking.visitor.name} has {pc(booking.computer)} until {clock(booking.end)}."
-    :ended(booking) => "{booking.visitor.name}’s time at {pc(booking.computer)} ended."
-    :lapsed(request) => "{request.visitor.name}’s request lapsed without an answer."
-    :turned_away(waiter) => "{waiter.visitor.name} was still waiting at closing."
-  }
 }

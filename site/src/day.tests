@@ -1,5 +1,6 @@
 import ./helpers/mornings { refusal }
 import ./helpers/samples { nothing, plain_pc, scanner }
+import ./words { clock }
 
 // It's 2:00 pm, and Ann (1) has the only computer until 2:30.
 fn afternoon() -> Day {

@@ -1,11 +1,12 @@
-// How the page puts times, computers and refusals into words.
+// How the page puts things into words: times and computers, what a change would do, every sentence of
+// the log, and why something was refused.
 import time
 import ./delays { Delay, Gain }
 import ./extension { Extension, Obstacle, last_booking }
 import ./impact { Impact }
 import ./moves { Move }
 import ./rehousing { Outcome }
-import ./room { Refusal, Room }
+import ./room { Happening, Refusal, Room }
 import ./schedule { Booking, Conflict, Equipment, Schedule, Visitor }
 import ./steps { TooLate }
 
@@ -90,12 +91,61 @@ pub fn delay(what: Delay) -> Text {
   "{name} waits {span(added)} longer{in_all}: {clock(what.from)} → {clock(to)}."
 }
 
-// These say nothing of anyone's count of delay.
+// This says nothing of anyone's count of delay, and nor does the log.
 pub fn would_be_put_off(what: Delay) -> Text {
   (name, from) = (what.waiter.visitor.name, clock(what.from))
   to = what.to else return "{name} would lose the turn at {from}, and get none today."
   "{name}’s turn would be put off from {from} to {clock(to)}."
 }
+
+pub fn move(what: Move) -> Text {
+  (booking, to) = (what.booking(), pc(what.destination()))
+  match what {
+    :session(_, _) => "{booking.visitor.name} moves to {to}"
+    :pending(_, _) => "{possessive(booking)} at {clock(booking.start)} moves to {to}"
+    :swap(_, partner) => "{booking.visitor.name} swaps seats with {partner.visitor.name} at {to}"
+  }
+}
+
+// The log's sentences begin here, with what the clock does.
+pub fn happening(what: Happening) -> Text {
+  match what {
+    :began(booking) =>
+      "{booking.visitor.name} has {pc(booking.computer)} until {clock(booking.end)}."
+    :ended(booking) => "{booking.visitor.name}’s time at {pc(booking.computer)} ended."
+    :lapsed(request) => "{request.visitor.name}’s request lapsed without an answer."
+    :turned_away(waiter) => "{waiter.visitor.name} was still waiting at closing."
+  }
+}
+
+pub fn joined(name: Str, needs: Equipment) -> Text { "{name} joined the line for {needed(needs)}." }
+
+pub fn booked(name: Str, computer: Int, start: Int, end: Int, now: Int) -> Text {
+  verb = if start == now { "has" } else { "reserved" }
+  "{name} {verb} {pc(computer)} from {clock(start)} to {clock(end)}."
+}
+
+pub fn asked(name: Str, minutes: Int) -> Text { "{name} asked for {span(minutes)} more." }
+
+pub fn was_given(name: Str, extension: Extension, before: Schedule) -> List<Text> {
+  given = "{name} was given {span(extension.minutes)} more."
+  if extension.seating == :stay { [given] } else { [given, "{seating(before, extension)}."] }
+}
+
+pub fn was_declined(name: Str) -> Text { "{name}’s request was declined." }
+
+// The room is as it was before they left.
+pub fn departure(room: Room, visitor: Visitor) -> Text {
+  is_waiting = room.line.any(waiter => waiter.visitor == visitor)
+  if is_waiting or room.session_of(visitor.id) is not none { return "{visitor.name} left." }
+  "{visitor.name}’s reservation was canceled."
+}
+
+pub fn out_of_order(computer: Int) -> Text { "{pc(computer)} is out of order." }
+
+pub fn working_again(computer: Int) -> Text { "{pc(computer)} is working again." }
+
+pub const settings_changed = "The room’s settings were changed."
 
 pub fn was_put_off(what: Delay) -> Text {
   (name, from) = (what.waiter.visitor.name, clock(what.from))
@@ -111,15 +161,6 @@ fn was_brought_forward(what: Gain) -> Text {
 
 pub fn turns_that_changed(gains: [Gain], delays: [Delay]) -> List<Text> {
   gains.map(was_brought_forward) + delays.map(was_put_off)
-}
-
-pub fn move(what: Move) -> Text {
-  (booking, to) = (what.booking(), pc(what.destination()))
-  match what {
-    :session(_, _) => "{booking.visitor.name} moves to {to}"
-    :pending(_, _) => "{possessive(booking)} at {clock(booking.start)} moves to {to}"
-    :swap(_, partner) => "{booking.visitor.name} swaps seats with {partner.visitor.name} at {to}"
-  }
 }
 
 // A move has its people as they were drawn, so their names are taken from the room.
@@ -199,6 +240,10 @@ pub fn obstacle(what: Obstacle, closing: Int) -> Text {
     :outdated => "involve someone who has since moved or left"
   }
 }
+
+pub fn not_possible(what: Obstacle, closing: Int) -> Text { "That would {obstacle(what, closing)}." }
+
+pub const past_midnight = "That would run past midnight."
 
 fn possessive(booking: Booking) -> Text {
   noun = match booking.kind {

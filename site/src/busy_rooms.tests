@@ -3,8 +3,9 @@ import json
 import random
 import ./advice { recommend, to_decline }
 import ./briefing { briefings }
+import ./commands { Command, Problem }
 import ./correction { Correction }
-import ./day { Command, Day, Problem }
+import ./day { Day }
 import ./extension { Extension, Seating }
 import ./forecast { SessionMinutes }
 import ./helpers/device { at }

@@ -1,4 +1,5 @@
-import ./day { Command, Day }
+import ./commands { Command }
+import ./day { Day }
 import ./helpers/mornings {
   am, ask, bo_waits_for_ann, bookings_of, correct, give_time_at, join, morning, person, places,
   refusal, reserve, seat,

@@ -1,3 +1,4 @@
+import ./extension { Extension }
 import ./helpers/mornings { refusal }
 import ./helpers/samples { nothing, plain_pc, scanner }
 import ./words { clock }

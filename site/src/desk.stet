@@ -3,7 +3,8 @@ import json { Json }
 import storage
 import extra/undo
 import widgets/toasts
-import ./day { Command, Day, Problem }
+import ./commands { Command, Problem }
+import ./day { Day }
 import ./practice
 import ./schedule { minutes_in_day }
 import ./steps { Step }

@@ -1,6 +1,6 @@
 // The form that corrects someone's name and needs.
+import ./commands { Command }
 import ./correction { Correction }
-import ./day { Command }
 import ./desk
 import ./form_parts { CommandDialog, Consequences, NameField, NeedsField, tidied }
 import ./impact { Impact }

@@ -1,7 +1,7 @@
 // The pieces that the desk's forms share.
 import unicode
 import widgets/dialog
-import ./day { Command }
+import ./commands { Command }
 import ./desk
 import ./impact { Impact }
 import ./schedule { Equipment }

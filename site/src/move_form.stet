@@ -1,5 +1,5 @@
 // The form that moves a booking to another computer.
-import ./day { Command }
+import ./commands { Command }
 import ./desk
 import ./form_parts { CommandDialog }
 import ./moves { Move }

@@ -1,4 +1,5 @@
-import ./day { Command, Day }
+import ./commands { Command }
+import ./day { Day }
 import ./helpers/mornings {
   am, ask, bo_waits_for_ann, bookings_of, give_time_at, join, morning, places, refusal, reserve,
   seat,

@@ -2,7 +2,8 @@
 import json
 import test_tabs { BrowserTab, css, open_tab }
 import time
-import ./day { Day, Problem }
+import ./commands { Problem }
+import ./day { Day }
 import ./extension { Extension }
 import ./helpers/clicking { open_on_today }
 import ./helpers/device { FakeDevice }

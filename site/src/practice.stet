@@ -1,6 +1,7 @@
 // A made-up afternoon to practice on. It opens with three requests, and more people come as its
 // clock is moved on.
-import ./day { Command, Day, Problem }
+import ./commands { Command, Problem }
+import ./day { Day }
 import ./extension { Extension, ExtraMinutes }
 import ./forecast { SessionMinutes }
 import ./room { Room }

@@ -1,4 +1,5 @@
-import ./day { Day, Problem }
+import ./commands { Problem }
+import ./day { Day }
 import ./extension { Extension }
 import ./helpers/mornings {
   am, ask, bo_waits_for_ann, give_time_at, join, morning, places, reserve, seat, take_the_rest,

@@ -1,6 +1,6 @@
 // The form for someone at a computer who wants more time.
 import unicode
-import ./day { Command }
+import ./commands { Command }
 import ./desk
 import ./extension { ExtraMinutes, longest_extension }
 import ./form_parts { CommandDialog, MinutesField }

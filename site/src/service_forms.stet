@@ -1,5 +1,5 @@
 // The forms that put a computer out of order, and back to work.
-import ./day { Command }
+import ./commands { Command }
 import ./desk
 import ./form_parts { CommandDialog, Consequences }
 import ./impact { Impact }

@@ -1,7 +1,7 @@
 // The form for the library's limit, its closing time and its computers.
 import icons { Icon }
 import time
-import ./day { Command }
+import ./commands { Command }
 import ./desk
 import ./form_parts { CommandDialog }
 import ./quotes { delays_from_settings }

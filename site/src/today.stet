@@ -2,10 +2,11 @@
 // clock has done since the last one is worked out again whenever it's needed.
 import json { Json }
 import time
-import ./day {
-  Command, Day, Problem, is_answered, is_corrected, is_rehoused, keeps_counts, may_answer,
-  may_correct, reuses_no_id, was_shown,
+import ./command_specs {
+  is_answered, is_corrected, is_rehoused, keeps_counts, may_answer, may_correct, was_shown,
 }
+import ./commands { Command, Problem }
+import ./day { Day, reuses_no_id }
 import ./promises { advanced, keeps_promises, puts_off_only }
 import ./room { Room }
 import ./schedule { Computer, Equipment, Minute }

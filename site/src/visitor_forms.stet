@@ -1,6 +1,6 @@
 // The forms for someone who has come to the desk for a computer.
 import time
-import ./day { Command }
+import ./commands { Command }
 import ./desk
 import ./forecast { SessionMinutes, longest_session, shortest_session }
 import ./form_parts { CommandDialog, MinutesField, NameField, NeedsField, tidied }

@@ -1,5 +1,5 @@
-// How the page puts things into words: times and computers, what a change would do, every sentence of
-// the log, and why something was refused.
+// How the page puts things into words: times and computers, what a change would do, every sentence
+// of the log, and why something was refused.
 import time
 import ./delays { Delay, Gain }
 import ./extension { Extension, Obstacle, last_booking }
@@ -241,7 +241,9 @@ pub fn obstacle(what: Obstacle, closing: Int) -> Text {
   }
 }
 
-pub fn not_possible(what: Obstacle, closing: Int) -> Text { "That would {obstacle(what, closing)}." }
+pub fn not_possible(what: Obstacle, closing: Int) -> Text {
+  "That would {obstacle(what, closing)}."
+}
 
 pub const past_midnight = "That would run past midnight."
 

@@ -1,8 +1,9 @@
 // Builds a morning on a new Today desk at 9:00, where PC 1 has the scanner, PC 2 has the adjustable
 // desk, and the limit is 10. Computers go by the numbers that the page shows.
 import json
+import ../commands { Command }
 import ../correction { Correction }
-import ../day { Command, Day }
+import ../day { Day }
 import ../extension { Extension, ExtraMinutes, Seating }
 import ../forecast { SessionMinutes }
 import ../impact

@@ -1,7 +1,7 @@
 // Does each command to the room, and says what came of it.
 import ./command_specs {
   impact_as_shown, is_answered, is_moved, is_rehoused, keeps_bookings, keeps_counts, keeps_waiters,
-  leaver, may_answer, may_correct, may_move, may_rearrange,
+  leaver, may_answer, may_correct, may_move, may_rearrange, with_any_correction,
 }
 import ./commands { Command, Problem }
 import ./correction { Correction }
@@ -47,9 +47,9 @@ pub fn carry_out(edit room: Room, command: Command) -> List<Text> fails Problem 
 }
 
 fn change(edit room: Room, command: Command) -> List<Text> {
-  claim command is :break_down(_, _) | :correct(_, _)
-    or keeps_bookings(old room, room, leaver(command))
-  claim command is :correct(_, _) or keeps_waiters(old room, room, leaver(command))
+  spec known = if succeeds { with_any_correction(old room, command) } else { old room }
+  claim if command is not :break_down(_, _) { keeps_bookings(known, room, leaver(command)) }
+  claim keeps_waiters(known, room, leaver(command))
   claim room.now == old room.now
   claim if succeeds and command is :book(_, _, _, _, _, shown) | :rearrange(_, shown) {
     room.line == old room.line

@@ -37,6 +37,20 @@ pub spec fn was_shown(room: Room, command: Command) -> Bool {
   }
 }
 
+// The room with the new name and needs, if the command is a correction, and otherwise as it is.
+pub spec fn with_any_correction(room: Room, command: Command) -> Room {
+  if command is :correct(correction, _) and corrected(room, correction) returns after {
+    after
+  } else {
+    room
+  }
+}
+
+pub spec fn is_anyway(command: Command) -> Bool {
+  command is :grant_anyway(_, _) | :move_anyway(_, _)
+}
+
+// Someone who's new to the line has a count of 0. Nobody else's goes down, or up past the limit.
 pub spec fn keeps_counts(before: Room, after: Room, may_pass_limit: Bool) -> Bool {
   every waiter in after.line {
     is_new = waiter.visitor.id == before.next_id
@@ -53,6 +67,7 @@ pub spec fn leaver(command: Command) -> Int? {
   if command is :remove(visitor) { visitor.id } else { none }
 }
 
+// Each booking has the same person and start, and ends no sooner.
 pub spec fn keeps_bookings(before: Room, after: Room, leaver: Int?) -> Bool {
   every booking in before.schedule.bookings {
     booking.visitor.id == leaver or any kept in after.schedule.bookings {
@@ -158,6 +173,7 @@ spec fn was_queued(visitor: Visitor, after: Room, shown: Impact) -> Bool {
       or any booking in after.schedule.bookings { booking.visitor == visitor })
 }
 
+// A breakdown may put newcomers at the front of the line. This is about those who were in it.
 pub spec fn impact_as_shown(before: Room, after: Room, shown: Impact) -> Bool {
   newcomers = after.line.size - before.line.size
   newcomers >= 0

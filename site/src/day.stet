@@ -2,8 +2,9 @@
 import json { Json }
 import ./carry_out { carry_out }
 import ./command_specs {
-  is_answered, is_corrected, is_moved, is_rehoused, keeps_bookings, keeps_counts, keeps_waiters,
-  leaver, may_answer, may_correct, may_move, may_rearrange, was_shown,
+  is_answered, is_anyway, is_corrected, is_moved, is_rehoused, keeps_bookings, keeps_counts,
+  keeps_waiters, leaver, may_answer, may_correct, may_move, may_rearrange, was_shown,
+  with_any_correction,
 }
 import ./commands { Command, Problem }
 import ./promises {
@@ -20,10 +21,40 @@ pub data Entry is Json { at: Minute, text: Text }
 // Only Practice has `originals`, which are people as they were before each correction.
 pub data Day is Json { room: Room, log: List<Entry> = [], originals: List<Visitor> = [] }
 
-// Returns what the log says of the command and of anyone whom it let sit down.
+// Returns what the log says of the command and of anyone whom it let sit down. The claims begin
+// with what holds of every command, and then take the commands in the order of `Command`.
 pub fn Day.apply(edit self, command: Command) -> Text fails Problem {
   spec before = old @room
+
+  // The specs know people by their name and needs too, so these go by `known` and not `before`.
+  spec known = with_any_correction(before, command)
+
+  // Every command: a refusal changes nothing, the log's earlier lines stay as they were written,
+  // and an old card can't come to name someone else.
   claim if fails { identical(self, old self) }
+  claim every index, entry in old @log { @log.get(index) == entry }
+  claim reuses_no_id(before, @room)
+
+  // None that carries `shown` makes anyone wait longer, except as the librarian was shown.
+  claim if succeeds { was_shown(before, command) }
+
+  // None lowers a count of delay, and only granting or moving anyway takes one past the limit.
+  claim if succeeds { keeps_counts(known, @room, is_anyway(command)) }
+
+  // Apart from whoever is removed, only a breakdown takes anyone's booking, and only closing takes
+  // their place in the line.
+  claim if succeeds and command is not :break_down(_, _) {
+    keeps_bookings(known, @room, leaver(command))
+  }
+
+  claim if succeeds and @room.now < @room.schedule.closing {
+    keeps_waiters(known, @room, leaver(command))
+  }
+
+  // A reservation puts nobody off in a way that its form didn't show.
+  claim if succeeds and command is :book(_, _, _, _, _, shown) {
+    if @room.turns() returns retold { puts_off_only(shown, before, before.turns(), @room, retold) }
+  }
 
   // An answer is carried out just if the room allows it, and then it's carried out in full.
   claim if command is :answer(granted, declined, shown) {
@@ -31,6 +62,12 @@ pub fn Day.apply(edit self, command: Command) -> Text fails Problem {
       and if succeeds { is_answered(before, granted, declined, @room) }
   }
 
+  // Rule 3 holds for any answer at all, so it doesn't matter when its advice was worked out.
+  claim if succeeds and command is :answer(_, _, _) {
+    if @room.turns() returns retold { keeps_promises(before, before.turns(), @room, retold) }
+  }
+
+  // Granting anyway is an answer that accepts the delays that were shown.
   claim if command is :grant_anyway(extension, shown) {
     succeeds == may_answer(before, [extension], [], shown, shown)
       and if succeeds { is_answered(before, [extension], [], @room) }
@@ -43,8 +80,16 @@ pub fn Day.apply(edit self, command: Command) -> Text fails Problem {
     is_moved(before, move, @room)
   }
 
-  // A breakdown loses nobody, and changes no booking, except as the librarian was shown.
+  // A breakdown loses nobody, and changes no booking, except as the librarian was shown. What it or
+  // a repair does to the line isn't counted as delay.
   claim if succeeds and command is :break_down(_, shown) { is_rehoused(before, @room, shown) }
+  claim if command is :break_down(_, _) {
+    every waiter in @room.line { before.line.has(waiter) or waiter.delay == 0 }
+  }
+
+  claim if command is :repair(_, _) {
+    every waiter in @room.line { before.line.has(waiter) }
+  }
 
   // A correction is refused just if its person has gone, one of their computers would lack what
   // they need, or it would put someone off in a way that wasn't shown.
@@ -59,52 +104,19 @@ pub fn Day.apply(edit self, command: Command) -> Text fails Problem {
     succeeds == may_rearrange(before, revision, shown)
   }
 
-  // Saving settings changes only those that were changed in the form, however old the form is.
+  // Saving them changes only those that were changed in the form, however old the form is.
   claim if succeeds and command is :rearrange(revision, _) {
     changes_just_what_was_typed(settings.of(before), revision, settings.of(@room))
   }
 
-  // No new setting or reservation puts anyone off in a way that its form didn't show.
-  claim if succeeds and command is :book(_, _, _, _, _, shown) | :rearrange(_, shown) {
+  // It puts nobody off in a way that the form didn't show, and that isn't counted as delay.
+  claim if succeeds and command is :rearrange(_, shown) {
     if @room.turns() returns retold { puts_off_only(shown, before, before.turns(), @room, retold) }
   }
 
-  // The log's earlier lines stay as they were written.
-  claim every index, entry in old @log { @log.get(index) == entry }
-
-  // No command that carries `shown` makes anyone wait longer, except as the librarian was shown.
-  claim if succeeds { was_shown(before, command) }
-
-  // Rule 3 holds for any answer at all, so it doesn't matter when its advice was worked out.
-  claim if succeeds and command is :answer(_, _, _) {
-    if @room.turns() returns retold { keeps_promises(before, before.turns(), @room, retold) }
-  }
-
-  // Only granting or moving anyway can take a count of delay past the limit, and nothing takes one
-  // down. This and the two below know people by name too, so `is_corrected` says it of a
-  // correction.
-  claim command is :correct(_, _)
-    or keeps_counts(before, @room, command is :grant_anyway(_, _) | :move_anyway(_, _))
-
-  // What new settings, a repair or a breakdown do to the line isn't counted as delay.
-  claim if command is :rearrange(_, _) | :repair(_, _) {
+  claim if command is :rearrange(_, _) {
     every waiter in @room.line { before.line.has(waiter) }
   }
-
-  claim if command is :break_down(_, _) {
-    every waiter in @room.line { before.line.has(waiter) or waiter.delay == 0 }
-  }
-
-  // No other command takes anyone's booking, and none takes a place in the line, but for the one
-  // that removes them.
-  claim command is :break_down(_, _) | :correct(_, _)
-    or keeps_bookings(before, @room, leaver(command))
-  claim command is :correct(_, _)
-    or @room.now >= @room.schedule.closing
-    or keeps_waiters(before, @room, leaver(command))
-
-  // An old card can't come to name someone else.
-  claim reuses_no_id(before, @room)
 
   var room = copy @room
   sentences = carry_out(edit room, command)
@@ -112,8 +124,7 @@ pub fn Day.apply(edit self, command: Command) -> Text fails Problem {
   @room = room
   for text in sentences { @log.push(Entry { at: @room.now, text }) }
   spec changed = @room
-  prove command is :correct(_, _)
-    or keeps_counts(before, changed, command is :grant_anyway(_, _) | :move_anyway(_, _))
+  prove keeps_counts(known, changed, is_anyway(command))
   @advance(@room.now)
   prove every booking in changed.schedule.bookings { @room.schedule.bookings.has(booking) }
   prove @room.now >= @room.schedule.closing or keeps_waiters(changed, @room, none)

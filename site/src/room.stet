@@ -261,27 +261,7 @@ pub fn Room.grant(edit self, extensions: [Extension], accepted: [Delay] = []) {
   }
 
   claim keeps_everyones_time(before.schedule, @schedule)
-
-  // Everyone keeps their place, and each minute that their turn is put off goes on their count.
-  claim @line.size == before.line.size
-  claim if succeeds {
-    every place in 0..@line.size {
-      @line[place].visitor == before.line[place].visitor
-        and @line[place].minutes == before.line[place].minutes
-        and @line[place].delay
-          == before.line[place].delay + minutes_lost(
-            before.turns()[place],
-            forecast(@schedule, before.line, before.now)[place],
-            @schedule.closing,
-          )
-    }
-  }
-
-  // No count rises to beyond the limit, unless the librarian accepted a delay to that person.
-  claim every place in 0..@line.size {
-    @line[place].delay <= max(@limit, before.line[place].delay)
-      or any delay in accepted { delay.waiter == before.line[place] }
-  }
+  claim if succeeds { before.is_recounted(@line, @schedule, accepted) }
 
   // The other requests stay in the queue.
   claim if succeeds {

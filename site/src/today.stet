@@ -3,7 +3,8 @@
 import json { Json }
 import time
 import ./command_specs {
-  is_answered, is_corrected, is_rehoused, keeps_counts, may_answer, may_correct, was_shown,
+  is_answered, is_anyway, is_corrected, is_rehoused, keeps_counts, may_answer, may_correct,
+  was_shown, with_any_correction,
 }
 import ./commands { Command, Problem }
 import ./day { Day, reuses_no_id }
@@ -89,7 +90,20 @@ pub fn SavedDay.as_of(self, now: WallTime) -> Day {
 // returns that day, for Undo, and what the log says.
 pub fn SavedDay.apply(edit self, now: WallTime, command: Command) -> (Day, Text) fails Problem {
   spec before = (old self).as_of(now).room
-  claim if succeeds { result.0.room == before }
+  claim if succeeds { result.0.room == before } else { @day.room == before }
+
+  // These are claims of `Day.apply`, in the same order, for the room as it is at `now`.
+  claim if succeeds { was_shown(before, command) }
+  claim if succeeds {
+    keeps_counts(with_any_correction(before, command), @day.room, is_anyway(command))
+  }
+
+  claim if succeeds and command is :book(_, _, _, _, _, shown) | :rearrange(_, shown) {
+    if @day.room.turns() returns retold {
+      puts_off_only(shown, before, before.turns(), @day.room, retold)
+    }
+  }
+
   claim if command is :answer(granted, declined, shown) {
     succeeds == may_answer(before, granted, declined, shown, [])
       and if succeeds { is_answered(before, granted, declined, @day.room) }
@@ -101,25 +115,15 @@ pub fn SavedDay.apply(edit self, now: WallTime, command: Command) -> (Day, Text)
     }
   }
 
-  claim if succeeds { was_shown(before, command) }
-  claim if succeeds and command is :book(_, _, _, _, _, shown) | :rearrange(_, shown) {
-    if @day.room.turns() returns retold {
-      puts_off_only(shown, before, before.turns(), @day.room, retold)
-    }
-  }
-
-  claim if succeeds and command is :rearrange(revision, _) {
-    changes_just_what_was_typed(settings.of(before), revision, settings.of(@day.room))
-  }
-
   claim if succeeds and command is :break_down(_, shown) { is_rehoused(before, @day.room, shown) }
   claim if command is :correct(correction, shown) {
     succeeds == may_correct(before, correction, shown)
       and if succeeds { is_corrected(before, correction, @day.room) }
   }
 
-  claim (succeeds and command is :correct(_, _))
-    or keeps_counts(before, @day.room, command is :grant_anyway(_, _) | :move_anyway(_, _))
+  claim if succeeds and command is :rearrange(revision, _) {
+    changes_just_what_was_typed(settings.of(before), revision, settings.of(@day.room))
+  }
 
   @catch_up(now)
   (copy @day, @day.apply(command))

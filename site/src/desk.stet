@@ -1,10 +1,10 @@
 // The page's state: the real day and the practice one, which are both saved in the browser.
 import json { Json }
 import storage
-import extra/undo
 import widgets/toasts
 import ./commands { Command, Problem }
 import ./day { Day }
+import ./history { History }
 import ./practice
 import ./schedule { minutes_in_day }
 import ./steps { Step }
@@ -13,8 +13,6 @@ import ./unreadable { desk_key }
 import ./wall_clock
 import ./words
 
-const undo_steps = 50
-
 pub table Mode | label: Str {
   practice     | "Practice"
   today        | "Today"
@@ -22,10 +20,8 @@ pub table Mode | label: Str {
 
 Mode is Json
 
-// These are the steps of the desk that's showing. The one that led to the desk as it is, which Undo
-// would take back, is `last_step`.
-pub var history = undo.History<Step?>.new(max_steps: undo_steps)
-var last_step: Step? = none
+// It has the steps of the desk that's showing.
+pub var history = History()
 
 live last_mode = storage.slot("mode", Mode.practice)
 
@@ -60,23 +56,15 @@ pub fn switch_to(chosen: Mode) {
   if chosen == @mode { return }
   @mode = chosen
   @last_mode.set(chosen)
-  clear_history()
+  @history = History()
 }
 
 // Adds a step for a change that has just been made.
-fn record(before: Day) {
-  @history.record(@last_step)
-  @last_step = Step { from: before, to: @day }
-}
-
-fn clear_history() {
-  @history.clear()
-  @last_step = none
-}
+fn record(before: Day) { @history.record(Step { from: before, to: @day }) }
 
 // Once another tab has changed a desk, Undo would erase that tab's work.
 fn forget_steps(changed: Mode) {
-  if changed == @mode { clear_history() }
+  if changed == @mode { @history = History() }
 }
 
 // A tab that was frozen may have missed such a change, so this comes before a day is replaced.
@@ -92,7 +80,14 @@ task begin_each_day {
   catch_up(wall_clock.now)
 }
 
-// A click may come before that task has noticed the date, so each change begins with this too.
+// A click may come before that task has noticed the date, or on a device that has just woken. So
+// each command, Undo and Redo begins with this.
+fn time_of_click() -> WallTime {
+  now = wall_clock.refresh()
+  catch_up(now)
+  now
+}
+
 fn catch_up(now: WallTime) {
   unreadable.wipe_expired(now.date)
   read_again()
@@ -125,9 +120,7 @@ task announce_the_minute {
 
 // Carries out a command and says what came of it.
 pub fn attempt(command: Command) fails Problem {
-  wall_clock.refresh()
-  now = wall_clock.now
-  catch_up(now)
+  now = time_of_click()
 
   // Even saving the desk as it is could cost another tab its Undo.
   if command.changes_nothing(@room) { return }
@@ -147,25 +140,18 @@ pub fn run(command: Command) {
 }
 
 pub fn undo_last() {
-  now = wall_clock.refresh()
-  catch_up(now)
-  if @history.can_undo() and @last_step is some(step) and retrace(now, step.reversed(), "undo") {
-    @last_step = Step { ..step, undone_at: @room.now }
-    @history.undo(edit @last_step)
-  }
+  now = time_of_click()
+  step = @history.step_for_undo() else return
+  if retrace(now, step, "undo") { @history.note_undo(@room.now) }
 }
 
 pub fn redo_last() {
-  now = wall_clock.refresh()
-  catch_up(now)
-  if @history.redo(edit @last_step)
-      and @last_step is some(step)
-      and not retrace(now, step, "redo") {
-    @history.undo(edit @last_step)
-  }
+  now = time_of_click()
+  step = @history.step_for_redo() else return
+  if retrace(now, step, "redo") { @history.note_redo() }
 }
 
-// If it's too late, this says why and returns false.
+// Puts back the day that the step leads to. If it's too late, this says why and returns false.
 fn retrace(now: WallTime, step: Step, verb: Str) -> Bool {
   match @mode {
     :practice => @practice_day.change(it => it.replace_with(step.to))

@@ -1,4 +1,4 @@
-// The steps that Undo and Redo go through, and what the clock has done since one was taken.
+// A step of Undo or Redo, and whether the clock has made it too late to take.
 import ./day { Day }
 import ./room { Room }
 import ./schedule { Booking, Minute }

@@ -27,28 +27,44 @@ pub fn ending_of(booking: Booking) -> Deed {
 // isn't. The person `carries_on` if that deed only took them into extra time at the same computer.
 pub data TooLate { deed: Deed, name: Text, is_done: Bool, carries_on: Bool = false }
 
-// The clock, by `until`, would do just the same after the step as without it. And a step that
-// itself seated someone is redone only in the minute of its Undo, since they've waited from then
-// on.
-pub spec fn Step.is_in_time(self, until: Minute) -> Bool {
-  (every deed: Deed {
-    clock_does(@from.room, until, deed) == clock_does(@to.room, until, deed)
-  })
-    and (@undone_at is none or @undone_at == until or every booking in @to.room.schedule.bookings {
-      @to.room.now < booking.start or any it in @from.room.schedule.bookings {
-        it.visitor.id == booking.visitor.id and it.start == booking.start
-      }
-    })
-}
-
-// It names a seating before an ending, since someone had to be called.
+// There are two ways to be too late. If both apply, the reason that's given is the first.
 pub fn Step.check_in_time(self, until: Minute) fails TooLate {
   claim succeeds == @is_in_time(until)
 
-  if @undone_at is some(undone) and undone != until and @first_seated() is some(session) {
+  @check_seats_nobody_late(until)
+  @check_clock_agrees(until)
+}
+
+pub spec fn Step.is_in_time(self, until: Minute) -> Bool {
+  @seats_nobody_late(until) and @clock_agrees(until)
+}
+
+// A step that itself seated someone is redone only in the minute of its Undo, since they've waited
+// from then on.
+spec fn Step.seats_nobody_late(self, until: Minute) -> Bool {
+  @undone_at is none or @undone_at == until or every booking in @to.room.schedule.bookings {
+    @to.room.now < booking.start or any it in @from.room.schedule.bookings {
+      it.visitor.id == booking.visitor.id and it.start == booking.start
+    }
+  }
+}
+
+// The clock, by `until`, would do just the same after the step as without it.
+spec fn Step.clock_agrees(self, until: Minute) -> Bool {
+  every deed: Deed {
+    clock_does(@from.room, until, deed) == clock_does(@to.room, until, deed)
+  }
+}
+
+fn Step.check_seats_nobody_late(self, until: Minute) fails TooLate {
+  is_late_redo = @undone_at is some(undone) and undone != until
+  if is_late_redo and @first_seated() is some(session) {
     fail TooLate { deed: seating_of(session), name: session.visitor.name, is_done: false }
   }
+}
 
+// It names a seating before an ending, since someone had to be called.
+fn Step.check_clock_agrees(self, until: Minute) fails TooLate {
   (done, instead) = (deeds(@from.room, until), deeds(@to.room, until))
   lost = done.filter(deed => not instead.has(deed))
   added = instead.filter(deed => not done.has(deed))
@@ -57,10 +73,14 @@ pub fn Step.check_in_time(self, until: Minute) fails TooLate {
       else @to.room.visitor(deed.visitor)
       else panic("a deed is done to someone in the room")
     is_done = done.has(deed)
-    along = if is_done { done } else { instead }
-    carries_on = Act.all.all(act => along.has(Deed { ..deed, act }))
+    carries_on = deed.is_carrying_on(if is_done { done } else { instead })
     fail TooLate { deed, name: visitor.name, is_done, carries_on }
   }
+}
+
+// Someone carries on if the clock both ends their time and seats them, at one computer and minute.
+fn Deed.is_carrying_on(self, among: [Deed]) -> Bool {
+  among.has(Deed { ..self, act: :ending }) and among.has(Deed { ..self, act: :seating })
 }
 
 // A session that the step itself began. One that it only moved, lengthened or corrected isn't new.

@@ -4,6 +4,7 @@ import ./correction { Correction }
 import ./desk
 import ./form_parts { CommandDialog, Consequences, NameField, NeedsField, tidied }
 import ./impact { Impact }
+import ./merge { merged, merged_equipment }
 import ./schedule { Visitor }
 import ./words
 
@@ -22,11 +23,11 @@ pub view EditForm(visitor: Visitor, on.close) {
   task follow_the_room {
     restart on @current
 
-    latest = @current else return
-    merged = Correction { was: @was, name: @name, needs: @needs }.applied_to(latest)
-    @name = merged.name
-    @needs = merged.needs
-    @was = latest
+    if @current is some(current) {
+      @name = merged(@was.name, @name, current.name)
+      @needs = merged_equipment(@was.needs, @needs, current.needs)
+      @was = current
+    }
   }
 
   fn command() -> Command? {

@@ -88,6 +88,16 @@ test "the fields that are untouched follow another tab, so its change can be tak
   expect tab.is_visible("Closing at 8:00 pm") and tab.count(css(".out-of-service")) == 0
 }
 
+test "a field that's only half filled in doesn't follow another tab" {
+  (tab, other) = two_tabs()
+  tab.click("Room settings")
+  tab.type("Delay limit", "1x")
+  tab.type("Closing time", "")
+  close_at_five_with_a_limit_of_five(other)
+  pass_on(other, tab)
+  expect tab.value("Delay limit") == "1x" and tab.value("Closing time") == ""
+}
+
 test "a new limit leaves the computers that another tab has added or removed as they are" {
   set_time_limit(120s)
   (button, count) = each(("Add a computer", 7), ("Remove the last", 5))

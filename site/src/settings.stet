@@ -1,7 +1,7 @@
 // The room's settings, and a change to them.
-import ./correction { is_merged }
+import ./merge { is_equipment_merged, is_merged, merged, merged_equipment }
 import ./room { Limit, Room }
-import ./schedule { Computer, Equipment, Minute }
+import ./schedule { Computer, Minute }
 
 pub data Settings { computers: List<Computer>, closing: Minute, limit: Limit }
 
@@ -16,8 +16,8 @@ pub fn of(room: Room) -> Settings {
 // `was` is the settings as the form had them, and `typed` is what its fields hold.
 pub data Revision { was: Settings, typed: Settings }
 
-// Only what was changed in the form is changed, since another tab may have changed the rest. It's
-// none if the computers were changed here, and another tab has added or removed one.
+// Only what was changed in the form is changed. It's none if the computers were changed here, and
+// another tab has added or removed one.
 pub fn Revision.applied_to(self, current: Settings) -> Settings? {
   claim (result is none)
     == (@typed.computers != @was.computers and current.computers.size != @was.computers.size)
@@ -48,18 +48,10 @@ pub fn merged_computers(was: [Computer], typed: [Computer], current: [Computer])
 }
 
 fn merged_computer(was: Computer, typed: Computer, current: Computer) -> Computer {
-  (had, ticked, has) = (was.equipment, typed.equipment, current.equipment)
   Computer {
-    equipment: Equipment {
-      scanner: merged(had.scanner, ticked.scanner, has.scanner),
-      adjustable_desk: merged(had.adjustable_desk, ticked.adjustable_desk, has.adjustable_desk),
-    },
+    equipment: merged_equipment(was.equipment, typed.equipment, current.equipment),
     is_in_service: merged(was.is_in_service, typed.is_in_service, current.is_in_service),
   }
-}
-
-fn merged<T: Equal + Copy>(was: T, typed: T, current: T) -> T {
-  if typed == was { current } else { typed }
 }
 
 // Each setting is as it was typed if it was changed in the form, and otherwise as it is now.
@@ -78,7 +70,7 @@ pub spec fn changes_just_what_was_typed(
         and saved.computers.size == typed.computers.size
         and every index, computer in saved.computers {
           if index < was.computers.size {
-            is_each_box_merged(
+            is_computer_merged(
               was.computers[index],
               typed.computers[index],
               current.computers[index],
@@ -91,11 +83,12 @@ pub spec fn changes_just_what_was_typed(
     }
 }
 
-spec fn is_each_box_merged(was: Computer, typed: Computer, now: Computer, saved: Computer) -> Bool {
-  (had, ticked, has, gets) = (was.equipment, typed.equipment, now.equipment, saved.equipment)
-  is_merged(was.is_in_service, typed.is_in_service, now.is_in_service, saved.is_in_service)
-    and is_merged(had.scanner, ticked.scanner, has.scanner, gets.scanner)
-    and is_merged(
-      had.adjustable_desk, ticked.adjustable_desk, has.adjustable_desk, gets.adjustable_desk,
-    )
+spec fn is_computer_merged(
+  was: Computer,
+  typed: Computer,
+  current: Computer,
+  saved: Computer,
+) -> Bool {
+  is_merged(was.is_in_service, typed.is_in_service, current.is_in_service, saved.is_in_service)
+    and is_equipment_merged(was.equipment, typed.equipment, current.equipment, saved.equipment)
 }

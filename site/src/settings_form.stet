@@ -4,6 +4,7 @@ import time
 import ./commands { Command }
 import ./desk
 import ./form_parts { CommandDialog }
+import ./merge { merged }
 import ./quotes { delays_from_settings }
 import ./room { Limit }
 import ./schedule { Computer, Minute, minutes_in_day }
@@ -41,8 +42,8 @@ pub view SettingsForm(on.close) {
   task follow_the_room {
     restart on @current
 
-    if @limit == @was.limit { @limit = @current.limit }
-    if @closes == time_of_day(@was.closing) { @closes = time_of_day(@current.closing) }
+    @limit = merged<Int?>(@was.limit, @limit, @current.limit)
+    @closes = merged(time_of_day(@was.closing), @closes, time_of_day(@current.closing))
     @was = Settings { ..@current, computers: @was.computers }
     if @current.computers.size == @was.computers.size {
       @computers = merged_computers(@was.computers, @computers, @current.computers)

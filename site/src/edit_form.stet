@@ -36,10 +36,12 @@ pub view EditForm(visitor: Visitor, on.close) {
     :correct(@correction, shown.delays)
   }
 
+  // A refusal explains why the list of turns has changed, so it stays beside that list. While Save
+  // isn't possible the form gives its own reason, which a refusal would only repeat.
   <CommandDialog
     title="Edit name and needs"
     action_label="Save"
-    keeps_refusal={@prospect is :possible(_)}
+    refusal_shown={if @prospect is :possible(_) { :until_closed } else { :hidden }}
     command={command()}
     on.close={on.close()}
   >

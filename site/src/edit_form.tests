@@ -7,7 +7,9 @@ import ./helpers/mornings {
   take_the_rest,
 }
 import ./helpers/other_tab { pass_day_on }
-import ./helpers/reading { askers, form_notices, has_block, impact_list, stored_day, turns }
+import ./helpers/reading {
+  askers, form_notices, has_block, impact_list, refusals, stored_day, turns,
+}
 import ./helpers/samples { scanner }
 import ./wall_clock { DeviceClock }
 
@@ -118,6 +120,8 @@ test "Save is refused until the form shows the delay of someone whom another tab
   )
   expect tab.stored(:local, "today") == saved(day)
   expect impact_list(tab)[1] == "Di’s turn would be put off from 9:30 to 10:00."
+  tab.type("Name", "Beau")
+  expect refusals(tab).size == 1
   wait(1s)
   tab.click("Save")
   expect turns(tab) == ["9:30 at PC 1", "10:00 at PC 1"]

@@ -7,29 +7,43 @@ import ./impact { Impact }
 import ./schedule { Equipment }
 import ./words
 
+// How long a form goes on saying why it was refused.
+pub type RefusalShown = until_edited | until_closed | hidden
+
+// The command that the room last refused, and why.
+data Refused { command: Command, message: Text, has_had_input: Bool = false }
+
+// `command` is what the form would send now.
+fn Refused.is_showing(self, shown: RefusalShown, command: Command?) -> Bool {
+  match shown {
+    // A refusal redraws the room, which can change the command. Without any input, that's no edit.
+    :until_edited => command == @command or (command is not none and not @has_had_input)
+    :until_closed => true
+    :hidden => false
+  }
+}
+
 // A form in a dialog. It's sent as `command`, which is none while it's incomplete. If the room
-// refuses it, the dialog stays open and says why, until the librarian makes it another command. A
-// command can also change with the very room that refused it, and that doesn't count. A form that
-// `keeps_refusal` says why for as long as it's open.
+// refuses it, the dialog stays open and says why.
 pub view CommandDialog(
   title: Str,
   action_label: Str,
   command: Command?,
   is_risky: Bool = false,
-  keeps_refusal: Bool = false,
+  refusal_shown: RefusalShown = :until_edited,
   children: view(),
   on.close,
 ) {
-  var refused: (Command, Text)? = none
-  var is_touched = false
+  var refused: Refused? = none
 
-  live is_unchanged = @refused?.0 == command or (command is not none and not @is_touched)
+  fn note_input() {
+    if edit @refused is some(it) { it.has_had_input = true }
+  }
 
   fn submit() {
     sent = command else return
     desk.attempt(sent) catch problem {
-      @refused = (sent, problem.message)
-      @is_touched = false
+      @refused = Refused { command: sent, message: problem.message }
       return
     }
 
@@ -37,11 +51,11 @@ pub view CommandDialog(
   }
 
   <dialog.AlertDialog role="dialog" aria-label={title} on.close={on.close()}>
-    <form on.submit={submit()} on.input={@is_touched = true} on.click={@is_touched = true}>
+    <form on.submit={submit()} on.input={note_input()} on.click={note_input()}>
       <h2>{title}</h2>
       children()
-      if @refused is some((_, message)) and (keeps_refusal or @is_unchanged) {
-        <p class="alert danger" role="alert">{message}</p>
+      if @refused is some(it) and it.is_showing(refusal_shown, command) {
+        <p class="alert danger" role="alert">{it.message}</p>
       }
       <footer>
         <button type="button" on.click={on.close()}>"Cancel"</button>

@@ -24,11 +24,13 @@ pub view MoveForm(visitor: Int, start: Int, on.close) {
     if @is_over_limit { :move_anyway(move, delays) } else { :move(move, delays) }
   }
 
+  // A refusal often takes the chosen computer off the list. It stays to say why, while the
+  // librarian chooses another.
   <CommandDialog
     title="Move to another computer"
     action_label={if @is_over_limit { "Move anyway" } else { "Move" }}
     is_risky={@is_over_limit}
-    keeps_refusal={true}
+    refusal_shown={:until_closed}
     command={command()}
     on.close={on.close()}
   >

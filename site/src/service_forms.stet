@@ -12,7 +12,7 @@ pub view BreakdownForm(computer: Size, on.close) {
     title="Put {pc(computer)} out of order"
     action_label="Put out of order"
     is_risky={true}
-    keeps_refusal={true}
+    refusal_shown={:until_closed}
     command={@shown.map(it => Command.break_down(computer, it))}
     on.close={on.close()}
   >
@@ -30,7 +30,7 @@ pub view RepairForm(computer: Size, on.close) {
   <CommandDialog
     title="Put {pc(computer)} back to work"
     action_label="Put back to work"
-    keeps_refusal={true}
+    refusal_shown={:until_closed}
     command={@shown.map(it => Command.repair(computer, it))}
     on.close={on.close()}
   >

@@ -11,7 +11,7 @@ import ./words { clock, span }
 pub view Chooser(briefing: Briefing, choice: Extension) {
   <SeatChoices briefing={briefing} choice={choice}/>
   <Ruler briefing={briefing} choice={choice}/>
-  <Consequences choice={choice}/>
+  <ChoiceEffect choice={choice}/>
 }
 
 view SeatChoices(briefing: Briefing, choice: Extension) {
@@ -72,25 +72,25 @@ table verdict_words(verdict: Verdict?) -> Str {
   none                => "can’t be given"
 }
 
-data Outcome { verdict: Verdict?, headline: Text, delays: List<Delay> = [] }
+data Effect { verdict: Verdict?, headline: Text, delays: List<Delay> = [] }
 
-fn outcome_of(choice: Extension) -> Outcome {
+fn effect_of(choice: Extension) -> Effect {
   length = span(choice.minutes)
   trial = try_out(desk.room, [choice]) catch obstacle {
     reason = words.obstacle(obstacle, desk.room.schedule.closing)
-    return Outcome { verdict: none, headline: "{length} would {reason}." }
+    return Effect { verdict: none, headline: "{length} would {reason}." }
   }
 
   headline = "{length} {verdict_words(trial.verdict)}."
-  Outcome { verdict: trial.verdict, headline, delays: trial.delays }
+  Effect { verdict: trial.verdict, headline, delays: trial.delays }
 }
 
-view Consequences(choice: Extension) {
-  live outcome = outcome_of(choice)
+view ChoiceEffect(choice: Extension) {
+  live effect = effect_of(choice)
 
-  <div class="consequences" data-verdict={@outcome.verdict?.name else "impossible"}>
-    <p><b>{@outcome.headline}</b></p>
-    for delay in @outcome.delays key delay.waiter.visitor.id {
+  <div class="consequences" data-verdict={@effect.verdict?.name else "impossible"}>
+    <p><b>{@effect.headline}</b></p>
+    for delay in @effect.delays key delay.waiter.visitor.id {
       <p class.over={not delay.is_within(desk.room.limit)}>{words.delay(delay)}</p>
     }
   </div>

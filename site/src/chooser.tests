@@ -3,7 +3,7 @@ import ./helpers/reading { has_block }
 
 with test_tabs
 
-fn consequences(tab: BrowserTab, name: Str) -> List<Text> {
+fn choice_effect(tab: BrowserTab, name: Str) -> List<Text> {
   tab.texts(css("[aria-label='{name}’s request'] .consequences p"))
 }
 
@@ -24,10 +24,10 @@ test "the ruler colors each minute, for the seating that's chosen" {
 
 test "sliding shows exactly who would wait, and for how long" {
   tab = open_tab("/")
-  expect consequences(tab, "Priya")
+  expect choice_effect(tab, "Priya")
     == ["6 min is within the limit.", "Luis waits 6 min longer (10 in all): 3:32 → 3:38."]
   tab.type("Minutes for Priya", "20")
-  expect consequences(tab, "Priya") == [
+  expect choice_effect(tab, "Priya") == [
     "20 min goes over the limit.",
     "Luis waits 13 min longer (17 in all): 3:32 → 3:45.",
     "Edith waits 45 min longer: 3:45 → 4:30.",
@@ -39,7 +39,7 @@ test "sliding shows exactly who would wait, and for how long" {
 test "a request can be shortened" {
   tab = open_tab("/")
   tab.type("Minutes for Walter", "4")
-  expect consequences(tab, "Walter") == ["4 min delays nobody."]
+  expect choice_effect(tab, "Walter") == ["4 min delays nobody."]
   tab.click("Grant 4 min to Walter")
   expect has_block(tab, "Walter is at PC 3, to 3:34")
 }
@@ -47,7 +47,7 @@ test "a request can be shortened" {
 test "the librarian can go over the limit, but not into a reservation" {
   tab = open_tab("/")
   tab.type("Minutes for Walter", "11")
-  expect consequences(tab, "Walter") == ["11 min would run into Grace’s reservation at 3:40."]
+  expect choice_effect(tab, "Walter") == ["11 min would run into Grace’s reservation at 3:40."]
   expect tab.is_disabled("Grant 11 min to Walter")
   tab.type("Minutes for Priya", "7")
   tab.click("Grant 7 min anyway to Priya")
@@ -59,9 +59,9 @@ test "a choice lasts as the clock ticks, and is judged again when another reques
   tab.click("Walter moves to PC 4 at 3:30")
   tab.type("Minutes for Walter", "15")
   tab.click("+1 min")
-  expect consequences(tab, "Walter") == ["15 min delays nobody."]
+  expect choice_effect(tab, "Walter") == ["15 min delays nobody."]
   tab.click("Grant 20 min to Maya")
-  expect consequences(tab, "Walter") == ["15 min would run into Maya’s extra time at 3:25."]
+  expect choice_effect(tab, "Walter") == ["15 min would run into Maya’s extra time at 3:25."]
   expect tab.is_disabled("Grant 15 min to Walter")
 }
 
@@ -101,7 +101,7 @@ test "at every length, the notch, the words and the button agree" {
 
     tab.type("Minutes for Maya", "{minutes}")
     expect tab.attribute(css("{ruler} i:nth-child({minutes})"), "data-verdict") == verdict
-    expect consequences(tab, "Maya")[0] == "{minutes} min {headline}."
+    expect choice_effect(tab, "Maya")[0] == "{minutes} min {headline}."
     anyway = if verdict == "over_limit" { " anyway" } else { "" }
     expect tab.is_disabled("Grant {minutes} min{anyway} to Maya") == (verdict == "impossible")
   }

@@ -2,7 +2,7 @@
 import ./commands { Command }
 import ./correction { Correction }
 import ./desk
-import ./form_parts { CommandDialog, Consequences, NameField, NeedsField, tidied }
+import ./form_parts { CommandDialog, ImpactList, NameField, NeedsField, tidied }
 import ./impact { Impact }
 import ./merge { merged, merged_equipment }
 import ./schedule { Visitor }
@@ -48,7 +48,7 @@ pub view EditForm(visitor: Visitor, on.close) {
     <NameField name={edit @name}/>
     <NeedsField needs={edit @needs}/>
     match @prospect {
-      :possible(it) => <Consequences impact={it} lists_bookings={false}/>
+      :possible(it) => <ImpactList impact={it} lists_bookings={false}/>
       :refused(reason) => <p class="alert warning" role="status">{reason}</p>
     }
   </CommandDialog>

@@ -102,7 +102,8 @@ pub view MinutesField(edit minutes: Int?, usual: [Int], least: Int, most: Int) {
   }
 }
 
-pub view Consequences(impact: Impact, lists_bookings: Bool = true) {
+// What a breakdown, a repair or a correction would do.
+pub view ImpactList(impact: Impact, lists_bookings: Bool = true) {
   <div class="impact" role="status" tabindex="0">
     <ul>
       for index, text in words.outcomes(impact, :would) key index { <li>{text}</li> }

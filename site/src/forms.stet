@@ -5,7 +5,7 @@ import ./help { Help }
 import ./move_form { MoveForm }
 import ./request_form { RequestForm }
 import ./schedule { Visitor }
-import ./service_forms { BreakdownForm, RepairForm }
+import ./service_form { Service, ServiceForm }
 import ./settings_form { SettingsForm }
 import ./visitor_forms { JoinForm, ReserveForm }
 
@@ -15,8 +15,7 @@ pub type Form =
   | reserve
   | correct(Visitor)
   | move(visitor: Int, start: Int)
-  | breakdown(computer: Size)
-  | repair(computer: Size)
+  | service(Service, computer: Size)
   | settings
   | help
 
@@ -26,7 +25,7 @@ pub fn can_open(form: Form) -> Bool {
   match form {
     :request(_) => not desk.room.sessions_that_may_ask().is_empty()
     :join | :reserve => not desk.room.is_closed()
-    :correct(_) | :move(_, _) | :breakdown(_) | :repair(_) | :settings | :help => true
+    :correct(_) | :move(_, _) | :service(_, _) | :settings | :help => true
   }
 }
 
@@ -43,8 +42,11 @@ pub view OpenForm() {
     some(:reserve) => <ReserveForm on.close={close()}/>
     some(:correct(visitor)) => <EditForm visitor={visitor} on.close={close()}/>
     some(:move(visitor, start)) => <MoveForm visitor={visitor} start={start} on.close={close()}/>
-    some(:breakdown(computer)) => <BreakdownForm computer={computer} on.close={close()}/>
-    some(:repair(computer)) => <RepairForm computer={computer} on.close={close()}/>
+    some(:service(service, computer)) => <ServiceForm
+      service={service}
+      computer={computer}
+      on.close={close()}
+    />
     some(:settings) => <SettingsForm on.close={close()}/>
     some(:help) => <Help on.close={close()}/>
     none => {}

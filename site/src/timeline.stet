@@ -46,7 +46,7 @@ view LaneLabel(index: Size, computer: Computer) {
     if shown.delays.is_empty() {
       desk.run(:repair(index, shown))
     } else {
-      forms.open(:repair(index))
+      forms.open(:service(:repair, index))
     }
   }
 
@@ -61,7 +61,9 @@ view LaneLabel(index: Size, computer: Computer) {
         }
       }
       if computer.is_in_service {
-        <menus.MenuItem on.click={forms.open(:breakdown(index))}>"Out of order…"</menus.MenuItem>
+        <menus.MenuItem on.click={forms.open(:service(:breakdown, index))}>
+          "Out of order…"
+        </menus.MenuItem>
       } else {
         <menus.MenuItem on.click={repair()}>"Working again"</menus.MenuItem>
       }

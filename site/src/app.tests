@@ -1,11 +1,39 @@
 import test_tabs { css, open_tab }
-import ./helpers/reading { askers }
+import ./helpers/reading { askers, facts, has_block, turns }
 
 with test_tabs
 
 test "the page opens on the practice afternoon" {
   tab = open_tab("/")
   expect tab.is_visible("3:20 pm") and tab.is_visible("Closing at 6:00 pm")
+}
+
+test "the example in README.md runs as shown" {
+  tab = open_tab("/")
+  if each(false, true) {
+    for label in ["Answer all 3 as advised", "+15 min", "Start over"] { tab.click(label) }
+  }
+
+  expect has_block(tab, "Priya is at PC 2, to 3:32")
+    and tab.texts(css(".allowance"))[1] == "4 of 10 min"
+  expect facts(tab, "Priya") == [
+    "None at PC 2",
+    "Would delay Luis (from 1 min), Edith (from 14 min).",
+    "Wouldn’t solve it.",
+    "Shorten to 6 min, to keep everyone within the limit.",
+  ]
+
+  tab.type("Minutes for Priya", "10")
+  expect tab.is_visible("Grant 10 min anyway") and tab.is_visible("10 min goes over the limit.")
+  expect tab.is_visible("Luis waits 10 min longer (14 in all): 3:32 → 3:42.")
+
+  tab.click("Use the advice")
+  tab.click("Grant 6 min to Priya")
+  expect has_block(tab, "Priya is at PC 2, to 3:38") and turns(tab)[1] == "3:38 at PC 2"
+  expect tab.texts(css(".allowance"))[1] == "10 of 10 min"
+
+  tab.click("Undo")
+  expect askers(tab) == ["Maya", "Walter", "Priya"]
 }
 
 test "with the queue empty, practice can skip to the next request" {

@@ -15,7 +15,7 @@ import ./promises { counts_change_no_turn, keeps_promises }
 import ./quotes { delays_from_settings }
 import ./room { OverLimit, Refusal, Room, changes_just_its_person, keeps_the_line }
 import ./schedule { Conflict, Minute, Visitor }
-import ./settings { Revision, Settings }
+import ./settings { Revision, Settings, changes_just_what_was_typed }
 import ./trial { try_out }
 import ./words
 
@@ -217,6 +217,9 @@ fn correct(edit room: Room, correction: Correction, shown: [Delay]) -> List<Text
 
 fn rearrange(edit room: Room, revision: Revision, shown: [Delay]) -> List<Text> {
   claim succeeds == may_rearrange(old room, revision, shown)
+  claim if succeeds {
+    changes_just_what_was_typed(settings.of(old room), revision, settings.of(room))
+  }
 
   Settings { computers, closing, limit } = revision.applied_to(settings.of(room))
     else fail Problem { message: words.other_computers }

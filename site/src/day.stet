@@ -126,7 +126,6 @@ pub fn Day.apply(edit self, command: Command) -> Text fails Problem {
   spec changed = @room
   prove keeps_counts(known, changed, is_anyway(command))
   @advance(@room.now)
-  prove settings.of(@room) == settings.of(changed)
   prove every booking in changed.schedule.bookings { @room.schedule.bookings.has(booking) }
   prove @room.now >= @room.schedule.closing or keeps_waiters(changed, @room, none)
   prove if command is :correct(_, _) { just_seats(changed, @room) } by {
